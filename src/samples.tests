@@ -1,0 +1,32 @@
+// A small platform that the tests share. From A it takes 10 s to reach B, and 30 s to reach C.
+import ./plan { Plan, PlanFiles }
+
+pub fn sample_files() -> PlanFiles {
+  PlanFiles {
+    stations: """
+      station,name,capacity,east,north
+      A,Forward,3,0,0
+      B,Galley,2,30,0
+      C,Aft,2,60,30
+
+      """,
+    crew: """
+      badge,name,station,aboard,skills
+      1,Ann,A,yes,fire;medic
+      2,Bo,A,yes,fire
+      3,Cy,B,yes,medic
+      4,Di,C,yes,
+      5,Ed,B,no,coxswain
+
+      """,
+    duties: """
+      team,skill,badge
+      Fire,fire,1
+      Medical,medic,3
+      Boat,coxswain,
+
+      """,
+  }
+}
+
+pub fn sample_plan() -> Plan { plan.parse(sample_files()) }

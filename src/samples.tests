@@ -30,3 +30,6 @@ pub fn sample_files() -> PlanFiles {
 }
 
 pub fn sample_plan() -> Plan { plan.parse(sample_files()) }
+
+// The alarm sounds at `second(0)`, which is 2027-01-09T10:00:00Z.
+pub fn second(count: Int) -> Moment { Moment.from_seconds(1_799_488_800 + count) }

@@ -1,0 +1,165 @@
+// What the board knows about one person, and the state that follows from it.
+import ./plan { Member, Position }
+
+const hurrying_meters_per_second = 3
+const shortest_walk_seconds = 5
+
+// A stray is a badge that has checked in, though the flights say that its owner isn't aboard.
+pub table Status | label: Str {
+  accounted      | "accounted for"
+  missing        | "missing"
+  disputed       | "disputed"
+  stray          | "not listed aboard"
+  ashore         | "ashore"
+}
+
+pub data Sighting { station: Size, position: Position, at: Moment }
+
+pub type Person {
+  pub readonly member: Member,
+  pub readonly is_aboard: Bool,
+  // When they last came aboard or left.
+  moved_at: Moment? = none,
+  // The latest of the alarm, their last flight and the last ruling on them. An earlier check-in
+  // says nothing about where they are now.
+  pub readonly counts_from: Moment,
+  pub readonly sightings: List<Sighting> = [],
+  pub readonly last_seen: Sighting? = none,
+  pub readonly has_clash: Bool = false,
+  // The station that's keeping a place for them.
+  pub readonly place: Size? = none,
+  // This is stored, since a sighting from before they were given the place doesn't count.
+  pub readonly is_at_place: Bool = false,
+}
+  claim (@last_seen is none) == @sightings.is_empty()
+  claim if @last_seen is some(last) {
+    @sightings.has(last) and every sighting in @sightings { sighting.at <= last.at }
+  }
+  claim @has_clash == any a in @sightings {
+    any b in @sightings { clashes(a, b) }
+  }
+  claim if @is_at_place { @last_seen is some(last) and @place == last.station }
+  claim if @place is not none { @is_aboard }
+
+// Walkways run along and across the platform, so there are no diagonals.
+pub fn walk_seconds(from: Position, to: Position) -> Int {
+  meters = (Int(from.east) - to.east).abs() + (Int(from.north) - to.north).abs()
+  max(meters / hurrying_meters_per_second, shortest_walk_seconds)
+}
+
+// Returns whether it's impossible for one person to have made both appearances.
+pub fn clashes(a: Sighting, b: Sighting) -> Bool {
+  // Nobody is in two places at the same instant, or at odds with a second scan at one station.
+  claim if a.at == b.at and a.station != b.station { result }
+  claim if a.station == b.station { not result }
+
+  walk = Duration.from_seconds(walk_seconds(a.position, b.position))
+  a.station != b.station and a.at - b.at < walk and b.at - a.at < walk
+}
+
+pub fn Person.new(take member: Member, alarm: Moment) -> Person {
+  Person { is_aboard: member.starts_aboard, member, counts_from: alarm }
+}
+
+pub fn Person.status(self) -> Status {
+  claim @is_aboard == (result is :accounted | :missing | :disputed)
+  claim if result is :accounted { @last_seen is some(last) and @place == last.station }
+  claim if @is_aboard {
+    (result is :disputed) == any a in @sightings {
+      any b in @sightings { clashes(a, b) }
+    }
+  }
+
+  claim (result is :stray) == (not @is_aboard and not @sightings.is_empty())
+
+  if not @is_aboard {
+    return if @last_seen is none { :ashore } else { :stray }
+  }
+
+  if @has_clash { :disputed } else if @is_at_place { :accounted } else { :missing }
+}
+
+// Returns two appearances that can't both be theirs, the earlier first.
+pub fn Person.clash(self) -> (Sighting, Sighting)? {
+  if not @has_clash { return none }
+  for a in @sightings {
+    for b in @sightings {
+      if a.at <= b.at and clashes(a, b) { return (a, b) }
+    }
+  }
+
+  none
+}
+
+// Someone who's standing at a station crowds it, even if their place is elsewhere.
+pub fn Person.takes_room_at(self, station: Size) -> Bool {
+  @place == station or (@last_seen is some(last) and last.station == station)
+}
+
+// Records a check-in, and returns whether it's the latest news of them.
+pub fn Person.see(edit self, sighting: Sighting) -> Bool {
+  claim if sighting.at < old @counts_from {
+    self == old self
+  } else {
+    @sightings == old @sightings + [sighting]
+  }
+
+  claim @place == old @place and @is_aboard == old @is_aboard
+
+  if sighting.at < @counts_from { return false }
+  if @sightings.any(earlier => clashes(earlier, sighting)) { @has_clash = true }
+  @sightings.push(sighting)
+  if @last_seen is some(last) and sighting.at < last.at { return false }
+  @last_seen = sighting
+  if @place != sighting.station { @is_at_place = false }
+  true
+}
+
+// Records a flight, unless there's later news. If an arrival and a departure have the same time,
+// they stay aboard, since it's safer to look for someone who has left than the other way round.
+pub fn Person.fly(edit self, is_arrival: Bool, at: Moment) -> Bool {
+  claim if result { @is_aboard == is_arrival } else { self == old self }
+  claim @place is none or @place == old @place
+
+  if @moved_at is some(last) and (at < last or (at == last and not is_arrival)) { return false }
+  if not is_arrival { @lose_place() }
+  (@is_aboard, @moved_at) = (is_arrival, at)
+  @counts_from = max(@counts_from, at)
+
+  @sightings.retain(sighting => sighting.at >= at)
+  @has_clash = @sightings.any(a => @sightings.any(b => clashes(a, b)))
+  if @last_seen is some(last) and last.at < at { (@last_seen, @is_at_place) = (none, false) }
+  true
+}
+
+// Throws out their check-ins so far, which leaves them missing or ashore.
+pub fn Person.discount(edit self, now: Moment) {
+  claim @status() is :missing | :ashore
+
+  (@sightings, @last_seen, @has_clash, @is_at_place) = ([], none, false, false)
+  @counts_from = max(@counts_from, now)
+}
+
+// Someone has seen them face to face, which overrules the check-ins and the flights so far.
+pub fn Person.confirm(edit self, sighting: Sighting) {
+  claim @is_aboard and not @has_clash and @last_seen == sighting
+
+  @discount(sighting.at)
+  if not @is_aboard { (@is_aboard, @moved_at) = (true, sighting.at) }
+  (@sightings, @last_seen) = ([sighting], sighting)
+}
+
+pub fn Person.send_to(edit self, station: Size) {
+  proved require @is_aboard
+
+  (@place, @is_at_place) = (station, false)
+}
+
+// Gives them a place at the station where they were last seen.
+pub fn Person.admit(edit self) {
+  proved require @is_aboard
+
+  if @last_seen is some(last) { (@place, @is_at_place) = (last.station, true) }
+}
+
+pub fn Person.lose_place(edit self) { (@place, @is_at_place) = (none, false) }

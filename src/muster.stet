@@ -1,0 +1,156 @@
+// Everyone that the board knows of, and the places that the stations keep for them.
+import ./person { Person, Sighting, Status, walk_seconds }
+import ./plan { Member, Plan, Station }
+
+pub type Muster {
+  pub readonly alarm: Moment,
+  pub readonly stations: List<Station>,
+  pub readonly closed: Set<Size> = Set(),
+  // By badge.
+  pub readonly people: Map<Text, Person>,
+}
+  // No station has promised more places than it has, and a closed one has promised none.
+  claim every index, station in @stations {
+    @people.values().count(each => each.place == index) <= station.capacity
+  }
+  claim every _, each in @people {
+    if each.place is some(index) { index < @stations.size and not @closed.has(index) }
+  }
+
+// `heads` is what counting the badges at the open stations would give, whoever they belong to.
+pub data Tally { aboard: Int, accounted: Int, missing: Int, disputed: Int, strays: Int, heads: Int }
+
+// Nobody has a place until `send_waiting`.
+pub fn Muster.new(plan: Plan, alarm: Moment) -> Muster {
+  var people = Map<Text, Person>()
+  for badge, member in plan.crew { people[badge] = Person.new(member, alarm) }
+  Muster { alarm, stations: plan.stations, people }
+}
+
+pub fn Muster.tally(self) -> Tally {
+  claim result.aboard == result.accounted + result.missing + result.disputed
+
+  Tally {
+    aboard: @people.count((_, each) => each.is_aboard),
+    accounted: @people.count((_, each) => each.status() is :accounted),
+    missing: @people.count((_, each) => each.status() is :missing),
+    disputed: @people.count((_, each) => each.status() is :disputed),
+    strays: @people.count((_, each) => each.status() is :stray),
+    heads: @people.count(
+      (_, each) => each.last_seen is some(last) and not @closed.has(last.station)
+    ),
+  }
+}
+
+pub fn Muster.places_given(self, station: Size) -> Int {
+  @people.count((_, each) => each.place == station)
+}
+
+// The people who are at a station or on their way to it.
+pub fn Muster.crowd(self, station: Size) -> Int {
+  @people.count((_, each) => each.takes_room_at(station))
+}
+
+pub fn Muster.check_in(edit self, badge: Str, station: Size, at: Moment) {
+  // A check-in never accounts for anyone but the owner of that badge.
+  claim every other: Text {
+    other == badge or @people.get(other) == (old @people).get(other)
+  }
+
+  sighting = Sighting { station, position: @stations[station].position, at }
+  @enroll(badge)
+  if @people[badge].see(sighting) { @admit_if_room(badge) }
+}
+
+pub fn Muster.fly(edit self, badge: Str, is_arrival: Bool, at: Moment) {
+  @enroll(badge)
+  was_aboard = @people[badge].is_aboard
+
+  // The flight may be reported after they've checked in.
+  if @people[badge].fly(is_arrival, at) and not was_aboard { @admit_if_room(badge) }
+}
+
+pub fn Muster.confirm(edit self, badge: Str, station: Size, now: Moment) {
+  sighting = Sighting { station, position: @stations[station].position, at: now }
+  @enroll(badge)
+  @people[badge].confirm(sighting)
+  @admit_if_room(badge)
+}
+
+pub fn Muster.discount(edit self, badge: Str, now: Moment) {
+  @enroll(badge)
+  @people[badge].discount(now)
+}
+
+// Those who had a place there are missing until they check in somewhere else.
+pub fn Muster.close(edit self, station: Size) {
+  claim @closed.has(station)
+
+  for _, edit each in @people {
+    if each.place == station { each.lose_place() }
+  }
+
+  @closed.add(station)
+}
+
+pub fn Muster.reopen(edit self, station: Size) { @closed.swap_remove(station) }
+
+// Finds a place for everyone aboard who has none, as far as there's room. Those who can go to their
+// own station go first, so that nobody else takes their place.
+pub fn Muster.send_waiting(edit self) {
+  // Sending people never takes a station's crowd past its capacity.
+  claim @stations == old @stations
+  claim every index, station in @stations {
+    @crowd(index) <= max((old self).crowd(index), station.capacity)
+  }
+
+  for badge in @waiting() {
+    if @people[badge].member.home is some(home) { _ = @send_if_room(badge, home) }
+  }
+
+  for badge in @waiting() {
+    for station in @nearest_first(@people[badge]) {
+      if @send_if_room(badge, station) { break }
+    }
+  }
+}
+
+fn Muster.waiting(self) -> List<Text> {
+  @people.filter_map((badge, each) => if each.is_aboard and each.place is none {
+    badge
+  } else {
+    none
+  })
+}
+
+fn Muster.nearest_first(self, walker: Person) -> List<Size> {
+  from = @stations[walker.last_seen?.station else walker.member.home else 0].position
+  var indexes = List<Size>()
+  for index in 0..@stations.size { indexes.push(index) }
+  indexes.sorted_by(index => walk_seconds(from, @stations[index].position))
+}
+
+fn Muster.send_if_room(edit self, badge: Str, station: Size) -> Bool {
+  if @closed.has(station) or not @people[badge].is_aboard { return false }
+  newcomers = if @people[badge].takes_room_at(station) { 0 } else { 1 }
+  if @crowd(station) + newcomers > @stations[station].capacity { return false }
+  @people[badge].send_to(station)
+  true
+}
+
+// Accounts for someone where they were last seen, if that's their place or it has one to spare.
+fn Muster.admit_if_room(edit self, badge: Str) {
+  each = @people[badge]
+  station = each.last_seen?.station else return
+  if not each.is_aboard or each.has_clash or @closed.has(station) { return }
+  if each.place == station or @places_given(station) < @stations[station].capacity {
+    @people[badge].admit()
+  }
+}
+
+// A badge that isn't on the crew list may still be on somebody, so it's followed like any other.
+fn Muster.enroll(edit self, badge: Str) {
+  if @people.has(badge) { return }
+  unlisted = Member { name: "Unknown badge", home: none, skills: [], starts_aboard: false }
+  @people[badge] = Person.new(unlisted, @alarm)
+}

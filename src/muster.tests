@@ -1,0 +1,108 @@
+import ./samples { sample_plan, second }
+
+fn started() -> Muster {
+  var muster = Muster.new(sample_plan(), second(0))
+  muster.send_waiting()
+  muster
+}
+
+// Each person's station, or a dash, in the order of the crew list.
+fn Muster.places(self) -> Text {
+  @people
+    .map((_, each) => if each.place is some(index) { @stations[index].code } else { "-" })
+    .join("")
+}
+
+fn Muster.status_of(self, badge: Str) -> Status { @people[badge].status() }
+
+test "everyone aboard starts out missing, with a place at their own station" {
+  expect started().places() == "AABC-"
+  expect started().tally()
+    == Tally { aboard: 4, accounted: 0, missing: 4, disputed: 0, strays: 0, heads: 0 }
+}
+
+test "those who don't fit their own station go to the nearest with room, after its own people" {
+  var small = sample_plan()
+  (small.stations[0].capacity, small.stations[1].capacity) = (1, 1)
+  var muster = Muster.new(small, second(0))
+  muster.send_waiting()
+  expect muster.places() == "ACBC-"
+}
+
+test "the head count can match while the names don't" {
+  var muster = started()
+  for (badge, station) in [("1", 0), ("2", 0), ("3", 1), ("5", 1)] {
+    muster.check_in(badge, station, second(5))
+  }
+
+  expect muster.tally()
+    == Tally { aboard: 4, accounted: 3, missing: 1, disputed: 0, strays: 1, heads: 4 }
+}
+
+test "someone at the wrong station is taken in only if it has a place to spare" {
+  var muster = started()
+  muster.check_in("1", 1, second(5))
+  muster.check_in("2", 1, second(6))
+  expect muster.places() == "BABC-"
+  expect muster.status_of("1") is :accounted and muster.status_of("2") is :missing
+}
+
+test "closing a station redirects its people, who are missing until they check in again" {
+  var muster = started()
+  muster.check_in("1", 0, second(5))
+  muster.close(0)
+  muster.send_waiting()
+  expect muster.places() == "BCBC-" and muster.status_of("1") is :missing
+
+  muster.check_in("1", 0, second(20))
+  expect muster.status_of("1") is :missing
+  muster.check_in("1", 1, second(40))
+  expect muster.status_of("1") is :accounted
+}
+
+test "with no room anywhere, a person waits until a place comes free" {
+  var muster = started()
+  muster.close(0)
+  muster.close(2)
+  muster.send_waiting()
+  expect muster.places() == "B-B--"
+
+  muster.fly("3", false, second(10))
+  muster.send_waiting()
+  expect muster.places() == "BB---"
+}
+
+test "reopening a station doesn't revive its old check-ins, or turn people round" {
+  var muster = started()
+  muster.check_in("2", 0, second(5))
+  for station in [0, 2] { muster.close(station) }
+  muster.send_waiting()
+  muster.reopen(0)
+  muster.send_waiting()
+  expect muster.places() == "BABA-" and muster.status_of("2") is :missing
+}
+
+test "a stray takes up room, so nobody is sent to stand on them" {
+  var muster = started()
+  muster.check_in("X", 1, second(5))
+  muster.close(0)
+  muster.send_waiting()
+  expect muster.places() == "C-BC--"
+}
+
+test "a stray is accounted for once a flight or a ruling puts them aboard" {
+  var muster = started()
+  muster.check_in("5", 1, second(20))
+  muster.check_in("X", 2, second(20))
+  muster.fly("5", true, second(10))
+  muster.confirm("X", 2, second(30))
+  expect muster.status_of("5") is :accounted and muster.status_of("X") is :accounted
+  expect muster.tally().aboard == 6
+}
+
+test "an unknown badge that flies in has to be found too" {
+  var muster = started()
+  muster.fly("X", true, second(10))
+  muster.send_waiting()
+  expect muster.status_of("X") is :missing and muster.places() == "AABC-A"
+}

@@ -1,0 +1,141 @@
+// Who is doing each emergency duty.
+import ./person { Person }
+import ./plan { Duty }
+
+pub type Roster {
+  pub readonly duties: List<Duty>,
+  // The badge of whoever is doing the duty with the same index.
+  pub readonly holders: List<Text?>,
+}
+  claim @holders.size == @duties.size
+  // Nobody has two duties.
+  claim every first, holder in @holders {
+    every second, other in @holders {
+      if holder is not none and holder == other { first == second }
+    }
+  }
+
+// `lacks` has a skill for each of its duties that's vacant.
+pub data Team { name: Text, duty_count: Int, lacks: List<Text> }
+
+pub fn Roster.new(duties: [Duty]) -> Roster {
+  Roster { duties, holders: List<Text?>.filled(duties.size, none) }
+}
+
+pub fn can_do(people: Map<Text, Person>, badge: Str, duty: Duty) -> Bool {
+  people.get(badge) is some(each)
+    and each.status() is :accounted
+    and each.member.skills.has(duty.skill)
+}
+
+// Every duty that's held is held by someone who is accounted for and has its skill.
+pub spec fn Roster.is_sound(self, people: Map<Text, Person>) -> Bool {
+  every index, holder in @holders {
+    if holder is some(badge) {
+      people.get(badge) is some(each)
+        and each.status() is :accounted
+        and each.member.skills.has(@duties[index].skill)
+    }
+  }
+}
+
+pub fn Roster.duty_of(self, badge: Str) -> Size? { @holders.find_where(holder => holder == badge) }
+
+pub fn Roster.teams(self) -> List<Team> {
+  var teams = Map<Text, Team>()
+  for index, duty in @duties {
+    edit team = teams.get_or_insert(duty.team, Team { name: duty.team, duty_count: 0, lacks: [] })
+    team.duty_count += 1
+    if @holders[index] is none { team.lacks.push(duty.skill) }
+  }
+
+  teams.values()
+}
+
+// Fills as many duties as the people who are present can fill. A duty only changes hands to go back
+// to its usual holder, or to free someone for a duty that would otherwise be vacant.
+pub fn Roster.refill(edit self, people: Map<Text, Person>) {
+  claim @is_sound(people) and @duties == old @duties
+
+  for index, duty in @duties {
+    if @holders[index] is some(badge) and not can_do(people, badge, duty) { @holders[index] = none }
+  }
+
+  while @hand_one_back(people) {}
+  while @fill_one(people) {}
+}
+
+fn Roster.hand_one_back(edit self, people: Map<Text, Person>) -> Bool {
+  for index, duty in @duties {
+    if duty.usual_holder is some(badge)
+        and can_do(people, badge, duty)
+        and @duty_of(badge) is none {
+      @assign(index, badge)
+      return true
+    }
+  }
+
+  false
+}
+
+// Fills the first vacant duty that can be filled. Its stand-in may leave another, which is then
+// filled in turn, by a chain that has one move fewer.
+fn Roster.fill_one(edit self, people: Map<Text, Person>) -> Bool {
+  costs = @release_costs(people)
+  for index in 0..@duties.size {
+    if @holders[index] is not none or best_for(@duties[index], people, costs) is none { continue }
+    var vacancy: Size? = index
+    while vacancy is some(vacant) {
+      badge = best_for(@duties[vacant], people, costs) else panic("a chain ends with someone free")
+      vacancy = @duty_of(badge)
+      @assign(vacant, badge)
+    }
+
+    return true
+  }
+
+  false
+}
+
+// For each person who can be spared, the number of others who'd have to move to cover for them.
+fn Roster.release_costs(self, people: Map<Text, Person>) -> Map<Text, Int> {
+  var costs = Map<Text, Int>()
+  for badge, each in people {
+    if each.status() is :accounted { costs[badge] = 0 }
+  }
+
+  for holder in @holders {
+    if holder is some(badge) { costs.swap_remove(badge) }
+  }
+
+  // This is a breadth-first search. `costs` keeps its order as it grows, so it's the queue too.
+  var next = 0, covered = Set<Text>()
+  while next < costs.size {
+    for skill in people[costs.key_at(next)].member.skills {
+      if not covered.add(skill) { continue }
+      for index, duty in @duties {
+        if duty.skill == skill and @holders[index] is some(badge) {
+          costs[badge] = costs.value_at(next) + 1
+        }
+      }
+    }
+
+    next += 1
+  }
+
+  costs
+}
+
+// Moves as few people as it can, and then keeps back those with more skills.
+fn best_for(duty: Duty, people: Map<Text, Person>, costs: Map<Text, Int>) -> Text? {
+  claim if result is some(badge) { can_do(people, badge, duty) }
+
+  costs.keys()
+    .filter(badge => can_do(people, badge, duty))
+    .min_by(badge => (costs[badge], people[badge].member.skills.size, badge[..]))
+}
+
+fn Roster.assign(edit self, duty: Size, badge: Str) {
+  if @duty_of(badge) is some(former) { @holders[former] = none }
+  @holders[duty] = badge
+}

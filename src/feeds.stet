@@ -1,0 +1,154 @@
+// Turns the two files that grow during a drill into events.
+//
+// A line is known by what it says and not by where it is, so a file can be sorted, trimmed or
+// replaced without anything being heard twice or missed.
+import csv
+import time
+import unicode
+import ./board { CheckIn, Event, Flight }
+import ./plan { Station, find_station, to_code }
+
+// How far ahead of the board's clock a scanner's may be.
+const clock_tolerance = 60s
+
+pub table Feed | file: Str      | header: Str {
+  flights      | "flights.csv"  | "time,flight,movement,badge"
+  check_ins    | "checkins.csv" | "time,station,badge"
+}
+
+pub type Contents = text(Text) | unreadable(reason: Text)
+
+pub type Listener {
+  heard: Set<Event> = Set(),
+  // The whole lines of check-ins that were read last time, which needn't be parsed again.
+  digested: Text = "",
+  pub readonly flights_not_due: Int = 0,
+}
+
+type BadLine { reason: Text }
+
+pub fn Listener.new() -> Listener { Listener {} }
+
+// Returns whether this is the first time.
+pub fn Listener.remember(edit self, event: Event) -> Bool { @heard.add(event) }
+
+// Returns the flights, check-ins and problems that it hasn't returned before.
+pub fn Listener.news(
+  edit self,
+  flights: Contents,
+  check_ins: Contents,
+  stations: [Station],
+  now: Moment,
+) -> List<Event> {
+  var events = List<Event>()
+  if flights is :text(text) { events += @read_flights(whole_lines(text), now) }
+  if check_ins is :text(text) { events += @read_check_ins(whole_lines(text), stations, now) }
+  events.retain(event => @remember(event))
+  events
+}
+
+// Returns why part of this file can't be heard just now.
+pub fn outage(feed: Feed, contents: Contents) -> Text? {
+  match contents {
+    :unreadable(reason) => "Can't read {reason}"
+    :text(text) if text[whole_lines(text).size..].is_blank() => none
+    :text(_) => "The last line of {feed.file} is waiting for its line break"
+  }
+}
+
+fn Listener.read_flights(edit self, text: Str, now: Moment) -> List<Event> {
+  var events = List<Event>(), listed = Set<Flight>()
+  @flights_not_due = 0
+  for line in data_lines(:flights, text) {
+    flight = parse_flight(line) catch e {
+      events.push(bad_line(:flights, line, e.reason))
+      continue
+    }
+
+    listed.add(flight)
+    if flight.at <= now { events.push(:flight(flight)) } else { @flights_not_due += 1 }
+  }
+
+  // Whoever removed a line may believe that they've undone it.
+  for event in @heard {
+    if event is :flight(flight) and not listed.has(flight) {
+      events.push(
+        :problem(
+          "{flight.badge} on {flight.name} has gone from {Feed.flights.file}, but still counts. To correct it, add a later line"
+        )
+      )
+    }
+  }
+
+  events
+}
+
+fn Listener.read_check_ins(edit self, text: Str, stations: [Station], now: Moment) -> List<Event> {
+  var events = List<Event>()
+  for line in data_lines(:check_ins, text.strip_prefix(@digested) else text) {
+    scan = parse_check_in(line, stations) catch e {
+      events.push(bad_line(:check_ins, line, e.reason))
+      continue
+    }
+
+    // A scan with a wrong date mustn't turn into a fresh sighting when that date comes.
+    misdated = bad_line(:check_ins, line, "it's dated in the future")
+    is_misdated = scan.at > now + clock_tolerance or @heard.has(misdated)
+    events.push(if is_misdated { misdated } else { :check_in(scan) })
+  }
+
+  @digested = text
+  events
+}
+
+// The rest may still be being written, and badge 12 is the start of badge 123.
+fn whole_lines(text: Str) -> Str {
+  if text.find_last('\n') is some(last) { text[..last + 1] } else { "" }
+}
+
+fn data_lines(feed: Feed, text: Str) -> List<Str> {
+  text.trim_prefix("\u{feff}")
+    .lines()
+    .filter(
+      line => not line.is_blank()
+        and line.replace(" ", "").replace("\"", "").lower_ascii() != feed.header
+    )
+}
+
+fn bad_line(feed: Feed, line: Str, reason: Str) -> Event {
+  :problem("Can't use a line of {feed.file}, as {reason}: {line}")
+}
+
+fn parse_flight(line: Str) -> Flight {
+  [at, name, movement, badge] = cells(line) else fail wrong_shape(:flights)
+  is_arrival = match movement.lower_ascii() {
+    "arrived" => true
+    "departed" => false
+    else => fail BadLine { reason: "the movement isn't arrived or departed" }
+  }
+
+  Flight { at: parse_time(at), name, is_arrival, badge: parse_badge(badge) }
+}
+
+fn parse_check_in(line: Str, stations: [Station]) -> CheckIn {
+  [at, code, badge] = cells(line) else fail wrong_shape(:check_ins)
+  station = find_station(stations, to_code(code))
+    else fail BadLine { reason: "there's no such station" }
+  CheckIn { at: parse_time(at), station, badge: parse_badge(badge) }
+}
+
+fn cells(line: Str) -> List<Text> {
+  rows = csv.rows(line, ',') catch e { fail BadLine { reason: "{e.kind.message()}" } }
+  rows.flat_map(row => row.map(cell => copy unicode.trim(cell)))
+}
+
+fn wrong_shape(feed: Feed) -> BadLine { BadLine { reason: "it isn't {feed.header}" } }
+
+fn parse_time(cell: Str) -> Moment {
+  time.parse(cell) else fail BadLine { reason: "the time isn't like 2027-01-09T10:00:00Z" }
+}
+
+fn parse_badge(cell: Str) -> Text {
+  if cell.is_empty() { fail BadLine { reason: "the badge is blank" } }
+  to_code(cell)
+}

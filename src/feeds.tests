@@ -1,0 +1,82 @@
+import ./samples { sample_plan, second }
+
+fn Listener.check_ins(edit self, text: Str, now: Int = 100) -> List<Event> {
+  @news(:text(""), :text(text), sample_plan().stations, second(now))
+}
+
+fn Listener.flights(edit self, text: Str, now: Int = 100) -> List<Event> {
+  @news(:text(text), :text(""), sample_plan().stations, second(now))
+}
+
+fn scan(badge: Str, station: Size, at: Int) -> Event {
+  :check_in(CheckIn { at: second(at), station, badge })
+}
+
+fn is_problem(events: [Event], words: Str) -> Bool {
+  events is [:problem(problem)] and problem.contains(words)
+}
+
+const ann = "2027-01-09T10:00:05Z,A,1\n"
+const bo = "2027-01-09T11:00:06+01:00, b ,\"2\"\r\n"
+const arrival = "2027-01-09T10:01:00Z,H1,Arrived,5\n"
+
+test "each check-in is heard once, even if the file is rewritten" {
+  var listener = Listener.new()
+  expect listener.check_ins("\u{feff}Time, Station, Badge\n\n" + ann) == [scan("1", 0, 5)]
+  expect listener.check_ins("").is_empty()
+  expect listener.check_ins(bo + ann + bo) == [scan("2", 1, 6)]
+}
+
+test "a file gives the same check-ins wherever it's cut as it grows" {
+  text = "time,station,badge\n" + ann + bo + "2027-01-09T10:00:07Z,C,123\n"
+  cut = each(0..text.size)
+  var listener = Listener.new()
+  expect listener.check_ins(text[..cut]) + listener.check_ins(text)
+    == [scan("1", 0, 5), scan("2", 1, 6), scan("123", 2, 7)]
+}
+
+test "an unfinished line or an unreadable file is an outage" {
+  expect outage(:flights, :text(arrival)) is none and outage(:flights, :text("")) is none
+  expect outage(:flights, :text(arrival.trim()))
+    == "The last line of flights.csv is waiting for its line break"
+  expect outage(:flights, :unreadable("it")) == "Can't read it"
+}
+
+test "a line that makes no sense is a problem, once" {
+  var listener = Listener.new()
+  expect listener.check_ins("oops\n")
+    == [:problem("Can't use a line of checkins.csv, as it isn't time,station,badge: oops")]
+  expect listener.check_ins(ann + "oops\n") == [scan("1", 0, 5)]
+  expect is_problem(listener.check_ins("10:00,A,1\n"), "the time isn't like")
+  expect is_problem(listener.check_ins("2027-01-09T10:00:05Z,Z,1\n"), "no such station")
+  expect is_problem(listener.check_ins("2027-01-09T10:00:05Z,A,\n"), "the badge is blank")
+  expect is_problem(listener.check_ins("2027-01-09T10:00:05Z,A,\"1\n"), "quote")
+  expect is_problem(listener.flights("2027-01-09T10:00:05Z,H1,hovered,1\n"), "the movement")
+}
+
+test "a check-in from the future never counts" {
+  var listener = Listener.new()
+  expect is_problem(listener.check_ins(ann, now: -56), "dated in the future")
+  expect listener.check_ins(bo + ann, now: -54) == [scan("2", 1, 6)]
+}
+
+test "a flight waits for its time" {
+  var listener = Listener.new()
+  expect listener.flights(arrival, now: 59).is_empty() and listener.flights_not_due == 1
+  expect listener.flights(arrival, now: 60)
+    == [:flight(Flight { at: second(60), name: "H1", is_arrival: true, badge: "5" })]
+  expect listener.flights_not_due == 0 and listener.flights(arrival).is_empty()
+}
+
+test "removing a flight that has counted is a problem" {
+  var listener = Listener.new()
+  _ = listener.flights(arrival)
+  expect is_problem(listener.flights(""), "5 on H1 has gone from flights.csv")
+}
+
+test "a damaged line is never passed over in silence" (position: u8, replacement: Char) {
+  cut = Int(position) % (ann.size - 1)
+  damaged = "{ann[..cut]}{replacement}{ann[cut + 1..]}"
+  var listener = Listener.new()
+  expect not listener.check_ins(damaged).is_empty()
+}

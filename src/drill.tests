@@ -1,0 +1,105 @@
+import time
+import ./samples { sample_files, second }
+
+fn started() -> Drill {
+  Drill.resume(Journal { alarm: second(0), plan: sample_files() })
+}
+
+fn files(check_ins: Str, flights: Str = "") -> Files {
+  Files { flights: :text(flights), check_ins: :text(check_ins), plan: sample_files() }
+}
+
+fn restarted(drill: Drill) -> Drill {
+  Drill.resume(json.decode<Journal>(json.encode(drill.journal)))
+}
+
+test "only news adds to the journal" {
+  var drill = started()
+  for time in 0..5 {
+    drill.hear(files("2027-01-09T10:00:00Z,C,4\n"), second(time))
+  }
+
+  expect drill.journal.steps.size == 1
+  expect drill.timeline.map(entry => entry.text)
+    == ["The alarm sounded", "Di (4) checked in at C Aft"]
+}
+
+test "a dismissed problem doesn't come back after a restart" {
+  var drill = started()
+  drill.hear(files("smudge\n"), second(1))
+  drill.decide(:dismiss(drill.board.problems[0]), second(2))
+  drill = restarted(drill)
+  drill.hear(files("smudge\n"), second(3))
+  expect drill.board.problems.is_empty()
+}
+
+test "an outage lasts as long as its cause" {
+  var drill = started()
+  drill.hear(Files { ..files(""), flights: :unreadable("flights.csv") }, second(1))
+  expect drill.board.outages == ["Can't read flights.csv"]
+  drill.hear(files(""), second(2))
+  expect drill.board.outages.is_empty()
+}
+
+test "editing the plan during a drill raises a problem" {
+  var drill = started(), edited = sample_files()
+  edited.crew += "6,Flo,A,yes,\n"
+  drill.hear(Files { ..files(""), plan: edited }, second(1))
+  expect drill.board.problems.size == 1 and not drill.board.muster.people.has("6")
+}
+
+test "a journal that names a station that doesn't exist is refused" {
+  steps: List<Step> = [Step { at: second(1), events: [:order(:close(3))] }]
+  expect Drill.resume(Journal {
+    alarm: second(0),
+    plan: sample_files(),
+    steps,
+  }) fails DamagedJournal {}
+}
+
+type Badge = Int where 1 <= it <= 6
+type Stop = Int where 0 <= it <= 2
+type Offset = Int where -80 <= it <= 80
+
+type Action =
+  | scan(Badge, Stop, Offset)
+  | fly(Badge, Bool, Offset)
+  | garble(Text)
+  | empty_the_files
+  | close(Stop)
+  | confirm(Badge, Stop)
+  | discount(Badge)
+
+test "a board that's restarted after every step ends up like one that isn't" (
+  actions: List<Action>,
+) {
+  var steady = started(), shaky = started(), check_ins = "", flights = ""
+  for index, action in actions.first_items(30) {
+    now = second(index * 7)
+    var order: Order? = none
+    match action {
+      :scan(badge, station, offset) => {
+        check_ins += "{time.format(now + 1s * offset)},{["A", "B", "C"][station]},{badge}\n"
+      }
+      :fly(badge, is_arrival, offset) => {
+        movement = if is_arrival { "arrived" } else { "departed" }
+        flights += "{time.format(now + 1s * offset)},H1,{movement},{badge}\n"
+      }
+      :garble(text) => check_ins += text
+      :empty_the_files => (check_ins, flights) = ("", "")
+      :close(station) => order = :close(station)
+      :confirm(badge, station) => order = :confirm("{badge}", station)
+      :discount(badge) => order = :discount("{badge}")
+    }
+
+    steady.hear(files(check_ins, flights), now)
+    shaky.hear(files(check_ins, flights), now)
+    if order is some(given) {
+      steady.decide(given, now)
+      shaky.decide(given, now)
+    }
+
+    shaky = restarted(shaky)
+    expect shaky.timeline == steady.timeline and shaky.board == steady.board
+  }
+}

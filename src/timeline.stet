@@ -1,0 +1,118 @@
+// Tells the story of a drill. It compares the board before and after each step, so the rules don't
+// have to report on themselves.
+import ./board { Board, Event, Order }
+import ./muster { Muster }
+import ./wording { counts, drill_time, duty_name, station_name, whereabouts, who }
+
+pub type Tone = routine | decision | trouble | good_news
+
+// `at` is when the board learned of it.
+pub data Entry { at: Moment, tone: Tone, text: Text }
+
+type Line = (Tone, Text)
+
+// When the board opens, everyone is missing, so it only tells of those who aren't where they should
+// be.
+pub fn narrate(
+  before: Board,
+  events: [Event],
+  after: Board,
+  now: Moment,
+  is_opening: Bool = false,
+) -> List<Entry> {
+  var lines = events.flat_map(event => tell_event(before, event, after.muster, now))
+  for badge, _ in after.muster.people {
+    if tell_person(before.muster, after.muster, badge, is_opening) is some(line) {
+      lines.push(line)
+    }
+  }
+
+  for duty in 0..after.roster.duties.size {
+    if tell_duty(before, after, duty) is some(line) { lines.push(line) }
+  }
+
+  if after.is_all_clear() != (before.is_all_clear() and not is_opening) {
+    lines.push(
+      if after.is_all_clear() {
+        (:good_news, "ALL CLEAR. {counts(after.muster.tally())}")
+      } else {
+        (:trouble, "The all clear is withdrawn")
+      }
+    )
+  }
+
+  lines.map(((tone, text)) => Entry { at: now, tone, text })
+}
+
+fn tell_event(before: Board, event: Event, muster: Muster, now: Moment) -> List<Line> {
+  match event {
+    :flight(flight) => {
+      movement = if flight.is_arrival { "arrived" } else { "left" }
+      [
+        (
+          :routine,
+          "{who(muster, flight.badge)} {movement} on {flight.name}{when(muster, flight.at, now)}",
+        ),
+      ]
+    }
+    :check_in(scan) => {
+      is_stale = scan.at < muster.people[scan.badge].counts_from
+      remark = if is_stale { ", too early to count" } else { "" }
+      where = "{station_name(muster, scan.station)}{when(muster, scan.at, now)}"
+      [(:routine, "{who(muster, scan.badge)} checked in at {where}{remark}")]
+    }
+    :order(order) => [(:decision, tell_order(order, muster))]
+    :problem(problem) => [(:trouble, problem)]
+    :outages([]) => [(:good_news, "Both files can be heard again")]
+    :outages(outages) =>
+      outages.filter(outage => not before.outages.has(outage)).map(outage => (Tone.trouble, outage))
+  }
+}
+
+// Gives an event's own time, if that isn't about when it was heard.
+fn when(muster: Muster, at: Moment, now: Moment) -> Text {
+  if now - 2s <= at <= now + 2s { "" } else { " ({drill_time(muster, at)})" }
+}
+
+fn tell_order(order: Order, muster: Muster) -> Text {
+  match order {
+    :close(station) => "Closed {station_name(muster, station)}"
+    :reopen(station) => "Reopened {station_name(muster, station)}"
+    :confirm(badge, station) => "Confirmed {who(muster, badge)} at {station_name(muster, station)}"
+    :discount(badge) => "Threw out the check-ins of {who(muster, badge)}"
+    :dismiss(problem) => "Dismissed: {problem}"
+  }
+}
+
+fn tell_person(before: Muster, after: Muster, badge: Str, is_opening: Bool) -> Line? {
+  known = after.people[badge]
+  earlier = before.people.get(badge)
+  was = earlier.map(each => each.status()) else :ashore
+  match known.status() {
+    :ashore => none
+    :accounted if was is :accounted | :missing => none  // Their check-in says it all.
+    :accounted => (:good_news, "{who(after, badge)} is accounted for {whereabouts(after, badge)}")
+    :disputed | :stray if known.status() == was => none
+    :disputed | :stray => {
+      (:trouble, "{who(after, badge)} is {known.status().label}: {whereabouts(after, badge)}")
+    }
+    :missing => {
+      is_expected = if is_opening {
+        known.place is some(station) and known.member.home == station and known.last_seen is none
+      } else {
+        was is :missing and earlier?.place == known.place and earlier?.last_seen == known.last_seen
+      }
+
+      if is_expected { return none }
+      (:trouble, "{who(after, badge)} is missing: {whereabouts(after, badge)}")
+    }
+  }
+}
+
+fn tell_duty(before: Board, after: Board, index: Size) -> Line? {
+  if after.roster.holders[index] == before.roster.holders[index] { return none }
+  duty = after.roster.duties[index]
+  badge = after.roster.holders[index] else return (:trouble, "{duty.team} now lacks {duty.skill}")
+  action = if duty.usual_holder == badge { "takes up" } else { "stands in for" }
+  (:routine, "{who(after.muster, badge)} {action} {duty_name(duty)}")
+}

@@ -1,0 +1,47 @@
+// Phrases that the screen, the timeline and the review share.
+import ./muster { Muster, Tally }
+import ./person { Sighting }
+import ./plan { Duty }
+
+// The time since the alarm, such as +02:14.
+pub fn drill_time(muster: Muster, at: Moment) -> Text {
+  seconds = (at - muster.alarm).seconds()
+  sign = if seconds < 0 { "-" } else { "+" }
+  "{sign}{(seconds.abs() / 60).zero_pad(2)}:{(seconds.abs() % 60).zero_pad(2)}"
+}
+
+// Two people can share a name, so the badge always goes with it.
+pub fn who(muster: Muster, badge: Str) -> Text { "{muster.people[badge].member.name} ({badge})" }
+
+pub fn station_name(muster: Muster, station: Size) -> Text {
+  "{muster.stations[station].code} {muster.stations[station].name}"
+}
+
+pub fn duty_name(duty: Duty) -> Text { "{duty.team}: {duty.skill}" }
+
+pub fn counts(tally: Tally) -> Text {
+  "{tally.aboard} aboard: {tally.accounted} accounted for, {tally.missing} missing, {tally.disputed} disputed"
+}
+
+// Where someone is, or what's known that would help to find them.
+pub fn whereabouts(muster: Muster, badge: Str) -> Text {
+  known = muster.people[badge]
+  if known.is_aboard and known.clash() is some((first, second)) {
+    return "seen at {seen(muster, first)} and {seen(muster, second)}"
+  }
+
+  place: Text = match known.place {
+    some(station) if known.is_at_place => "at {station_name(muster, station)}"
+    some(station) if known.member.home == station => "due at {station_name(muster, station)}"
+    some(station) => "sent to {station_name(muster, station)}"
+    none => if known.is_aboard { "NO ROOM anywhere" } else { "" }
+  }
+
+  last = known.last_seen else return place
+  if known.is_at_place { return "{place} {drill_time(muster, last.at)}" }
+  "{place}{if place.is_empty() { "" } else { ", " }}seen at {seen(muster, last)}"
+}
+
+fn seen(muster: Muster, sighting: Sighting) -> Text {
+  "{muster.stations[sighting.station].code} {drill_time(muster, sighting.at)}"
+}

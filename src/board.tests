@@ -1,4 +1,3 @@
-import ./person { Status }
 import ./samples { sample_plan, second }
 
 fn scan(badge: Str, station: Size, time: Int) -> Event {

@@ -1,4 +1,5 @@
 // Phrases that the screen, the timeline and the review share.
+import ./board { Board }
 import ./muster { Muster, Tally }
 import ./person { Sighting }
 import ./plan { Duty }
@@ -44,4 +45,16 @@ pub fn whereabouts(muster: Muster, badge: Str) -> Text {
 
 fn seen(muster: Muster, sighting: Sighting) -> Text {
   "{muster.stations[sighting.station].code} {drill_time(muster, sighting.at)}"
+}
+
+// Says whether everyone is accounted for, and if not, why a head count would mislead.
+pub fn verdict(board: Board) -> Text {
+  if board.is_all_clear() { return "ALL CLEAR: everyone is accounted for by name" }
+  tally = board.muster.tally()
+  if tally.accounted == tally.aboard { return "NOT CLEAR: questions are still open" }
+  if tally.heads == tally.aboard {
+    return "NOT CLEAR: the head count of {tally.heads} matches, but not every name is accounted for"
+  }
+
+  "NOT CLEAR: {tally.aboard - tally.accounted} still to account for, head count {tally.heads}"
 }

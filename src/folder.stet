@@ -1,0 +1,73 @@
+// A drill's folder, and all the reading and saving in it.
+import io
+import json
+import ./drill { Drill, Files, Journal }
+import ./feeds { Contents, Feed }
+import ./plan { PlanError, PlanFiles, crew_file, duties_file, stations_file }
+
+const journal_file = "journal.json"
+const lock_file = "board.lock"
+
+pub data Failure { message: Text }
+
+// Two boards on one folder would overwrite each other's journal.
+pub fn lock(folder: Path) -> io.Lock {
+  io.lock("{folder}/{lock_file}", wait: 0s) catch e {
+    if e.reason is :busy {
+      fail Failure { message: "another board is running in that folder" }
+    }
+
+    fail Failure { message: e.unquoted() }
+  }
+}
+
+// Returns the folder's journal, if its drill has already begun.
+pub fn read_journal(folder: Path) -> Journal? {
+  bytes = io.read("{folder}/{journal_file}") catch e {
+    if e.reason is :missing { return none }
+    fail Failure { message: e.unquoted() }
+  }
+
+  json.decode<Journal>(bytes) catch e { fail Failure { message: "{journal_file} is damaged: {e}" } }
+}
+
+pub fn new_journal(folder: Path, alarm: Moment) -> Journal {
+  Journal { alarm, plan: read_plan(folder) } catch e { fail Failure { message: e.unquoted() } }
+}
+
+pub fn resume(journal: Journal) -> Drill {
+  Drill.resume(journal) catch e {
+    fail Failure {
+      message: match e {
+        PlanError(mistake) => "{mistake.file}, line {mistake.line}: {mistake.problem}"
+        drill.DamagedJournal(_) => "{journal_file} is damaged: it names an unknown station"
+      },
+    }
+  }
+}
+
+pub fn save_journal(folder: Path, journal: Journal) {
+  io.save("{folder}/{journal_file}", json.encode(journal))
+}
+
+pub fn read_files(folder: Path) -> Files {
+  Files {
+    flights: read_feed(folder, :flights),
+    check_ins: read_feed(folder, :check_ins),
+    plan: some(read_plan(folder)) catch _ { none },
+  }
+}
+
+fn read_plan(folder: Path) -> PlanFiles {
+  PlanFiles {
+    stations: io.read_text("{folder}/{stations_file}"),
+    crew: io.read_text("{folder}/{crew_file}"),
+    duties: io.read_text("{folder}/{duties_file}"),
+  }
+}
+
+// One line that isn't UTF-8 mustn't silence the rest.
+fn read_feed(folder: Path, feed: Feed) -> Contents {
+  bytes = io.read("{folder}/{feed.file}") catch e { return :unreadable(e.unquoted()) }
+  :text(bytes.utf8_lossy())
+}

@@ -1,12 +1,21 @@
 // The state of the interface. There are no ports here, so the caller says what time it is.
-import ./board { Board }
+import ./board { Board, Order }
 import ./drill { Drill }
+import ./wording { station_name }
 
 // Something that stands in the way of the all clear.
 pub type Item = person(badge: Text) | problem(Text)
 
+// A ruling holds its own item, so news that comes while it's open can't turn it on someone else.
+pub type Menu = stations | ruling(Item)
+
+pub data Choice { label: Text, order: Order }
+
 pub data App {
   drill: Drill,
+  menu: Menu? = none,
+  // Row 0 cancels, so that Enter pressed twice decides nothing. Row n is choice n - 1.
+  menu_row: Size = 0,
   // The list changes under the cursor, so the cursor follows its item. The row is for when that
   // item has gone.
   selected: Item? = none,
@@ -37,4 +46,39 @@ pub fn App.cursor(self, items: [Item]) -> Size {
 
 pub fn App.select(edit self, items: [Item], row: Size) {
   (@selected, @selected_row) = (items.get(row), row)
+}
+
+pub fn App.open_menu(edit self, take menu: Menu) { (@menu, @menu_row) = (menu, 0) }
+
+pub fn App.choose(edit self, row: Size, now: Moment) {
+  menu = @menu.take() else return
+  if row > 0 {
+    @drill.decide(choices(@drill.board, menu)[row - 1].order, now)
+  }
+}
+
+// A station has the same number in every menu, and the choices don't move while one is open.
+pub fn choices(board: Board, menu: Menu) -> List<Choice> {
+  muster = board.muster
+  match menu {
+    :stations => List.filled_by(muster.stations.size, station => {
+      if muster.closed.has(station) {
+        Choice { label: "Reopen {station_name(muster, station)}", order: :reopen(station) }
+      } else {
+        Choice { label: "Close {station_name(muster, station)}", order: :close(station) }
+      }
+    })
+    :ruling(:problem(problem)) => [
+      Choice { label: "Dismiss: it's dealt with", order: :dismiss(problem) },
+    ]
+    :ruling(:person(badge)) => {
+      confirmations = List.filled_by(muster.stations.size, station => Choice {
+        label: "Seen in person at {station_name(muster, station)}",
+        order: :confirm(badge, station),
+      })
+
+      confirmations
+        + [Choice { label: "Not seen: throw out their check-ins", order: :discount(badge) }]
+    }
+  }
 }

@@ -116,7 +116,7 @@ fn data_lines(feed: Feed, text: Str) -> List<Str> {
 }
 
 fn bad_line(feed: Feed, line: Str, reason: Str) -> Event {
-  :problem("Can't use a line of {feed.file}, as {reason}: {line}")
+  :problem("{feed.file}: {reason}, so this line was skipped: {line}")
 }
 
 fn parse_flight(line: Str) -> Flight {

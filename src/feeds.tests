@@ -45,7 +45,7 @@ test "an unfinished line or an unreadable file is an outage" {
 test "a line that makes no sense is a problem, once" {
   var listener = Listener.new()
   expect listener.check_ins("oops\n")
-    == [:problem("Can't use a line of checkins.csv, as it isn't time,station,badge: oops")]
+    == [:problem("checkins.csv: it isn't time,station,badge, so this line was skipped: oops")]
   expect listener.check_ins(ann + "oops\n") == [scan("1", 0, 5)]
   expect is_problem(listener.check_ins("10:00,A,1\n"), "the time isn't like")
   expect is_problem(listener.check_ins("2027-01-09T10:00:05Z,Z,1\n"), "no such station")

@@ -99,3 +99,25 @@ test "a full disk is reported, and the save is tried again" with scenarios {
     expect scenarios.holds(read_file("drill/journal.json"), "check_in")
   })
 }
+
+test "after a kill, a signal or Ctrl-C, the drill carries on where it was" with scenarios {
+  stop = each(0..3)
+  with_sample_drill(() => {
+    first = start_board()
+    scan(["B,3"])
+    first.type_text("c1")
+    expect shows(first, "CLOSED") and shows(first, "1 accounted for")
+    if stop == 2 {
+      first.type_text("\x03")
+    } else {
+      first.signal(if stop == 0 { :kill } else { :term })
+    }
+
+    expect first.wait_for_exit(10s) == [137, 143, 130][stop]
+
+    scenarios.wait(10m)
+    scan(["C,4"], age: 5m)
+    second = start_board()
+    expect shows(second, "+10:0") and shows(second, "CLOSED") and shows(second, "2 accounted for")
+  })
+}

@@ -1,12 +1,12 @@
 // What the screen shows, and what each key does.
 import extra/term_ui as ui
 import extra/tui { Run, Style }
-import ./app { App, Item, outstanding }
+import ./app { App, Item, Menu, choices, outstanding }
 import ./board { Board }
 import ./muster { Muster }
 import ./person { Status }
 import ./roster { Roster }
-import ./wording { counts, drill_time, station_name, verdict, whereabouts }
+import ./wording { counts, drill_time, station_name, verdict, whereabouts, who }
 
 const good = Style { color: :green }
 const warning = Style { color: :yellow }
@@ -36,8 +36,10 @@ pub fn show(edit app: App, now: Moment) {
   })
 
   outstanding_panel(edit app)
+  if ui.is_pressed(:char('c'), help: "close/reopen") { app.open_menu(:stations) }
   if ui.is_pressed(:char('q'), help: "quit") { ui.quit() }
   ui.key_help()
+  if app.menu is some(menu) { menu_dialog(edit app, menu, now) }
 }
 
 fn heading(app: App, now: Moment) {
@@ -113,6 +115,7 @@ fn item_list(edit app: App, items: [Item]) {
   })
 
   app.select(items, row)
+  if ui.is_pressed(:enter, help: "settle") { app.open_menu(:ruling(items[row])) }
 }
 
 fn item_cell(board: Board, item: Item, column: Size) {
@@ -132,4 +135,40 @@ fn item_cell(board: Board, item: Item, column: Size) {
       }
     }
   }
+}
+
+fn menu_dialog(edit app: App, menu: Menu, now: Moment) {
+  muster = app.drill.board.muster
+  (title, detail): (Text, Text) = match menu {
+    :stations => ("Stations", "Closing a station sends its people to others that have room.")
+    :ruling(:problem(problem)) => ("Query", problem)
+    :ruling(:person(badge)) => {
+      (
+        who(muster, badge),
+        "Now {muster.people[badge].status().label}. {whereabouts(muster, badge)}",
+      )
+    }
+  }
+
+  labels = [Text("Cancel")] + choices(app.drill.board, menu).map(choice => choice.label)
+  ui.dialog("menu", title, width: :fixed(64), gap: 1, () => {
+    ui.text(detail)
+    app.menu_row = ui.list(
+      "choices",
+      labels.size,
+      app.menu_row,
+      height: :fixed(min(labels.size, 10)),
+      row => {
+        ui.label("{if row <= 9 { "{row}" } else { " " }}  {labels[row]}")
+      },
+    )
+
+    if ui.is_pressed(:enter, help: "choose") { app.choose(app.menu_row, now) }
+    if ui.is_pressed(:escape, help: "cancel") { app.choose(0, now) }
+    for row, digit in "0123456789".char_list().first_items(labels.size) {
+      if ui.is_pressed(:char(digit)) { app.choose(row, now) }
+    }
+
+    ui.key_help()
+  })
 }

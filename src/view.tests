@@ -62,3 +62,52 @@ test "the cursor stays on its person as the list shrinks" {
   _ = desk.scan(["A,1"])
   expect ui.highlighted_text(desk.frame()).contains("Cy")
 }
+
+test "c closes a station and redirects its people, and reopens it" {
+  var desk = Desk.new()
+  expect desk.press("c").contains("1 Close A Forward")
+  screen = desk.press("1")
+  expect screen.contains("A Forward CLOSED") and screen.contains("B Galley 0/2 in FULL")
+  expect screen.contains("Ann sent to B Galley") and screen.contains("Bo sent to C Aft")
+  expect desk.press("c").contains("1 Reopen A Forward")
+  expect desk.press(down + "\r").contains("A Forward 0/0 in 3 free")
+}
+
+test "a double appearance comes first, and Enter settles it" {
+  var desk = Desk.new()
+  expect desk.scan(["A,4", "C,4"]).contains("disputed 4 Di seen at A +01:00 and C +01:00")
+  expect desk.press("\x1b[H\r").contains("Di (4)")
+  expect desk.press("3").contains("1 accounted for, 3 missing, 0 disputed")
+}
+
+test "a stray's check-in can be thrown out, and a query dismissed" {
+  var desk = Desk.new()
+  expect desk.scan(["A,1", "A,2", "B,3", "C,4", "B,5", "Z,1"]).contains("questions are still open")
+  expect desk.press("\x1b[H\r").contains("no such station")
+  expect desk.press("1\r4").contains("ALL CLEAR")
+}
+
+test "Enter twice, Escape and a key that isn't on the menu decide nothing" {
+  var desk = Desk.new()
+  _ = desk.press(each("\r\r", "c\r", "\r\x1b", "c90"))
+  expect desk.app.menu is none and desk.app.drill.journal.steps.size == 1
+}
+
+test "a ruling is about the person that it was opened for, whatever is heard meanwhile" {
+  var desk = Desk.new()
+  _ = desk.press("\r")
+  _ = desk.scan(["A,1", "A,4", "C,4"])
+  _ = desk.press("1")
+  expect desk.app.drill.journal.steps.last()?.events == [:order(:confirm("1", 0))]
+}
+
+test "any keys can be pressed, on a screen of any size" (presses: List<u8>, size: (u8, u8)) {
+  var desk = Desk.new()
+  desk.session.resize((size.0 % 100, size.1 % 40))
+  _ = desk.scan(["A,1", "A,4", "C,4", "B,X", "Z,1"])
+  for press in presses.first_items(30) {
+    events = desk.session.active_events()
+    desk.session.send_event(events[press % events.size])
+    _ = desk.frame()
+  }
+}

@@ -3,7 +3,7 @@ import ./board { Board, Order }
 import ./drill { Drill }
 import ./wording { station_name }
 
-// Something that stands in the way of the all clear.
+// A row of a list, on which there can be a ruling.
 pub type Item = person(badge: Text) | problem(Text)
 
 // A ruling holds its own item, so news that comes while it's open can't turn it on someone else.
@@ -11,8 +11,16 @@ pub type Menu = stations | ruling(Item)
 
 pub data Choice { label: Text, order: Order }
 
+pub table Page | key: Char | title: Str {
+  overview     | '1'       | "Board"
+  everyone     | '2'       | "Everyone"
+  duties       | '3'       | "Duties"
+  timeline     | '4'       | "Timeline"
+}
+
 pub data App {
   drill: Drill,
+  page: Page = :overview,
   menu: Menu? = none,
   // Row 0 cancels, so that Enter pressed twice decides nothing. Row n is choice n - 1.
   menu_row: Size = 0,
@@ -23,7 +31,8 @@ pub data App {
   save_failure: Text? = none,
 }
 
-// Questions come first, since they need a decision. Then come those with nowhere to go.
+// What stands in the way of the all clear. Questions come first, since they need a decision. Then
+// come those with nowhere to go.
 pub fn outstanding(board: Board) -> List<Item> {
   var ranked = board.problems.map(problem => (0, Item.problem(problem)))
   for badge, known in board.muster.people {
@@ -39,6 +48,13 @@ pub fn outstanding(board: Board) -> List<Item> {
 
   ranked.sorted_by(((rank, _)) => rank).map(((_, item)) => item)
 }
+
+pub fn everyone(board: Board) -> List<Item> {
+  people = board.muster.people
+  people.keys().sorted_by(badge => people[badge].member.name[..]).map(badge => Item.person(badge))
+}
+
+pub fn App.turn_to(edit self, page: Page) { (@page, @selected, @selected_row) = (page, none, 0) }
 
 pub fn App.cursor(self, items: [Item]) -> Size {
   items.find_where(item => @selected == item) else @selected_row

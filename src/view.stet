@@ -1,17 +1,22 @@
 // What the screen shows, and what each key does.
 import extra/term_ui as ui
 import extra/tui { Run, Style }
-import ./app { App, Item, Menu, choices, outstanding }
+import ./app { App, Item, Menu, Page, choices, everyone, outstanding }
 import ./board { Board }
 import ./muster { Muster }
 import ./person { Status }
 import ./roster { Roster }
-import ./wording { counts, drill_time, station_name, verdict, whereabouts, who }
+import ./timeline { Entry, Tone }
+import ./wording {
+  counts, drill_time, duty_holder, duty_name, station_name, verdict, whereabouts, who,
+}
 
 const good = Style { color: :green }
 const warning = Style { color: :yellow }
 const bad = Style { color: :red, bold: true }
 const muted = Style { dim: true }
+
+const latest_entries = 3
 
 const people_columns = [
   ui.TableColumn { title: "State", width: :fit },
@@ -27,18 +32,31 @@ table status_style(status: Status) -> Style {
   :ashore             => muted
 }
 
+table tone_style(tone: Tone) -> Style {
+  :routine   => Style {}
+  :decision  => Style { color: :cyan }
+  :trouble   => warning
+  :good_news => good
+}
+
 // This runs again after every key or timer, so it only changes the drill inside a handler.
 pub fn show(edit app: App, now: Moment) {
   heading(app, now)
-  ui.row(height: :at_most(8), () => {
-    station_panel(app.drill.board.muster)
-    team_panel(app.drill.board.roster)
-  })
+  match app.page {
+    :overview => overview_page(edit app)
+    :everyone =>
+      ui.panel("Everyone", padding: (1, 0), () => item_list(edit app, everyone(app.drill.board)))
+    :duties => duties_page(app.drill.board)
+    :timeline => timeline_page(app)
+  }
 
-  outstanding_panel(edit app)
+  for page in Page.all {
+    if ui.is_pressed(:char(page.key)) { app.turn_to(page) }
+  }
+
   if ui.is_pressed(:char('c'), help: "close/reopen") { app.open_menu(:stations) }
   if ui.is_pressed(:char('q'), help: "quit") { ui.quit() }
-  ui.key_help()
+  footer(app.page)
   if app.menu is some(menu) { menu_dialog(edit app, menu, now) }
 }
 
@@ -62,6 +80,60 @@ fn heading(app: App, now: Moment) {
       style: muted,
     )
   }
+}
+
+fn footer(current: Page) {
+  ui.row(gap: 2, () => {
+    for page in Page.all {
+      style = if page == current { Style { color: :cyan, bold: true } } else { muted }
+      ui.label("{page.key} {page.title}", style: style)
+    }
+  })
+
+  ui.key_help()
+}
+
+fn overview_page(edit app: App) {
+  ui.row(height: :at_most(8), () => {
+    station_panel(app.drill.board.muster)
+    team_panel(app.drill.board.roster)
+  })
+
+  outstanding_panel(edit app)
+  ui.column(height: :fixed(latest_entries), padding: (2, 0), () => {
+    for entry in app.drill.timeline.last_items(latest_entries) {
+      entry_row(app.drill.board.muster, entry, wraps: false)
+    }
+  })
+}
+
+fn duties_page(board: Board) {
+  ui.panel("Duties", padding: (1, 0), () => {
+    ui.scroll_list("duties", board.roster.duties.size, index => ui.row(gap: 1, () => {
+      ui.label(duty_name(board.roster.duties[index]), width: :percent(35))
+      style = if board.roster.holders[index] is none { bad } else { Style {} }
+      ui.label(duty_holder(board, index), style: style, width: :fill)
+    }))
+  })
+}
+
+fn timeline_page(app: App) {
+  ui.panel("Timeline", padding: (1, 0), () => {
+    ui.scroll_list("timeline", app.drill.timeline.size, follows_end: true, index => {
+      entry_row(app.drill.board.muster, app.drill.timeline[index], wraps: true)
+    })
+  })
+}
+
+fn entry_row(muster: Muster, entry: Entry, wraps: Bool) {
+  ui.row(gap: 1, () => {
+    ui.label(drill_time(muster, entry.at), style: muted)
+    ui.styled_text(
+      [Run { text: entry.text, style: tone_style(entry.tone) }],
+      wraps: wraps,
+      width: :fill,
+    )
+  })
 }
 
 fn station_panel(muster: Muster) {

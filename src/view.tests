@@ -111,3 +111,20 @@ test "any keys can be pressed, on a screen of any size" (presses: List<u8>, size
     _ = desk.frame()
   }
 }
+
+test "the other pages list everyone, the duties and the timeline" {
+  var desk = Desk.new()
+  expect desk.scan(["A,2"]).contains("+01:00 Bo (2) checked in at A Forward")
+
+  people = desk.press("2")
+  expect people.contains("accounted for 2 Bo at A Forward") and people.contains("ashore 5 Ed")
+  duties = desk.press("3")
+  expect duties.contains("Fire: fire Bo (2), standing in") and duties.contains("medic VACANT")
+  expect desk.press("4").contains("+00:00 The alarm sounded")
+}
+
+test "a mistaken confirmation can be taken back from the list of everyone" {
+  var desk = Desk.new()
+  expect desk.press("\r1").contains("1 accounted for")
+  expect desk.press("2\r4").contains("0 accounted for")
+}

@@ -20,6 +20,12 @@ pub fn station_name(muster: Muster, station: Size) -> Text {
 
 pub fn duty_name(duty: Duty) -> Text { "{duty.team}: {duty.skill}" }
 
+pub fn duty_holder(board: Board, index: Size) -> Text {
+  usual = board.roster.duties[index].usual_holder
+  badge = board.roster.holders[index] else return "VACANT: nobody qualified is present and free"
+  "{who(board.muster, badge)}{if usual == badge { "" } else { ", standing in" }}"
+}
+
 pub fn counts(tally: Tally) -> Text {
   "{tally.aboard} aboard: {tally.accounted} accounted for, {tally.missing} missing, {tally.disputed} disputed"
 }

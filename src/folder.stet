@@ -4,8 +4,10 @@ import json
 import ./drill { Drill, Files, Journal }
 import ./feeds { Contents, Feed }
 import ./plan { PlanError, PlanFiles, crew_file, duties_file, stations_file }
+import ./review
 
 const journal_file = "journal.json"
+pub const review_file = "timeline.txt"
 const lock_file = "board.lock"
 
 pub data Failure { message: Text }
@@ -46,8 +48,10 @@ pub fn resume(journal: Journal) -> Drill {
   }
 }
 
-pub fn save_journal(folder: Path, journal: Journal) {
-  io.save("{folder}/{journal_file}", json.encode(journal))
+// The journal goes first, since the review can be made again from it.
+pub fn save(folder: Path, current: Drill) {
+  io.save("{folder}/{journal_file}", json.encode(current.journal))
+  io.save("{folder}/{review_file}", review.text(current))
 }
 
 pub fn read_files(folder: Path) -> Files {

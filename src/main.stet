@@ -10,7 +10,9 @@ import time
 import extra/term_ui as ui
 import ./app { App }
 import ./folder { Failure }
+import ./review
 import ./view
+import ./wording
 
 // Shows who is accounted for during an offshore emergency drill.
 data Options { command: Command }
@@ -30,8 +32,9 @@ const poll_interval = 250ms
 // How long the program has to finish after a signal such as SIGTERM.
 const time_to_stop = 5s
 
-// `saved_steps` is how many of the journal's steps are on the disk.
-type State { app: App, saved_steps: Size }
+// `saved_steps` is the journal's length at this run's last save. A resumed drill is saved again, in
+// case it was stopped between its journal and its review.
+type State { app: App, saved_steps: Size = 0 }
 
 // Check-ins are stamped in whole seconds. If the board's times were finer, one that was made just
 // after the alarm or a ruling could seem to come before it.
@@ -49,14 +52,14 @@ fn open(path: Path, alarm: Moment?) -> State {
   journal = saved else folder.new_journal(path, alarm else now())
   var drill = folder.resume(journal)
   drill.hear(folder.read_files(path), now())
-  State { app: App { drill }, saved_steps: journal.steps.size }
+  State { app: App { drill } }
 }
 
 fn save_changes(path: Path, edit state: State) {
-  journal = state.app.drill.journal
-  if journal.steps.size == state.saved_steps { return }
-  folder.save_journal(path, journal)
-  state.saved_steps = journal.steps.size
+  steps = state.app.drill.journal.steps.size
+  if steps == state.saved_steps { return }
+  folder.save(path, state.app.drill)
+  state.saved_steps = steps
 }
 
 // The drill won't wait for a full disk, so it goes on after a failure, and the save is tried again.
@@ -81,7 +84,13 @@ fn run_board(path: Path, alarm: Moment?) -> u8 {
   // If a signal stopped the program, it exits by that signal once main has returned.
   if received is some(signal) { Signals.exit_with_signal(signal) }
 
-  save_changes(path, edit state) catch e { fail Failure { message: "not saved: {e.unquoted()}" } }
+  save_changes(path, edit state) catch e {
+    Console.print(review.text(state.app.drill))
+    fail Failure { message: "can't save the timeline, so it's printed above: {e.unquoted()}" }
+  }
+
+  Console.print(wording.verdict(state.app.drill.board))
+  Console.print("The timeline is in {folder.review_file}, in the drill's folder.")
   match ending {
     :quit => 0
     :interrupted => 130  // as a shell reports Ctrl-C

@@ -121,3 +121,41 @@ test "after a kill, a signal or Ctrl-C, the drill carries on where it was" with 
     expect shows(second, "+10:0") and shows(second, "CLOSED") and shows(second, "2 accounted for")
   })
 }
+
+test "a decision just before a quit or a signal is on the saved timeline" with scenarios {
+  is_signal = each(false, true)
+  with_sample_drill(() => {
+    board = start_board()
+    board.type_text("c1")
+    scenarios.wait(10ms)
+    if is_signal { board.signal(:term) } else { board.type_text("q") }
+    expect board.wait_for_exit(10s) == if is_signal { 143 } else { 0 }
+    expect scenarios.holds(read_file("drill/timeline.txt"), "Closed A Forward")
+  })
+}
+
+test "a timeline that can't be saved is printed at the end" with scenarios {
+  with_sample_drill(() => {
+    board = start_board()
+    scenarios.set_disk_fault(:full)
+    board.type_text("c1q")
+    expect board.wait_for_exit(1s) == 1
+    expect board.terminal_output().contains("ROLL CALL")
+  })
+}
+
+test "a power cut at any moment keeps what was saved, and the rest is heard again" (delay: u8)
+    with scenarios {
+  with_sample_drill(() => {
+    board = start_board()
+    scan(["B,3"])
+    board.type_text("c1")
+    expect becomes_true(2s, () => scenarios.holds(read_file("drill/timeline.txt"), "Closed"))
+    scan(["C,4"])
+    scenarios.wait(2ms * delay)
+    scenarios.power_loss()
+
+    again = start_board()
+    expect shows(again, "CLOSED") and shows(again, "2 accounted for")
+  })
+}

@@ -3,6 +3,7 @@ import io
 import json
 import ./drill { Drill, Files, Journal }
 import ./feeds { Contents, Feed }
+import ./invent { Invention }
 import ./plan { PlanError, PlanFiles, crew_file, duties_file, stations_file }
 import ./review
 
@@ -11,6 +12,21 @@ pub const review_file = "timeline.txt"
 const lock_file = "board.lock"
 
 pub data Failure { message: Text }
+
+// It only uses a new or empty folder, so it can't replace a real crew list.
+pub fn create(folder: Path, invented: Invention) {
+  {
+    io.make_folders(folder)
+    if not io.list_names(folder).is_empty() { fail io.error(folder, :not_empty) }
+    io.save_new("{folder}/{stations_file}", invented.plan.stations)
+    io.save_new("{folder}/{crew_file}", invented.plan.crew)
+    io.save_new("{folder}/{duties_file}", invented.plan.duties)
+    io.save_new("{folder}/{Feed.flights.file}", invented.flights)
+    io.save_new("{folder}/{Feed.check_ins.file}", "{Feed.check_ins.header}\n")
+  } catch e {
+    fail Failure { message: e.unquoted() }
+  }
+}
 
 // Two boards on one folder would overwrite each other's journal.
 pub fn lock(folder: Path) -> io.Lock {

@@ -10,6 +10,7 @@ import time
 import extra/term_ui as ui
 import ./app { App }
 import ./folder { Failure }
+import ./invent
 import ./review
 import ./view
 import ./wording
@@ -18,13 +19,20 @@ import ./wording
 data Options { command: Command }
 
 type Command =
-  | run(folder: cli.File, RunOptions)  // sound the alarm, or resume the folder's drill
+  | invent(folder: cli.File, InventOptions)  // fill a new folder with a made-up platform
+  | run(folder: cli.File, RunOptions)        // sound the alarm, or resume the folder's drill
+
+data InventOptions {
+  crew: invent.CrewSize = 40,  // how many names are on the crew list
+  seed: Int?,                  // the same seed gives the same crew
+}
 
 data RunOptions {
   alarm: time.Timestamp?,  // when the alarm sounded, if that was earlier
 }
 
 Options is cli.Cli { command as "COMMAND" }
+InventOptions is cli.Cli
 RunOptions is cli.Cli { alarm as "--alarm TIME" }
 
 const poll_interval = 250ms
@@ -41,6 +49,11 @@ type State { app: App, saved_steps: Size = 0 }
 fn whole_second(at: Moment) -> Moment { Moment.from_seconds(at.seconds()) }
 
 fn now() -> Moment { whole_second(Clock.now()) }
+
+fn create(path: Path, options: InventOptions) {
+  seed = options.seed else Random.below(Int.max_value())
+  folder.create(path, invent.platform(seed, options.crew, now()))
+}
 
 fn open(path: Path, alarm: Moment?) -> State {
   saved = folder.read_journal(path)
@@ -97,12 +110,21 @@ fn run_board(path: Path, alarm: Moment?) -> u8 {
   }
 }
 
+fn run_command_line(command: Command) -> u8 {
+  match command {
+    :invent(place, options) => {
+      create(place.path(), options)
+      0
+    }
+    :run(place, options) => {
+      run_board(place.path(), options.alarm.map(alarm => whole_second(alarm.moment())))
+    }
+  }
+}
+
 fn main() -> u8 {
   options = cli.read<Options>("muster") catch e { return cli.report(e) }
-  match options.command {
-    :run(place, run) =>
-      run_board(place.path(), run.alarm.map(alarm => whole_second(alarm.moment())))
-  } catch failure {
+  run_command_line(options.command) catch failure {
     io.report(1, "muster: {system.unquoted_line(failure.message)}")
   }
 }

@@ -159,3 +159,13 @@ test "a power cut at any moment keeps what was saved, and the rest is heard agai
     expect shows(again, "CLOSED") and shows(again, "2 accounted for")
   })
 }
+
+test "invent makes a folder that the board can run, and never overwrites one" with scenarios {
+  with_sample_drill(() => {
+    expect run_command("invent new --crew 20").exit_code == 0
+    expect shows(start_board("run new"), "17 aboard")  // Two have left, and one has yet to land.
+    expect refusal("invent drill").contains("empty")
+    expect read_file("drill/crew.csv") == sample_files().crew
+    expect run_command("invent tiny --crew 14").exit_code == 2
+  })
+}

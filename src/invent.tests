@@ -1,0 +1,21 @@
+import ./drill { Drill, Files, Journal }
+import ./samples { second }
+
+test "an invented platform is valid, and has room for everyone with any one station closed" (
+  seed: Int,
+  extra: u8,
+  closed: u8,
+) {
+  invented = platform(seed, 15 + Int(extra) % 50, second(0))
+  files = Files { flights: :text(invented.flights), check_ins: :text(""), plan: invented.plan }
+  var drill = Drill.resume(Journal { alarm: second(0), plan: invented.plan })
+  drill.hear(files, second(60))
+  drill.decide(:close(closed % 4), second(60))
+  expect drill.board.problems.is_empty() and drill.board.muster.tally().aboard == 13 + extra % 50
+  expect drill.board.muster.people.all((_, each) => each.is_aboard == (each.place is not none))
+}
+
+test "a seed always gives the same crew" {
+  expect platform(1, 40, second(0)) == platform(1, 40, second(0))
+  expect platform(1, 40, second(0)) != platform(2, 40, second(0))
+}

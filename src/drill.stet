@@ -9,7 +9,12 @@ import ./timeline { Entry }
 pub data Step { at: Moment, events: List<Event> }
 
 // It has its own copy of the plan, so that editing those files can't rewrite history.
-pub data Journal { alarm: Moment, plan: PlanFiles, steps: List<Step> = [] }
+pub data Journal {
+  alarm: Moment,
+  plan: PlanFiles,
+  is_rehearsal: Bool = false,
+  steps: List<Step> = [],
+}
 
 Journal is Json { is_saved = true }
 

@@ -49,8 +49,10 @@ pub fn read_journal(folder: Path) -> Journal? {
   json.decode<Journal>(bytes) catch e { fail Failure { message: "{journal_file} is damaged: {e}" } }
 }
 
-pub fn new_journal(folder: Path, alarm: Moment) -> Journal {
-  Journal { alarm, plan: read_plan(folder) } catch e { fail Failure { message: e.unquoted() } }
+pub fn new_journal(folder: Path, alarm: Moment, is_rehearsal: Bool) -> Journal {
+  Journal { alarm, plan: read_plan(folder), is_rehearsal } catch e {
+    fail Failure { message: e.unquoted() }
+  }
 }
 
 pub fn resume(journal: Journal) -> Drill {
@@ -68,6 +70,12 @@ pub fn resume(journal: Journal) -> Drill {
 pub fn save(folder: Path, current: Drill) {
   io.save("{folder}/{journal_file}", json.encode(current.journal))
   io.save("{folder}/{review_file}", review.text(current))
+}
+
+pub fn add_check_ins(folder: Path, lines: Str) {
+  if not lines.is_empty() {
+    io.append_lines("{folder}/{Feed.check_ins.file}", lines, wait: 0s)
+  }
 }
 
 pub fn read_files(folder: Path) -> Files {

@@ -9,8 +9,10 @@ import terminal
 import time
 import extra/term_ui as ui
 import ./app { App }
+import ./drill { Drill }
 import ./folder { Failure }
 import ./invent
+import ./rehearsal
 import ./review
 import ./view
 import ./wording
@@ -20,7 +22,9 @@ data Options { command: Command }
 
 type Command =
   | invent(folder: cli.File, InventOptions)  // fill a new folder with a made-up platform
-  | run(folder: cli.File, RunOptions)        // sound the alarm, or resume the folder's drill
+  // invent a platform, and play its crew through a drill
+  | rehearse(folder: cli.File, InventOptions)
+  | run(folder: cli.File, RunOptions)  // sound the alarm, or resume the folder's drill
 
 data InventOptions {
   crew: invent.CrewSize = 40,  // how many names are on the crew list
@@ -55,14 +59,14 @@ fn create(path: Path, options: InventOptions) {
   folder.create(path, invent.platform(seed, options.crew, now()))
 }
 
-fn open(path: Path, alarm: Moment?) -> State {
+fn open(path: Path, alarm: Moment?, is_rehearsal: Bool) -> State {
   saved = folder.read_journal(path)
   if saved is some(begun) and alarm is not none and alarm != begun.alarm {
     fail Failure { message: "that drill has already begun, with its alarm at {begun.alarm}" }
   }
 
   if alarm is some(given) and given > now() { fail Failure { message: "--alarm is in the future" } }
-  journal = saved else folder.new_journal(path, alarm else now())
+  journal = saved else folder.new_journal(path, alarm else now(), is_rehearsal)
   var drill = folder.resume(journal)
   drill.hear(folder.read_files(path), now())
   State { app: App { drill } }
@@ -75,16 +79,26 @@ fn save_changes(path: Path, edit state: State) {
   state.saved_steps = steps
 }
 
+fn play_crew(path: Path, drill: Drill) {
+  // The board never makes up a check-in in a real drill.
+  claim if not drill.journal.is_rehearsal { folder.add_check_ins never called }
+
+  if drill.journal.is_rehearsal {
+    folder.add_check_ins(path, rehearsal.check_ins(drill, now()))
+  }
+}
+
 // The drill won't wait for a full disk, so it goes on after a failure, and the save is tried again.
 fn poll(path: Path, edit state: State) {
-  state.app.drill.hear(folder.read_files(path), now())
   state.app.save_failure = none
+  play_crew(path, state.app.drill) catch e { state.app.save_failure = e.unquoted() }
+  state.app.drill.hear(folder.read_files(path), now())
   save_changes(path, edit state) catch e { state.app.save_failure = e.unquoted() }
 }
 
-fn run_board(path: Path, alarm: Moment?) -> u8 {
+fn run_board(path: Path, alarm: Moment?, is_rehearsal: Bool = false) -> u8 {
   _lock = folder.lock(path)
-  var state = open(path, alarm)
+  var state = open(path, alarm, is_rehearsal)
   (ending, received) = terminal.full_screen(time_to_stop, screen => with ScreenIo = screen.io() {
     ui.run(edit state, (edit draft, edit provider) => with ui.View = edit provider {
       if ui.every("poll", poll_interval) { poll(path, edit draft) }
@@ -115,6 +129,10 @@ fn run_command_line(command: Command) -> u8 {
     :invent(place, options) => {
       create(place.path(), options)
       0
+    }
+    :rehearse(place, options) => {
+      create(place.path(), options)
+      run_board(place.path(), none, is_rehearsal: true)
     }
     :run(place, options) => {
       run_board(place.path(), options.alarm.map(alarm => whole_second(alarm.moment())))

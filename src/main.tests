@@ -169,3 +169,17 @@ test "invent makes a folder that the board can run, and never overwrites one" wi
     expect run_command("invent tiny --crew 14").exit_code == 2
   })
 }
+
+test "a rehearsal writes its check-ins to the file, and goes on when it's resumed" with scenarios {
+  with_sample_drill(() => {
+    board = start_board("rehearse new --crew 15")
+    expect shows(board, "REHEARSAL")
+    board.type_text("q")
+    expect board.wait_for_exit(1s) == 0
+
+    again = start_board("run new")
+    expect becomes_true(40s, () => screen(again).contains("1 disputed"))
+    expect scenarios.holds(read_file("new/checkins.csv"), "P106")
+    expect scenarios.holds(read_file("new/timeline.txt"), "REHEARSAL")
+  })
+}

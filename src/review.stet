@@ -12,7 +12,10 @@ pub fn text(drill: Drill) -> Text {
   alarm = time.Timestamp.of(board.muster.alarm)
   summary = ["Alarm at {alarm}", verdict(board), counts(board.muster.tally())]
   [
-    section("DRILL", summary + board.outages + board.problems),
+    section(
+      if drill.journal.is_rehearsal { "REHEARSAL, with invented check-ins" } else { "DRILL" },
+      summary + board.outages + board.problems,
+    ),
     section("TIMELINE (minutes and seconds from the alarm)", entries),
     section("ROLL CALL", roll_call(board)),
     section("DUTIES", duties(board)),

@@ -64,7 +64,8 @@ fn heading(app: App, now: Moment) {
   board = app.drill.board
   ui.row(gap: 2, () => {
     ui.label(drill_time(board.muster, now), style: Style { bold: true })
-    ui.label(counts(board.muster.tally()))
+    ui.label(counts(board.muster.tally()), width: :fill)
+    if app.drill.journal.is_rehearsal { ui.label("REHEARSAL", style: Style { color: :magenta }) }
   })
 
   banner = Style { color: if board.is_all_clear() { :green } else { :yellow }, reverse: true }

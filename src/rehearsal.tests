@@ -1,0 +1,56 @@
+import ./drill { Files, Journal }
+import ./muster { Tally }
+import ./samples { second }
+
+type Stage { drill: Drill, flights: Text, scanned: Text = "", clock: Int = 0 }
+
+fn Stage.new() -> Stage {
+  invented = invent.platform(7, 40, second(0))
+  Stage {
+    drill: Drill.resume(Journal { alarm: second(0), plan: invented.plan }),
+    flights: invented.flights,
+  }
+}
+
+fn Stage.play_until(edit self, end: Int) {
+  while @clock < end {
+    @scanned += check_ins(@drill, second(@clock))
+    files = Files {
+      flights: :text(@flights),
+      check_ins: :text(@scanned),
+      plan: @drill.journal.plan,
+    }
+
+    @drill.hear(files, second(@clock))
+    @clock += 1
+  }
+}
+
+// Throws out the check-ins of the disputed person and the stray.
+fn Stage.settle(edit self) {
+  for badge in ["P106", "P102"] { @drill.decide(:discount(badge), second(@clock)) }
+}
+
+test "the rehearsal shows each mishap, and needs rulings to reach the all clear" {
+  var stage = Stage.new()
+  stage.play_until(45)
+  expect stage.drill.board.muster.tally()
+    == Tally { aboard: 37, accounted: 35, missing: 1, disputed: 1, strays: 1, heads: 37 }
+  expect stage.drill.board.roster.teams().flat_map(team => team.lacks).has("medic")
+
+  stage.play_until(120)
+  expect not stage.drill.board.is_all_clear()
+  stage.settle()
+  stage.play_until(150)
+  expect stage.drill.board.is_all_clear() and not stage.drill.board.roster.holders.has(none)
+}
+
+test "the crew follow a redirection, whenever it comes" {
+  var stage = Stage.new()
+  stage.play_until(each(1, 15, 60))
+  stage.drill.decide(:close(each(0..4)), second(stage.clock))
+  stage.play_until(120)
+  stage.settle()
+  stage.play_until(180)
+  expect stage.drill.board.is_all_clear()
+}

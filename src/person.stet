@@ -9,7 +9,7 @@ pub table Status | label: Str {
   accounted      | "accounted for"
   missing        | "missing"
   disputed       | "disputed"
-  stray          | "not listed aboard"
+  stray          | "unexpected"
   ashore         | "ashore"
 }
 

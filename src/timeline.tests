@@ -51,7 +51,7 @@ test "the all clear is told, and so is its withdrawal" {
 
 test "a stray is told" {
   expect story([], scan("X", 2, 60)).last()
-    == "Unknown badge (X) is not listed aboard: seen at C +01:00"
+    == "Unknown badge (X) is unexpected: not listed aboard, seen at C +01:00"
 }
 
 test "the opening tells only of those who can't go to their own station" {

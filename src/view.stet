@@ -218,7 +218,7 @@ fn menu_dialog(edit app: App, menu: Menu, now: Moment) {
     :ruling(:person(badge)) => {
       (
         who(muster, badge),
-        "Now {muster.people[badge].status().label}. {whereabouts(muster, badge)}",
+        "Now {muster.people[badge].status().label}: {whereabouts(muster, badge)}",
       )
     }
   }

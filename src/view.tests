@@ -53,7 +53,7 @@ test "a matching head count is called out, and isn't an all clear" {
   var desk = Desk.new()
   screen = desk.scan(["A,1", "A,2", "B,3", "B,5"])
   expect screen.contains("NOT CLEAR: the head count of 4 matches")
-  expect screen.contains("not listed aboard 5 Ed seen at B +01:00")
+  expect screen.contains("unexpected 5 Ed not listed aboard, seen at B +01:00")
 }
 
 test "the cursor stays on its person as the list shrinks" {

@@ -41,12 +41,12 @@ pub fn whereabouts(muster: Muster, badge: Str) -> Text {
     some(station) if known.is_at_place => "at {station_name(muster, station)}"
     some(station) if known.member.home == station => "due at {station_name(muster, station)}"
     some(station) => "sent to {station_name(muster, station)}"
-    none => if known.is_aboard { "NO ROOM anywhere" } else { "" }
+    none => if known.is_aboard { "NO ROOM anywhere" } else { "not listed aboard" }
   }
 
   last = known.last_seen else return place
   if known.is_at_place { return "{place} {drill_time(muster, last.at)}" }
-  "{place}{if place.is_empty() { "" } else { ", " }}seen at {seen(muster, last)}"
+  "{place}, seen at {seen(muster, last)}"
 }
 
 fn seen(muster: Muster, sighting: Sighting) -> Text {

@@ -88,12 +88,27 @@ fn play_crew(path: Path, drill: Drill) {
   }
 }
 
-// The drill won't wait for a full disk, so it goes on after a failure, and the save is tried again.
+// The drill won't wait for a full disk, so it goes on after a failure, and the next poll tries
+// again.
+fn try_to_save(path: Path, edit state: State) {
+  save_changes(path, edit state) catch e { state.app.save_failure = e.unquoted() }
+}
+
 fn poll(path: Path, edit state: State) {
   state.app.save_failure = none
   play_crew(path, state.app.drill) catch e { state.app.save_failure = e.unquoted() }
   state.app.drill.hear(folder.read_files(path), now())
-  save_changes(path, edit state) catch e { state.app.save_failure = e.unquoted() }
+  try_to_save(path, edit state)
+}
+
+fn show_and_save(path: Path, edit state: State) {
+  if ui.every("poll", poll_interval) { poll(path, edit state) }
+  view.show(edit state.app, now())
+
+  // A decision is saved before it's drawn, since unlike a check-in it can't be heard again.
+  if ui.has_changed("steps", "{state.app.drill.journal.steps.size}") {
+    try_to_save(path, edit state)
+  }
 }
 
 fn run_board(path: Path, alarm: Moment?, is_rehearsal: Bool = false) -> u8 {
@@ -101,8 +116,7 @@ fn run_board(path: Path, alarm: Moment?, is_rehearsal: Bool = false) -> u8 {
   var state = open(path, alarm, is_rehearsal)
   (ending, received) = terminal.full_screen(time_to_stop, screen => with ScreenIo = screen.io() {
     ui.run(edit state, (edit draft, edit provider) => with ui.View = edit provider {
-      if ui.every("poll", poll_interval) { poll(path, edit draft) }
-      view.show(edit draft.app, now())
+      show_and_save(path, edit draft)
     })
   }) catch e {
     fail Failure { message: "can't use the terminal: {e}" }

@@ -183,3 +183,13 @@ test "a rehearsal writes its check-ins to the file, and goes on when it's resume
     expect scenarios.holds(read_file("new/timeline.txt"), "REHEARSAL")
   })
 }
+
+test "a decision that has been shown survives a power cut straight afterward" with scenarios {
+  with_sample_drill(() => {
+    board = start_board()
+    board.type_text("c1")
+    while not screen(board).contains("CLOSED") { scenarios.wait(1ms) }
+    scenarios.power_loss()
+    expect shows(start_board(), "CLOSED")
+  })
+}

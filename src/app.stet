@@ -81,7 +81,8 @@ pub fn choices(board: Board, menu: Menu) -> List<Choice> {
       if muster.closed.has(station) {
         Choice { label: "Reopen {station_name(muster, station)}", order: :reopen(station) }
       } else {
-        Choice { label: "Close {station_name(muster, station)}", order: :close(station) }
+        load = "{muster.places_given(station)} of {muster.stations[station].capacity} places given"
+        Choice { label: "Close {station_name(muster, station)} ({load})", order: :close(station) }
       }
     })
     :ruling(:problem(problem)) => [

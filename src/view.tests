@@ -65,7 +65,7 @@ test "the cursor stays on its person as the list shrinks" {
 
 test "c closes a station and redirects its people, and reopens it" {
   var desk = Desk.new()
-  expect desk.press("c").contains("1 Close A Forward")
+  expect desk.press("c").contains("1 Close A Forward (2 of 3 places given)")
   screen = desk.press("1")
   expect screen.contains("A Forward CLOSED") and screen.contains("B Galley 0/2 in FULL")
   expect screen.contains("Ann sent to B Galley") and screen.contains("Bo sent to C Aft")

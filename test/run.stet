@@ -1,6 +1,5 @@
-// Types into the built program, PROGRAM, on a terminal of its own, and checks what it draws.
-//
-// Keep this to starting, a key or two and quitting. Test whole screens with a ui.Session.
+// Runs a drill for 2,000 people, more than any real platform holds, through the built program. It
+// types into a terminal of its own, and checks what's drawn and saved.
 import exec
 import io
 import net
@@ -8,15 +7,50 @@ import settings
 import tasks
 import extra/tui
 
+const crew_size = 2000
+
 // Plays the program's output on `screen`, which is a terminal emulator, until that shows `text`.
 fn wait_for(terminal: net.Conn, edit screen: tui.Pane, text: Str) {
+  deadline = Clock.monotonic() + 20s
   while not screen.frame(0).text().contains(text) {
     output = tasks.limit_waits(10s, () => terminal.next()) catch _ { none }
-    _ = screen.push(output else panic("it didn't show {text}, but {screen.frame(0).text()}"))
+    if output is some(bytes) and Clock.monotonic() < deadline {
+      _ = screen.push(bytes)
+    } else {
+      panic("it didn't show {text}, but {screen.frame(0).text()}")
+    }
   }
 }
 
+fn station(badge: Int) -> Str { ["A", "B", "C", "D"][badge % 4] }
+
+// If a station closes, the other three have room for only 300 of its 500 people.
+fn write_drill() {
+  var stations = "station,name,capacity,east,north\n", crew = "badge,name,station,aboard,skills\n"
+  var duties = "team,skill,badge\n"
+  for index in 0..4 { stations += "{station(index)},Lifeboat,600,{index * 30},0\n" }
+  for badge in 0..crew_size {
+    crew += "{badge},Hand,{station(badge)},yes,skill {badge % 25}\n"
+  }
+
+  for badge in 0..100 { duties += "Team {badge % 5},skill {badge % 25},{badge}\n" }
+
+  io.make_folders("drill")
+  io.save("drill/stations.csv", stations)
+  io.save("drill/crew.csv", crew)
+  io.save("drill/duties.csv", duties)
+  io.save("drill/flights.csv", "")
+  io.save("drill/checkins.csv", "")
+}
+
+fn everyone_checking_in() -> Text {
+  var lines = ""
+  for badge in 0..crew_size { lines += "{Clock.now()},{station(badge)},{badge}\n" }
+  lines
+}
+
 fn main() {
+  write_drill()
   program = settings.program("PROGRAM") else panic("PROGRAM isn't set")
   options = exec.Start {
     input: :terminal,
@@ -26,20 +60,19 @@ fn main() {
     input_permit: exec.any_input(),
   }
 
-  io.save("stations.csv", "station,name,capacity,east,north\nA,Forward,2,0,0\n")
-  io.save("crew.csv", "badge,name,station,aboard,skills\n1,Ann,A,yes,\n")
-  io.save("duties.csv", "team,skill,badge\n")
-  for feed in ["flights.csv", "checkins.csv"] { io.save("./{feed}", "") }
-
-  :started(child) = exec.start("{program} run .", options) else panic("it didn't start")
+  :started(child) = exec.start("{program} run drill", options) else panic("it didn't start")
   terminal = Exec.stream(child, :input) else panic("it has no terminal")
   var screen = tui.Pane.new(80, 24, 0)
-  wait_for(terminal, edit screen, "1 missing")
-  io.append_lines("checkins.csv", "{Clock.now()},A,1\n")
+  wait_for(terminal, edit screen, "2000 missing")
+  io.append_lines("drill/checkins.csv", everyone_checking_in())
   wait_for(terminal, edit screen, "ALL CLEAR")
+  terminal.add("c1".bytes)
+  wait_for(terminal, edit screen, " 500 missing")
   terminal.add("q".bytes)
 
   // Read to the end, since it can't end while the terminal's buffer is full.
   while tasks.limit_waits(10s, () => terminal.next()) is not none {}
   if not exec.wait_for_end(child) is :exited(0) { panic("it didn't end cleanly") }
+  stranded = io.read_text("drill/timeline.txt").count("is missing: NO ROOM")
+  if stranded != 200 { panic("the timeline says that {stranded} had no room") }
 }

@@ -101,7 +101,7 @@ pub fn Muster.send_waiting(edit self) {
   // Sending people never takes a station's crowd past its capacity.
   claim @stations == old @stations
   claim every index, station in @stations {
-    @crowd(index) <= max((old self).crowd(index), station.capacity)
+    at_or_bound_for(@people, index) <= max(at_or_bound_for(old @people, index), station.capacity)
   }
 
   for badge in @waiting() {
@@ -113,6 +113,13 @@ pub fn Muster.send_waiting(edit self) {
       if @send_if_room(badge, station) { break }
     }
   }
+}
+
+// This is kept apart from `crowd`, so that a slip there can't change the claim too.
+spec fn at_or_bound_for(people: Map<Text, Person>, station: Int) -> Int {
+  people.values().count(each => {
+    each.place == station or (each.last_seen is some(last) and last.station == station)
+  })
 }
 
 fn Muster.waiting(self) -> List<Text> {
@@ -131,6 +138,11 @@ fn Muster.nearest_first(self, walker: Person) -> List<Size> {
 }
 
 fn Muster.send_if_room(edit self, badge: Str, station: Size) -> Bool {
+  claim @stations == old @stations
+  claim every index, each in @stations {
+    at_or_bound_for(@people, index) <= max(at_or_bound_for(old @people, index), each.capacity)
+  }
+
   if @closed.has(station) or not @people[badge].is_aboard { return false }
   newcomers = if @people[badge].takes_room_at(station) { 0 } else { 1 }
   if @crowd(station) + newcomers > @stations[station].capacity { return false }

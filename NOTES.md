@@ -4,9 +4,10 @@
 - **Is someone accounted for at a station that isn't theirs?** For now, yes, if it's open and has a
   spare place. At a closed or full one they stay missing, with a note of where they were seen.
 - **Does a person have to approve a stand-in?** For now, no. The board fills a duty as soon as
-  someone qualified is present, and hands it back when its usual holder checks in.
+  someone qualified is present, and hands it back when its usual holder is present and free.
 - **What makes two appearances impossible?** For now, less time between them than it takes to
-  hurry from one station to the other at 3 m/s, and never less than 5 seconds.
+  hurry from one station to the other at 3 m/s, or than 5 seconds if that's longer.
+- **Should a vacant duty hold back the all clear?** For now, no. The all clear is about people.
 
 ## What must always hold
 1. Everyone aboard is in exactly one state: accounted for, missing or disputed.
@@ -15,4 +16,28 @@
 3. Someone who appears in two places at once isn't accounted for until the question is settled.
 4. Nobody is sent to a station that's closed or already full.
 5. Nobody has two duties at once, or a duty that they aren't qualified or present for.
-6. Stopping the board loses nothing that it has saved, and it says so when it can't save.
+6. Stopping the board loses nothing that it has shown, unless it said that it couldn't save.
+
+## Other rules
+- A person is their badge, since names can repeat. Case and padding in a badge don't count.
+- A badge that checks in but isn't listed aboard is "unexpected". It holds back the all clear until
+  a ruling or a flight explains it. An unknown badge that flies in has to be found like anyone else.
+- Another scan doesn't settle a dispute. A ruling or a flight does, and check-ins dated before
+  either no longer count.
+- The latest flight decides who is aboard. In a tie they're aboard. A flight that's dated in the
+  future waits for its time.
+- A station is full when the people who have a place there or were last seen there fill it.
+- Closing a station makes its people missing until they check in elsewhere. Each is sent to their own
+  station if it has room, or else the nearest that has. If room runs out, the crew list's order
+  decides, and the rest are shown as NO ROOM until a place comes free.
+- Reopening a station doesn't turn anyone round, or revive its old check-ins.
+- Someone is moved off a duty to fill another only if the first can be covered. Otherwise the order
+  of duties.csv decides between vacancies. Of the free stand-ins, the one with the fewest skills goes.
+- A line that can't be used becomes a query, which holds back the all clear until it's dismissed. So
+  does a check-in that's dated over a minute ahead, and it never counts.
+- A line counts once its line break is written. Until then, or while flights.csv or checkins.csv
+  can't be read, there's no all clear. Their columns have to be in README.md's order.
+- Deleting a line doesn't undo it, and a deleted flight raises a query. Add a later line instead.
+- The crew list, stations and duties are fixed at the alarm. Editing them raises a query.
+- Only one board can run in a folder. `invent` and `rehearse` need a new or empty one, and a crew
+  of at least 15.

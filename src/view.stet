@@ -17,6 +17,7 @@ const bad = Style { color: :red, bold: true }
 const muted = Style { dim: true }
 
 const latest_entries = 3
+const rows_for_latest_entries = 18
 
 const people_columns = [
   ui.TableColumn { title: "State", width: :fit },
@@ -94,13 +95,20 @@ fn footer(current: Page) {
   ui.key_help()
 }
 
+// On a short screen, the rest makes way for the list of who is missing.
 fn overview_page(edit app: App) {
-  ui.row(height: :at_most(8), () => {
-    station_panel(app.drill.board.muster)
-    team_panel(app.drill.board.roster)
-  })
+  ui.with_size((_, rows) => {
+    ui.row(height: :at_most(rows / 2), () => {
+      station_panel(app.drill.board.muster)
+      team_panel(app.drill.board.roster)
+    })
 
-  outstanding_panel(edit app)
+    outstanding_panel(edit app)
+    if rows >= rows_for_latest_entries { latest_lines(app) }
+  })
+}
+
+fn latest_lines(app: App) {
   ui.column(height: :fixed(latest_entries), padding: (2, 0), () => {
     for entry in app.drill.timeline.last_items(latest_entries) {
       entry_row(app.drill.board.muster, entry, wraps: false)

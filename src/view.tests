@@ -128,3 +128,9 @@ test "a mistaken confirmation can be taken back from the list of everyone" {
   expect desk.press("\r1").contains("1 accounted for")
   expect desk.press("2\r4").contains("0 accounted for")
 }
+
+test "a short screen still shows who is missing" {
+  var desk = Desk.new()
+  desk.session.resize((60, 14))
+  expect desk.press("").contains("missing 2 Bo")
+}

@@ -26,7 +26,9 @@
   either no longer count.
 - The latest flight decides who is aboard. In a tie they're aboard. A flight that's dated in the
   future waits for its time.
-- A station is full when the people who have a place there or were last seen there fill it.
+- A station is full when the people who have a place there or were last seen there fill it,
+  unexpected badges included. It then takes no walk-in, even by a ruling, but those who have a place
+  keep it.
 - Closing a station makes its people missing until they check in elsewhere. Each is sent to their own
   station if it has room, or else the nearest that has. If room runs out, the crew list's order
   decides, and the rest are shown as NO ROOM until a place comes free.

@@ -16,6 +16,14 @@ pub type Muster {
   claim every _, each in @people {
     if each.place is some(index) { index < @stations.size and not @closed.has(index) }
   }
+  // Nobody is given a place at a station that's full, whether they're sent there or walk in.
+  claim every method {
+    @stations == old @stations and every badge, each in @people {
+      if each.place is some(index) and (old @people).get(badge)?.place != index {
+        at_or_bound_for(@people, index) <= @stations[index].capacity
+      }
+    }
+  }
 
 // `heads` is what counting the badges at the open stations would give, whoever they belong to.
 pub data Tally { aboard: Int, accounted: Int, missing: Int, disputed: Int, strays: Int, heads: Int }
@@ -48,6 +56,8 @@ pub fn Muster.places_given(self, station: Size) -> Int {
 
 // The people who are at a station or on their way to it.
 pub fn Muster.crowd(self, station: Size) -> Int {
+  claim result == at_or_bound_for(@people, station)
+
   @people.count((_, each) => each.takes_room_at(station))
 }
 
@@ -143,9 +153,7 @@ fn Muster.send_if_room(edit self, badge: Str, station: Size) -> Bool {
     at_or_bound_for(@people, index) <= max(at_or_bound_for(old @people, index), each.capacity)
   }
 
-  if @closed.has(station) or not @people[badge].is_aboard { return false }
-  newcomers = if @people[badge].takes_room_at(station) { 0 } else { 1 }
-  if @crowd(station) + newcomers > @stations[station].capacity { return false }
+  if not @people[badge].is_aboard or not @has_room_for(@people[badge], station) { return false }
   @people[badge].send_to(station)
   true
 }
@@ -154,10 +162,14 @@ fn Muster.send_if_room(edit self, badge: Str, station: Size) -> Bool {
 fn Muster.admit_if_room(edit self, badge: Str) {
   each = @people[badge]
   station = each.last_seen?.station else return
-  if not each.is_aboard or each.has_clash or @closed.has(station) { return }
-  if each.place == station or @places_given(station) < @stations[station].capacity {
-    @people[badge].admit()
-  }
+  if not each.is_aboard or each.has_clash { return }
+  if each.place == station or @has_room_for(each, station) { @people[badge].admit() }
+}
+
+// Someone who's already standing there is in the crowd, and needs no more room.
+fn Muster.has_room_for(self, walker: Person, station: Size) -> Bool {
+  newcomers = if walker.takes_room_at(station) { 0 } else { 1 }
+  not @closed.has(station) and @crowd(station) + newcomers <= @stations[station].capacity
 }
 
 // A badge that isn't on the crew list may still be on somebody, so it's followed like any other.

@@ -47,6 +47,27 @@ test "someone at the wrong station is taken in only if it has a place to spare" 
   expect muster.status_of("1") is :accounted and muster.status_of("2") is :missing
 }
 
+test "a station that a stray has filled takes no walk-in, however the board learns of them" {
+  var muster = started()
+  muster.check_in("3", 1, second(5))
+  muster.check_in("X", 1, second(5))
+  walk_in = each("1", "5")
+  if each(false, true) {
+    muster.confirm(walk_in, 1, second(6))
+  } else {
+    muster.check_in(walk_in, 1, second(6))
+    muster.fly(walk_in, true, second(1))
+  }
+
+  expect muster.status_of(walk_in) is :missing and muster.places_given(1) == 1
+}
+
+test "strays can't crowd someone out of the place that's kept for them" {
+  var muster = started()
+  for badge in ["X", "Y", "3"] { muster.check_in(badge, 1, second(5)) }
+  expect muster.status_of("3") is :accounted
+}
+
 test "closing a station redirects its people, who are missing until they check in again" {
   var muster = started()
   muster.check_in("1", 0, second(5))

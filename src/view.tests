@@ -73,6 +73,12 @@ test "c closes a station and redirects its people, and reopens it" {
   expect desk.press(down + "\r").contains("A Forward 0/0 in 3 free")
 }
 
+test "a station that shows FULL takes nobody else in" {
+  var desk = Desk.new()
+  expect desk.scan(["B,3", "B,X"]).contains("B Galley 1/1 in FULL")
+  expect desk.scan(["B,1"]).contains("missing 1 Ann due at A Forward, seen at B +01:00")
+}
+
 test "a double appearance comes first, and Enter settles it" {
   var desk = Desk.new()
   expect desk.scan(["A,4", "C,4"]).contains("disputed 4 Di seen at A +01:00 and C +01:00")

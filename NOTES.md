@@ -6,7 +6,8 @@
 - **Does a person have to approve a stand-in?** For now, no. The board fills a duty as soon as
   someone qualified is present, and hands it back when its usual holder is present and free.
 - **What makes two appearances impossible?** For now, less time between them than it takes to
-  hurry from one station to the other at 3 m/s, or than 5 seconds if that's longer.
+  hurry from one station to the other at 3 m/s, or than 5 seconds if that's longer. Distances are
+  measured along and across the platform, with no diagonals.
 - **Should a vacant duty hold back the all clear?** For now, no. The all clear is about people.
 
 ## What must always hold
@@ -30,8 +31,9 @@
   unexpected badges included. It then takes no walk-in, even by a ruling, but those who have a place
   keep it.
 - Closing a station makes its people missing until they check in elsewhere. Each is sent to their own
-  station if it has room, or else the nearest that has. If room runs out, the crew list's order
-  decides, and the rest are shown as NO ROOM until a place comes free.
+  station if it has room, or else the nearest that has, from where they were last seen or else from
+  their own. If room runs out, the crew list's order decides, and the rest are shown as NO ROOM until
+  a place comes free.
 - Reopening a station doesn't turn anyone round, or revive its old check-ins.
 - Someone is moved off a duty to fill another only if the first can be covered. Otherwise the order
   of duties.csv decides between vacancies. Of the free stand-ins, the one with the fewest skills goes.

@@ -1,5 +1,5 @@
 // Everyone that the board knows of, and the places that the stations keep for them.
-import ./person { Person, Sighting, Status, walk_seconds }
+import ./person { Person, Sighting, Status, walk_meters }
 import ./plan { Member, Plan, Station }
 
 pub type Muster {
@@ -15,6 +15,12 @@ pub type Muster {
   }
   claim every _, each in @people {
     if each.place is some(index) { index < @stations.size and not @closed.has(index) }
+  }
+  // Disputes are judged by where the stations really are.
+  claim every _, each in @people {
+    every sighting in each.sightings {
+      @stations.get(sighting.station)?.position == sighting.position
+    }
   }
   // Nobody is given a place at a station that's full, whether they're sent there or walk in.
   claim every method {
@@ -144,7 +150,7 @@ fn Muster.nearest_first(self, walker: Person) -> List<Size> {
   from = @stations[walker.last_seen?.station else walker.member.home else 0].position
   var indexes = List<Size>()
   for index in 0..@stations.size { indexes.push(index) }
-  indexes.sorted_by(index => walk_seconds(from, @stations[index].position))
+  indexes.sorted_by(index => walk_meters(from, @stations[index].position))
 }
 
 fn Muster.send_if_room(edit self, badge: Str, station: Size) -> Bool {

@@ -1,3 +1,4 @@
+import ./plan { Position }
 import ./samples { sample_plan, second }
 
 fn started() -> Muster {
@@ -27,6 +28,16 @@ test "those who don't fit their own station go to the nearest with room, after i
   var muster = Muster.new(small, second(0))
   muster.send_waiting()
   expect muster.places() == "ACBC-"
+}
+
+test "the nearer of two stations is chosen, even if both are a short walk away" {
+  var close_together = sample_plan()
+  close_together.stations[0].position = Position { east: 46, north: 30 }
+  close_together.stations[1].position = Position { east: 57, north: 30 }
+  var muster = Muster.new(close_together, second(0))
+  muster.close(2)
+  muster.send_waiting()
+  expect muster.places() == "AABB-"
 }
 
 test "the head count can match while the names don't" {

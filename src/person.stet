@@ -2,7 +2,7 @@
 import ./plan { Member, Position }
 
 const hurrying_meters_per_second = 3
-const shortest_walk_seconds = 5
+const shortest_walk = 5s
 
 // A stray is a badge that has checked in, though the flights say that its owner isn't aboard.
 pub table Status | label: Str {
@@ -36,25 +36,38 @@ pub type Person {
     @sightings.has(last) and every sighting in @sightings { sighting.at <= last.at }
   }
   claim @has_clash == any a in @sightings {
-    any b in @sightings { clashes(a, b) }
+    any b in @sightings { is_impossible(a, b) }
   }
   claim if @is_at_place { @last_seen is some(last) and @place == last.station }
   claim if @place is not none { @is_aboard }
 
 // Walkways run along and across the platform, so there are no diagonals.
-pub fn walk_seconds(from: Position, to: Position) -> Int {
-  meters = (Int(from.east) - to.east).abs() + (Int(from.north) - to.north).abs()
-  max(meters / hurrying_meters_per_second, shortest_walk_seconds)
+pub fn walk_meters(from: Position, to: Position) -> Int {
+  (Int(from.east) - to.east).abs() + (Int(from.north) - to.north).abs()
 }
 
-// Returns whether it's impossible for one person to have made both appearances.
+pub fn walk_time(from: Position, to: Position) -> Duration {
+  micros = (walk_meters(from, to) * 1_000_000).ceil_div(hurrying_meters_per_second)
+  max(micros * 1us, shortest_walk)
+}
+
+// One person can't have made both appearances: they're at different stations, and either under 5
+// seconds apart or too far apart to cover at 3 m/s. It shares no helper or constant with the code.
+pub spec fn is_impossible(a: Sighting, b: Sighting) -> Bool {
+  micros = (a.at.micros() - b.at.micros()).abs()
+  east = (Int(a.position.east) - Int(b.position.east)).abs()
+  north = (Int(a.position.north) - Int(b.position.north)).abs()
+  a.station != b.station and (micros < 5_000_000 or 3 * micros < (east + north) * 1_000_000)
+}
+
 pub fn clashes(a: Sighting, b: Sighting) -> Bool {
+  claim result == is_impossible(a, b)
+
   // Nobody is in two places at the same instant, or at odds with a second scan at one station.
   claim if a.at == b.at and a.station != b.station { result }
   claim if a.station == b.station { not result }
 
-  walk = Duration.from_seconds(walk_seconds(a.position, b.position))
-  a.station != b.station and a.at - b.at < walk and b.at - a.at < walk
+  a.station != b.station and (a.at - b.at).abs() < walk_time(a.position, b.position)
 }
 
 pub fn Person.new(take member: Member, alarm: Moment) -> Person {
@@ -66,7 +79,7 @@ pub fn Person.status(self) -> Status {
   claim if result is :accounted { @last_seen is some(last) and @place == last.station }
   claim if @is_aboard {
     (result is :disputed) == any a in @sightings {
-      any b in @sightings { clashes(a, b) }
+      any b in @sightings { is_impossible(a, b) }
     }
   }
 
@@ -81,10 +94,21 @@ pub fn Person.status(self) -> Status {
 
 // Returns two appearances that can't both be theirs, the earlier first.
 pub fn Person.clash(self) -> (Sighting, Sighting)? {
+  claim (result is not none) == @has_clash
+  claim if result is some((a, b)) {
+    @sightings.has(a) and @sightings.has(b) and is_impossible(a, b)
+  }
+
   if not @has_clash { return none }
-  for a in @sightings {
+  for index, a in @sightings {
+    invariant every done in @sightings[..index] {
+      every b in @sightings { not is_impossible(done, b) }
+    }
+
     for b in @sightings {
-      if a.at <= b.at and clashes(a, b) { return (a, b) }
+      if clashes(a, b) {
+        return if a.at <= b.at { (a, b) } else { (b, a) }
+      }
     }
   }
 

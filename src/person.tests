@@ -25,6 +25,14 @@ test "two appearances clash if there was no time to walk between them" {
   expect clashes(seen(0, 0), Sighting { ..seen(0, 4), station: 1 })
 }
 
+test "a walk isn't rounded down to whole seconds" {
+  // 32 m take 10.67 s.
+  far = Sighting { ..seen(1, 10), position: Position { east: 20, north: -12 } }
+  expect clashes(seen(0, 0), far)
+  expect clashes(seen(0, 0), Sighting { ..far, at: far.at + 666ms })
+  expect not clashes(seen(0, 0), Sighting { ..far, at: far.at + 667ms })
+}
+
 test "a clash is found when check-ins come out of order, and another scan doesn't settle it" {
   var person = ann()
   expect person.see(seen(0, 20)) and person.see(seen(0, 90)) and not person.see(seen(1, 15))

@@ -5,7 +5,7 @@ import time
 import ./drill { Drill }
 import ./invent { departed_coxswain }
 import ./muster { Muster }
-import ./person { Person, walk_seconds }
+import ./person { Person, walk_time }
 
 // Each person gets a chance to check in once in this many seconds.
 const round_seconds = 29
@@ -53,7 +53,7 @@ fn scans(drill: Drill, index: Size, now: Moment) -> List<Size> {
 
 fn could_have_walked(muster: Muster, walker: Person, station: Size, now: Moment) -> Bool {
   last = walker.last_seen else return true
-  (now - last.at).seconds() >= walk_seconds(last.position, muster.stations[station].position)
+  now - last.at >= walk_time(last.position, muster.stations[station].position)
 }
 
 fn has_scanned(drill: Drill, badge: Str) -> Bool {

@@ -34,7 +34,9 @@
   station if it has room, or else the nearest that has, from where they were last seen or else from
   their own. If room runs out, the crew list's order decides, and the rest are shown as NO ROOM until
   a place comes free.
-- Reopening a station doesn't turn anyone round, or revive its old check-ins.
+- Reopening a station doesn't turn anyone round, or revive its old check-ins. One that was heard or is
+  dated before the reopening accounts for nobody, and isn't in the head count. It still says where
+  its owner was last seen, and can still make them disputed or unexpected.
 - Someone is moved off a duty to fill another only if the first can be covered. Otherwise the order
   of duties.csv decides between vacancies. Of the free stand-ins, the one with the fewest skills goes.
 - A line that can't be used becomes a query, which holds back the all clear until it's dismissed. So

@@ -67,7 +67,7 @@ pub fn Board.apply(edit self, events: [Event], now: Moment) {
       :flight(_) => {}
       :check_in(scan) => @muster.check_in(scan.badge, scan.station, scan.at)
       :order(:close(station)) => @muster.close(station)
-      :order(:reopen(station)) => @muster.reopen(station)
+      :order(:reopen(station)) => @muster.reopen(station, now)
       :order(:confirm(badge, station)) => @muster.confirm(badge, station, now)
       :order(:discount(badge)) => @muster.discount(badge, now)
       :order(:dismiss(dismissed)) => @problems.retain(problem => problem != dismissed)

@@ -47,6 +47,24 @@ test "a disputed person loses their duty to a stand-in" {
   expect after(everyone() + [scan("1", 1, 6)]).roster.holders[0] == "2"
 }
 
+// Ed, who is listed ashore, is the last to be found. B is closed at 20 s and reopened at 40 s.
+test "a check-in from before a station reopened accounts for nobody, whenever it's heard" {
+  (dated, heard) = each((10, 10), (10, 30), (10, 50), (30, 30), (30, 50), (40, 40), (45, 10))
+  var script: List<(Int, Event)> = [
+    (heard, scan("5", 1, dated)),
+    (20, :order(:close(1))),
+    (40, :order(:reopen(1))),
+    (each(5, 25, 45, 55), flight("5", true, -60)),
+  ]
+
+  var board = after([scan("1", 0, 5), scan("2", 0, 5), scan("3", 0, 5), scan("4", 2, 5)])
+  for (time, event) in script.sorted_by(line => line.0) { board.apply([event], second(time)) }
+  expect board.muster.people["5"].status() is :missing and board.muster.tally().heads == 4
+
+  board.apply([scan("5", 1, 60)], second(60))
+  expect board.is_all_clear()
+}
+
 test "a helicopter frees its places before it fills them" {
   var board = after([scan("1", 1, 5)])
   board.apply([flight("5", true, 9), flight("3", false, 9)], second(10))

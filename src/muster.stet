@@ -6,6 +6,8 @@ pub type Muster {
   pub readonly alarm: Moment,
   pub readonly stations: List<Station>,
   pub readonly closed: Set<Size> = Set(),
+  // When each station that has been closed was last reopened.
+  pub readonly reopened_at: Map<Size, Moment> = Map(),
   // By badge.
   pub readonly people: Map<Text, Person>,
 }
@@ -15,6 +17,12 @@ pub type Muster {
   }
   claim every _, each in @people {
     if each.place is some(index) { index < @stations.size and not @closed.has(index) }
+  }
+  // A check-in can only account for someone while its station is open.
+  claim every _, each in @people {
+    if each.is_fresh {
+      each.last_seen is some(last) and not @closed.has(last.station)
+    }
   }
   // Disputes are judged by where the stations really are.
   claim every _, each in @people {
@@ -50,9 +58,7 @@ pub fn Muster.tally(self) -> Tally {
     missing: @people.count((_, each) => each.status() is :missing),
     disputed: @people.count((_, each) => each.status() is :disputed),
     strays: @people.count((_, each) => each.status() is :stray),
-    heads: @people.count(
-      (_, each) => each.last_seen is some(last) and not @closed.has(last.station)
-    ),
+    heads: @people.count((_, each) => each.is_fresh),
   }
 }
 
@@ -75,7 +81,8 @@ pub fn Muster.check_in(edit self, badge: Str, station: Size, at: Moment) {
 
   sighting = Sighting { station, position: @stations[station].position, at }
   @enroll(badge)
-  if @people[badge].see(sighting) { @admit_if_room(badge) }
+  is_fresh = @has_been_open_since(station, at)
+  if @people[badge].see(sighting, is_fresh) { @admit_if_room(badge) }
 }
 
 pub fn Muster.fly(edit self, badge: Str, is_arrival: Bool, at: Moment) {
@@ -89,7 +96,7 @@ pub fn Muster.fly(edit self, badge: Str, is_arrival: Bool, at: Moment) {
 pub fn Muster.confirm(edit self, badge: Str, station: Size, now: Moment) {
   sighting = Sighting { station, position: @stations[station].position, at: now }
   @enroll(badge)
-  @people[badge].confirm(sighting)
+  @people[badge].confirm(sighting, not @closed.has(station))
   @admit_if_room(badge)
 }
 
@@ -104,12 +111,15 @@ pub fn Muster.close(edit self, station: Size) {
 
   for _, edit each in @people {
     if each.place == station { each.lose_place() }
+    if each.last_seen?.station == station { each.lapse() }
   }
 
   @closed.add(station)
 }
 
-pub fn Muster.reopen(edit self, station: Size) { @closed.swap_remove(station) }
+pub fn Muster.reopen(edit self, station: Size, now: Moment) {
+  if @closed.swap_remove(station) { @reopened_at[station] = now }
+}
 
 // Finds a place for everyone aboard who has none, as far as there's room. Those who can go to their
 // own station go first, so that nobody else takes their place.
@@ -136,6 +146,10 @@ spec fn at_or_bound_for(people: Map<Text, Person>, station: Int) -> Int {
   people.values().count(each => {
     each.place == station or (each.last_seen is some(last) and last.station == station)
   })
+}
+
+fn Muster.has_been_open_since(self, station: Size, at: Moment) -> Bool {
+  not @closed.has(station) and not (@reopened_at.get(station) is some(reopened) and at < reopened)
 }
 
 fn Muster.waiting(self) -> List<Text> {
@@ -168,7 +182,7 @@ fn Muster.send_if_room(edit self, badge: Str, station: Size) -> Bool {
 fn Muster.admit_if_room(edit self, badge: Str) {
   each = @people[badge]
   station = each.last_seen?.station else return
-  if not each.is_aboard or each.has_clash { return }
+  if not each.is_aboard or not each.is_fresh or each.has_clash { return }
   if each.place == station or @has_room_for(each, station) { @people[badge].admit() }
 }
 

@@ -109,7 +109,7 @@ test "reopening a station doesn't revive its old check-ins, or turn people round
   muster.check_in("2", 0, second(5))
   for station in [0, 2] { muster.close(station) }
   muster.send_waiting()
-  muster.reopen(0)
+  muster.reopen(0, second(10))
   muster.send_waiting()
   expect muster.places() == "BABA-" and muster.status_of("2") is :missing
 }

@@ -25,6 +25,8 @@ pub type Person {
   pub readonly counts_from: Moment,
   pub readonly sightings: List<Sighting> = [],
   pub readonly last_seen: Sighting? = none,
+  // Whether `last_seen` can account for them. If not, it's only a hint of where to look.
+  pub readonly is_fresh: Bool = false,
   pub readonly has_clash: Bool = false,
   // The station that's keeping a place for them.
   pub readonly place: Size? = none,
@@ -38,7 +40,10 @@ pub type Person {
   claim @has_clash == any a in @sightings {
     any b in @sightings { is_impossible(a, b) }
   }
-  claim if @is_at_place { @last_seen is some(last) and @place == last.station }
+  claim if @is_fresh { @last_seen is not none }
+  claim if @is_at_place {
+    @is_fresh and @last_seen is some(last) and @place == last.station
+  }
   claim if @place is not none { @is_aboard }
 
 // Walkways run along and across the platform, so there are no diagonals.
@@ -121,7 +126,7 @@ pub fn Person.takes_room_at(self, station: Size) -> Bool {
 }
 
 // Records a check-in, and returns whether it's the latest news of them.
-pub fn Person.see(edit self, sighting: Sighting) -> Bool {
+pub fn Person.see(edit self, sighting: Sighting, is_fresh: Bool) -> Bool {
   claim if sighting.at < old @counts_from {
     self == old self
   } else {
@@ -134,8 +139,8 @@ pub fn Person.see(edit self, sighting: Sighting) -> Bool {
   if @sightings.any(earlier => clashes(earlier, sighting)) { @has_clash = true }
   @sightings.push(sighting)
   if @last_seen is some(last) and sighting.at < last.at { return false }
-  @last_seen = sighting
-  if @place != sighting.station { @is_at_place = false }
+  (@last_seen, @is_fresh) = (sighting, is_fresh)
+  if not is_fresh or @place != sighting.station { @is_at_place = false }
   true
 }
 
@@ -152,7 +157,10 @@ pub fn Person.fly(edit self, is_arrival: Bool, at: Moment) -> Bool {
 
   @sightings.retain(sighting => sighting.at >= at)
   @has_clash = @sightings.any(a => @sightings.any(b => clashes(a, b)))
-  if @last_seen is some(last) and last.at < at { (@last_seen, @is_at_place) = (none, false) }
+  if @last_seen is some(last) and last.at < at {
+    (@last_seen, @is_fresh, @is_at_place) = (none, false, false)
+  }
+
   true
 }
 
@@ -160,17 +168,18 @@ pub fn Person.fly(edit self, is_arrival: Bool, at: Moment) -> Bool {
 pub fn Person.discount(edit self, now: Moment) {
   claim @status() is :missing | :ashore
 
-  (@sightings, @last_seen, @has_clash, @is_at_place) = ([], none, false, false)
+  @lapse()
+  (@sightings, @last_seen, @has_clash) = ([], none, false)
   @counts_from = max(@counts_from, now)
 }
 
 // Someone has seen them face to face, which overrules the check-ins and the flights so far.
-pub fn Person.confirm(edit self, sighting: Sighting) {
+pub fn Person.confirm(edit self, sighting: Sighting, is_fresh: Bool) {
   claim @is_aboard and not @has_clash and @last_seen == sighting
 
   @discount(sighting.at)
   if not @is_aboard { (@is_aboard, @moved_at) = (true, sighting.at) }
-  (@sightings, @last_seen) = ([sighting], sighting)
+  (@sightings, @last_seen, @is_fresh) = ([sighting], sighting, is_fresh)
 }
 
 pub fn Person.send_to(edit self, station: Size) {
@@ -181,9 +190,12 @@ pub fn Person.send_to(edit self, station: Size) {
 
 // Gives them a place at the station where they were last seen.
 pub fn Person.admit(edit self) {
-  proved require @is_aboard
+  proved require @is_aboard and @is_fresh
 
   if @last_seen is some(last) { (@place, @is_at_place) = (last.station, true) }
 }
 
 pub fn Person.lose_place(edit self) { (@place, @is_at_place) = (none, false) }
+
+// Only a new check-in can account for them after this.
+pub fn Person.lapse(edit self) { (@is_fresh, @is_at_place) = (false, false) }

@@ -7,14 +7,18 @@ fn seen(station: Size, time: Int) -> Sighting {
   Sighting { station, position: sample_plan().stations[station].position, at: second(time) }
 }
 
+fn Person.scan(edit self, station: Size, time: Int) -> Bool {
+  @see(seen(station, time), is_fresh: true)
+}
+
 test "a person is missing until they're seen at their place" {
   var person = ann()
   person.send_to(0)
   expect person.status() is :missing
-  expect person.see(seen(0, 5))
+  expect person.scan(0, 5)
   person.admit()
   expect person.status() is :accounted
-  expect person.see(seen(1, 60)) and person.status() is :missing
+  expect person.scan(1, 60) and person.status() is :missing
 }
 
 test "two appearances clash if there was no time to walk between them" {
@@ -35,25 +39,25 @@ test "a walk isn't rounded down to whole seconds" {
 
 test "a clash is found when check-ins come out of order, and another scan doesn't settle it" {
   var person = ann()
-  expect person.see(seen(0, 20)) and person.see(seen(0, 90)) and not person.see(seen(1, 15))
+  expect person.scan(0, 20) and person.scan(0, 90) and not person.scan(1, 15)
   expect person.status() is :disputed and person.clash() == (seen(1, 15), seen(0, 20))
-  expect person.see(seen(0, 500)) and person.status() is :disputed
+  expect person.scan(0, 500) and person.status() is :disputed
 }
 
 test "a ruling settles a dispute, and check-ins from before it don't reopen it" {
   var person = ann()
-  expect person.see(seen(0, 20)) and person.see(seen(1, 20))
-  person.confirm(seen(1, 30))
+  expect person.scan(0, 20) and person.scan(1, 20)
+  person.confirm(seen(1, 30), is_fresh: true)
   person.admit()
-  expect not person.see(seen(0, 29)) and person.status() is :accounted
+  expect not person.scan(0, 29) and person.status() is :accounted
   person.discount(second(40))
   expect person.status() is :missing
 }
 
 test "a check-in from before the alarm or their arrival doesn't count" {
   var person = ed()
-  expect not person.see(seen(1, -1)) and person.status() is :ashore
-  expect person.see(seen(1, 5)) and person.status() is :stray
+  expect not person.scan(1, -1) and person.status() is :ashore
+  expect person.scan(1, 5) and person.status() is :stray
   expect person.fly(true, second(10)) and person.status() is :missing and person.last_seen is none
 }
 
@@ -67,7 +71,7 @@ test "the latest flight decides, in whatever order they're listed" {
 
 test "a check-in after a departure that's reported late makes a stray" {
   var person = ann()
-  expect person.see(seen(0, 20))
+  expect person.scan(0, 20)
   person.admit()
   expect person.fly(false, second(10)) and person.status() is :stray and person.place is none
 }

@@ -8,6 +8,8 @@
 - **What makes two appearances impossible?** For now, less time between them than it takes to
   hurry from one station to the other at 3 m/s, or than 5 seconds if that's longer. Distances are
   measured along and across the platform, with no diagonals.
+- **Should disputes allow for scanners whose clocks differ?** For now, no. They go by the check-ins'
+  own dates, so a scanner that's 40 seconds out can hide a double appearance, or invent one.
 - **Should a vacant duty hold back the all clear?** For now, no. The all clear is about people.
 
 ## What must always hold
@@ -25,6 +27,9 @@
   a ruling or a flight explains it. An unknown badge that flies in has to be found like anyone else.
 - Another scan doesn't settle a dispute. A ruling or a flight does, and check-ins dated before
   either no longer count.
+- A scanner's clock may be up to a minute ahead. To decide where someone was last seen, a check-in
+  is taken to be no later than when it was heard. One that was heard before their flight's time
+  doesn't account for them.
 - The latest flight decides who is aboard. In a tie they're aboard. A flight that's dated in the
   future waits for its time.
 - A station is full when the people who have a place there or were last seen there fill it,

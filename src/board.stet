@@ -65,7 +65,7 @@ pub fn Board.apply(edit self, events: [Event], now: Moment) {
   for event in events {
     match event {
       :flight(_) => {}
-      :check_in(scan) => @muster.check_in(scan.badge, scan.station, scan.at)
+      :check_in(scan) => @muster.check_in(scan.badge, scan.station, scan.at, now)
       :order(:close(station)) => @muster.close(station)
       :order(:reopen(station)) => @muster.reopen(station, now)
       :order(:confirm(badge, station)) => @muster.confirm(badge, station, now)

@@ -1,3 +1,4 @@
+import ./person { Status }
 import ./samples { sample_plan, second }
 
 fn scan(badge: Str, station: Size, time: Int) -> Event {
@@ -13,6 +14,13 @@ fn after(events: [Event]) -> Board {
   for event in events { board.apply([event], second(100)) }
   board
 }
+
+// Hears each event at its own second.
+fn Board.hear(edit self, script: [(Int, Event)]) {
+  for (time, event) in script { @apply([event], second(time)) }
+}
+
+fn Board.status_of(self, badge: Str) -> Status { @muster.people[badge].status() }
 
 fn all_but_di() -> List<Event> { [scan("1", 0, 5), scan("2", 0, 5), scan("3", 1, 5)] }
 fn everyone() -> List<Event> { all_but_di() + [scan("4", 2, 5)] }
@@ -58,11 +66,41 @@ test "a check-in from before a station reopened accounts for nobody, whenever it
   ]
 
   var board = after([scan("1", 0, 5), scan("2", 0, 5), scan("3", 0, 5), scan("4", 2, 5)])
-  for (time, event) in script.sorted_by(line => line.0) { board.apply([event], second(time)) }
-  expect board.muster.people["5"].status() is :missing and board.muster.tally().heads == 4
+  board.hear(script.sorted_by(line => line.0))
+  expect board.status_of("5") is :missing and board.muster.tally().heads == 4
 
   board.apply([scan("5", 1, 60)], second(60))
   expect board.is_all_clear()
+}
+
+test "a scanner whose clock is ahead doesn't outrank the check-ins that follow it" {
+  var board = after([])
+  board.hear([(5, scan("1", 0, 60)), (10, :order(:close(0))), (20, scan("1", 1, 20))])
+  expect board.status_of("1") is :accounted
+
+  board = after([])
+  board.hear([(5, scan("1", 0, 60)), (10, :order(:close(1))), (20, scan("1", 1, 20))])
+  expect board.status_of("1") is :missing
+}
+
+test "check-ins from the future that are heard together go by their dates" {
+  var board = after([])
+  board.apply([scan("1", 1, 50), scan("1", 0, 30)], second(5))
+  expect board.muster.people["1"].place == 1 and board.status_of("1") is :accounted
+}
+
+test "setting the board's clock back doesn't make a new check-in seem old" {
+  var board = after([])
+  board.hear([(50, scan("1", 0, 50)), (20, scan("1", 1, 65))])
+  expect board.muster.people["1"].place == 1
+}
+
+test "a badge that was heard before its owner landed doesn't account for them, whatever its date" {
+  var board = after([])
+  board.hear([(5, scan("5", 1, 60)), (20, flight("5", true, 20))])
+  expect board.status_of("5") is :missing
+  board.hear([(25, scan("5", 1, 80))])
+  expect board.status_of("5") is :accounted
 }
 
 test "a helicopter frees its places before it fills them" {

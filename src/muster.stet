@@ -8,6 +8,8 @@ pub type Muster {
   pub readonly closed: Set<Size> = Set(),
   // When each station that has been closed was last reopened.
   pub readonly reopened_at: Map<Size, Moment> = Map(),
+  // When the latest check-in was heard. It doesn't go back, even if the board's clock does.
+  heard_until: Moment,
   // By badge.
   pub readonly people: Map<Text, Person>,
 }
@@ -46,7 +48,7 @@ pub data Tally { aboard: Int, accounted: Int, missing: Int, disputed: Int, stray
 pub fn Muster.new(plan: Plan, alarm: Moment) -> Muster {
   var people = Map<Text, Person>()
   for badge, member in plan.crew { people[badge] = Person.new(member, alarm) }
-  Muster { alarm, stations: plan.stations, people }
+  Muster { alarm, heard_until: alarm, stations: plan.stations, people }
 }
 
 pub fn Muster.tally(self) -> Tally {
@@ -73,13 +75,14 @@ pub fn Muster.crowd(self, station: Size) -> Int {
   @people.count((_, each) => each.takes_room_at(station))
 }
 
-pub fn Muster.check_in(edit self, badge: Str, station: Size, at: Moment) {
+pub fn Muster.check_in(edit self, badge: Str, station: Size, at: Moment, now: Moment) {
   // A check-in never accounts for anyone but the owner of that badge.
   claim every other: Text {
     other == badge or @people.get(other) == (old @people).get(other)
   }
 
-  sighting = Sighting { station, position: @stations[station].position, at }
+  @heard_until = max(@heard_until, now)
+  sighting = Sighting { station, position: @stations[station].position, at, heard_at: @heard_until }
   @enroll(badge)
   is_fresh = @has_been_open_since(station, at)
   if @people[badge].see(sighting, is_fresh) { @admit_if_room(badge) }
@@ -94,7 +97,7 @@ pub fn Muster.fly(edit self, badge: Str, is_arrival: Bool, at: Moment) {
 }
 
 pub fn Muster.confirm(edit self, badge: Str, station: Size, now: Moment) {
-  sighting = Sighting { station, position: @stations[station].position, at: now }
+  sighting = Sighting { station, position: @stations[station].position, at: now, heard_at: now }
   @enroll(badge)
   @people[badge].confirm(sighting, not @closed.has(station))
   @admit_if_room(badge)

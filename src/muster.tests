@@ -14,6 +14,10 @@ fn Muster.places(self) -> Text {
     .join("")
 }
 
+fn Muster.scan(edit self, badge: Str, station: Size, time: Int) {
+  @check_in(badge, station, second(time), now: second(time))
+}
+
 fn Muster.status_of(self, badge: Str) -> Status { @people[badge].status() }
 
 test "everyone aboard starts out missing, with a place at their own station" {
@@ -43,7 +47,7 @@ test "the nearer of two stations is chosen, even if both are a short walk away" 
 test "the head count can match while the names don't" {
   var muster = started()
   for (badge, station) in [("1", 0), ("2", 0), ("3", 1), ("5", 1)] {
-    muster.check_in(badge, station, second(5))
+    muster.scan(badge, station, 5)
   }
 
   expect muster.tally()
@@ -52,21 +56,21 @@ test "the head count can match while the names don't" {
 
 test "someone at the wrong station is taken in only if it has a place to spare" {
   var muster = started()
-  muster.check_in("1", 1, second(5))
-  muster.check_in("2", 1, second(6))
+  muster.scan("1", 1, 5)
+  muster.scan("2", 1, 6)
   expect muster.places() == "BABC-"
   expect muster.status_of("1") is :accounted and muster.status_of("2") is :missing
 }
 
 test "a station that a stray has filled takes no walk-in, however the board learns of them" {
   var muster = started()
-  muster.check_in("3", 1, second(5))
-  muster.check_in("X", 1, second(5))
+  muster.scan("3", 1, 5)
+  muster.scan("X", 1, 5)
   walk_in = each("1", "5")
   if each(false, true) {
     muster.confirm(walk_in, 1, second(6))
   } else {
-    muster.check_in(walk_in, 1, second(6))
+    muster.scan(walk_in, 1, 6)
     muster.fly(walk_in, true, second(1))
   }
 
@@ -75,20 +79,20 @@ test "a station that a stray has filled takes no walk-in, however the board lear
 
 test "strays can't crowd someone out of the place that's kept for them" {
   var muster = started()
-  for badge in ["X", "Y", "3"] { muster.check_in(badge, 1, second(5)) }
+  for badge in ["X", "Y", "3"] { muster.scan(badge, 1, 5) }
   expect muster.status_of("3") is :accounted
 }
 
 test "closing a station redirects its people, who are missing until they check in again" {
   var muster = started()
-  muster.check_in("1", 0, second(5))
+  muster.scan("1", 0, 5)
   muster.close(0)
   muster.send_waiting()
   expect muster.places() == "BCBC-" and muster.status_of("1") is :missing
 
-  muster.check_in("1", 0, second(20))
+  muster.scan("1", 0, 20)
   expect muster.status_of("1") is :missing
-  muster.check_in("1", 1, second(40))
+  muster.scan("1", 1, 40)
   expect muster.status_of("1") is :accounted
 }
 
@@ -106,7 +110,7 @@ test "with no room anywhere, a person waits until a place comes free" {
 
 test "reopening a station doesn't revive its old check-ins, or turn people round" {
   var muster = started()
-  muster.check_in("2", 0, second(5))
+  muster.scan("2", 0, 5)
   for station in [0, 2] { muster.close(station) }
   muster.send_waiting()
   muster.reopen(0, second(10))
@@ -116,7 +120,7 @@ test "reopening a station doesn't revive its old check-ins, or turn people round
 
 test "a stray takes up room, so nobody is sent to stand on them" {
   var muster = started()
-  muster.check_in("X", 1, second(5))
+  muster.scan("X", 1, 5)
   muster.close(0)
   muster.send_waiting()
   expect muster.places() == "C-BC--"
@@ -124,8 +128,8 @@ test "a stray takes up room, so nobody is sent to stand on them" {
 
 test "a stray is accounted for once a flight or a ruling puts them aboard" {
   var muster = started()
-  muster.check_in("5", 1, second(20))
-  muster.check_in("X", 2, second(20))
+  muster.scan("5", 1, 20)
+  muster.scan("X", 2, 20)
   muster.fly("5", true, second(10))
   muster.confirm("X", 2, second(30))
   expect muster.status_of("5") is :accounted and muster.status_of("X") is :accounted

@@ -13,7 +13,14 @@ pub table Status | label: Str {
   ashore         | "ashore"
 }
 
-pub data Sighting { station: Size, position: Position, at: Moment }
+// `at` is by the scanner's clock, and `heard_at` by the board's.
+pub data Sighting { station: Size, position: Position, at: Moment, heard_at: Moment }
+
+// A scanner's clock may be ahead, but no check-in is made after it's heard.
+pub fn Sighting.made_by(self) -> Moment { min(@at, @heard_at) }
+
+// The latest sighting has the greatest key.
+fn Sighting.order_key(self) -> (Moment, Moment) { (@made_by(), @at) }
 
 pub type Person {
   pub readonly member: Member,
@@ -35,7 +42,8 @@ pub type Person {
 }
   claim (@last_seen is none) == @sightings.is_empty()
   claim if @last_seen is some(last) {
-    @sightings.has(last) and every sighting in @sightings { sighting.at <= last.at }
+    @sightings.has(last)
+      and every sighting in @sightings { sighting.order_key() <= last.order_key() }
   }
   claim @has_clash == any a in @sightings {
     any b in @sightings { is_impossible(a, b) }
@@ -138,7 +146,7 @@ pub fn Person.see(edit self, sighting: Sighting, is_fresh: Bool) -> Bool {
   if sighting.at < @counts_from { return false }
   if @sightings.any(earlier => clashes(earlier, sighting)) { @has_clash = true }
   @sightings.push(sighting)
-  if @last_seen is some(last) and sighting.at < last.at { return false }
+  if @last_seen is some(last) and sighting.order_key() < last.order_key() { return false }
   (@last_seen, @is_fresh) = (sighting, is_fresh)
   if not is_fresh or @place != sighting.station { @is_at_place = false }
   true
@@ -157,8 +165,11 @@ pub fn Person.fly(edit self, is_arrival: Bool, at: Moment) -> Bool {
 
   @sightings.retain(sighting => sighting.at >= at)
   @has_clash = @sightings.any(a => @sightings.any(b => clashes(a, b)))
-  if @last_seen is some(last) and last.at < at {
-    (@last_seen, @is_fresh, @is_at_place) = (none, false, false)
+  if @last_seen is some(last) and last.made_by() < at {
+    (@is_fresh, @is_at_place) = (false, false)
+    if last.at < at {
+      @last_seen = @sightings.max_by(sighting => sighting.order_key())
+    }
   }
 
   true

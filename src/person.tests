@@ -4,7 +4,12 @@ fn ann() -> Person { Person.new(sample_plan().crew["1"], second(0)) }
 fn ed() -> Person { Person.new(sample_plan().crew["5"], second(0)) }
 
 fn seen(station: Size, time: Int) -> Sighting {
-  Sighting { station, position: sample_plan().stations[station].position, at: second(time) }
+  Sighting {
+    station,
+    position: sample_plan().stations[station].position,
+    at: second(time),
+    heard_at: second(time),
+  }
 }
 
 fn Person.scan(edit self, station: Size, time: Int) -> Bool {

@@ -5,7 +5,12 @@ import ./samples { sample_plan, second }
 fn accounted(take member: Member) -> Person {
   var each = Person.new(member, second(0))
   each.confirm(
-    Sighting { station: 0, position: Position { east: 0, north: 0 }, at: second(1) },
+    Sighting {
+      station: 0,
+      position: Position { east: 0, north: 0 },
+      at: second(1),
+      heard_at: second(1),
+    },
     true,
   )
   each.admit()

@@ -31,7 +31,8 @@
   is taken to be no later than when it was heard. One that was heard before their flight's time
   doesn't account for them.
 - The latest flight decides who is aboard. In a tie they're aboard. A flight that's dated in the
-  future waits for its time.
+  future waits for its time. Confirming someone who isn't listed aboard counts as their arrival at
+  that time.
 - A station is full when the people who have a place there or were last seen there fill it,
   unexpected badges included. It then takes no walk-in, even by a ruling, but those who have a place
   keep it.

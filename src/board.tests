@@ -89,6 +89,13 @@ test "check-ins from the future that are heard together go by their dates" {
   expect board.muster.people["1"].place == 1 and board.status_of("1") is :accounted
 }
 
+test "of two check-ins that tie, the later line is the last one, even after a flight" {
+  var board = after([])
+  board.apply([scan("1", 0, 160), scan("1", 1, 160), scan("1", 2, 105)], second(100))
+  board.hear([(110, scan("1", 2, 110)), (120, flight("1", true, 120))])
+  expect board.muster.people["1"].last_seen?.station == 1
+}
+
 test "setting the board's clock back doesn't make a new check-in seem old" {
   var board = after([])
   board.hear([(50, scan("1", 0, 50)), (20, scan("1", 1, 65))])
@@ -101,6 +108,13 @@ test "a badge that was heard before its owner landed doesn't account for them, w
   expect board.status_of("5") is :missing
   board.hear([(25, scan("5", 1, 80))])
   expect board.status_of("5") is :accounted
+}
+
+test "a flight that settles a dispute lets a later check-in count, in whatever order it's listed" {
+  (left, landed) = (flight("1", false, 10), flight("1", true, 20))
+  flights = if each(false, true) { [left, landed] } else { [landed, left] }
+  expect after([scan("1", 0, 5), scan("1", 2, 6), scan("1", 0, 40)] + flights).status_of("1")
+    is :accounted
 }
 
 test "a helicopter frees its places before it fills them" {

@@ -90,10 +90,9 @@ pub fn Muster.check_in(edit self, badge: Str, station: Size, at: Moment, now: Mo
 
 pub fn Muster.fly(edit self, badge: Str, is_arrival: Bool, at: Moment) {
   @enroll(badge)
-  was_aboard = @people[badge].is_aboard
 
   // The flight may be reported after they've checked in.
-  if @people[badge].fly(is_arrival, at) and not was_aboard { @admit_if_room(badge) }
+  if @people[badge].fly(is_arrival, at) { @admit_if_room(badge) }
 }
 
 pub fn Muster.confirm(edit self, badge: Str, station: Size, now: Moment) {

@@ -168,7 +168,8 @@ pub fn Person.fly(edit self, is_arrival: Bool, at: Moment) -> Bool {
   if @last_seen is some(last) and last.made_by() < at {
     (@is_fresh, @is_at_place) = (false, false)
     if last.at < at {
-      @last_seen = @sightings.max_by(sighting => sighting.order_key())
+      // In a tie, the one that was heard later wins, as it does in `see`.
+      @last_seen = @sightings.reversed().max_by(sighting => sighting.order_key())
     }
   }
 

@@ -1,0 +1,242 @@
+// Runs drawn stories through the board and through a plain model of NOTES.md, and compares them.
+// The model forgets nothing, and works each answer out from all that it has heard.
+import random
+import ./board { Board, CheckIn, Event, Flight }
+import ./person { Status }
+import ./samples { sample_plan, second }
+
+// The sample crew are 0 to 4 here, and 5 is an unknown badge.
+type Who = Int where 0 <= it <= 5
+type Stop = Int where 0 <= it <= 2
+
+// Time goes in ticks of 5 seconds, so that there are ties.
+const tick = 5
+type Ticks = Int where 0 <= it <= 8
+type Skew = Int where -8 <= it <= 12
+
+// A scan is dated this far from when it's heard, and a flight is reported this late.
+type Step =
+  | scan(Who, Stop, Skew)
+  | fly(Who, Bool, Ticks)
+  | close(Stop)
+  | reopen(Stop)
+  | confirm(Who, Stop)
+  | discount(Who)
+
+// After a wait, these steps are heard together.
+type Round = (Ticks, List<Step>)
+
+const walk_seconds = [[0, 10, 30], [10, 0, 20], [30, 20, 0]]
+const capacities = [3, 2, 2]
+const homes: List<Stop?> = [0, 0, 1, 2, 1, none]
+
+// `turn` is its position among all the steps.
+data Scan { station: Stop, dated: Int, heard: Int, turn: Int }
+
+data Story {
+  starts_aboard: Bool,
+  // Each is a second, and whether they came aboard.
+  moves: List<(Int, Bool)> = [],
+  scans: List<Scan> = [],
+  ruled_at: Int = 0,
+  ruled_in_turn: Int = 0,
+  place: Stop? = none,
+  // The turn of the scan by which they took up their place.
+  taken_in_by: Int? = none,
+}
+
+data Door { is_open: Bool = true, opened_at: Int = 0, opened_in_turn: Int = 0 }
+
+type Model { stories: List<Story>, doors: List<Door>, turn: Int = 0 }
+
+fn Story.is_aboard(self) -> Bool { @moves.max()?.1 else @starts_aboard }
+
+fn Story.counting(self) -> List<Scan> {
+  @scans.filter(scan => {
+    scan.turn >= @ruled_in_turn
+      and scan.dated >= @ruled_at
+      and @moves.all(move => scan.dated >= move.0)
+  })
+}
+
+fn Story.latest(self) -> Scan? {
+  copy @counting().max_by(scan => (min(scan.dated, scan.heard), scan.dated, scan.turn))
+}
+
+fn Story.is_impossible(self) -> Bool {
+  scans = @counting()
+  scans.any(a => scans.any(b => (a.dated - b.dated).abs() < walk_seconds[a.station][b.station]))
+}
+
+// Returns their latest scan, if it shows that they're at an open station now.
+fn Model.evidence(self, who: Who) -> Scan? {
+  scan = try @stories[who].latest()
+  door = @doors[scan.station]
+  is_since_opening = scan.turn > door.opened_in_turn and scan.dated >= door.opened_at
+  is_since_flying = @stories[who].moves.all(move => scan.heard >= move.0)
+  if door.is_open and is_since_opening and is_since_flying { scan } else { none }
+}
+
+fn Model.status(self, who: Who) -> Status {
+  story = @stories[who]
+  if not story.is_aboard() {
+    return if story.counting().is_empty() { :ashore } else { :stray }
+  }
+
+  if story.is_impossible() { return :disputed }
+  if @evidence(who) is some(scan) and story.taken_in_by == scan.turn {
+    :accounted
+  } else {
+    :missing
+  }
+}
+
+fn Model.has_room(self, who: Who, station: Stop) -> Bool {
+  var others = 0
+  for other, story in @stories {
+    if other != who and (story.place == station or story.latest()?.station == station) {
+      others += 1
+    }
+  }
+
+  @doors[station].is_open and others < capacities[station]
+}
+
+fn Model.take_in(edit self, who: Who) {
+  scan = @evidence(who) else return
+  if not @stories[who].is_aboard() or @stories[who].is_impossible() { return }
+  if @stories[who].place == scan.station or @has_room(who, scan.station) {
+    (@stories[who].place, @stories[who].taken_in_by) = (scan.station, scan.turn)
+  }
+}
+
+fn Model.send(edit self, who: Who, station: Stop) {
+  if @stories[who].is_aboard() and @stories[who].place is none and @has_room(who, station) {
+    (@stories[who].place, @stories[who].taken_in_by) = (station, none)
+  }
+}
+
+fn Model.send_waiting(edit self) {
+  for who, home in homes {
+    if home is some(station) { @send(who, station) }
+  }
+
+  for who, home in homes {
+    from = @stories[who].latest()?.station else home else 0
+    for station in [0, 1, 2].sorted_by(to => walk_seconds[from][to]) { @send(who, station) }
+  }
+}
+
+fn Model.take_step(edit self, step: Step, now: Int) {
+  @turn += 1
+  match step {
+    :scan(who, station, skew) => {
+      @stories[who].scans.push(Scan { station, dated: now + skew * tick, heard: now, turn: @turn })
+      if @stories[who].latest()?.turn == @turn { @take_in(who) }
+    }
+    :fly(who, is_arrival, delay) => {
+      move = (now - delay * tick, is_arrival)
+      is_latest = @stories[who].moves.all(other => other <= move)
+      @stories[who].moves.push(move)
+      if not @stories[who].is_aboard() { @stories[who].place = none }
+      if not is_arrival and is_latest { @stories[who].taken_in_by = none }
+      if is_latest { @take_in(who) }
+    }
+    :close(station) => {
+      @doors[station].is_open = false
+      for edit story in @stories {
+        if story.place == station { story.place = none }
+      }
+    }
+    :reopen(station) => if not @doors[station].is_open {
+      @doors[station] = Door { opened_at: now, opened_in_turn: @turn }
+    }
+    :confirm(who, station) => {
+      edit story = @stories[who]
+      if not story.is_aboard() { story.moves.push((now, true)) }
+      (story.ruled_at, story.ruled_in_turn) = (now, @turn)
+      story.scans.push(Scan { station, dated: now, heard: now, turn: @turn })
+      @take_in(who)
+    }
+    :discount(who) => (@stories[who].ruled_at, @stories[who].ruled_in_turn) = (now, @turn)
+  }
+}
+
+fn Model.hear(edit self, steps: [Step], now: Int) {
+  for step in steps.filter(step => step is :fly(..)) { @take_step(step, now) }
+  @send_waiting()
+  for step in steps.filter(step => step is not :fly(..)) { @take_step(step, now) }
+  @send_waiting()
+}
+
+fn badge_of(who: Who) -> Text { "{who + 1}" }
+
+fn to_event(step: Step, now: Int) -> Event {
+  match step {
+    :scan(who, station, skew) =>
+      :check_in(CheckIn { at: second(now + skew * tick), station, badge: badge_of(who) })
+    :fly(who, is_arrival, delay) => :flight(Flight {
+      at: second(now - delay * tick),
+      name: "H1",
+      is_arrival,
+      badge: badge_of(who),
+    })
+    :close(station) => :order(:close(station))
+    :reopen(station) => :order(:reopen(station))
+    :confirm(who, station) => :order(:confirm(badge_of(who), station))
+    :discount(who) => :order(:discount(badge_of(who)))
+  }
+}
+
+fn compare(rounds: [Round]) {
+  var board = Board.new(sample_plan(), second(0)), now = 0
+  var model = Model {
+    stories: List.filled_by(6, who => Story { starts_aboard: who < 4 }),
+    doors: List.filled(3, Door {}),
+  }
+
+  for (wait, steps) in rounds {
+    now += wait * tick
+    board.apply(steps.map(step => to_event(step, now)), second(now))
+    model.hear(steps, now)
+    statuses = List.filled_by(6, who => model.status(who))
+    expect board.is_all_clear() == statuses.all(status => status is :accounted | :ashore)
+    for who, story in model.stories {
+      known = board.muster.people.get(badge_of(who))
+      expect (known.map(each => each.status()) else :ashore) == statuses[who]
+      expect known?.place == story.place
+      expect (known?.sightings.size else 0) == story.counting().size
+      expect known?.last_seen?.station == story.latest()?.station
+    }
+  }
+}
+
+test "the board agrees with the model, however late or early its news comes" (rounds: List<Round>) {
+  compare(rounds)
+}
+
+// Most steps are prompt scans by a few people, so that a rare step has something to disturb.
+fn draw_step(edit rng: random.Rng, cast: Int) -> Step {
+  who = (5 + rng.below(cast) * 5) % 6
+  station = rng.below(3)
+  match rng.below(12) {
+    0..=2 => :scan(who, station, 0)
+    3..=4 => :scan(who, station, rng.below(21) - 8)
+    5..=7 => :fly(who, rng.below(3) > 0, rng.below(9))
+    8 => :close(station)
+    9..=10 => :reopen(station)
+    else => if rng.below(2) == 0 { :confirm(who, station) } else { :discount(who) }
+  }
+}
+
+test "the board agrees with the model over a long drill" (seed: Int) {
+  var rng = random.new(seed), rounds = List<Round>()
+  cast = 1 + rng.below(6)
+  for _ in 0..60 {
+    var steps = List<Step>()
+    for _ in 0..=rng.below(3) { steps.push(draw_step(edit rng, cast)) }
+    rounds.push((rng.below(5), steps))
+  }
+
+  compare(rounds)
+}

@@ -1,4 +1,5 @@
 // The state of a drill, the events that change it, and the rule for the all clear.
+import ./history { Heard, History, flights_in }
 import ./muster { Muster }
 import ./plan { Plan }
 import ./roster { Roster }
@@ -28,11 +29,20 @@ pub type Board {
   pub readonly roster: Roster,
   pub readonly problems: List<Text> = [],
   pub readonly outages: List<Text> = [],
+  // All that it has been told, which only proofs keep.
+  history: ProofOnly<History>,
 }
   claim @roster.is_sound(@muster.people)
+  claim @history.explains_who_is_aboard(@muster)
 
 pub fn Board.new(plan: Plan, alarm: Moment) -> Board {
-  Board { muster: Muster.new(plan, alarm), roster: Roster.new(plan.duties) }
+  claim identical(result.history, History { crew: plan.crew, flights: [], log: [] })
+
+  Board {
+    muster: Muster.new(plan, alarm),
+    roster: Roster.new(plan.duties),
+    history: proof_only(History { crew: plan.crew, flights: [], log: [] }),
+  }
 }
 
 pub fn Board.is_all_clear(self) -> Bool {
@@ -57,25 +67,72 @@ pub fn Board.is_all_clear(self) -> Bool {
 // Applies events that were heard together. Flights go first, so that a helicopter frees its places
 // before it fills them, and its passengers have theirs before anyone else can walk in and take one.
 pub fn Board.apply(edit self, events: [Event], now: Moment) {
-  for event in events {
-    if event is :flight(flight) { @muster.fly(flight.badge, flight.is_arrival, flight.at) }
+  // The history is just what it has been given.
+  claim identical(@history.crew, old @history.crew)
+  claim @history.flights == old @history.flights + flights_in(events)
+  claim @history.log == old @history.log + events.map(event => Heard { event, at: now })
+
+  for index, event in events {
+    invariant @history.explains_who_is_aboard(@muster)
+    invariant identical(@history, History {
+      ..old @history,
+      flights: old @history.flights + flights_in(events[..index]),
+    })
+
+    if event is :flight(flight) { fly(edit @muster, edit @history, flight) }
   }
 
-  @muster.send_waiting()
-  for event in events {
+  send_waiting(edit @muster, @history)
+  for index, event in events {
+    invariant @history.explains_who_is_aboard(@muster)
+    invariant identical(@history.crew, old @history.crew)
+    invariant @history.flights == old @history.flights + flights_in(events)
+    invariant @history.log
+      == old @history.log + events[..index].map(event => Heard { event, at: now })
+
+    update(edit @muster, edit @history, event, now)
     match event {
-      :flight(_) => {}
-      :check_in(scan) => @muster.check_in(scan.badge, scan.station, scan.at, now)
-      :order(:close(station)) => @muster.close(station)
-      :order(:reopen(station)) => @muster.reopen(station, now)
-      :order(:confirm(badge, station)) => @muster.confirm(badge, station, now)
-      :order(:discount(badge)) => @muster.discount(badge, now)
       :order(:dismiss(dismissed)) => @problems.retain(problem => problem != dismissed)
       :problem(problem) => _ = @problems.push_unique(problem)
       :outages(outages) => @outages = outages
+      :flight(_) | :check_in(_) | :order(_) => {}
     }
   }
 
-  @muster.send_waiting()
+  send_waiting(edit @muster, @history)
   @roster.refill(@muster.people)
+}
+
+// These three are apart from `apply` so that each has a small proof.
+fn fly(edit muster: Muster, edit history: ProofOnly<History>, flight: Flight) {
+  proved require history.explains_who_is_aboard(muster)
+  claim history.explains_who_is_aboard(muster)
+  claim identical(history, (old history).with_flight(flight))
+
+  muster.fly(flight.badge, flight.is_arrival, flight.at)
+  history = proof_only(history.with_flight(flight))
+}
+
+fn send_waiting(edit muster: Muster, history: ProofOnly<History>) {
+  proved require history.explains_who_is_aboard(muster)
+  claim history.explains_who_is_aboard(muster)
+
+  muster.send_waiting()
+}
+
+fn update(edit muster: Muster, edit history: ProofOnly<History>, event: Event, now: Moment) {
+  proved require history.explains_who_is_aboard(muster)
+  claim history.explains_who_is_aboard(muster)
+  claim identical(history, (old history).with_event(event, now))
+
+  match event {
+    :check_in(scan) => muster.check_in(scan.badge, scan.station, scan.at, now)
+    :order(:close(station)) => muster.close(station)
+    :order(:reopen(station)) => muster.reopen(station, now)
+    :order(:confirm(badge, station)) => muster.confirm(badge, station, now)
+    :order(:discount(badge)) => muster.discount(badge, now)
+    :flight(_) | :order(:dismiss(_)) | :problem(_) | :outages(_) => {}
+  }
+
+  history = proof_only(history.with_event(event, now))
 }

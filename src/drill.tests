@@ -100,6 +100,9 @@ test "a board that's restarted after every step ends up like one that isn't" (
     }
 
     shaky = restarted(shaky)
-    expect shaky.timeline == steady.timeline and shaky.board == steady.board
+    (ours, theirs) = (shaky.board, steady.board)
+    expect shaky.timeline == steady.timeline
+    expect ours.muster == theirs.muster and ours.roster == theirs.roster
+    expect ours.problems == theirs.problems and ours.outages == theirs.outages
   }
 }

@@ -46,6 +46,11 @@ pub data Tally { aboard: Int, accounted: Int, missing: Int, disputed: Int, stray
 
 // Nobody has a place until `send_waiting`.
 pub fn Muster.new(plan: Plan, alarm: Moment) -> Muster {
+  claim every badge: Text { result.people.get(badge)?.member == plan.crew.get(badge) }
+  claim every _, each in result.people {
+    each.moved_at is none and each.is_aboard == each.member.starts_aboard
+  }
+
   var people = Map<Text, Person>()
   for badge, member in plan.crew { people[badge] = Person.new(member, alarm) }
   Muster { alarm, heard_until: alarm, stations: plan.stations, people }
@@ -81,6 +86,9 @@ pub fn Muster.check_in(edit self, badge: Str, station: Size, at: Moment, now: Mo
     other == badge or @people.get(other) == (old @people).get(other)
   }
 
+  claim @differs_only_in(old self, badge)
+  claim @known(badge).last_move() == (old self).known(badge).last_move()
+
   @heard_until = max(@heard_until, now)
   sighting = Sighting { station, position: @stations[station].position, at, heard_at: @heard_until }
   @enroll(badge)
@@ -89,6 +97,9 @@ pub fn Muster.check_in(edit self, badge: Str, station: Size, at: Moment, now: Mo
 }
 
 pub fn Muster.fly(edit self, badge: Str, is_arrival: Bool, at: Moment) {
+  claim @differs_only_in(old self, badge)
+  claim @known(badge).has_moved((old self).known(badge), is_arrival, at)
+
   @enroll(badge)
 
   // The flight may be reported after they've checked in.
@@ -96,6 +107,12 @@ pub fn Muster.fly(edit self, badge: Str, is_arrival: Bool, at: Moment) {
 }
 
 pub fn Muster.confirm(edit self, badge: Str, station: Size, now: Moment) {
+  spec was = (old self).known(badge)
+  claim @differs_only_in(old self, badge)
+  claim @known(badge).is_aboard
+  claim @known(badge).moved_at
+    == if was.is_aboard { was.moved_at } else { max(was.moved_at else now, now) }
+
   sighting = Sighting { station, position: @stations[station].position, at: now, heard_at: now }
   @enroll(badge)
   @people[badge].confirm(sighting, not @closed.has(station))
@@ -103,6 +120,9 @@ pub fn Muster.confirm(edit self, badge: Str, station: Size, now: Moment) {
 }
 
 pub fn Muster.discount(edit self, badge: Str, now: Moment) {
+  claim @differs_only_in(old self, badge)
+  claim @known(badge).last_move() == (old self).known(badge).last_move()
+
   @enroll(badge)
   @people[badge].discount(now)
 }
@@ -110,11 +130,9 @@ pub fn Muster.discount(edit self, badge: Str, now: Moment) {
 // Those who had a place there are missing until they check in somewhere else.
 pub fn Muster.close(edit self, station: Size) {
   claim @closed.has(station)
+  claim @has_same_news(old self)
 
-  for _, edit each in @people {
-    if each.place == station { each.lose_place() }
-    if each.last_seen?.station == station { each.lapse() }
-  }
+  for _, edit each in @people { each.turn_out_of(station) }
 
   @closed.add(station)
 }
@@ -128,6 +146,7 @@ pub fn Muster.reopen(edit self, station: Size, now: Moment) {
 pub fn Muster.send_waiting(edit self) {
   // Sending people never takes a station's crowd past its capacity.
   claim @stations == old @stations
+  claim @has_same_news(old self)
   claim every index, station in @stations {
     at_or_bound_for(@people, index) <= max(at_or_bound_for(old @people, index), station.capacity)
   }
@@ -141,6 +160,19 @@ pub fn Muster.send_waiting(edit self) {
       if @send_if_room(badge, station) { break }
     }
   }
+}
+
+// What's known of a badge, even if it has never been heard of.
+pub spec fn Muster.known(self, badge: Str) -> Person { @people.get(badge) else stranger(@alarm) }
+
+pub spec fn Muster.has_same_news(self, was: Muster) -> Bool {
+  @alarm == was.alarm and every badge: Text { @known(badge).has_same_news(was.known(badge)) }
+}
+
+pub spec fn Muster.differs_only_in(self, was: Muster, badge: Str) -> Bool {
+  @alarm == was.alarm
+    and @known(badge).member == was.known(badge).member
+    and every other: Text { other == badge or identical(@known(other), was.known(other)) }
 }
 
 // This is kept apart from `crowd`, so that a slip there can't change the claim too.
@@ -171,6 +203,7 @@ fn Muster.nearest_first(self, walker: Person) -> List<Size> {
 
 fn Muster.send_if_room(edit self, badge: Str, station: Size) -> Bool {
   claim @stations == old @stations
+  claim @has_same_news(old self)
   claim every index, each in @stations {
     at_or_bound_for(@people, index) <= max(at_or_bound_for(old @people, index), each.capacity)
   }
@@ -196,7 +229,9 @@ fn Muster.has_room_for(self, walker: Person, station: Size) -> Bool {
 
 // A badge that isn't on the crew list may still be on somebody, so it's followed like any other.
 fn Muster.enroll(edit self, badge: Str) {
-  if @people.has(badge) { return }
-  unlisted = Member { name: "Unknown badge", home: none, skills: [], starts_aboard: false }
-  @people[badge] = Person.new(unlisted, @alarm)
+  if not @people.has(badge) { @people[badge] = stranger(@alarm) }
+}
+
+fn stranger(alarm: Moment) -> Person {
+  Person.new(Member { name: "Unknown badge", home: none, skills: [], starts_aboard: false }, alarm)
 }

@@ -26,7 +26,7 @@ pub type Person {
   pub readonly member: Member,
   pub readonly is_aboard: Bool,
   // When they last came aboard or left.
-  moved_at: Moment? = none,
+  pub readonly moved_at: Moment? = none,
   // The latest of the alarm, their last flight and the last ruling on them. An earlier check-in
   // says nothing about where they are now.
   pub readonly counts_from: Moment,
@@ -190,7 +190,10 @@ pub fn Person.confirm(edit self, sighting: Sighting, is_fresh: Bool) {
   claim @is_aboard and not @has_clash and @last_seen == sighting
 
   @discount(sighting.at)
-  if not @is_aboard { (@is_aboard, @moved_at) = (true, sighting.at) }
+  if not @is_aboard {
+    (@is_aboard, @moved_at) = (true, max(@moved_at else sighting.at, sighting.at))
+  }
+
   (@sightings, @last_seen, @is_fresh) = ([sighting], sighting, is_fresh)
 }
 
@@ -207,7 +210,32 @@ pub fn Person.admit(edit self) {
   if @last_seen is some(last) { (@place, @is_at_place) = (last.station, true) }
 }
 
-pub fn Person.lose_place(edit self) { (@place, @is_at_place) = (none, false) }
+fn Person.lose_place(edit self) { (@place, @is_at_place) = (none, false) }
+
+pub fn Person.turn_out_of(edit self, station: Size) {
+  claim @has_same_news(old self)
+
+  if @place == station { @lose_place() }
+  if @last_seen?.station == station { @lapse() }
+}
 
 // Only a new check-in can account for them after this.
-pub fn Person.lapse(edit self) { (@is_fresh, @is_at_place) = (false, false) }
+fn Person.lapse(edit self) { (@is_fresh, @is_at_place) = (false, false) }
+
+pub spec fn Person.has_same_news(self, was: Person) -> Bool {
+  (@member, @is_aboard, @moved_at, @counts_from)
+      == (was.member, was.is_aboard, was.moved_at, was.counts_from)
+    and (@sightings, @last_seen) == (was.sightings, was.last_seen)
+    and (was.is_fresh or not @is_fresh)
+}
+
+pub spec fn Person.last_move(self) -> (Moment?, Bool) { (@moved_at, @is_aboard) }
+
+// The later of the two moves stands, and in a tie the arrival does.
+pub spec fn Person.has_moved(self, was: Person, is_arrival: Bool, at: Moment) -> Bool {
+  if was.moved_at is some(last) and (last > at or (last == at and was.is_aboard)) {
+    @last_move() == was.last_move()
+  } else {
+    @moved_at == at and @is_aboard == is_arrival
+  }
+}

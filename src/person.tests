@@ -80,3 +80,10 @@ test "a check-in after a departure that's reported late makes a stray" {
   person.admit()
   expect person.fly(false, second(10)) and person.status() is :stray and person.place is none
 }
+
+test "a confirmation outranks the flights so far, even if the board's clock has gone back" {
+  var person = ann()
+  expect person.fly(false, second(30))
+  person.confirm(seen(0, 20), is_fresh: true)
+  expect not person.fly(false, second(25)) and person.is_aboard
+}

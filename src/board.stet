@@ -1,5 +1,5 @@
 // The state of a drill, the events that change it, and the rule for the all clear.
-import ./history { Heard, History, flights_in }
+import ./history { Heard, History, flights_decide, flights_in, has_reported }
 import ./muster { Muster }
 import ./plan { Plan }
 import ./roster { Roster }
@@ -33,15 +33,15 @@ pub type Board {
   history: ProofOnly<History>,
 }
   claim @roster.is_sound(@muster.people)
-  claim @history.explains_who_is_aboard(@muster)
+  claim @history.explains(@muster)
 
 pub fn Board.new(plan: Plan, alarm: Moment) -> Board {
-  claim identical(result.history, History { crew: plan.crew, flights: [], log: [] })
+  claim identical(result.history, History { alarm, crew: plan.crew, flights: [], log: [] })
 
   Board {
     muster: Muster.new(plan, alarm),
     roster: Roster.new(plan.duties),
-    history: proof_only(History { crew: plan.crew, flights: [], log: [] }),
+    history: proof_only(History { alarm, crew: plan.crew, flights: [], log: [] }),
   }
 }
 
@@ -57,7 +57,20 @@ pub fn Board.is_all_clear(self) -> Bool {
     }
   }
 
+  // Everyone that the crew list and the flights put aboard has reported, under their own badge.
+  claim every badge: Text {
+    if result and @history.lists_aboard(badge) {
+      @muster.known(badge).place is some(station) and has_reported(@history.log, badge, station)
+    }
+  }
+
   claim if result { @problems.is_empty() and @outages.is_empty() }
+
+  prove every badge: Text {
+    if @history.lists_aboard(badge) { @muster.known(badge).is_aboard }
+  } by {
+    flights_decide(@history, @muster, badge)
+  }
 
   @muster.people.all((_, each) => each.status() is :accounted | :ashore)
     and @problems.is_empty()
@@ -68,12 +81,12 @@ pub fn Board.is_all_clear(self) -> Bool {
 // before it fills them, and its passengers have theirs before anyone else can walk in and take one.
 pub fn Board.apply(edit self, events: [Event], now: Moment) {
   // The history is just what it has been given.
-  claim identical(@history.crew, old @history.crew)
+  claim @history.alarm == old @history.alarm and identical(@history.crew, old @history.crew)
   claim @history.flights == old @history.flights + flights_in(events)
   claim @history.log == old @history.log + events.map(event => Heard { event, at: now })
 
   for index, event in events {
-    invariant @history.explains_who_is_aboard(@muster)
+    invariant @history.explains(@muster)
     invariant identical(@history, History {
       ..old @history,
       flights: old @history.flights + flights_in(events[..index]),
@@ -84,8 +97,8 @@ pub fn Board.apply(edit self, events: [Event], now: Moment) {
 
   send_waiting(edit @muster, @history)
   for index, event in events {
-    invariant @history.explains_who_is_aboard(@muster)
-    invariant identical(@history.crew, old @history.crew)
+    invariant @history.explains(@muster)
+    invariant @history.alarm == old @history.alarm and identical(@history.crew, old @history.crew)
     invariant @history.flights == old @history.flights + flights_in(events)
     invariant @history.log
       == old @history.log + events[..index].map(event => Heard { event, at: now })
@@ -105,8 +118,8 @@ pub fn Board.apply(edit self, events: [Event], now: Moment) {
 
 // These three are apart from `apply` so that each has a small proof.
 fn fly(edit muster: Muster, edit history: ProofOnly<History>, flight: Flight) {
-  proved require history.explains_who_is_aboard(muster)
-  claim history.explains_who_is_aboard(muster)
+  proved require history.explains(muster)
+  claim history.explains(muster)
   claim identical(history, (old history).with_flight(flight))
 
   muster.fly(flight.badge, flight.is_arrival, flight.at)
@@ -114,15 +127,15 @@ fn fly(edit muster: Muster, edit history: ProofOnly<History>, flight: Flight) {
 }
 
 fn send_waiting(edit muster: Muster, history: ProofOnly<History>) {
-  proved require history.explains_who_is_aboard(muster)
-  claim history.explains_who_is_aboard(muster)
+  proved require history.explains(muster)
+  claim history.explains(muster)
 
   muster.send_waiting()
 }
 
 fn update(edit muster: Muster, edit history: ProofOnly<History>, event: Event, now: Moment) {
-  proved require history.explains_who_is_aboard(muster)
-  claim history.explains_who_is_aboard(muster)
+  proved require history.explains(muster)
+  claim history.explains(muster)
   claim identical(history, (old history).with_event(event, now))
 
   match event {

@@ -8,7 +8,12 @@ import ./plan { Member }
 pub spec data Heard { event: Event, at: Moment }
 
 // The flights are listed again by themselves, since the order in which they're heard doesn't count.
-pub spec data History { crew: Map<Text, Member>, flights: List<Flight>, log: List<Heard> }
+pub spec data History {
+  alarm: Moment,
+  crew: Map<Text, Member>,
+  flights: List<Flight>,
+  log: List<Heard>,
+}
 
 pub spec fn History.with_flight(self, flight: Flight) -> History {
   History { ..self, flights: @flights + [flight] }
@@ -47,7 +52,11 @@ pub spec fn History.has_confirmed(self, badge: Str) -> Bool {
   any heard in @log { heard.event is :order(:confirm(named, _)) and named == badge }
 }
 
-pub spec fn History.explains_who_is_aboard(self, muster: Muster) -> Bool {
+pub spec fn History.explains(self, muster: Muster) -> Bool {
+  @explains_who_is_aboard(muster) and @explains_sightings(muster) and @explains_stations(muster)
+}
+
+spec fn History.explains_who_is_aboard(self, muster: Muster) -> Bool {
   opaque
   every badge: Text { @explains_last_move(badge, muster.known(badge)) }
 }
@@ -72,10 +81,102 @@ spec fn History.explains_last_move(self, badge: Str, each: Person) -> Bool {
 // Whoever the flights put aboard is looked for, in whatever order they were heard, and nobody else
 // is unless they were confirmed in person.
 pub proof fn flights_decide(history: History, muster: Muster, badge: Str) {
-  require history.explains_who_is_aboard(muster)
+  require history.explains(muster)
 
   claim if history.lists_aboard(badge) { muster.known(badge).is_aboard }
   claim if muster.known(badge).is_aboard {
     history.lists_aboard(badge) or history.has_confirmed(badge)
   }
+}
+
+spec data Appearance { station: Size, at: Moment, is_in_person: Bool = false }
+
+// Their own badge's check-ins since the last ruling on them, after that one if it confirmed them.
+spec fn appearances(log: [Heard], badge: Str) -> [Appearance] {
+  last = log.last() else return []
+  earlier = appearances(log[..log.size - 1], badge)
+  match last.event {
+    :check_in(scan) if scan.badge == badge =>
+      earlier + [Appearance { station: scan.station, at: scan.at }]
+    :order(:confirm(named, station)) if named == badge => [
+      Appearance { station, at: last.at, is_in_person: true },
+    ]
+    :order(:discount(named)) if named == badge => []
+    else => earlier
+  }
+}
+
+spec fn last_ruling(log: [Heard], badge: Str, alarm: Moment) -> Moment {
+  last = log.last() else return alarm
+  earlier = last_ruling(log[..log.size - 1], badge, alarm)
+  is_ruling = last.event is :order(:confirm(named, _) | :discount(named)) and named == badge
+  if is_ruling { max(earlier, last.at) } else { earlier }
+}
+
+spec fn last_flight(flights: [Flight], badge: Str, alarm: Moment) -> Moment {
+  last = flights.last() else return alarm
+  earlier = last_flight(flights[..flights.size - 1], badge, alarm)
+  if last.badge == badge { max(earlier, last.at) } else { earlier }
+}
+
+// A check-in counts unless it's dated before the alarm, one of their flights or a ruling on them.
+// None that counts is lost, and none is made up or borrowed from another badge.
+spec fn History.explains_sightings(self, muster: Muster) -> Bool {
+  opaque
+  every badge: Text {
+    each = muster.known(badge)
+    each.counts_from == max(last_ruling(@log, badge, @alarm), last_flight(@flights, badge, @alarm))
+      and has_just(each, appearances(@log, badge))
+  }
+}
+
+spec fn has_just(each: Person, heard: [Appearance]) -> Bool {
+  none_is_lost = every one in heard {
+    one.at < each.counts_from
+      or any seen in each.sightings { seen.station == one.station and seen.at == one.at }
+  }
+
+  none_is_lost and every seen in each.sightings {
+    any one in heard {
+      seen.station == one.station
+        and seen.at == one.at
+        and (one.is_in_person or one.at >= each.counts_from)
+    }
+  }
+}
+
+spec fn is_closed(log: [Heard], station: Size) -> Bool {
+  last = log.last() else return false
+  match last.event {
+    :order(:close(named)) if named == station => true
+    :order(:reopen(named)) if named == station => false
+    else => is_closed(log[..log.size - 1], station)
+  }
+}
+
+// Their own badge was seen there while it was open, and since then it hasn't been closed, nor have
+// their check-ins been thrown out.
+pub spec fn has_reported(log: [Heard], badge: Str, station: Size) -> Bool {
+  last = log.last() else return false
+  earlier = log[..log.size - 1]
+  match last.event {
+    :check_in(scan) if scan.badge == badge and scan.station == station =>
+      not is_closed(earlier, station)
+    :order(:confirm(named, at)) if named == badge =>
+      at == station and not is_closed(earlier, station)
+    :order(:discount(named)) if named == badge => false
+    :order(:close(closed)) if closed == station => false
+    else => has_reported(earlier, badge, station)
+  }
+}
+
+spec fn History.explains_stations(self, muster: Muster) -> Bool {
+  opaque
+  (every station: Size { muster.closed.has(station) == is_closed(@log, station) })
+    and every badge: Text {
+      each = muster.known(badge)
+      if each.is_fresh {
+        each.last_seen is some(last) and has_reported(@log, badge, last.station)
+      }
+    }
 }

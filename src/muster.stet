@@ -20,10 +20,12 @@ pub type Muster {
   claim every _, each in @people {
     if each.place is some(index) { index < @stations.size and not @closed.has(index) }
   }
-  // A check-in can only account for someone while its station is open.
+  // A check-in can only account for someone if its station has been open since it's dated.
   claim every _, each in @people {
     if each.is_fresh {
-      each.last_seen is some(last) and not @closed.has(last.station)
+      each.last_seen is some(last)
+        and not @closed.has(last.station)
+        and (@reopened_at.get(last.station) else last.at) <= last.at
     }
   }
   // Disputes are judged by where the stations really are.
@@ -46,6 +48,8 @@ pub data Tally { aboard: Int, accounted: Int, missing: Int, disputed: Int, stray
 
 // Nobody has a place until `send_waiting`.
 pub fn Muster.new(plan: Plan, alarm: Moment) -> Muster {
+  claim result.alarm == alarm and result.closed.is_empty()
+  claim every _, each in result.people { each.counts_from == alarm and each.sightings.is_empty() }
   claim every badge: Text { result.people.get(badge)?.member == plan.crew.get(badge) }
   claim every _, each in result.people {
     each.moved_at is none and each.is_aboard == each.member.starts_aboard
@@ -86,8 +90,12 @@ pub fn Muster.check_in(edit self, badge: Str, station: Size, at: Moment, now: Mo
     other == badge or @people.get(other) == (old @people).get(other)
   }
 
+  spec was = (old self).known(badge)
   claim @differs_only_in(old self, badge)
-  claim @known(badge).last_move() == (old self).known(badge).last_move()
+  claim @known(badge).last_move() == was.last_move()
+    and @known(badge).counts_from == was.counts_from
+  claim @known(badge).has_added(was, station, at)
+  claim @known(badge).is_no_fresher_than(was) or @known(badge).last_seen?.station == station
 
   @heard_until = max(@heard_until, now)
   sighting = Sighting { station, position: @stations[station].position, at, heard_at: @heard_until }
@@ -99,6 +107,8 @@ pub fn Muster.check_in(edit self, badge: Str, station: Size, at: Moment, now: Mo
 pub fn Muster.fly(edit self, badge: Str, is_arrival: Bool, at: Moment) {
   claim @differs_only_in(old self, badge)
   claim @known(badge).has_moved((old self).known(badge), is_arrival, at)
+  claim @known(badge).keeps_sightings_since((old self).known(badge), at)
+  claim @known(badge).is_no_fresher_than((old self).known(badge))
 
   @enroll(badge)
 
@@ -109,19 +119,23 @@ pub fn Muster.fly(edit self, badge: Str, is_arrival: Bool, at: Moment) {
 pub fn Muster.confirm(edit self, badge: Str, station: Size, now: Moment) {
   spec was = (old self).known(badge)
   claim @differs_only_in(old self, badge)
-  claim @known(badge).is_aboard
+  claim @known(badge).is_aboard and @known(badge).counts_from == max(was.counts_from, now)
+  claim @known(badge).sightings is [only] and only.station == station and only.at == now
   claim @known(badge).moved_at
     == if was.is_aboard { was.moved_at } else { max(was.moved_at else now, now) }
 
   sighting = Sighting { station, position: @stations[station].position, at: now, heard_at: now }
   @enroll(badge)
-  @people[badge].confirm(sighting, not @closed.has(station))
+  is_fresh = @has_been_open_since(station, now)
+  @people[badge].confirm(sighting, is_fresh)
   @admit_if_room(badge)
 }
 
 pub fn Muster.discount(edit self, badge: Str, now: Moment) {
   claim @differs_only_in(old self, badge)
   claim @known(badge).last_move() == (old self).known(badge).last_move()
+  claim @known(badge).sightings.is_empty()
+  claim @known(badge).counts_from == max((old self).known(badge).counts_from, now)
 
   @enroll(badge)
   @people[badge].discount(now)
@@ -129,15 +143,38 @@ pub fn Muster.discount(edit self, badge: Str, now: Moment) {
 
 // Those who had a place there are missing until they check in somewhere else.
 pub fn Muster.close(edit self, station: Size) {
-  claim @closed.has(station)
+  claim every index: Size {
+    @closed.has(index) == (index == station or (old @closed).has(index))
+  }
+
   claim @has_same_news(old self)
 
   for _, edit each in @people { each.turn_out_of(station) }
+
+  // These steps make the proof quicker and steadier.
+  prove every badge, each in @people {
+    (old @people).get(badge) is some(was)
+      and each.has_same_news(was)
+      and each.place == if was.place == station { none } else { was.place }
+  }
+
+  prove every badge: Text { @people.has(badge) == (old @people).has(badge) }
+  prove every index in 0..@stations.size {
+    @people.values().count(each => each.place == index)
+      <= (old @people).values().count(each => each.place == index)
+  }
 
   @closed.add(station)
 }
 
 pub fn Muster.reopen(edit self, station: Size, now: Moment) {
+  claim every index: Size {
+    @closed.has(index) == (index != station and (old @closed).has(index))
+  }
+
+  claim if (old @closed).has(station) { @reopened_at.get(station) == now }
+  claim identical(@people, old @people)
+
   if @closed.swap_remove(station) { @reopened_at[station] = now }
 }
 
@@ -145,7 +182,7 @@ pub fn Muster.reopen(edit self, station: Size, now: Moment) {
 // own station go first, so that nobody else takes their place.
 pub fn Muster.send_waiting(edit self) {
   // Sending people never takes a station's crowd past its capacity.
-  claim @stations == old @stations
+  claim @stations == old @stations and identical(@closed, old @closed)
   claim @has_same_news(old self)
   claim every index, station in @stations {
     at_or_bound_for(@people, index) <= max(at_or_bound_for(old @people, index), station.capacity)
@@ -165,12 +202,14 @@ pub fn Muster.send_waiting(edit self) {
 // What's known of a badge, even if it has never been heard of.
 pub spec fn Muster.known(self, badge: Str) -> Person { @people.get(badge) else stranger(@alarm) }
 
+// Only places have changed, and check-ins may have lapsed.
 pub spec fn Muster.has_same_news(self, was: Muster) -> Bool {
   @alarm == was.alarm and every badge: Text { @known(badge).has_same_news(was.known(badge)) }
 }
 
 pub spec fn Muster.differs_only_in(self, was: Muster, badge: Str) -> Bool {
   @alarm == was.alarm
+    and identical(@closed, was.closed)
     and @known(badge).member == was.known(badge).member
     and every other: Text { other == badge or identical(@known(other), was.known(other)) }
 }
@@ -202,7 +241,7 @@ fn Muster.nearest_first(self, walker: Person) -> List<Size> {
 }
 
 fn Muster.send_if_room(edit self, badge: Str, station: Size) -> Bool {
-  claim @stations == old @stations
+  claim @stations == old @stations and identical(@closed, old @closed)
   claim @has_same_news(old self)
   claim every index, each in @stations {
     at_or_bound_for(@people, index) <= max(at_or_bound_for(old @people, index), each.capacity)
@@ -215,6 +254,8 @@ fn Muster.send_if_room(edit self, badge: Str, station: Size) -> Bool {
 
 // Accounts for someone where they were last seen, if that's their place or it has one to spare.
 fn Muster.admit_if_room(edit self, badge: Str) {
+  claim @differs_only_in(old self, badge) and @known(badge).has_same_news((old self).known(badge))
+
   each = @people[badge]
   station = each.last_seen?.station else return
   if not each.is_aboard or not each.is_fresh or each.has_clash { return }
@@ -229,6 +270,9 @@ fn Muster.has_room_for(self, walker: Person, station: Size) -> Bool {
 
 // A badge that isn't on the crew list may still be on somebody, so it's followed like any other.
 fn Muster.enroll(edit self, badge: Str) {
+  claim @people.has(badge)
+    and every other: Text { identical(@known(other), (old self).known(other)) }
+
   if not @people.has(badge) { @people[badge] = stranger(@alarm) }
 }
 

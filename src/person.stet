@@ -53,6 +53,7 @@ pub type Person {
     @is_fresh and @last_seen is some(last) and @place == last.station
   }
   claim if @place is not none { @is_aboard }
+  claim if @moved_at is some(moved) { moved <= @counts_from }
 
 // Walkways run along and across the platform, so there are no diagonals.
 pub fn walk_meters(from: Position, to: Position) -> Int {
@@ -222,6 +223,8 @@ pub fn Person.turn_out_of(edit self, station: Size) {
 // Only a new check-in can account for them after this.
 fn Person.lapse(edit self) { (@is_fresh, @is_at_place) = (false, false) }
 
+// The rest compare a person with what they were, for the claims that history.stet builds on.
+
 pub spec fn Person.has_same_news(self, was: Person) -> Bool {
   (@member, @is_aboard, @moved_at, @counts_from)
       == (was.member, was.is_aboard, was.moved_at, was.counts_from)
@@ -238,4 +241,24 @@ pub spec fn Person.has_moved(self, was: Person, is_arrival: Bool, at: Moment) ->
   } else {
     @moved_at == at and @is_aboard == is_arrival
   }
+}
+
+pub spec fn Person.has_added(self, was: Person, station: Size, at: Moment) -> Bool {
+  if at < was.counts_from { return @sightings == was.sightings }
+  @sightings.last() is some(seen)
+    and seen.station == station
+    and seen.at == at
+    and @sightings == was.sightings + [seen]
+}
+
+pub spec fn Person.keeps_sightings_since(self, was: Person, at: Moment) -> Bool {
+  @counts_from == max(was.counts_from, at)
+    and (every seen in was.sightings { seen.at < at or @sightings.has(seen) })
+    and every seen in @sightings {
+      was.sightings.has(seen) and (seen.at >= at or at <= was.counts_from)
+    }
+}
+
+pub spec fn Person.is_no_fresher_than(self, was: Person) -> Bool {
+  not @is_fresh or (was.is_fresh and @last_seen == was.last_seen)
 }

@@ -66,6 +66,12 @@ pub fn Board.is_all_clear(self) -> Bool {
 
   claim if result { @problems.is_empty() and @outages.is_empty() }
 
+  // It does come, once there's nobody to look for and nothing to ask.
+  claim result
+    or not @problems.is_empty()
+    or not @outages.is_empty()
+    or any _, each in @muster.people { each.status() is :missing | :disputed | :stray }
+
   prove every badge: Text {
     if @history.lists_aboard(badge) { @muster.known(badge).is_aboard }
   } by {
@@ -80,6 +86,8 @@ pub fn Board.is_all_clear(self) -> Bool {
 // Applies events that were heard together. Flights go first, so that a helicopter frees its places
 // before it fills them, and its passengers have theirs before anyone else can walk in and take one.
 pub fn Board.apply(edit self, events: [Event], now: Moment) {
+  claim @muster.has_placed_all_it_can()
+
   // The history is just what it has been given.
   claim @history.alarm == old @history.alarm and identical(@history.crew, old @history.crew)
   claim @history.flights == old @history.flights + flights_in(events)
@@ -128,7 +136,7 @@ fn fly(edit muster: Muster, edit history: ProofOnly<History>, flight: Flight) {
 
 fn send_waiting(edit muster: Muster, history: ProofOnly<History>) {
   proved require history.explains(muster)
-  claim history.explains(muster)
+  claim history.explains(muster) and muster.has_placed_all_it_can()
 
   muster.send_waiting()
 }

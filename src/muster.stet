@@ -90,7 +90,15 @@ pub fn Muster.check_in(edit self, badge: Str, station: Size, at: Moment, now: Mo
     other == badge or @people.get(other) == (old @people).get(other)
   }
 
+  // A new check-in at an open station is enough, if their place is there or there's room for them.
   spec was = (old self).known(badge)
+  claim if was.is_aboard
+      and not @known(badge).has_clash
+      and (old self).is_news(was, station, at, now) {
+    (@known(badge).status() is :accounted)
+      == (was.place == station or at_or_bound_for(@people, station) <= @stations[station].capacity)
+  }
+
   claim @differs_only_in(old self, badge)
   claim @known(badge).last_move() == was.last_move()
     and @known(badge).counts_from == was.counts_from
@@ -188,14 +196,20 @@ pub fn Muster.send_waiting(edit self) {
     at_or_bound_for(@people, index) <= max(at_or_bound_for(old @people, index), station.capacity)
   }
 
+  // Nobody is left without a place while an open station has room.
+  claim @has_placed_all_it_can()
+
   for badge in @waiting() {
     if @people[badge].member.home is some(home) { _ = @send_if_room(badge, home) }
   }
 
-  for badge in @waiting() {
-    for station in @nearest_first(@people[badge]) {
-      if @send_if_room(badge, station) { break }
+  waiting = @waiting()
+  for at, badge in waiting {
+    invariant @is_full() or every other, each in @people {
+      if each.is_aboard and each.place is none { waiting[at..].has(other) }
     }
+
+    if @people[badge].place is none { @send_to_nearest(badge) }
   }
 }
 
@@ -214,6 +228,27 @@ pub spec fn Muster.differs_only_in(self, was: Muster, badge: Str) -> Bool {
     and every other: Text { other == badge or identical(@known(other), was.known(other)) }
 }
 
+// The check-in is at an open station, and is later than all that could make it stale.
+pub spec fn Muster.is_news(self, each: Person, station: Size, at: Moment, now: Moment) -> Bool {
+  not @closed.has(station)
+    and (@reopened_at.get(station) else at) <= at
+    and each.counts_from <= at
+    and every seen in each.sightings { seen.made_by() < min(at, now) }
+}
+
+// There's no room at any open station for someone who isn't already standing there.
+pub spec fn Muster.is_full(self) -> Bool {
+  every index, station in @stations {
+    @closed.has(index) or at_or_bound_for(@people, index) >= station.capacity
+  }
+}
+
+pub spec fn Muster.has_placed_all_it_can(self) -> Bool {
+  every _, each in @people {
+    if each.is_aboard and each.place is none { @is_full() }
+  }
+}
+
 // This is kept apart from `crowd`, so that a slip there can't change the claim too.
 spec fn at_or_bound_for(people: Map<Text, Person>, station: Int) -> Int {
   people.values().count(each => {
@@ -226,6 +261,10 @@ fn Muster.has_been_open_since(self, station: Size, at: Moment) -> Bool {
 }
 
 fn Muster.waiting(self) -> List<Text> {
+  claim every badge, each in @people {
+    result.has(badge) == (each.is_aboard and each.place is none)
+  }
+
   @people.filter_map((badge, each) => if each.is_aboard and each.place is none {
     badge
   } else {
@@ -234,10 +273,27 @@ fn Muster.waiting(self) -> List<Text> {
 }
 
 fn Muster.nearest_first(self, walker: Person) -> List<Size> {
+  claim every index in 0..@stations.size { result.has(index) }
+
   from = @stations[walker.last_seen?.station else walker.member.home else 0].position
   var indexes = List<Size>()
   for index in 0..@stations.size { indexes.push(index) }
   indexes.sorted_by(index => walk_meters(from, @stations[index].position))
+}
+
+fn Muster.send_to_nearest(edit self, badge: Str) {
+  claim @differs_only_in(old self, badge) and @has_same_news(old self)
+  claim every index, each in @stations {
+    at_or_bound_for(@people, index) <= max(at_or_bound_for(old @people, index), each.capacity)
+  }
+
+  claim if @known(badge).is_aboard and @known(badge).place is none { @is_full() }
+  claim if (old self).is_full() and (old self).known(badge).place is none { @is_full() }
+
+  walker = @people[badge]
+  if @nearest_first(walker).first_where(index => @has_room_for(walker, index)) is some(station) {
+    _ = @send_if_room(badge, station)
+  }
 }
 
 fn Muster.send_if_room(edit self, badge: Str, station: Size) -> Bool {

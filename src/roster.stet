@@ -39,11 +39,43 @@ pub spec fn Roster.is_sound(self, people: Map<Text, Person>) -> Bool {
   }
 }
 
+// The skills of the team's vacant duties, among the first `count` duties.
+pub spec fn Roster.vacancies(self, team: Str, count: Int) -> [Text] {
+  duty = @duties.get(count - 1) else return []
+  earlier = @vacancies(team, count - 1)
+  if duty.team == team and @holders[count - 1] is none { earlier + [duty.skill] } else { earlier }
+}
+
 pub fn Roster.duty_of(self, badge: Str) -> Size? { @holders.find_where(holder => holder == badge) }
 
 pub fn Roster.teams(self) -> List<Team> {
+  // Each team is listed once, and lacks the skill of each of its vacant duties and no other.
+  claim every duty in @duties {
+    any team in result { team.name == duty.team }
+  }
+
+  claim result.all_distinct(team => team.name)
+  claim every team in result {
+    team.duty_count == @duties.count(duty => duty.team == team.name)
+      and team.lacks == @vacancies(team.name, @duties.size)
+  }
+
   var teams = Map<Text, Team>()
   for index, duty in @duties {
+    invariant every name, team in teams {
+      team.name == name
+        and team.duty_count == @duties[..index].count(each => each.team == name)
+        and team.lacks == @vacancies(name, index)
+    }
+
+    invariant every name: Text {
+      teams.has(name)
+        or (@duties[..index].count(each => each.team == name) == 0
+          and @vacancies(name, index).is_empty())
+    }
+
+    invariant every done in @duties[..index] { teams.has(done.team) }
+
     edit team = teams.get_or_insert(duty.team, Team { name: duty.team, duty_count: 0, lacks: [] })
     team.duty_count += 1
     if @holders[index] is none { team.lacks.push(duty.skill) }

@@ -49,6 +49,16 @@ test "teams show the skills that they lack" {
   expect screen.contains("Fire 1/1 ready") and screen.contains("Medical 0/1 lacks medic")
 }
 
+test "a team is ready only when all its duties are filled, and names each skill that it lacks" {
+  var files = sample_files(), desk = Desk.new()
+  files.duties = "team,skill,badge\nFire,fire,\nFire,medic,\nFire,fire,\nAid,medic,\n"
+  desk.app.drill = Drill.resume(Journal { alarm: second(0), plan: files })
+  expect desk.scan([]).contains("Fire 0/3 lacks fire, medic")
+  expect desk.scan(["A,2", "B,3"]).contains("Fire 2/3 lacks fire ")
+  screen = desk.scan(["A,1"])
+  expect screen.contains("Fire 3/3 ready") and screen.contains("Aid 0/1 lacks medic")
+}
+
 test "a matching head count is called out, and isn't an all clear" {
   var desk = Desk.new()
   screen = desk.scan(["A,1", "A,2", "B,3", "B,5"])

@@ -32,7 +32,7 @@ pub type Board {
   // All that it has been told, which only proofs keep.
   history: ProofOnly<History>,
 }
-  claim @roster.is_sound(@muster.people)
+  claim @roster.is_sound(@muster.people) and @roster.is_fullest(@muster.people)
   claim @history.explains(@muster)
 
 pub fn Board.new(plan: Plan, alarm: Moment) -> Board {

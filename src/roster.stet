@@ -1,4 +1,6 @@
 // Who is doing each emergency duty.
+part proofs/roster
+
 import ./person { Person }
 import ./plan { Duty }
 
@@ -37,6 +39,34 @@ pub spec fn Roster.is_sound(self, people: Map<Text, Person>) -> Bool {
         and each.member.skills.has(@duties[index].skill)
     }
   }
+}
+
+// No other way of giving out the duties would fill more of them.
+pub spec fn Roster.is_fullest(self, people: Map<Text, Person>) -> Bool {
+  opaque
+  every rival: List<Text?> {
+    if is_allowed(rival, @duties, people) { filled(rival) <= filled(@holders) }
+  }
+}
+
+// Each holder is present and qualified, and has one duty.
+spec fn is_allowed(holders: [Text?], duties: [Duty], people: Map<Text, Person>) -> Bool {
+  holders.size == duties.size and every index, holder in holders {
+    if holder is some(badge) {
+      is_able(people, badge, duties[index])
+        and every other in 0..holders.size { other == index or holders[other] != badge }
+    }
+  }
+}
+
+spec fn is_able(people: Map<Text, Person>, badge: Str, duty: Duty) -> Bool {
+  people.get(badge) is some(each)
+    and each.status() is :accounted
+    and each.member.skills.has(duty.skill)
+}
+
+spec fn filled(holders: [Text?]) -> Int {
+  range_list(0, holders.size).count(index => holders[index] is not none)
 }
 
 // The skills of the team's vacant duties, among the first `count` duties.
@@ -88,6 +118,7 @@ pub fn Roster.teams(self) -> List<Team> {
 // to its usual holder, or to free someone for a duty that would otherwise be vacant.
 pub fn Roster.refill(edit self, people: Map<Text, Person>) {
   claim @is_sound(people) and @duties == old @duties
+  claim @is_fullest(people)
 
   for index, duty in @duties {
     if @holders[index] is some(badge) and not can_do(people, badge, duty) { @holders[index] = none }
@@ -113,8 +144,15 @@ fn Roster.hand_one_back(edit self, people: Map<Text, Person>) -> Bool {
 // Fills the first vacant duty that can be filled. Its stand-in may leave another, which is then
 // filled in turn, by a chain that has one move fewer.
 fn Roster.fill_one(edit self, people: Map<Text, Person>) -> Bool {
+  claim result or @is_fullest(people)
+
   costs = @release_costs(people)
   for index in 0..@duties.size {
+    invariant identical(self, old self)
+    invariant every done in 0..index {
+      @holders[done] is not none or is_out_of_reach(@duties[done], people, costs)
+    }
+
     if @holders[index] is not none or best_for(@duties[index], people, costs) is none { continue }
     var vacancy: Size? = index
     while vacancy is some(vacant) {
@@ -126,26 +164,47 @@ fn Roster.fill_one(edit self, people: Map<Text, Person>) -> Bool {
     return true
   }
 
+  proof nothing_fills_more(self, people, costs)
   false
 }
 
 // For each person who can be spared, the number of others who'd have to move to cover for them.
 fn Roster.release_costs(self, people: Map<Text, Person>) -> Map<Text, Int> {
+  claim @lists_all_who_can_be_spared(people, result)
+
   var costs = Map<Text, Int>()
   for badge, each in people {
     if each.status() is :accounted { costs[badge] = 0 }
   }
 
   for holder in @holders {
+    invariant @lists_the_free(people, costs)
+
     if holder is some(badge) { costs.swap_remove(badge) }
   }
 
   // This is a breadth-first search. `costs` keeps its order as it grows, so it's the queue too.
   var next = 0, covered = Set<Text>()
   while next < costs.size {
-    for skill in people[costs.key_at(next)].member.skills {
+    invariant @lists_the_free(people, costs) and @lists_the_covered(covered, costs)
+    invariant 0 <= next <= costs.size and has_skills_of(covered, people, costs.keys()[..next])
+
+    spec queue = costs.keys()
+    skills = people[costs.key_at(next)].member.skills
+    for at, skill in skills {
+      invariant @lists_the_free(people, costs) and @lists_the_covered(covered, costs)
+      invariant queue.is_prefix_of(costs.keys()) and has_skills_of(covered, people, queue[..next])
+      invariant every done in skills[..at] { covered.has(done) }
+
+      spec earlier = covered
       if not covered.add(skill) { continue }
       for index, duty in @duties {
+        invariant @lists_the_free(people, costs) and @lists_the_covered(earlier, costs)
+        invariant queue.is_prefix_of(costs.keys())
+        invariant every done in 0..index {
+          if @duties[done].skill == skill and @holders[done] is some(badge) { costs.has(badge) }
+        }
+
         if duty.skill == skill and @holders[index] is some(badge) {
           costs[badge] = costs.value_at(next) + 1
         }
@@ -161,6 +220,7 @@ fn Roster.release_costs(self, people: Map<Text, Person>) -> Map<Text, Int> {
 // Moves as few people as it can, and then keeps back those with more skills.
 fn best_for(duty: Duty, people: Map<Text, Person>, costs: Map<Text, Int>) -> Text? {
   claim if result is some(badge) { can_do(people, badge, duty) }
+  claim if result is none { is_out_of_reach(duty, people, costs) }
 
   costs.keys()
     .filter(badge => can_do(people, badge, duty))

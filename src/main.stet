@@ -115,6 +115,8 @@ fn run_board(path: Path, alarm: Moment?, is_rehearsal: Bool = false) -> u8 {
   _lock = folder.lock(path)
   var state = open(path, alarm, is_rehearsal)
   (ending, received) = terminal.full_screen(time_to_stop, screen => with ScreenIo = screen.io() {
+    // The alarm is saved before it's drawn, but not if the terminal can't be used.
+    try_to_save(path, edit state)
     ui.run(edit state, (edit draft, edit provider) => with ui.View = edit provider {
       show_and_save(path, edit draft)
     })

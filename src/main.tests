@@ -193,3 +193,44 @@ test "a decision that has been shown survives a power cut straight afterward" wi
     expect shows(start_board(), "CLOSED")
   })
 }
+
+test "the alarm, or a line that has been shown, survives a power cut and the loss of its file"
+    with scenarios {
+  (file, line, shown) = each(
+    ("checkins.csv", "A,1\n", "1 accounted for"),
+    ("flights.csv", "H1,arrived,5\n", "5 aboard"),
+    ("checkins.csv", "Z,1\n", "no such station"),
+  )
+
+  with_sample_drill(() => {
+    first = start_command("run drill", has_terminal: true)
+    while not screen(first).contains("aboard") { scenarios.wait(1ms) }
+    scenarios.power_loss()
+    scenarios.wait(10m)
+
+    board = start_board()
+    expect shows(board, "+10:0")
+    write_file("drill/{file}", "{time.format(now())},{line}")
+    while not screen(board).contains(shown) { scenarios.wait(1ms) }
+    scenarios.power_loss()
+    write_file("drill/{file}", "")
+    expect shows(start_board(), shown)
+  })
+}
+
+test "a late arrival doesn't revive a check-in after a reopening, even across a restart"
+    with scenarios {
+  with_sample_drill(() => {
+    first = start_board()
+    scan(["B,5"])
+    expect shows(first, "unexpected")
+    first.type_text("c2c2q")
+    expect first.wait_for_exit(1s) == 0
+
+    board = start_board()
+    write_file("drill/flights.csv", "{time.format(now() - 1h)},H1,arrived,5\n")
+    expect shows(board, "5 aboard: 0 accounted for")
+    scan(["B,5"])
+    expect shows(board, "5 aboard: 1 accounted for")
+  })
+}

@@ -72,6 +72,7 @@ pub fn Board.is_all_clear(self) -> Bool {
     or not @outages.is_empty()
     or any _, each in @muster.people { each.status() is :missing | :disputed | :stray }
 
+  // The board is looking for everyone that the flights put aboard.
   prove every badge: Text {
     if @history.lists_aboard(badge) { @muster.known(badge).is_aboard }
   } by {
@@ -94,7 +95,6 @@ pub fn Board.apply(edit self, events: [Event], now: Moment) {
   claim @history.log == old @history.log + events.map(event => Heard { event, at: now })
 
   for index, event in events {
-    invariant @history.explains(@muster)
     invariant identical(@history, History {
       ..old @history,
       flights: old @history.flights + flights_in(events[..index]),
@@ -105,7 +105,6 @@ pub fn Board.apply(edit self, events: [Event], now: Moment) {
 
   send_waiting(edit @muster, @history)
   for index, event in events {
-    invariant @history.explains(@muster)
     invariant @history.alarm == old @history.alarm and identical(@history.crew, old @history.crew)
     invariant @history.flights == old @history.flights + flights_in(events)
     invariant @history.log

@@ -159,14 +159,17 @@ pub fn Muster.close(edit self, station: Size) {
 
   for _, edit each in @people { each.turn_out_of(station) }
 
-  // These steps make the proof quicker and steadier.
+  // Those people have lost their places, and nothing else has changed.
   prove every badge, each in @people {
     (old @people).get(badge) is some(was)
       and each.has_same_news(was)
       and each.place == if was.place == station { none } else { was.place }
   }
 
+  // Nobody has been added or dropped.
   prove every badge: Text { @people.has(badge) == (old @people).has(badge) }
+
+  // No station has gained anyone. Without these steps, the proof takes far longer.
   prove every index in 0..@stations.size {
     @people.values().count(each => each.place == index)
       <= (old @people).values().count(each => each.place == index)
@@ -238,9 +241,13 @@ pub spec fn Muster.is_news(self, each: Person, station: Size, at: Moment, now: M
 
 // There's no room at any open station for someone who isn't already standing there.
 pub spec fn Muster.is_full(self) -> Bool {
-  every index, station in @stations {
-    @closed.has(index) or at_or_bound_for(@people, index) >= station.capacity
-  }
+  every index in 0..@stations.size { @is_closed_or_full(index) }
+}
+
+spec fn Muster.is_closed_or_full(self, index: Size) -> Bool {
+  @closed.has(index)
+    or (@stations.get(index) is some(station)
+      and at_or_bound_for(@people, index) >= station.capacity)
 }
 
 pub spec fn Muster.has_placed_all_it_can(self) -> Bool {
@@ -290,9 +297,14 @@ fn Muster.send_to_nearest(edit self, badge: Str) {
   claim if @known(badge).is_aboard and @known(badge).place is none { @is_full() }
   claim if (old self).is_full() and (old self).known(badge).place is none { @is_full() }
 
-  walker = @people[badge]
-  if @nearest_first(walker).first_where(index => @has_room_for(walker, index)) is some(station) {
-    _ = @send_if_room(badge, station)
+  nearest = @nearest_first(@people[badge])
+  for at, station in nearest {
+    invariant identical(self, old self)
+    invariant every tried in nearest[..at] {
+      not @known(badge).is_aboard or @is_closed_or_full(tried)
+    }
+
+    if @send_if_room(badge, station) { return }
   }
 }
 

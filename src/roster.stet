@@ -178,21 +178,19 @@ fn Roster.release_costs(self, people: Map<Text, Person>) -> Map<Text, Int> {
   }
 
   for holder in @holders {
-    invariant @lists_the_free(people, costs)
-
     if holder is some(badge) { costs.swap_remove(badge) }
   }
 
   // This is a breadth-first search. `costs` keeps its order as it grows, so it's the queue too.
   var next = 0, covered = Set<Text>()
   while next < costs.size {
+    // It has everyone who's free, and the holder of each duty whose skill is covered.
     invariant @lists_the_free(people, costs) and @lists_the_covered(covered, costs)
     invariant 0 <= next <= costs.size and has_skills_of(covered, people, costs.keys()[..next])
 
     spec queue = costs.keys()
     skills = people[costs.key_at(next)].member.skills
     for at, skill in skills {
-      invariant @lists_the_free(people, costs) and @lists_the_covered(covered, costs)
       invariant queue.is_prefix_of(costs.keys()) and has_skills_of(covered, people, queue[..next])
       invariant every done in skills[..at] { covered.has(done) }
 

@@ -67,6 +67,8 @@ proof fn fills_no_more(
   claim filled(rival) <= filled(roster.holders)
 
   is_hard = roster.duties.map(duty => is_out_of_reach(duty, people, spare))
+
+  // Whoever does a hard duty in the rival can't be spared, so does a hard one in ours too.
   prove every index, holder in rival {
     if is_hard[index] and holder is some(badge) {
       roster.holders.has(badge)

@@ -36,6 +36,7 @@ pub type Board {
   claim @history.explains(@muster)
 
 pub fn Board.new(plan: Plan, alarm: Moment) -> Board {
+  claim result.muster.stations == plan.stations and result.roster.duties == plan.duties
   claim identical(result.history, History { alarm, crew: plan.crew, flights: [], log: [] })
 
   Board {
@@ -88,6 +89,15 @@ pub fn Board.is_all_clear(self) -> Bool {
 // before it fills them, and its passengers have theirs before anyone else can walk in and take one.
 pub fn Board.apply(edit self, events: [Event], now: Moment) {
   claim @muster.has_placed_all_it_can()
+  claim @muster.stations == old @muster.stations and @roster.duties == old @roster.duties
+
+  // A query stays open until it's dismissed.
+  claim every problem: Text {
+    if ((old @problems).has(problem) or events.has(:problem(problem)))
+        and not events.has(:order(:dismiss(problem))) {
+      @problems.has(problem)
+    }
+  }
 
   // The history is just what it has been given.
   claim @history.alarm == old @history.alarm and identical(@history.crew, old @history.crew)
@@ -109,6 +119,12 @@ pub fn Board.apply(edit self, events: [Event], now: Moment) {
     invariant @history.flights == old @history.flights + flights_in(events)
     invariant @history.log
       == old @history.log + events[..index].map(event => Heard { event, at: now })
+    invariant every problem: Text {
+      if ((old @problems).has(problem) or events[..index].has(:problem(problem)))
+          and not events.has(:order(:dismiss(problem))) {
+        @problems.has(problem)
+      }
+    }
 
     update(edit @muster, edit @history, event, now)
     match event {

@@ -1,5 +1,5 @@
 // What it means for the muster to agree with everything that the board has heard. Only proofs use
-// this, and it calls none of the code that it judges.
+// this.
 import ./board { Event, Flight }
 import ./muster { Muster }
 import ./person { Person }
@@ -58,7 +58,10 @@ pub spec fn History.explains(self, muster: Muster) -> Bool {
 
 spec fn History.explains_who_is_aboard(self, muster: Muster) -> Bool {
   opaque
-  every badge: Text { @explains_last_move(badge, muster.known(badge)) }
+  every badge: Text {
+    each = muster.known(badge)
+    (@crew.get(badge) else each.member) == each.member and @explains_last_move(badge, each)
+  }
 }
 
 // None of their flights is later than their last move, which is a flight or a confirmation.

@@ -54,21 +54,52 @@ The board writes **timeline.txt** for the review, with the roll call and the dut
 It resumes from journal.json. NOTES.md has the finer rules.
 
 ## What's proved
-These hold for any events that reach the board:
+These hold for any events that reach the board, however late, out of order or bunched together.
+
+**People**
 - Everyone aboard is accounted for, missing or disputed, and those three counts add up to the number
   aboard.
-- Recording a check-in touches only that badge's owner. An all clear means that each person aboard
-  was last seen at an open station and isn't disputed, that no unexpected badge is checked in, and that
-  no query is open.
-- Someone aboard is disputed exactly when two of the check-ins that still count clash. Two stations
-  at the same instant always clash. The walking time between them is only tested.
-- No station gives out more places than its capacity, and a closed one gives out none. Sending people
-  never takes the number who are at a station, or bound for it, past its capacity.
+- Someone is aboard if their latest flight is an arrival or ties with one, or if they started aboard
+  and haven't flown. Nobody else is, unless they've been confirmed in person.
+- A person's check-ins are just those of their own badge. All count but those that were heard before
+  a ruling on them, or are dated before it, the alarm or one of their flights.
+- Someone aboard is disputed exactly when two check-ins that count are at different stations, and are
+  under 5 seconds apart or too far apart to cover at 3 m/s.
+- Nobody is accounted for at a station unless they checked in or were confirmed there while it was
+  open, and it hasn't been closed since. That goes by when the board heard of it.
+- Recording a check-in touches only that badge's owner. If it's the latest news of someone who's
+  aboard and undisputed, at an open station, it accounts for them exactly when their place is there or
+  there's room.
+- The all clear is given exactly when nobody is missing, disputed or unexpected, and there's no open
+  query or reported trouble with a file. A query stays open until it's dismissed.
+
+**Stations**
+- No station gives out more places than its capacity, and a closed one gives out none.
+- Nobody is given a place at a full station, whether they're sent, walk in or are confirmed there.
+  Full counts everyone who has a place there or was last seen there.
+- Nobody is left without a place while an open station has room.
+
+**Duties**
 - Nobody has two duties, and whoever has one is accounted for and has its skill.
+- No other way of giving out the duties would fill more of them.
+- Each team is listed once, and lacks the skills of its vacant duties and no others.
+
+The proofs start from the parsed plan and events, and stop at the board's state. They don't cover
+reading the files or drawing the screen, and they don't say that a call ends or never panics.
 
 ## What's only tested
-- That the all clear does come, that a person gets a place whenever there's room, and that it's the
-  nearest.
-- That as many duties are filled as can be, against a search of every assignment.
-- Who is aboard after flights and rulings, and which check-ins still count, against a plain model.
-- Reading the files, the screen, the timeline, and resuming after a kill, a power cut or a full disk.
+- Against a plain model, on stories with late flights, late and early check-ins, and news that's heard
+  together:
+  - which station a person is sent to, and who goes first when room runs out
+  - which check-in is a person's latest when a scanner's clock is ahead
+  - that a check-in accounts for nobody if it's heard after a reopening but dated before it, or was
+    heard before their flight's time
+  - when a flight or a ruling accounts for someone, and how a confirmation weighs against later flights
+- That the roster settles. By examples, which stand-in is chosen, and that a duty is handed back.
+- Reading the files, holding back a flight until its time, and noticing that a file can't be read.
+- The screen, the head count, the timeline, and resuming after a kill, a power cut or a full disk.
+
+## What's checked as it runs
+- A journal that names a station that doesn't exist is refused.
+- Indexes and lookups that the compiler couldn't prove safe are guarded. So is the roster's search,
+  which panics if a chain of stand-ins doesn't end with someone free.

@@ -178,6 +178,9 @@ fn Roster.release_costs(self, people: Map<Text, Person>) -> Map<Text, Int> {
   }
 
   for holder in @holders {
+    // Only those who hold a duty are taken out.
+    invariant @lists_the_free(people, costs)
+
     if holder is some(badge) { costs.swap_remove(badge) }
   }
 
@@ -191,6 +194,8 @@ fn Roster.release_costs(self, people: Map<Text, Person>) -> Map<Text, Int> {
     spec queue = costs.keys()
     skills = people[costs.key_at(next)].member.skills
     for at, skill in skills {
+      // The queue only grows, and a skill is covered together with all its duties' holders.
+      invariant @lists_the_free(people, costs) and @lists_the_covered(covered, costs)
       invariant queue.is_prefix_of(costs.keys()) and has_skills_of(covered, people, queue[..next])
       invariant every done in skills[..at] { covered.has(done) }
 

@@ -48,6 +48,38 @@ test "editing the plan during a drill raises a problem" {
   expect drill.board.problems.size == 1 and not drill.board.muster.people.has("6")
 }
 
+// Hears the files, and dismisses the queries. Returns whether there were any.
+fn Drill.is_queried(edit self, read: Files) -> Bool {
+  @hear(read, second(1))
+  problems = @board.problems
+  for problem in problems { @decide(:dismiss(problem), second(1)) }
+  not problems.is_empty()
+}
+
+test "dismissing one edit of the crew list doesn't hide the next" {
+  var drill = started(), edited = sample_files()
+  edited.crew = edited.crew.replace("Ann", "Anne")
+  expect drill.is_queried(Files { ..files(""), plan: edited })
+  edited.crew += "6,Flo,A,yes,\n"
+  expect drill.is_queried(Files { ..files(""), plan: edited })
+}
+
+test "dismissing one failed scan doesn't hide the next" {
+  var drill = started()
+  expect drill.is_queried(files("NO READ\n"))
+  expect drill.is_queried(files("NO READ\nNO READ\n"))
+}
+
+const ed_lands = "2027-01-09T07:00:00Z,H1,arrived,5\n"
+const ed_leaves = "2027-01-09T09:00:00Z,H1,departed,5\n"
+
+test "dismissing one deleted flight doesn't hide the next" {
+  var drill = started()
+  expect not drill.is_queried(files("", ed_lands + ed_leaves))
+  expect drill.is_queried(files("", ed_leaves))
+  expect drill.is_queried(files("", ed_lands))
+}
+
 test "a journal that names a station that doesn't exist is refused" {
   steps: List<Step> = [Step { at: second(1), events: [:order(:close(3))] }]
   expect Drill.resume(Journal {

@@ -80,6 +80,75 @@ test "dismissing one deleted flight doesn't hide the next" {
   expect drill.is_queried(files("", ed_lands))
 }
 
+type Version = Int where 0 <= it <= 2
+
+// Version 0 of a file is the one from the alarm.
+type Mishap =
+  | garble(is_flight: Bool, Version)
+  | list_ed(is_arrival: Bool, is_listed: Bool)
+  | rewrite(file: Version, Version)
+  | empty_the_check_ins
+  | unplug_for_a_moment
+  | restart
+
+type Desk {
+  bad_check_ins: Text = "",
+  bad_flights: Text = "",
+  eds_flights: Set<Text> = Set(),
+  versions: [Int; 3] = [0; 3],
+}
+
+// Returns whether the person at the board has to be asked about it.
+fn Desk.suffer(edit self, mishap: Mishap) -> Bool {
+  match mishap {
+    :garble(is_flight, version) => {
+      edit file = if is_flight { @bad_flights } else { @bad_check_ins }
+      file += ["NO READ\n", "2027-01-09T10:00:01Z,Z,1\n", "2099-01-01T00:00:00Z,A,1\n"][version]
+      true
+    }
+    :list_ed(is_arrival, is_listed) => {
+      line = if is_arrival { ed_lands } else { ed_leaves }
+      if not is_listed { return @eds_flights.swap_remove(line) }
+      @eds_flights.add(line)
+      false
+    }
+    :rewrite(file, version) => replace(edit @versions[file], version) != version and version != 0
+    :empty_the_check_ins => {
+      @bad_check_ins = ""
+      false
+    }
+    :unplug_for_a_moment | :restart => false
+  }
+}
+
+fn Desk.files(self) -> Files {
+  var plan = sample_files()
+  plan.stations += ["", "D,Deck,1,0,0\n", "D,Deck,2,0,0\n"][@versions[0]]
+  plan.crew += ["", "6,Flo,A,yes,\n", "7,Gus,A,yes,\n"][@versions[1]]
+  plan.duties += ["", "Fire,fire,\n", "Aid,medic,\n"][@versions[2]]
+  Files { ..files(@bad_check_ins, @eds_flights.keys().join("") + @bad_flights), plan }
+}
+
+test "there's a query just when something goes wrong in a file, whatever was dismissed before" (
+  mishaps: List<Mishap>,
+) {
+  var drill = started(), desk = Desk {}
+  for mishap in mishaps.first_items(30) {
+    if mishap is :restart { drill = restarted(drill) }
+    if mishap is :unplug_for_a_moment {
+      unplugged = Contents.unreadable("it")
+      expect not drill.is_queried(Files {
+        ..desk.files(),
+        flights: unplugged,
+        check_ins: unplugged,
+      })
+    }
+
+    is_trouble = desk.suffer(mishap)
+    expect drill.is_queried(desk.files()) == is_trouble
+  }
+}
+
 test "a journal that names a station that doesn't exist is refused" {
   steps: List<Step> = [Step { at: second(1), events: [:order(:close(3))] }]
   expect Drill.resume(Journal {

@@ -47,6 +47,9 @@
   of duties.csv decides between vacancies. Of the free stand-ins, the one with the fewest skills goes.
 - A line that can't be used becomes a query, which holds back the all clear until it's dismissed. So
   does a check-in that's dated over a minute ahead, and it never counts.
+- Dismissing a query deals only with what has happened so far. It's raised again by another line that
+  reads the same, by another edit, or by a fault that's mended and then comes back. A line that's
+  removed and put back between two looks at the file is taken to be the same one.
 - A line counts once its line break is written. Until then, or while flights.csv or checkins.csv
   can't be read, there's no all clear. Their columns have to be in README.md's order.
 - Deleting a line doesn't undo it, and a deleted flight raises a query. Add a later line instead.

@@ -1,8 +1,8 @@
 // A drill in progress. All that changes it is kept in a journal, from which it can be resumed.
 import json { Json }
 import ./board { Board, Event, Order }
-import ./feeds { Contents, Listener }
-import ./plan { PlanFiles }
+import ./feeds { Contents, Flaws, Listener }
+import ./plan { PlanFiles, crew_file, duties_file, stations_file }
 import ./timeline { Entry }
 
 // The events that were heard together.
@@ -14,12 +14,20 @@ pub data Journal {
   plan: PlanFiles,
   is_rehearsal: Bool = false,
   steps: List<Step> = [],
+  // As they were at the last step, so that a restart neither repeats a query nor misses one.
+  flaws: Flaws = Map(),
 }
 
 Journal is Json { is_saved = true }
 
-// What the files hold just now. `plan` is none if one of its files can't be read.
-pub data Files { flights: Contents, check_ins: Contents, plan: PlanFiles? }
+// What the files hold just now.
+pub data Files {
+  stations: Contents,
+  crew: Contents,
+  duties: Contents,
+  flights: Contents,
+  check_ins: Contents,
+}
 
 pub data DamagedJournal {}
 
@@ -36,7 +44,7 @@ pub fn Drill.resume(journal: Journal) -> Drill {
     journal: Journal { ..journal, steps: [] },
     board: Board.new(plan.parse(journal.plan), journal.alarm),
     timeline: [Entry { at: journal.alarm, tone: :decision, text: "The alarm sounded" }],
-    listener: Listener.new(),
+    listener: Listener.new(journal.flaws),
   }
 
   for step in journal.steps {
@@ -56,12 +64,9 @@ pub fn Drill.resume(journal: Journal) -> Drill {
 
 pub fn Drill.hear(edit self, files: Files, now: Moment) {
   var events = @listener.news(files.flights, files.check_ins, @board.muster.stations, now)
-  if files.plan != @journal.plan {
-    changed = Event.problem(
-      "The crew list, stations or duties have changed, but the board still uses those from the alarm"
-    )
-    if @listener.remember(changed) { events.push(changed) }
-  }
+  events += @notice_edit(stations_file, files.stations, @journal.plan.stations)
+  events += @notice_edit(crew_file, files.crew, @journal.plan.crew)
+  events += @notice_edit(duties_file, files.duties, @journal.plan.duties)
 
   outages = [
     feeds.outage(:flights, files.flights),
@@ -70,7 +75,10 @@ pub fn Drill.hear(edit self, files: Files, now: Moment) {
   if outages != @board.outages { events.push(:outages(outages)) }
 
   // The first step gives everyone their place, even if there's no news.
-  if not events.is_empty() or @journal.steps.is_empty() { @take_step(Step { at: now, events }) }
+  if not events.is_empty() or @listener.flaws != @journal.flaws or @journal.steps.is_empty() {
+    @journal.flaws = @listener.flaws
+    @take_step(Step { at: now, events })
+  }
 }
 
 pub fn Drill.decide(edit self, order: Order, now: Moment) {
@@ -78,6 +86,17 @@ pub fn Drill.decide(edit self, order: Order, now: Moment) {
 }
 
 pub fn Drill.flights_not_due(self) -> Int { @listener.flights_not_due }
+
+// Each version of the file but the alarm's is a flaw of its own.
+fn Drill.notice_edit(edit self, file: Str, contents: Contents, at_alarm: Str) -> List<Event> {
+  flaws: List<Text> = match contents {
+    :text(text) => if text == at_alarm { [] } else { [text] }
+    :unreadable(reason) => [reason]
+  }
+
+  if @listener.notice(file, flaws).is_empty() { return [] }
+  [:problem("{file} has changed, but the board still uses the one from the alarm")]
+}
 
 fn Drill.take_step(edit self, step: Step) {
   before = @board

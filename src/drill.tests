@@ -1,12 +1,8 @@
 import time
-import ./samples { sample_files, second }
+import ./samples { files, sample_files, second }
 
 fn started() -> Drill {
   Drill.resume(Journal { alarm: second(0), plan: sample_files() })
-}
-
-fn files(check_ins: Str, flights: Str = "") -> Files {
-  Files { flights: :text(flights), check_ins: :text(check_ins), plan: sample_files() }
 }
 
 fn restarted(drill: Drill) -> Drill {
@@ -44,7 +40,7 @@ test "an outage lasts as long as its cause" {
 test "editing the plan during a drill raises a problem" {
   var drill = started(), edited = sample_files()
   edited.crew += "6,Flo,A,yes,\n"
-  drill.hear(Files { ..files(""), plan: edited }, second(1))
+  drill.hear(files("", plan: edited), second(1))
   expect drill.board.problems.size == 1 and not drill.board.muster.people.has("6")
 }
 
@@ -59,9 +55,16 @@ fn Drill.is_queried(edit self, read: Files) -> Bool {
 test "dismissing one edit of the crew list doesn't hide the next" {
   var drill = started(), edited = sample_files()
   edited.crew = edited.crew.replace("Ann", "Anne")
-  expect drill.is_queried(Files { ..files(""), plan: edited })
+  expect drill.is_queried(files("", plan: edited))
   edited.crew += "6,Flo,A,yes,\n"
-  expect drill.is_queried(Files { ..files(""), plan: edited })
+  expect drill.is_queried(files("", plan: edited))
+}
+
+test "a plan's file that has gone doesn't hide an edit of another" {
+  var drill = started(), read = Files { ..files(""), duties: :unreadable("duties.csv") }
+  expect drill.is_queried(read) and not drill.is_queried(read)
+  read.crew = :text(sample_files().crew + "6,Flo,A,yes,\n")
+  expect drill.is_queried(read)
 }
 
 test "dismissing one failed scan doesn't hide the next" {
@@ -126,7 +129,7 @@ fn Desk.files(self) -> Files {
   plan.stations += ["", "D,Deck,1,0,0\n", "D,Deck,2,0,0\n"][@versions[0]]
   plan.crew += ["", "6,Flo,A,yes,\n", "7,Gus,A,yes,\n"][@versions[1]]
   plan.duties += ["", "Fire,fire,\n", "Aid,medic,\n"][@versions[2]]
-  Files { ..files(@bad_check_ins, @eds_flights.keys().join("") + @bad_flights), plan }
+  files(@bad_check_ins, @eds_flights.keys().join("") + @bad_flights, plan)
 }
 
 test "there's a query just when something goes wrong in a file, whatever was dismissed before" (

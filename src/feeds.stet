@@ -18,21 +18,40 @@ pub table Feed | file: Str      | header: Str {
 
 pub type Contents = text(Text) | unreadable(reason: Text)
 
+// All that was wrong with each file when it was last read, by the file's name. A query is raised
+// when a flaw appears, so dismissing it can't silence another that reads the same.
+pub type Flaws = Map<Text, List<Text>>
+
 pub type Listener {
   heard: Set<Event> = Set(),
-  // The whole lines of check-ins that were read last time, which needn't be parsed again.
+  pub readonly flaws: Flaws,
+  // The whole lines of check-ins that were read last time, which needn't be parsed again, and the
+  // flaws in them.
   digested: Text = "",
+  digested_flaws: List<Text> = [],
   pub readonly flights_not_due: Int = 0,
 }
 
 type BadLine { reason: Text }
 
-pub fn Listener.new() -> Listener { Listener {} }
+pub fn Listener.new(take flaws: Flaws = Map()) -> Listener { Listener { flaws } }
 
 // Returns whether this is the first time.
 pub fn Listener.remember(edit self, event: Event) -> Bool { @heard.add(event) }
 
-// Returns the flights, check-ins and problems that it hasn't returned before.
+// Takes all of a file's flaws, and returns those that it has more of than last time.
+pub fn Listener.notice(edit self, file: Str, flaws: [Text]) -> List<Text> {
+  var gained = Map<Text, Int>()
+  for flaw in flaws { gained.increment(flaw) }
+  for flaw in replace(edit @flaws.get_or_insert(file, []), flaws) {
+    gained.get_or_insert(flaw, 0) -= 1
+  }
+
+  gained.keys().filter(flaw => gained[flaw] > 0)
+}
+
+// Returns the flights and check-ins that it hasn't returned before, and a problem for each new
+// flaw.
 pub fn Listener.news(
   edit self,
   flights: Contents,
@@ -43,7 +62,6 @@ pub fn Listener.news(
   var events = List<Event>()
   if flights is :text(text) { events += @read_flights(whole_lines(text), now) }
   if check_ins is :text(text) { events += @read_check_ins(whole_lines(text), stations, now) }
-  events.retain(event => @remember(event))
   events
 }
 
@@ -57,48 +75,55 @@ pub fn outage(feed: Feed, contents: Contents) -> Text? {
 }
 
 fn Listener.read_flights(edit self, text: Str, now: Moment) -> List<Event> {
-  var events = List<Event>(), listed = Set<Flight>()
+  var events = List<Event>(), flaws = List<Text>(), listed = Set<Flight>()
   @flights_not_due = 0
   for line in data_lines(:flights, text) {
     flight = parse_flight(line) catch e {
-      events.push(bad_line(:flights, line, e.reason))
+      flaws.push(bad_line(:flights, line, e.reason))
       continue
     }
 
     listed.add(flight)
-    if flight.at <= now { events.push(:flight(flight)) } else { @flights_not_due += 1 }
-  }
-
-  // Whoever removed a line may believe that they've undone it.
-  for event in @heard {
-    if event is :flight(flight) and not listed.has(flight) {
-      events.push(
-        :problem(
-          "{flight.badge} on {flight.name} has gone from {Feed.flights.file}, but still counts. To correct it, add a later line"
-        )
-      )
+    if flight.at > now {
+      @flights_not_due += 1
+    } else if @remember(:flight(flight)) {
+      events.push(:flight(flight))
     }
   }
 
-  events
+  for event in @heard {
+    if event is :flight(flight) and not listed.has(flight) { flaws.push(deleted_flight(flight)) }
+  }
+
+  events + @raise(:flights, flaws)
 }
 
 fn Listener.read_check_ins(edit self, text: Str, stations: [Station], now: Moment) -> List<Event> {
+  if not text.starts_with(@digested) { (@digested, @digested_flaws) = ("", []) }
   var events = List<Event>()
-  for line in data_lines(:check_ins, text.strip_prefix(@digested) else text) {
+  for line in data_lines(:check_ins, text[@digested.size..]) {
     scan = parse_check_in(line, stations) catch e {
-      events.push(bad_line(:check_ins, line, e.reason))
+      @digested_flaws.push(bad_line(:check_ins, line, e.reason))
       continue
     }
 
     // A scan with a wrong date mustn't turn into a fresh sighting when that date comes.
     misdated = bad_line(:check_ins, line, "it's dated in the future")
-    is_misdated = scan.at > now + clock_tolerance or @heard.has(misdated)
-    events.push(if is_misdated { misdated } else { :check_in(scan) })
+    if scan.at > now + clock_tolerance or @heard.has(:problem(misdated)) {
+      @digested_flaws.push(misdated)
+    } else if @remember(:check_in(scan)) {
+      events.push(:check_in(scan))
+    }
   }
 
   @digested = text
-  events
+  events + @raise(:check_ins, @digested_flaws)
+}
+
+fn Listener.raise(edit self, feed: Feed, flaws: [Text]) -> List<Event> {
+  problems = @notice(feed.file, flaws).map(flaw => Event.problem(flaw))
+  @heard.extend(problems)
+  problems
 }
 
 // The rest may still be being written, and badge 12 is the start of badge 123.
@@ -115,8 +140,15 @@ fn data_lines(feed: Feed, text: Str) -> List<Str> {
     )
 }
 
-fn bad_line(feed: Feed, line: Str, reason: Str) -> Event {
-  :problem("{feed.file}: {reason}, so this line was skipped: {line}")
+fn bad_line(feed: Feed, line: Str, reason: Str) -> Text {
+  "{feed.file}: {reason}, so this line was skipped: {line}"
+}
+
+// Whoever removed a line may believe that they've undone it.
+fn deleted_flight(flight: Flight) -> Text {
+  movement =
+    "{if flight.is_arrival { "arrived" } else { "departed" }} {time.Timestamp.of(flight.at)}"
+  "{flight.badge} on {flight.name} has gone from {Feed.flights.file} ({movement}), but still counts. To correct it, add a later line"
 }
 
 fn parse_flight(line: Str) -> Flight {

@@ -80,9 +80,11 @@ pub fn add_check_ins(folder: Path, lines: Str) {
 
 pub fn read_files(folder: Path) -> Files {
   Files {
-    flights: read_feed(folder, :flights),
-    check_ins: read_feed(folder, :check_ins),
-    plan: some(read_plan(folder)) catch _ { none },
+    stations: read_contents(folder, stations_file),
+    crew: read_contents(folder, crew_file),
+    duties: read_contents(folder, duties_file),
+    flights: read_contents(folder, Feed.flights.file),
+    check_ins: read_contents(folder, Feed.check_ins.file),
   }
 }
 
@@ -95,7 +97,7 @@ fn read_plan(folder: Path) -> PlanFiles {
 }
 
 // One line that isn't UTF-8 mustn't silence the rest.
-fn read_feed(folder: Path, feed: Feed) -> Contents {
-  bytes = io.read("{folder}/{feed.file}") catch e { return :unreadable(e.unquoted()) }
+fn read_contents(folder: Path, file: Str) -> Contents {
+  bytes = io.read("{folder}/{file}") catch e { return :unreadable(e.unquoted()) }
   :text(bytes.utf8_lossy())
 }

@@ -1,4 +1,4 @@
-import ./drill { Drill, Files, Journal }
+import ./drill { Drill, Journal }
 import ./samples { second }
 
 test "an invented platform is valid, and has room for everyone with any one station closed" (
@@ -7,7 +7,7 @@ test "an invented platform is valid, and has room for everyone with any one stat
   closed: u8,
 ) {
   invented = platform(seed, 15 + Int(extra) % 50, second(0))
-  files = Files { flights: :text(invented.flights), check_ins: :text(""), plan: invented.plan }
+  files = samples.files("", invented.flights, invented.plan)
   var drill = Drill.resume(Journal { alarm: second(0), plan: invented.plan })
   drill.hear(files, second(60))
   drill.decide(:close(closed % 4), second(60))

@@ -1,6 +1,6 @@
-import ./drill { Files, Journal }
+import ./drill { Journal }
 import ./muster { Tally }
-import ./samples { second }
+import ./samples { files, second }
 
 type Stage { drill: Drill, flights: Text, scanned: Text = "", clock: Int = 0 }
 
@@ -15,13 +15,7 @@ fn Stage.new() -> Stage {
 fn Stage.play_until(edit self, end: Int) {
   while @clock < end {
     @scanned += check_ins(@drill, second(@clock))
-    files = Files {
-      flights: :text(@flights),
-      check_ins: :text(@scanned),
-      plan: @drill.journal.plan,
-    }
-
-    @drill.hear(files, second(@clock))
+    @drill.hear(files(@scanned, @flights, @drill.journal.plan), second(@clock))
     @clock += 1
   }
 }

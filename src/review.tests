@@ -1,12 +1,9 @@
-import ./drill { Files, Journal }
-import ./samples { sample_files, second }
+import ./drill { Journal }
+import ./samples { files, sample_files, second }
 
 fn after_hearing(check_ins: Str) -> Drill {
   var drill = Drill.resume(Journal { alarm: second(0), plan: sample_files() })
-  drill.hear(
-    Files { flights: :text(""), check_ins: :text(check_ins), plan: sample_files() },
-    second(9),
-  )
+  drill.hear(files(check_ins), second(9))
   drill
 }
 

@@ -1,4 +1,5 @@
 // A small platform that the tests share. From A it takes 10 s to reach B, and 30 s to reach C.
+import ./drill { Files }
 import ./plan { Plan, PlanFiles }
 
 pub fn sample_files() -> PlanFiles {
@@ -30,6 +31,17 @@ pub fn sample_files() -> PlanFiles {
 }
 
 pub fn sample_plan() -> Plan { plan.parse(sample_files()) }
+
+// What the board reads from a folder that holds these.
+pub fn files(check_ins: Str, flights: Str = "", plan: PlanFiles = sample_files()) -> Files {
+  Files {
+    stations: :text(plan.stations),
+    crew: :text(plan.crew),
+    duties: :text(plan.duties),
+    flights: :text(flights),
+    check_ins: :text(check_ins),
+  }
+}
 
 // The alarm sounds at `second(0)`, which is 2027-01-09T10:00:00Z.
 pub fn second(count: Int) -> Moment { Moment.from_seconds(1_799_488_800 + count) }

@@ -1,6 +1,6 @@
 // A Session runs the view with no terminal.
 import time
-import ./drill { Drill, Files, Journal }
+import ./drill { Drill, Journal }
 import ./samples { sample_files, second }
 
 type Desk { app: App, session: ui.Session }
@@ -25,8 +25,7 @@ fn Desk.press(edit self, keys: Str) -> Text {
 // Hears check-ins such as "A,1", all made a minute after the alarm.
 fn Desk.scan(edit self, scans: [Str]) -> Text {
   lines = scans.map(scan => "{time.format(second(60))},{scan}\n").join("")
-  files = Files { flights: :text(""), check_ins: :text(lines), plan: sample_files() }
-  @app.drill.hear(files, second(60))
+  @app.drill.hear(samples.files(lines), second(60))
   @press("")
 }
 

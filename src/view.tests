@@ -82,6 +82,15 @@ test "c closes a station and redirects its people, and reopens it" {
   expect desk.press(down + "\r").contains("A Forward 0/0 in 3 free")
 }
 
+test "someone who's disputed is redirected too" {
+  var desk = Desk.new()
+  _ = desk.scan(["C,4", "A,4"])
+  expect desk.press("c3")
+    .lines()
+    .any(line => line.contains("disputed 4 Di") and line.contains("sent to B"))
+  expect desk.app.drill.timeline.any(entry => entry.text.contains("sent to B Galley"))
+}
+
 test "a station that shows FULL takes nobody else in" {
   var desk = Desk.new()
   expect desk.scan(["B,3", "B,X"]).contains("B Galley 1/1 in FULL")

@@ -68,3 +68,50 @@ test "someone who had no room is told of when their own station reopens" {
   expect story([:order(:close(1)), :order(:close(2))], :order(:reopen(2)))
     == ["Reopened C Aft", "Di (4) is missing: due at C Aft"]
 }
+
+// The sample crew are 1 to 5, and 6 is an unknown badge.
+type Badge = Int where 1 <= it <= 6
+type Stop = Int where 0 <= it <= 2
+
+type Step =
+  | scan(Badge, Stop)
+  | fly(Badge, Bool)
+  | close(Stop)
+  | reopen(Stop)
+  | confirm(Badge, Stop)
+  | discount(Badge)
+
+fn to_event(step: Step, time: Int) -> Event {
+  match step {
+    :scan(badge, station) => scan("{badge}", station, time)
+    :fly(badge, is_arrival) =>
+      :flight(Flight { at: second(time), name: "H1", is_arrival, badge: "{badge}" })
+    :close(station) => :order(:close(station))
+    :reopen(station) => :order(:reopen(station))
+    :confirm(badge, station) => :order(:confirm("{badge}", station))
+    :discount(badge) => :order(:discount("{badge}"))
+  }
+}
+
+test "everyone aboard can be told where to go, and each change of that is on the timeline" (
+  steps: List<Step>,
+) {
+  var board = Board.new(sample_plan(), second(0))
+  board.apply([], second(0))
+  for time, step in steps {
+    (before, event) = (board, to_event(step, time))
+    board.apply([event], second(time))
+    told = narrate(before, [event], board, second(time))
+    for badge, known in board.muster.people {
+      if not known.is_aboard { continue }
+      place = known.place.map(station => ["A Forward", "B Galley", "C Aft"][station]) else "NO ROOM"
+      expect whereabouts(board.muster, badge).contains(place)
+
+      // Someone who's accounted for is there already.
+      if known.status() is not :accounted
+          and known.place != before.muster.people.get(badge)?.place {
+        expect told.any(entry => entry.text.contains("({badge})") and entry.text.contains(place))
+      }
+    }
+  }
+}

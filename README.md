@@ -11,7 +11,7 @@ vacant emergency duties, and saves a timeline for the review.
     │ B Galley refuge      8/10 in  5 free ││ Lifeboats 2/2 ready                  │
     ╰──────────────────────────────────────╯╰──────────────────────────────────────╯
     ╭ Outstanding: 3 ──────────────────────────────────────────────────────────────╮
-    │ disputed   P106  Omar Tait    seen at B +00:03 and C +00:03                  │
+    │ disputed   P106  Omar Tait    seen at B +00:03 and C +00:03, due at B Galle… │
     │ unexpected P102  Magnus Reyes not listed aboard, seen at A +00:18            │
     │ missing    P114  Omar Young   due at B Galley refuge                         │
 

@@ -92,7 +92,7 @@ fn tell_person(before: Muster, after: Muster, badge: Str, is_opening: Bool) -> L
     :ashore => none
     :accounted if was is :accounted | :missing => none  // Their check-in says it all.
     :accounted => (:good_news, "{who(after, badge)} is accounted for {whereabouts(after, badge)}")
-    :disputed | :stray if known.status() == was => none
+    :disputed | :stray if known.status() == was and earlier?.place == known.place => none
     :disputed | :stray => {
       (:trouble, "{who(after, badge)} is {known.status().label}: {whereabouts(after, badge)}")
     }

@@ -85,10 +85,8 @@ test "c closes a station and redirects its people, and reopens it" {
 test "someone who's disputed is redirected too" {
   var desk = Desk.new()
   _ = desk.scan(["C,4", "A,4"])
-  expect desk.press("c3")
-    .lines()
-    .any(line => line.contains("disputed 4 Di") and line.contains("sent to B"))
-  expect desk.app.drill.timeline.any(entry => entry.text.contains("sent to B Galley"))
+  expect desk.press("c3").contains("disputed 4 Di seen at C +01:00 and A +01:00, sent to A Forward")
+  expect desk.app.drill.timeline.any(entry => entry.text.contains("sent to A Forward"))
 }
 
 test "a station that shows FULL takes nobody else in" {

@@ -33,19 +33,20 @@ pub fn counts(tally: Tally) -> Text {
 // Where someone is, or what's known that would help to find them.
 pub fn whereabouts(muster: Muster, badge: Str) -> Text {
   known = muster.people[badge]
-  if known.is_aboard and known.clash() is some((first, second)) {
-    return "seen at {seen(muster, first)} and {seen(muster, second)}"
-  }
-
+  is_accounted = known.status() is :accounted
   place: Text = match known.place {
-    some(station) if known.is_at_place => "at {station_name(muster, station)}"
+    some(station) if is_accounted => "at {station_name(muster, station)}"
     some(station) if known.member.home == station => "due at {station_name(muster, station)}"
     some(station) => "sent to {station_name(muster, station)}"
     none => if known.is_aboard { "NO ROOM anywhere" } else { "not listed aboard" }
   }
 
+  if known.is_aboard and known.clash() is some((first, second)) {
+    return "seen at {seen(muster, first)} and {seen(muster, second)}, {place}"
+  }
+
   last = known.last_seen else return place
-  if known.is_at_place { return "{place} {drill_time(muster, last.at)}" }
+  if is_accounted { return "{place} {drill_time(muster, last.at)}" }
   "{place}, seen at {seen(muster, last)}"
 }
 

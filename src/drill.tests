@@ -20,6 +20,18 @@ test "only news adds to the journal" {
     == ["The alarm sounded", "Di (4) checked in at C Aft"]
 }
 
+test "case doesn't count in a badge or a station's code, in any alphabet" {
+  var plan = sample_files()
+  plan.stations += "Å,Åpent dekk,2,0,9\n"
+  plan.crew += "Ø7,Øystein,Å,no,\n"
+  var drill = Drill.resume(Journal { alarm: second(0), plan })
+
+  // The second of these is an a and a combining ring.
+  scan = "2027-01-09T10:00:01Z,{each("å", "a\u{30a}")},ø7\n"
+  drill.hear(files(scan, "2027-01-09T09:00:00Z,H1,arrived,ø7\n", plan), second(1))
+  expect drill.board.muster.people["Ø7"].status() is :accounted
+}
+
 test "a dismissed problem doesn't come back after a restart" {
   var drill = started()
   drill.hear(files("smudge\n"), second(1))

@@ -26,7 +26,7 @@ pub data PlanFiles { stations: Text, crew: Text, duties: Text }
 pub data PlanError { file: Text, line: Int, problem: Text }
 
 // Badges and station codes are typed by hand as well as scanned, so case and padding don't count.
-pub fn to_code(typed: Str) -> Text { unicode.trim(typed).upper_ascii() }
+pub fn to_code(typed: Str) -> Text { unicode.upper(unicode.name_key(typed)) }
 
 pub fn find_station(stations: [Station], code: Str) -> Size? {
   stations.find_where(station => station.code == code)

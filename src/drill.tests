@@ -41,6 +41,15 @@ test "a dismissed problem doesn't come back after a restart" {
   expect drill.board.problems.is_empty()
 }
 
+test "a second scanner's export can be added to the file, with its byte-order mark and header" {
+  first = "\u{feff}time,station,badge\n2027-01-09T10:00:01Z,A,1\n"
+  both = first + "\u{feff}time,station,badge\n2027-01-09T10:00:01Z,B,3\n"
+  var drill = started()
+  expect not drill.is_queried(files(first)) and not drill.is_queried(files(both))
+  drill = restarted(drill)
+  expect not drill.is_queried(files(both))
+}
+
 test "an outage lasts as long as its cause" {
   var drill = started()
   drill.hear(Files { ..files(""), flights: :unreadable("flights.csv") }, second(1))

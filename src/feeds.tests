@@ -35,6 +35,29 @@ test "a file gives the same check-ins wherever it's cut as it grows" {
     == [scan("1", 0, 5), scan("2", 1, 6), scan("123", 2, 7)]
 }
 
+type LineKind = header | good | bad | blank
+
+table sample_line(kind: LineKind) -> Str {
+  :header => "time,station,badge"
+  :good   => "2027-01-09T10:00:05Z,A,1"
+  :bad    => "oops"
+  :blank  => ""
+}
+
+test "a line means the same wherever it is in the file, and however much is read at once" (
+  lines: List<(Bool, LineKind, Bool)>,
+) {
+  var text = "", by_lines = Listener.new(), heard = Set<Event>()
+  for (has_mark, kind, is_crlf) in lines {
+    text += "{if has_mark { "\u{feff}" } else { "" }}{sample_line(kind)}"
+    text += if is_crlf { "\r\n" } else { "\n" }
+    heard.extend(by_lines.check_ins(text))
+  }
+
+  var at_once = Listener.new()
+  expect Set.of(at_once.check_ins(text)) == heard
+}
+
 test "an unfinished line or an unreadable file is an outage" {
   expect outage(:flights, :text(arrival)) is none and outage(:flights, :text("")) is none
   expect outage(:flights, :text(arrival.trim()))

@@ -131,9 +131,10 @@ fn whole_lines(text: Str) -> Str {
   if text.find_last('\n') is some(last) { text[..last + 1] } else { "" }
 }
 
+// A file may be several exports joined together, each with its byte-order mark and its header.
 fn data_lines(feed: Feed, text: Str) -> List<Str> {
-  text.trim_prefix("\u{feff}")
-    .lines()
+  text.lines()
+    .map(line => line.trim_prefix("\u{feff}"))
     .filter(
       line => not line.is_blank()
         and line.replace(" ", "").replace("\"", "").lower_ascii() != feed.header

@@ -1,6 +1,6 @@
 import ./person { Sighting }
-import ./plan { Member, Position }
-import ./samples { sample_plan, second }
+import ./plan { Member, PlanFiles, Position }
+import ./samples { sample_files, sample_plan, second }
 
 fn accounted(take member: Member) -> Person {
   var each = Person.new(member, second(0))
@@ -55,6 +55,18 @@ test "the only medic leaves the fire team if someone can cover, and goes back wh
   expect roster.with_present(["1"]) == "1--"
   expect roster.with_present(["1", "2"]) == "21-"
   expect roster.with_present(["1", "2", "3"]) == "13-"
+}
+
+test "a skill that's listed twice is one skill, when a stand-in is chosen" {
+  read = plan.parse(PlanFiles {
+    ..sample_files(),
+    crew: "badge,name,station,aboard,skills\n1,Ann,A,yes,fire;medic\n2,Bo,A,yes,fire;Fire;FIRE\n",
+    duties: "team,skill,badge\nFire,fire,\n",
+  })
+
+  var roster = Roster.new(read.duties)
+  roster.refill(Map.of_pairs(read.crew.map((badge, member) => (badge, accounted(member)))))
+  expect roster.holders[0] == "2"
 }
 
 type Skill = fire | medic | radio | coxswain

@@ -71,9 +71,8 @@ fn parse_crew(text: Str, stations: [Station]) -> Map<Text, Member> {
       else => fail row.error("aboard has to be yes or no")
     }
 
-    skills = row.cells["skills"].split(';')
-      .map(skill => unicode.name_key(skill))
-      .filter(skill => not skill.is_empty())
+    listed = row.cells["skills"].split(';').map(skill => unicode.name_key(skill))
+    skills = Set.of(listed).keys().filter(skill => not skill.is_empty())
     crew[badge] = Member { name: row.required("name"), home, skills, starts_aboard }
   }
 

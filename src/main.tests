@@ -170,6 +170,14 @@ test "invent makes a folder that the board can run, and never overwrites one" wi
   })
 }
 
+test "an empty folder can still be filled after the board was run there too soon" with scenarios {
+  with_sample_drill(() => {
+    scenarios.main_host().edit_disk(disk => { disk.folders["new"] = true })
+    expect refusal("run new").contains("stations.csv")
+    expect run_command("invent new").exit_code == 0
+  })
+}
+
 test "a rehearsal writes its check-ins to the file, and goes on when it's resumed" with scenarios {
   with_sample_drill(() => {
     board = start_board("rehearse new --crew 15")

@@ -178,6 +178,18 @@ test "an empty folder can still be filled after the board was run there too soon
   })
 }
 
+test "after any refusal, a folder can be filled just when it has no file of the user's"
+    with scenarios {
+  refused = each("run new", "run new --alarm 2999-01-01T00:00:00Z", "invent new --crew 1")
+  theirs = each("", "crew.csv", "journal.json", "other.lock")
+  with_sample_drill(() => {
+    scenarios.main_host().edit_disk(disk => { disk.folders["new"] = true })
+    if theirs != "" { write_file("new/{theirs}", "mine") }
+    expect run_command(refused).exit_code != 0
+    expect run_command("invent new").exit_code == if theirs == "" { 0 } else { 1 }
+  })
+}
+
 test "a rehearsal writes its check-ins to the file, and goes on when it's resumed" with scenarios {
   with_sample_drill(() => {
     board = start_board("rehearse new --crew 15")

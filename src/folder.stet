@@ -13,11 +13,12 @@ const lock_file = "board.lock"
 
 pub data Failure { message: Text }
 
-// It only uses a new or empty folder, so it can't replace a real crew list.
+// It only uses a new or empty folder, so it can't replace a real crew list. A board that failed to
+// start there may have left its lock.
 pub fn create(folder: Path, invented: Invention) {
   {
     io.make_folders(folder)
-    if not io.list_names(folder).is_empty() { fail io.error(folder, :not_empty) }
+    if io.list_names(folder).any(name => name != lock_file) { fail io.error(folder, :not_empty) }
     io.save_new("{folder}/{stations_file}", invented.plan.stations)
     io.save_new("{folder}/{crew_file}", invented.plan.crew)
     io.save_new("{folder}/{duties_file}", invented.plan.duties)

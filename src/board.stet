@@ -1,5 +1,5 @@
 // The state of a drill, the events that change it, and the rule for the all clear.
-import ./history { Heard, History, flights_decide, flights_in, has_reported }
+import ./history { Heard, History, flights_decide, flights_in, has_reported, last_outages }
 import ./muster { Muster }
 import ./plan { Plan }
 import ./roster { Roster }
@@ -66,6 +66,9 @@ pub fn Board.is_all_clear(self) -> Bool {
   }
 
   claim if result { @problems.is_empty() and @outages.is_empty() }
+  claim if result {
+    every _, each in @muster.people { each.status() is not :missing | :disputed | :stray }
+  }
 
   // It does come, once there's nobody to look for and nothing to ask.
   claim result
@@ -99,6 +102,9 @@ pub fn Board.apply(edit self, events: [Event], now: Moment) {
     }
   }
 
+  // Trouble with the files stands until the next report of it.
+  claim @outages == last_outages(events, old @outages)
+
   // The history is just what it has been given.
   claim @history.alarm == old @history.alarm and identical(@history.crew, old @history.crew)
   claim @history.flights == old @history.flights + flights_in(events)
@@ -125,6 +131,8 @@ pub fn Board.apply(edit self, events: [Event], now: Moment) {
         @problems.has(problem)
       }
     }
+
+    invariant @outages == last_outages(events[..index], old @outages)
 
     update(edit @muster, edit @history, event, now)
     match event {

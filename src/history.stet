@@ -29,6 +29,11 @@ pub spec fn flights_in(events: [Event]) -> [Flight] {
   if last is :flight(flight) { earlier + [flight] } else { earlier }
 }
 
+pub spec fn last_outages(events: [Event], earlier: [Text]) -> [Text] {
+  last = events.last() else return earlier
+  if last is :outages(outages) { outages } else { last_outages(events[..events.size - 1], earlier) }
+}
+
 // They've arrived and not left since, or else they started aboard and have never flown.
 pub spec fn History.lists_aboard(self, badge: Str) -> Bool {
   has_landed = any arrival in @flights {

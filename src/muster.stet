@@ -63,6 +63,11 @@ pub fn Muster.new(plan: Plan, alarm: Moment) -> Muster {
 pub fn Muster.tally(self) -> Tally {
   claim result.aboard == result.accounted + result.missing + result.disputed
 
+  // Nobody is left out, or counted under another state.
+  claim result.aboard == @people.values().count(each => each.is_aboard)
+  claim result.accounted == @people.values().count(each => each.status() is :accounted)
+  claim result.missing == @people.values().count(each => each.status() is :missing)
+
   Tally {
     aboard: @people.count((_, each) => each.is_aboard),
     accounted: @people.count((_, each) => each.status() is :accounted),

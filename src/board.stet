@@ -80,6 +80,7 @@ pub fn Board.is_all_clear(self) -> Bool {
   prove every badge: Text {
     if @history.lists_aboard(badge) { @muster.known(badge).is_aboard }
   } by {
+    // This is where the flights come in, though the prover can find it unaided.
     flights_decide(@history, @muster, badge)
   }
 

@@ -203,6 +203,8 @@ fn Roster.release_costs(self, people: Map<Text, Person>) -> Map<Text, Int> {
       if not covered.add(skill) { continue }
       for index, duty in @duties {
         invariant @lists_the_free(people, costs) and @lists_the_covered(earlier, costs)
+
+        // Holders join the back of the queue, so those before `next` stay where they are.
         invariant queue.is_prefix_of(costs.keys())
         invariant every done in 0..index {
           if @duties[done].skill == skill and @holders[done] is some(badge) { costs.has(badge) }

@@ -1,6 +1,14 @@
 # Notes
 
 ## Open questions
+- **Should disputes allow for scanners whose clocks differ?** For now, no. They go by the check-ins'
+  own dates, so a scanner that's 40 seconds out can invent a double appearance, or hide one and let
+  the all clear through. The alternative is to query any check-in that's dated more than a few
+  seconds ahead, where the limit is now a minute. That wouldn't catch a clock that's behind.
+- **Is a flight that's dated in the future a timetable or a mistake?** For now, a timetable. So a
+  missing person is taken to have left when their departure's time comes, whether or not they
+  boarded. An arrival that's dated an hour late, as by the wrong time zone, doesn't hold back the all
+  clear, and timeline.txt doesn't mention it. The alternative is to query both.
 - **Is someone accounted for at a station that isn't theirs?** For now, yes, if it's open and has a
   spare place. At a closed or full one they stay missing, with a note of where they were seen.
 - **Does a person have to approve a stand-in?** For now, no. The board fills a duty as soon as
@@ -8,8 +16,6 @@
 - **What makes two appearances impossible?** For now, less time between them than it takes to
   hurry from one station to the other at 3 m/s, or than 5 seconds if that's longer. Distances are
   measured along and across the platform, with no diagonals.
-- **Should disputes allow for scanners whose clocks differ?** For now, no. They go by the check-ins'
-  own dates, so a scanner that's 40 seconds out can hide a double appearance, or invent one.
 - **Should a vacant duty hold back the all clear?** For now, no. The all clear is about people.
 
 ## What must always hold
@@ -32,10 +38,10 @@
   doesn't account for them.
 - The latest flight decides who is aboard. In a tie they're aboard. A flight that's dated in the
   future waits for its time. Confirming someone who isn't listed aboard counts as their arrival at
-  that time.
+  that time. Throwing out their check-ins doesn't undo that, but a later departure does.
 - A station is full when the people who have a place there or were last seen there fill it,
   unexpected badges included. It then takes no walk-in, even by a ruling, but those who have a place
-  keep it.
+  keep it. A walk-in who was refused has to check in again once there's room.
 - Closing a station makes its people missing until they check in elsewhere. Each is sent to their own
   station if it has room, or else the nearest that has, from where they were last seen or else from
   their own. If room runs out, the crew list's order decides, and the rest are shown as NO ROOM until
@@ -45,11 +51,12 @@
   its owner was last seen, and can still make them disputed or unexpected.
 - Someone is moved off a duty to fill another only if the first can be covered. Otherwise the order
   of duties.csv decides between vacancies. Of the free stand-ins, the one with the fewest skills goes.
+- Case doesn't count in a skill, but it does in a team's name.
 - A line that can't be used becomes a query, which holds back the all clear until it's dismissed. So
   does a check-in that's dated over a minute ahead, and it never counts.
 - Dismissing a query deals only with what has happened so far. It's raised again by another line that
   reads the same, by another edit, or by a fault that's mended and then comes back. A line that's
-  removed and put back between two looks at the file is taken to be the same one.
+  removed and put back while the board isn't looking is taken to be the same one.
 - A line counts once its line break is written. Until then, or while flights.csv or checkins.csv
   can't be read, there's no all clear. Their columns have to be in README.md's order.
 - Deleting a line doesn't undo it, and a deleted flight raises a query. Add a later line instead.

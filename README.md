@@ -11,7 +11,7 @@ vacant emergency duties, and saves a timeline for the review.
     │ B Galley refuge      8/10 in  5 free ││ Lifeboats 2/2 ready                  │
     ╰──────────────────────────────────────╯╰──────────────────────────────────────╯
     ╭ Outstanding: 3 ──────────────────────────────────────────────────────────────╮
-    │ disputed   P106  Omar Tait    seen at B +00:03 and C +00:03, due at B Galle… │
+    │ disputed   P106  Omar Tait    seen at B +00:03 and C +00:03, due at B Gall…  │
     │ unexpected P102  Magnus Reyes not listed aboard, seen at A +00:18            │
     │ missing    P114  Omar Young   due at B Galley refuge                         │
 
@@ -57,8 +57,8 @@ It resumes from journal.json. NOTES.md has the finer rules.
 These hold for any events that reach the board, however late, out of order or bunched together.
 
 **People**
-- Everyone aboard is accounted for, missing or disputed, and those three counts add up to the number
-  aboard.
+- Everyone aboard is accounted for, missing or disputed. Each of those three counts is right, and
+  they add up to the number aboard.
 - Someone is aboard if their latest flight is an arrival or ties with one, or if they started aboard
   and haven't flown. Nobody else is, unless they've been confirmed in person.
 - A person's check-ins are just those of their own badge. All count but those that were heard before
@@ -97,6 +97,8 @@ reading the files or drawing the screen, and they don't say that a call ends or 
   - when a flight or a ruling accounts for someone, and how a confirmation weighs against later flights
 - That the roster settles. By examples, which stand-in is chosen, and that a duty is handed back.
 - Reading the files, holding back a flight until its time, and noticing that a file can't be read.
+- That each new bad line, deleted flight or edit of the plan raises a query.
+- That everyone is shown where to go.
 - The screen, the head count, the timeline, and resuming after a kill, a power cut or a full disk.
 
 ## What's checked as it runs

@@ -35,6 +35,14 @@ test "a file gives the same check-ins wherever it's cut as it grows" {
     == [scan("1", 0, 5), scan("2", 1, 6), scan("123", 2, 7)]
 }
 
+test "a line with two byte-order marks isn't queried afresh when the whole file is read" {
+  text = ann + "\u{feff}\u{feff}oops\n"
+  var listener = Listener.new()
+  _ = listener.check_ins(ann) + listener.check_ins(text)
+  expect listener.check_ins(bo + text) == [scan("2", 1, 6)]
+}
+
+type Marks = Int where 0 <= it <= 3
 type LineKind = header | good | bad | blank
 
 table sample_line(kind: LineKind) -> Str {
@@ -45,11 +53,11 @@ table sample_line(kind: LineKind) -> Str {
 }
 
 test "a line means the same wherever it is in the file, and however much is read at once" (
-  lines: List<(Bool, LineKind, Bool)>,
+  lines: List<(Marks, LineKind, Bool)>,
 ) {
   var text = "", by_lines = Listener.new(), heard = Set<Event>()
-  for (has_mark, kind, is_crlf) in lines {
-    text += "{if has_mark { "\u{feff}" } else { "" }}{sample_line(kind)}"
+  for (marks, kind, is_crlf) in lines {
+    text += "\u{feff}".repeat(marks) + sample_line(kind)
     text += if is_crlf { "\r\n" } else { "\n" }
     heard.extend(by_lines.check_ins(text))
   }

@@ -134,11 +134,18 @@ fn whole_lines(text: Str) -> Str {
 // A file may be several exports joined together, each with its byte-order mark and its header.
 fn data_lines(feed: Feed, text: Str) -> List<Str> {
   text.lines()
-    .map(line => line.trim_prefix("\u{feff}"))
+    .map(line => without_marks(line))
     .filter(
       line => not line.is_blank()
         and line.replace(" ", "").replace("\"", "").lower_ascii() != feed.header
     )
+}
+
+// `lines` drops a mark only from the first line that it's given, so the rest all have to go too.
+fn without_marks(line: Str) -> Str {
+  var rest = line
+  while rest.strip_prefix("\u{feff}") is some(shorter) { rest = shorter }
+  rest
 }
 
 fn bad_line(feed: Feed, line: Str, reason: Str) -> Text {

@@ -9,14 +9,6 @@
   missing person is taken to have left when their departure's time comes, whether or not they
   boarded. An arrival that's dated an hour late, as by the wrong time zone, doesn't hold back the all
   clear, and timeline.txt doesn't mention it. The alternative is to query both.
-- **Is someone accounted for at a station that isn't theirs?** For now, yes, if it's open and has a
-  spare place. At a closed or full one they stay missing, with a note of where they were seen.
-- **Does a person have to approve a stand-in?** For now, no. The board fills a duty as soon as
-  someone qualified is present, and hands it back when its usual holder is present and free.
-- **What makes two appearances impossible?** For now, less time between them than it takes to
-  hurry from one station to the other at 3 m/s, or than 5 seconds if that's longer. Distances are
-  measured along and across the platform, with no diagonals.
-- **Should a vacant duty hold back the all clear?** For now, no. The all clear is about people.
 
 ## What must always hold
 1. Everyone aboard is in exactly one state: accounted for, missing or disputed.
@@ -31,6 +23,9 @@
 - A person is their badge, since names can repeat. Case and padding in a badge don't count.
 - A badge that checks in but isn't listed aboard is "unexpected". It holds back the all clear until
   a ruling or a flight explains it. An unknown badge that flies in has to be found like anyone else.
+- Two check-ins at different stations are impossible if there's less time between them than it takes
+  to hurry from one to the other at 3 m/s, or than 5 seconds if that's longer. Distances are measured
+  along and across the platform, with no diagonals.
 - Another scan doesn't settle a dispute. A ruling or a flight does, and check-ins dated before
   either no longer count.
 - A scanner's clock may be up to a minute ahead. To decide where someone was last seen, a check-in
@@ -39,6 +34,8 @@
 - The latest flight decides who is aboard. In a tie they're aboard. A flight that's dated in the
   future waits for its time. Confirming someone who isn't listed aboard counts as their arrival at
   that time. Throwing out their check-ins doesn't undo that, but a later departure does.
+- Someone is accounted for at a station that isn't theirs if it's open and has a spare place. At a
+  closed or full one they stay missing, with a note of where they were seen.
 - A station is full when the people who have a place there or were last seen there fill it,
   unexpected badges included. It then takes no walk-in, even by a ruling, but those who have a place
   keep it. A walk-in who was refused has to check in again once there's room.
@@ -49,6 +46,9 @@
 - Reopening a station doesn't turn anyone round, or revive its old check-ins. One that was heard or is
   dated before the reopening accounts for nobody, and isn't in the head count. It still says where
   its owner was last seen, and can still make them disputed or unexpected.
+- Nobody has to approve a stand-in. The board fills a duty as soon as someone qualified is present,
+  and hands it back when its usual holder is present and free.
+- A vacant duty doesn't hold back the all clear, which is about people.
 - Someone is moved off a duty to fill another only if the first can be covered. Otherwise the order
   of duties.csv decides between vacancies. Of the free stand-ins, the one with the fewest skills goes.
 - Case doesn't count in a skill, but it does in a team's name.

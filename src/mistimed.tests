@@ -1,0 +1,103 @@
+// Flights and check-ins whose times are wrong, from the files to the verdict.
+import json
+import time
+import ./drill { Drill, Journal }
+import ./person { Status }
+import ./plan { PlanFiles }
+import ./samples { files, second }
+
+// The times here are seconds from ten minutes after the alarm.
+fn at(offset: Int) -> Moment { second(600 + offset) }
+
+// From A it takes 10 s to reach B.
+fn platform() -> PlanFiles {
+  PlanFiles {
+    stations: "station,name,capacity,east,north\nA,Fore,4,0,0\nB,Mid,4,30,0\nC,Aft,4,90,0\n",
+    crew: """
+      badge,name,station,aboard,skills
+      P1,Ann,A,yes,
+      P2,Bo,B,yes,
+      P3,Cy,C,yes,
+      P4,Di,C,no,
+
+      """,
+    duties: "team,skill,badge\n",
+  }
+}
+
+// A line of either file.
+fn line(dated: Int, rest: Str) -> Text { "{time.format(at(dated))},{rest}\n" }
+
+type Desk { drill: Drill, check_ins: Text, flights: Text = "" }
+
+// P1 is missing, and P4 is ashore.
+fn Desk.new() -> Desk {
+  var desk = Desk {
+    drill: Drill.resume(Journal { alarm: second(0), plan: platform() }),
+    check_ins: line(-590, "B,P2") + line(-590, "C,P3"),
+  }
+
+  desk.hear(-590)
+  desk
+}
+
+fn Desk.hear(edit self, now: Int) {
+  @drill.hear(files(@check_ins, @flights, platform()), at(now))
+}
+
+fn Desk.add_flights(edit self, lines: Str, now: Int) {
+  @flights += lines
+  @hear(now)
+}
+
+fn Desk.restart(edit self, now: Int) {
+  @drill = Drill.resume(json.decode<Journal>(json.encode(@drill.journal)))
+  @hear(now)
+}
+
+fn Desk.dismiss_all(edit self, now: Int) {
+  for query in copy @queries() { @drill.decide(:dismiss(query), at(now)) }
+}
+
+fn Desk.queries(self) -> [Text] { @drill.board.problems }
+fn Desk.aboard(self) -> Int { @drill.board.muster.tally().aboard }
+fn Desk.is_all_clear(self) -> Bool { @drill.board.is_all_clear() }
+fn Desk.status_of(self, badge: Str) -> Status { @drill.board.muster.people[badge].status() }
+
+test "a planned departure is queried and never counts, but a later line does" {
+  var desk = Desk.new()
+  desk.add_flights(line(70, "H7,departed,P1"), now: 0)
+  expect desk.queries().size == 1 and desk.status_of("P1") is :missing
+  for words in ["P1", "H7", "2027-01-09T10:11:10Z", "new line", "once they've really left"] {
+    expect desk.queries()[0].contains(words)
+  }
+
+  expect desk.drill.timeline.last()?.text == desk.queries()[0]
+  expect desk.drill.flights_not_due() == 0
+
+  desk.dismiss_all(now: 5)
+  desk.restart(now: 80)
+  expect desk.aboard() == 3 and desk.status_of("P1") is :missing
+  expect desk.queries().is_empty() and not desk.is_all_clear()
+
+  desk.add_flights(line(95, "H7,departed,P1"), now: 100)
+  expect desk.aboard() == 2 and desk.is_all_clear()
+}
+
+test "a departure that's a minute ahead waits for its time, with no query" {
+  var desk = Desk.new()
+  desk.add_flights(line(60, "H7,departed,P1"), now: 0)
+  desk.hear(59)
+  expect desk.queries().is_empty() and desk.status_of("P1") is :missing
+  desk.hear(60)
+  expect desk.aboard() == 2 and desk.is_all_clear()
+}
+
+test "a departure that's a second further ahead is a query, and never counts" {
+  var desk = Desk.new()
+  desk.add_flights(line(61, "H7,departed,P1"), now: 0)
+  for now in [0, 1, 61, 3600] {
+    desk.hear(now)
+    expect desk.queries().size == 1 and desk.status_of("P1") is :missing
+  }
+}

@@ -254,3 +254,20 @@ test "a late arrival doesn't revive a check-in after a reopening, even across a 
     expect shows(board, "5 aboard: 1 accounted for")
   })
 }
+
+test "a planned departure that has been shown doesn't count after a power cut" with scenarios {
+  with_sample_drill(() => {
+    first = start_board()
+    scan(["A,1", "A,2", "B,3"])
+    planned = "{time.format(now() + 70s)},H7,departed,4\n"
+    write_file("drill/flights.csv", planned)
+    expect shows(first, "4 on H7")
+    scenarios.power_loss()
+    write_file("drill/flights.csv", planned)
+    scenarios.wait(80s)
+
+    board = start_board()
+    board.type_text("\r1")
+    expect shows(board, "Dismissed") and shows(board, "4 aboard: 3 accounted for, 1 missing")
+  })
+}

@@ -101,3 +101,89 @@ test "a departure that's a second further ahead is a query, and never counts" {
     expect desk.queries().size == 1 and desk.status_of("P1") is :missing
   }
 }
+
+// Time goes in ticks of 20 seconds, so that flights often have the same date, or are just a minute
+// ahead.
+const tick = 20
+type Ticks = Int where 0 <= it <= 5
+type Lead = Int where -2 <= it <= 6
+
+// `delete` and `put_back` pick from the lines that are there, and that have ever been.
+type Change =
+  | add(Lead)
+  | delete(u8)
+  | put_back(u8)
+  | export_again
+  | wait(Ticks)
+  | dismiss
+  | restart(after: Ticks)
+
+// All that has happened to flights.csv, kept without any of the board's code. A flight is known by
+// its date.
+type Logbook {
+  now: Int = 0,
+  lines: List<Int> = [],
+  is_exported: Bool = false,
+  first_heard: Map<Int, Int> = Map(),
+  counted: Set<Int> = Set(),
+}
+
+fn Logbook.is_planned(self, dated: Int) -> Bool { dated - @first_heard[dated] > 60 }
+
+// Each of these returns whether the person at the board has to be asked about it.
+fn Logbook.add(edit self, dated: Int) -> Bool {
+  @lines.push(dated)
+  _ = @first_heard.get_or_insert(dated, @now)
+  @is_planned(dated)
+}
+
+fn Logbook.delete(edit self, index: Size) -> Bool {
+  dated = @lines.remove(index)
+  @counted.has(dated) and not @lines.has(dated)
+}
+
+fn Logbook.change(edit self, change: Change) -> Bool {
+  var is_queried = false
+  match change {
+    :add(lead) => is_queried = @add(@now + lead * tick)
+    :delete(pick) => is_queried = not @lines.is_empty() and @delete(pick % @lines.size)
+    :put_back(pick) => if not @first_heard.is_empty() {
+      is_queried = @add(@first_heard.keys()[pick % @first_heard.size])
+    }
+    :export_again => @is_exported = not @is_exported
+    :wait(ticks) | :restart(ticks) => @now += ticks * tick
+    :dismiss => {}
+  }
+
+  @counted.extend(@lines.filter(dated => dated <= @now and not @is_planned(dated)))
+  is_queried
+}
+
+// An export has the same flights, in another order and spelled another way.
+fn Logbook.text(self) -> Text {
+  if not @is_exported {
+    return @lines.map(dated => line(dated, "H7,departed,P1")).join("")
+  }
+
+  @lines.reversed().map(dated => line(dated, "\"H7\", Departed, p1\r")).join("")
+}
+
+test "a flight counts and is queried by when it was first heard, whatever happens afterward" (
+  changes: List<Change>,
+) {
+  var desk = Desk.new(), book = Logbook {}, is_query_open = false
+  for change in changes.first_items(30) {
+    (is_queried, told) = (book.change(change), desk.drill.timeline.size)
+    desk.flights = book.text()
+    if change is :restart(_) { desk.restart(book.now) } else { desk.hear(book.now) }
+    if change is :dismiss { desk.dismiss_all(book.now) }
+    is_query_open = (is_query_open or is_queried) and change is not :dismiss
+
+    has_flown = not book.counted.is_empty()
+    expect desk.status_of("P1") == if has_flown { :ashore } else { :missing }
+    expect desk.is_all_clear() == (has_flown and not is_query_open)
+    expect desk.queries().is_empty() != is_query_open
+    expect desk.drill.timeline[told..].count(entry => desk.queries().has(entry.text))
+      == Int(is_queried)
+  }
+}

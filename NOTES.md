@@ -5,10 +5,9 @@
   own dates, so a scanner that's 40 seconds out can invent a double appearance, or hide one and let
   the all clear through. The alternative is to query any check-in that's dated more than a few
   seconds ahead, where the limit is now a minute. That wouldn't catch a clock that's behind.
-- **Is a flight that's dated in the future a timetable or a mistake?** For now, a timetable. So a
-  missing person is taken to have left when their departure's time comes, whether or not they
-  boarded. An arrival that's dated an hour late, as by the wrong time zone, doesn't hold back the all
-  clear, and timeline.txt doesn't mention it. The alternative is to query both.
+- **Is an arrival that's dated in the future a timetable or a mistake?** For now, a timetable. One
+  that's dated an hour late, as by the wrong time zone, doesn't hold back the all clear, and
+  timeline.txt doesn't mention it. The alternative is to query it.
 
 ## What must always hold
 1. Everyone aboard is in exactly one state: accounted for, missing or disputed.
@@ -18,6 +17,7 @@
 4. Nobody is sent to a station that's closed or already full.
 5. Nobody has two duties at once, or a duty that they aren't qualified or present for.
 6. Stopping the board loses nothing that it has shown, unless it said that it couldn't save.
+7. A departure that was heard over a minute before its time never takes anyone off the list.
 
 ## Other rules
 - A person is their badge, since names can repeat. Case and padding in a badge don't count.
@@ -31,9 +31,12 @@
 - A scanner's clock may be up to a minute ahead. To decide where someone was last seen, a check-in
   is taken to be no later than when it was heard. One that was heard before their flight's time
   doesn't account for them.
-- The latest flight decides who is aboard. In a tie they're aboard. A flight that's dated in the
-  future waits for its time. Confirming someone who isn't listed aboard counts as their arrival at
-  that time. Throwing out their check-ins doesn't undo that, but a later departure does.
+- The latest flight decides who is aboard. In a tie they're aboard. Confirming someone who isn't
+  listed aboard counts as their arrival at that time. Throwing out their check-ins doesn't undo that,
+  but a later departure does.
+- A flight is known by its time, name, movement and badge. So a departure that was heard too early
+  doesn't count if its line is written again, and the new line needs another time. One that's waiting
+  becomes too early if the board's clock is set back to over a minute before it.
 - Someone is accounted for at a station that isn't theirs if it's open and has a spare place. At a
   closed or full one they stay missing, with a note of where they were seen.
 - A station is full when the people who have a place there or were last seen there fill it,
@@ -59,7 +62,8 @@
   removed and put back while the board isn't looking is taken to be the same one.
 - A line counts once its line break is written. Until then, or while flights.csv or checkins.csv
   can't be read, there's no all clear. Their columns have to be in README.md's order.
-- Deleting a line doesn't undo it, and a deleted flight raises a query. Add a later line instead.
+- Deleting a line that has counted doesn't undo it, and for a flight it raises a query. Add a later
+  line instead. Deleting a flight that hasn't counted drops it, with no further query.
 - The crew list, stations and duties are fixed at the alarm. Editing them raises a query.
 - Only one board can run in a folder. `invent` and `rehearse` need a new or empty one, and a crew
   of at least 15.

@@ -50,6 +50,13 @@ new one, copy the CSV files to another folder.
 | flights.csv | time,flight,movement,badge | The movement is arrived or departed. It may grow during the drill |
 | checkins.csv | time,station,badge | It grows during the drill. Times are like 2027-01-09T10:00:00Z |
 
+flights.csv is a record of what has happened, and not a timetable. A flight that's dated a minute
+ahead or less waits for its time. One that's further ahead when the board first hears it is a query:
+- A departure never counts. Add a new line once they've really left.
+
+The board can only go by when it hears a line. A planned flight that's first heard a minute or less
+before its time, or afterward, as when the board wasn't running, can't be told from a real one.
+
 The board writes **timeline.txt** for the review, with the roll call and the duties, at every change.
 It resumes from journal.json. NOTES.md has the finer rules.
 

@@ -1,6 +1,6 @@
 // A drill in progress. All that changes it is kept in a journal, from which it can be resumed.
 import json { Json }
-import ./board { Board, Event, Order }
+import ./board { Board, Event, Flight, Order }
 import ./feeds { Contents, Flaws, Listener }
 import ./plan { PlanFiles, crew_file, duties_file, stations_file }
 import ./timeline { Entry }
@@ -16,6 +16,8 @@ pub data Journal {
   steps: List<Step> = [],
   // As they were at the last step, so that a restart neither repeats a query nor misses one.
   flaws: Flaws = Map(),
+  // These never count, even after their time has passed.
+  planned_departures: Set<Flight> = Set(),
 }
 
 Journal is Json { is_saved = true }
@@ -44,7 +46,7 @@ pub fn Drill.resume(journal: Journal) -> Drill {
     journal: Journal { ..journal, steps: [] },
     board: Board.new(plan.parse(journal.plan), journal.alarm),
     timeline: [Entry { at: journal.alarm, tone: :decision, text: "The alarm sounded" }],
-    listener: Listener.new(journal.flaws),
+    listener: Listener.new(journal.flaws, journal.planned_departures),
   }
 
   for step in journal.steps {
@@ -77,6 +79,7 @@ pub fn Drill.hear(edit self, files: Files, now: Moment) {
   // The first step gives everyone their place, even if there's no news.
   if not events.is_empty() or @listener.flaws != @journal.flaws or @journal.steps.is_empty() {
     @journal.flaws = @listener.flaws
+    @journal.planned_departures = @listener.planned_departures
     @take_step(Step { at: now, events })
   }
 }

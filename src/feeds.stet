@@ -8,7 +8,7 @@ import unicode
 import ./board { CheckIn, Event, Flight }
 import ./plan { Station, find_station, to_code }
 
-// How far ahead of the board's clock a scanner's may be.
+// How far ahead of the board's clock a line may be dated.
 const clock_tolerance = 60s
 
 pub table Feed | file: Str      | header: Str {
@@ -25,6 +25,8 @@ pub type Flaws = Map<Text, List<Text>>
 pub type Listener {
   heard: Set<Event> = Set(),
   pub readonly flaws: Flaws,
+  // The departures that were heard too early to be a record of what had happened.
+  pub readonly planned_departures: Set<Flight>,
   // The whole lines of check-ins that were read last time, which needn't be parsed again, and the
   // flaws in them.
   digested: Text = "",
@@ -34,7 +36,12 @@ pub type Listener {
 
 type BadLine { reason: Text }
 
-pub fn Listener.new(take flaws: Flaws = Map()) -> Listener { Listener { flaws } }
+pub fn Listener.new(
+  take flaws: Flaws = Map(),
+  take planned_departures: Set<Flight> = Set(),
+) -> Listener {
+  Listener { flaws, planned_departures }
+}
 
 // Returns whether this is the first time.
 pub fn Listener.remember(edit self, event: Event) -> Bool { @heard.add(event) }
@@ -84,11 +91,7 @@ fn Listener.read_flights(edit self, text: Str, now: Moment) -> List<Event> {
     }
 
     listed.add(flight)
-    if flight.at > now {
-      @flights_not_due += 1
-    } else if @remember(:flight(flight)) {
-      events.push(:flight(flight))
-    }
+    if @hear_flight(flight, now, edit flaws) { events.push(:flight(flight)) }
   }
 
   for event in @heard {
@@ -96,6 +99,31 @@ fn Listener.read_flights(edit self, text: Str, now: Moment) -> List<Event> {
   }
 
   events + @raise(:flights, flaws)
+}
+
+// Returns whether the flight takes effect now, and adds a flaw if it's dated too far ahead.
+fn Listener.hear_flight(edit self, flight: Flight, now: Moment, edit flaws: List<Text>) -> Bool {
+  spec is_new = not (old @heard).has(:flight(flight))
+
+  // A departure is marked for good when it's heard over a minute early, and nothing else is.
+  claim every other: Flight {
+    @planned_departures.has(other)
+      == ((old @planned_departures).has(other)
+        or (other == flight and is_new and not flight.is_arrival and flight.at - now > 60s))
+  }
+
+  claim result == (is_new and flight.at <= now and not @planned_departures.has(flight))
+
+  // A flight that has counted isn't early, even if the board's clock has gone back since.
+  is_early = flight.at > now + clock_tolerance and not @heard.has(:flight(flight))
+  if is_early and not flight.is_arrival { @planned_departures.add(flight) }
+  if @planned_departures.has(flight) {
+    flaws.push(planned_departure(flight))
+    return false
+  }
+
+  if flight.at > now { @flights_not_due += 1 }
+  flight.at <= now and @remember(:flight(flight))
 }
 
 fn Listener.read_check_ins(edit self, text: Str, stations: [Station], now: Moment) -> List<Event> {
@@ -150,6 +178,10 @@ fn without_marks(line: Str) -> Str {
 
 fn bad_line(feed: Feed, line: Str, reason: Str) -> Text {
   "{feed.file}: {reason}, so this line was skipped: {line}"
+}
+
+fn planned_departure(flight: Flight) -> Text {
+  "{flight.badge} on {flight.name} at {time.Timestamp.of(flight.at)}: this departure was dated in the future, so it will never count. Add a new line to {Feed.flights.file} once they've really left"
 }
 
 // Whoever removed a line may believe that they've undone it.

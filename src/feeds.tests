@@ -111,3 +111,10 @@ test "a damaged line is never passed over in silence" (position: u8, replacement
   var listener = Listener.new()
   expect not listener.check_ins(damaged).is_empty()
 }
+
+test "setting the board's clock back doesn't make a plan of a flight that has counted" {
+  flight = arrival.replace("Arrived", each("arrived", "departed"))
+  var listener = Listener.new()
+  expect listener.flights(flight, now: 60) is [:flight(_)]
+  expect listener.flights(flight, now: -60).is_empty()
+}

@@ -1,10 +1,15 @@
 // Flights and check-ins whose times are wrong, from the files to the verdict.
 import json
 import time
+import extra/term_ui as ui
+import ./app { App }
 import ./drill { Drill, Journal }
 import ./person { Status }
 import ./plan { PlanFiles }
+import ./review
 import ./samples { files, second }
+import ./view
+import ./wording { whereabouts }
 
 // The times here are seconds from ten minutes after the alarm.
 fn at(offset: Int) -> Moment { second(600 + offset) }
@@ -59,6 +64,14 @@ fn Desk.dismiss_all(edit self, now: Int) {
   for query in copy @queries() { @drill.decide(:dismiss(query), at(now)) }
 }
 
+fn Desk.screen(self, now: Int) -> Text {
+  var app = App { drill: @drill }, session = ui.Session.new((80, 24))
+  session
+    .render((edit provider) => with ui.View = edit provider { view.show(edit app, at(now)) })
+    .text()
+}
+
+fn Desk.whereabouts(self, badge: Str) -> Text { whereabouts(@drill.board.muster, badge) }
 fn Desk.queries(self) -> [Text] { @drill.board.problems }
 fn Desk.aboard(self) -> Int { @drill.board.muster.tally().aboard }
 fn Desk.is_all_clear(self) -> Bool { @drill.board.is_all_clear() }
@@ -100,6 +113,44 @@ test "a departure that's a second further ahead is a query, and never counts" {
     desk.hear(now)
     expect desk.queries().size == 1 and desk.status_of("P1") is :missing
   }
+}
+
+// It was all clear until P4's arrival was heard, dated an hour ahead.
+fn after_misdated_arrival() -> Desk {
+  var desk = Desk.new()
+  desk.check_ins += line(-10, "A,P1")
+  desk.hear(-10)
+  expect desk.is_all_clear()
+  desk.add_flights(line(3600, "H8,arrived,P4"), now: 0)
+  desk
+}
+
+test "a misdated arrival is queried once, and still counts when its time comes" {
+  var desk = after_misdated_arrival()
+  expect not desk.is_all_clear() and desk.queries().size == 1
+  expect desk.screen(0).lines().any(row => {
+    row.contains("query") and row.contains("P4 on H8 at 2027-01-09T11:10:00Z")
+  })
+
+  expect review.text(desk.drill)
+    .contains("+10:00  {desk.queries()[0]}\n+10:00  The all clear is withdrawn\n")
+
+  desk.dismiss_all(now: 5)
+  if each(false, true) { desk.restart(now: each(10, 3599)) }
+  expect desk.is_all_clear() and desk.aboard() == 3
+
+  desk.hear(3600)
+  expect desk.aboard() == 4 and desk.status_of("P4") is :missing
+  expect desk.whereabouts("P4") == "due at C Aft" and desk.queries().is_empty()
+}
+
+test "a misdated arrival counts as soon as it's corrected, with no second query" {
+  var desk = after_misdated_arrival()
+  first = copy desk.queries()
+  desk.flights = line(-1800, "H8,arrived,P4")
+  desk.hear(5)
+  expect desk.aboard() == 4 and desk.status_of("P4") is :missing
+  expect first.size == 1 and desk.queries() == first
 }
 
 // Time goes in ticks of 20 seconds, so that flights often have the same date, or are just a minute

@@ -169,9 +169,10 @@ type Change =
   | dismiss
   | restart(after: Ticks)
 
-// All that has happened to flights.csv, kept without any of the board's code. A flight is known by
-// its date.
+// All that has happened to flights.csv, kept without any of the board's code. Its lines are all
+// P4's arrivals or all P1's departures, so a flight is known by its date.
 type Logbook {
+  has_arrivals: Bool,
   now: Int = 0,
   lines: List<Int> = [],
   is_exported: Bool = false,
@@ -179,13 +180,15 @@ type Logbook {
   counted: Set<Int> = Set(),
 }
 
-fn Logbook.is_planned(self, dated: Int) -> Bool { dated - @first_heard[dated] > 60 }
+fn Logbook.never_counts(self, dated: Int) -> Bool {
+  not @has_arrivals and dated - @first_heard[dated] > 60
+}
 
 // Each of these returns whether the person at the board has to be asked about it.
 fn Logbook.add(edit self, dated: Int) -> Bool {
   @lines.push(dated)
   _ = @first_heard.get_or_insert(dated, @now)
-  @is_planned(dated)
+  dated - @now > 60 or @never_counts(dated)
 }
 
 fn Logbook.delete(edit self, index: Size) -> Bool {
@@ -206,23 +209,26 @@ fn Logbook.change(edit self, change: Change) -> Bool {
     :dismiss => {}
   }
 
-  @counted.extend(@lines.filter(dated => dated <= @now and not @is_planned(dated)))
+  @counted.extend(@lines.filter(dated => dated <= @now and not @never_counts(dated)))
   is_queried
 }
 
 // An export has the same flights, in another order and spelled another way.
 fn Logbook.text(self) -> Text {
+  rest = if @has_arrivals { "arrived,P4" } else { "departed,P1" }
   if not @is_exported {
-    return @lines.map(dated => line(dated, "H7,departed,P1")).join("")
+    return @lines.map(dated => line(dated, "H7,{rest}")).join("")
   }
 
-  @lines.reversed().map(dated => line(dated, "\"H7\", Departed, p1\r")).join("")
+  @lines.reversed().map(dated => line(dated, "\"H7\", {rest.lower_ascii()}\r")).join("")
 }
 
 test "a flight counts and is queried by when it was first heard, whatever happens afterward" (
+  has_arrivals: Bool,
   changes: List<Change>,
 ) {
-  var desk = Desk.new(), book = Logbook {}, is_query_open = false
+  var desk = Desk.new(), book = Logbook { has_arrivals }, is_query_open = false
+  if has_arrivals { desk.check_ins += line(-10, "A,P1") }
   for change in changes.first_items(30) {
     (is_queried, told) = (book.change(change), desk.drill.timeline.size)
     desk.flights = book.text()
@@ -230,9 +236,10 @@ test "a flight counts and is queried by when it was first heard, whatever happen
     if change is :dismiss { desk.dismiss_all(book.now) }
     is_query_open = (is_query_open or is_queried) and change is not :dismiss
 
-    has_flown = not book.counted.is_empty()
-    expect desk.status_of("P1") == if has_flown { :ashore } else { :missing }
-    expect desk.is_all_clear() == (has_flown and not is_query_open)
+    is_aboard = book.counted.is_empty() != has_arrivals
+    status = desk.status_of(if has_arrivals { "P4" } else { "P1" })
+    expect status == if is_aboard { :missing } else { :ashore }
+    expect desk.is_all_clear() == (not is_aboard and not is_query_open)
     expect desk.queries().is_empty() != is_query_open
     expect desk.drill.timeline[told..].count(entry => desk.queries().has(entry.text))
       == Int(is_queried)

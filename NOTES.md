@@ -5,9 +5,6 @@
   own dates, so a scanner that's 40 seconds out can invent a double appearance, or hide one and let
   the all clear through. The alternative is to query any check-in that's dated more than a few
   seconds ahead, where the limit is now a minute. That wouldn't catch a clock that's behind.
-- **Is an arrival that's dated in the future a timetable or a mistake?** For now, a timetable. One
-  that's dated an hour late, as by the wrong time zone, doesn't hold back the all clear, and
-  timeline.txt doesn't mention it. The alternative is to query it.
 
 ## What must always hold
 1. Everyone aboard is in exactly one state: accounted for, missing or disputed.

@@ -51,8 +51,10 @@ new one, copy the CSV files to another folder.
 | checkins.csv | time,station,badge | It grows during the drill. Times are like 2027-01-09T10:00:00Z |
 
 flights.csv is a record of what has happened, and not a timetable. A flight that's dated a minute
-ahead or less waits for its time. One that's further ahead when the board first hears it is a query:
+ahead or less waits for its time. One that's further ahead when the board first hears it is a query,
+which holds back the all clear until it's dismissed:
 - A departure never counts. Add a new line once they've really left.
+- An arrival still counts when its time comes. If that time is wrong, correct the line.
 
 The board can only go by when it hears a line. A planned flight that's first heard a minute or less
 before its time, or afterward, as when the board wasn't running, can't be told from a real one.

@@ -117,10 +117,9 @@ fn Listener.hear_flight(edit self, flight: Flight, now: Moment, edit flaws: List
   // A flight that has counted isn't early, even if the board's clock has gone back since.
   is_early = flight.at > now + clock_tolerance and not @heard.has(:flight(flight))
   if is_early and not flight.is_arrival { @planned_departures.add(flight) }
-  if @planned_departures.has(flight) {
-    flaws.push(planned_departure(flight))
-    return false
-  }
+  is_planned = @planned_departures.has(flight)
+  if is_early or is_planned { flaws.push(early_flight(flight)) }
+  if is_planned { return false }
 
   if flight.at > now { @flights_not_due += 1 }
   flight.at <= now and @remember(:flight(flight))
@@ -180,8 +179,14 @@ fn bad_line(feed: Feed, line: Str, reason: Str) -> Text {
   "{feed.file}: {reason}, so this line was skipped: {line}"
 }
 
-fn planned_departure(flight: Flight) -> Text {
-  "{flight.badge} on {flight.name} at {time.Timestamp.of(flight.at)}: this departure was dated in the future, so it will never count. Add a new line to {Feed.flights.file} once they've really left"
+// It starts with who and when, since a row may have no room for the rest.
+fn early_flight(flight: Flight) -> Text {
+  subject = "{flight.badge} on {flight.name} at {time.Timestamp.of(flight.at)}"
+  if flight.is_arrival {
+    "{subject}: this arrival was dated in the future, so it only counts from then. If that's wrong, correct its time in {Feed.flights.file}"
+  } else {
+    "{subject}: this departure was dated in the future, so it will never count. Add a new line to {Feed.flights.file} once they've really left"
+  }
 }
 
 // Whoever removed a line may believe that they've undone it.

@@ -55,6 +55,11 @@ fn Desk.add_flights(edit self, lines: Str, now: Int) {
   @hear(now)
 }
 
+fn Desk.add_check_ins(edit self, lines: Str, now: Int) {
+  @check_ins += lines
+  @hear(now)
+}
+
 fn Desk.restart(edit self, now: Int) {
   @drill = Drill.resume(json.decode<Journal>(json.encode(@drill.journal)))
   @hear(now)
@@ -118,8 +123,7 @@ test "a departure that's a second further ahead is a query, and never counts" {
 // It was all clear until P4's arrival was heard, dated an hour ahead.
 fn after_misdated_arrival() -> Desk {
   var desk = Desk.new()
-  desk.check_ins += line(-10, "A,P1")
-  desk.hear(-10)
+  desk.add_check_ins(line(-10, "A,P1"), now: -10)
   expect desk.is_all_clear()
   desk.add_flights(line(3600, "H8,arrived,P4"), now: 0)
   desk
@@ -151,6 +155,47 @@ test "a misdated arrival counts as soon as it's corrected, with no second query"
   desk.hear(5)
   expect desk.aboard() == 4 and desk.status_of("P4") is :missing
   expect first.size == 1 and desk.queries() == first
+}
+
+test "a scanner whose clock is ahead doesn't hide a double appearance" {
+  var desk = Desk.new()
+  (honest, fast) = (line(0, "A,P1"), line(40, "B,P1"))
+  desk.add_check_ins(each(honest + fast, fast + honest), now: 0)
+  if each(false, true) { desk.restart(now: 10) }
+  expect desk.status_of("P1") is :disputed and not desk.is_all_clear()
+  expect desk.whereabouts("P1").contains("seen at A +10:00 and B +10:00")
+
+  desk.drill.decide(:confirm("P1", 1), at(20))
+  expect desk.is_all_clear()
+  desk.restart(now: 50)
+  expect desk.is_all_clear()
+}
+
+test "a scanner whose clock is ahead raises no dispute if there was time to walk either way" {
+  var desk = Desk.new()
+  desk.add_check_ins(line(40, "A,P1"), now: 0)
+  desk.add_check_ins(line(15, "B,P1"), now: 15)
+  expect desk.status_of("P1") is :accounted and desk.whereabouts("P1") == "at B Mid +10:15"
+}
+
+test "late check-ins aren't a double appearance just because they're heard together" {
+  var desk = Desk.new()
+  desk.add_check_ins(line(-300, "A,P1") + line(-240, "B,P1"), now: 0)
+  expect desk.status_of("P1") is :accounted and desk.whereabouts("P1") == "at B Mid +06:00"
+}
+
+test "a dispute is told by the check-ins' own dates, if any of those clash" {
+  var desk = Desk.new()
+  desk.add_check_ins(line(0, "A,P1") + line(40, "B,P1"), now: 0)
+  desk.add_check_ins(line(35, "A,P1"), now: 1)
+  expect desk.whereabouts("P1").contains("seen at A +10:35 and B +10:40")
+}
+
+test "a double appearance isn't hidden after the board's clock has been set back" {
+  var desk = Desk.new()
+  desk.add_check_ins(line(50, "B,P2"), now: 50)
+  desk.add_check_ins(line(0, "A,P1") + line(40, "B,P1"), now: 0)
+  expect desk.status_of("P1") is :disputed
 }
 
 // Time goes in ticks of 20 seconds, so that flights often have the same date, or are just a minute

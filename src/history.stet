@@ -2,7 +2,7 @@
 // this.
 import ./board { Event, Flight }
 import ./muster { Muster }
-import ./person { Person }
+import ./person { Person, Sighting }
 import ./plan { Member }
 
 pub spec data Heard { event: Event, at: Moment }
@@ -97,7 +97,11 @@ pub proof fn flights_decide(history: History, muster: Muster, badge: Str) {
   }
 }
 
-spec data Appearance { station: Size, at: Moment, is_in_person: Bool = false }
+spec data Appearance { station: Size, at: Moment, heard_at: Moment, is_in_person: Bool = false }
+
+spec fn Appearance.is_kept_as(self, seen: Sighting) -> Bool {
+  seen.station == @station and seen.at == @at and seen.heard_at == @heard_at
+}
 
 // Their own badge's check-ins since the last ruling on them, after that one if it confirmed them.
 spec fn appearances(log: [Heard], badge: Str) -> [Appearance] {
@@ -105,9 +109,9 @@ spec fn appearances(log: [Heard], badge: Str) -> [Appearance] {
   earlier = appearances(log[..log.size - 1], badge)
   match last.event {
     :check_in(scan) if scan.badge == badge =>
-      earlier + [Appearance { station: scan.station, at: scan.at }]
+      earlier + [Appearance { station: scan.station, at: scan.at, heard_at: last.at }]
     :order(:confirm(named, station)) if named == badge => [
-      Appearance { station, at: last.at, is_in_person: true },
+      Appearance { station, at: last.at, heard_at: last.at, is_in_person: true },
     ]
     :order(:discount(named)) if named == badge => []
     else => earlier
@@ -141,14 +145,12 @@ spec fn History.explains_sightings(self, muster: Muster) -> Bool {
 spec fn has_just(each: Person, heard: [Appearance]) -> Bool {
   none_is_lost = every one in heard {
     one.at < each.counts_from
-      or any seen in each.sightings { seen.station == one.station and seen.at == one.at }
+      or any seen in each.sightings { one.is_kept_as(seen) }
   }
 
   none_is_lost and every seen in each.sightings {
     any one in heard {
-      seen.station == one.station
-        and seen.at == one.at
-        and (one.is_in_person or one.at >= each.counts_from)
+      one.is_kept_as(seen) and (one.is_in_person or one.at >= each.counts_from)
     }
   }
 }

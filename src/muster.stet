@@ -107,7 +107,7 @@ pub fn Muster.check_in(edit self, badge: Str, station: Size, at: Moment, now: Mo
   claim @differs_only_in(old self, badge)
   claim @known(badge).last_move() == was.last_move()
     and @known(badge).counts_from == was.counts_from
-  claim @known(badge).has_added(was, station, at)
+  claim @known(badge).has_added(was, station, at, now)
   claim @known(badge).is_no_fresher_than(was) or @known(badge).last_seen?.station == station
 
   @heard_until = max(@heard_until, now)
@@ -133,7 +133,7 @@ pub fn Muster.confirm(edit self, badge: Str, station: Size, now: Moment) {
   spec was = (old self).known(badge)
   claim @differs_only_in(old self, badge)
   claim @known(badge).is_aboard and @known(badge).counts_from == max(was.counts_from, now)
-  claim @known(badge).sightings is [only] and only.station == station and only.at == now
+  claim @known(badge).sightings is [only] and only.station == station and only.at == now and only.heard_at == now
   claim @known(badge).moved_at
     == if was.is_aboard { was.moved_at } else { max(was.moved_at else now, now) }
 

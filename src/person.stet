@@ -65,10 +65,16 @@ pub fn walk_time(from: Position, to: Position) -> Duration {
   max(micros * 1us, shortest_walk)
 }
 
-// One person can't have made both appearances: they're at different stations, and either under 5
-// seconds apart or too far apart to cover at 3 m/s. It shares no helper or constant with the code.
+// One person can't have made both appearances, going by their own dates, or taking each to be no
+// later than when it was heard. It shares no helper or constant with the code.
 pub spec fn is_impossible(a: Sighting, b: Sighting) -> Bool {
-  micros = (a.at.micros() - b.at.micros()).abs()
+  is_too_quick(a, a.at, b, b.at) or is_too_quick(a, min(a.at, a.heard_at), b, min(b.at, b.heard_at))
+}
+
+// They're at different stations, and either under 5 seconds apart or too far apart to cover at
+// 3 m/s.
+spec fn is_too_quick(a: Sighting, a_time: Moment, b: Sighting, b_time: Moment) -> Bool {
+  micros = (a_time.micros() - b_time.micros()).abs()
   east = (Int(a.position.east) - Int(b.position.east)).abs()
   north = (Int(a.position.north) - Int(b.position.north)).abs()
   a.station != b.station and (micros < 5_000_000 or 3 * micros < (east + north) * 1_000_000)
@@ -80,6 +86,9 @@ pub fn clashes(a: Sighting, b: Sighting) -> Bool {
   // Nobody is in two places at the same instant, or at odds with a second scan at one station.
   claim if a.at == b.at and a.station != b.station { result }
   claim if a.station == b.station { not result }
+
+  // That goes for two scans that are heard as they're made, however far ahead the scanners are.
+  claim if a.heard_at == b.heard_at and min(a.at, b.at) >= a.heard_at and a.station != b.station { result }
 
   a.station != b.station and (a.at - b.at).abs() < walk_time(a.position, b.position)
 }
@@ -243,11 +252,12 @@ pub spec fn Person.has_moved(self, was: Person, is_arrival: Bool, at: Moment) ->
   }
 }
 
-pub spec fn Person.has_added(self, was: Person, station: Size, at: Moment) -> Bool {
+pub spec fn Person.has_added(self, was: Person, station: Size, at: Moment, now: Moment) -> Bool {
   if at < was.counts_from { return @sightings == was.sightings }
   @sightings.last() is some(seen)
     and seen.station == station
     and seen.at == at
+    and seen.heard_at == now
     and @sightings == was.sightings + [seen]
 }
 

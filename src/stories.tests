@@ -65,7 +65,10 @@ fn Story.latest(self) -> Scan? {
 
 fn Story.is_impossible(self) -> Bool {
   scans = @counting()
-  scans.any(a => scans.any(b => (a.dated - b.dated).abs() < walk_seconds[a.station][b.station]))
+  scans.any(a => scans.any(b => {
+    gaps = [a.dated - b.dated, min(a.dated, a.heard) - min(b.dated, b.heard)]
+    gaps.any(gap => gap.abs() < walk_seconds[a.station][b.station])
+  }))
 }
 
 // Returns their latest scan, if it shows that they're at an open station now.

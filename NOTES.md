@@ -1,10 +1,7 @@
 # Notes
 
 ## Open questions
-- **Should disputes allow for scanners whose clocks differ?** For now, no. They go by the check-ins'
-  own dates, so a scanner that's 40 seconds out can invent a double appearance, or hide one and let
-  the all clear through. The alternative is to query any check-in that's dated more than a few
-  seconds ahead, where the limit is now a minute. That wouldn't catch a clock that's behind.
+None.
 
 ## What must always hold
 1. Everyone aboard is in exactly one state: accounted for, missing or disputed.
@@ -15,6 +12,8 @@
 5. Nobody has two duties at once, or a duty that they aren't qualified or present for.
 6. Stopping the board loses nothing that it has shown, unless it said that it couldn't save.
 7. A departure that was heard over a minute before its time never takes anyone off the list.
+8. Nobody is accounted for while two of their check-ins that count are impossible, by their own
+   dates or once each is taken to be no later than when it was heard.
 
 ## Other rules
 - A person is their badge, since names can repeat. Case and padding in a badge don't count.
@@ -23,6 +22,8 @@
 - Two check-ins at different stations are impossible if there's less time between them than it takes
   to hurry from one to the other at 3 m/s, or than 5 seconds if that's longer. Distances are measured
   along and across the platform, with no diagonals.
+- A dispute is shown with one pair of times that clash. They're the check-ins' own dates if any two
+  of those clash, and otherwise each is no later than when it was heard.
 - Another scan doesn't settle a dispute. A ruling or a flight does, and check-ins dated before
   either no longer count.
 - A scanner's clock may be up to a minute ahead. To decide where someone was last seen, a check-in

@@ -59,6 +59,11 @@ which holds back the all clear until it's dismissed:
 The board can only go by when it hears a line. A planned flight that's first heard a minute or less
 before its time, or afterward, as when the board wasn't running, can't be told from a real one.
 
+A scanner's clock may be ahead too, so two check-ins are a double appearance if they're too close by
+their own dates, or once each is taken to be no later than when it was heard. A clock that's behind
+can't be told from a late report, so it can still hide one. A wrong clock may also raise a needless
+dispute.
+
 The board writes **timeline.txt** for the review, with the roll call and the duties, at every change.
 It resumes from journal.json. NOTES.md has the finer rules.
 
@@ -73,7 +78,8 @@ These hold for any events that reach the board, however late, out of order or bu
 - A person's check-ins are just those of their own badge. All count but those that were heard before
   a ruling on them, or are dated before it, the alarm or one of their flights.
 - Someone aboard is disputed exactly when two check-ins that count are at different stations, and are
-  under 5 seconds apart or too far apart to cover at 3 m/s.
+  under 5 seconds apart or too far apart to cover at 3 m/s. That goes by their own dates, and again
+  with each taken to be no later than when it was heard. Either is enough.
 - Nobody is accounted for at a station unless they checked in or were confirmed there while it was
   open, and it hasn't been closed since. That goes by when the board heard of it.
 - Recording a check-in touches only that badge's owner. If it's the latest news of someone who's

@@ -83,10 +83,11 @@ test "a scanner whose clock is ahead doesn't outrank the check-ins that follow i
   expect board.status_of("1") is :missing
 }
 
-test "check-ins from the future that are heard together go by their dates" {
+test "check-ins from the future that are heard together are disputed, and ordered by their dates" {
   var board = after([])
   board.apply([scan("1", 1, 50), scan("1", 0, 30)], second(5))
-  expect board.muster.people["1"].place == 1 and board.status_of("1") is :accounted
+  expect board.muster.people["1"].place == 1 and board.status_of("1") is :disputed
+  expect board.muster.people["1"].last_seen?.station == 1
 }
 
 test "of two check-ins that tie, the later line is the last one, even after a flight" {

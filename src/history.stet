@@ -144,8 +144,7 @@ spec fn History.explains_sightings(self, muster: Muster) -> Bool {
 
 spec fn has_just(each: Person, heard: [Appearance]) -> Bool {
   none_is_lost = every one in heard {
-    one.at < each.counts_from
-      or any seen in each.sightings { one.is_kept_as(seen) }
+    one.at < each.counts_from or any seen in each.sightings { one.is_kept_as(seen) }
   }
 
   none_is_lost and every seen in each.sightings {

@@ -111,7 +111,14 @@ pub fn Muster.check_in(edit self, badge: Str, station: Size, at: Moment, now: Mo
   claim @known(badge).is_no_fresher_than(was) or @known(badge).last_seen?.station == station
 
   @heard_until = max(@heard_until, now)
-  sighting = Sighting { station, position: @stations[station].position, at, heard_at: @heard_until }
+  sighting = Sighting {
+    station,
+    position: @stations[station].position,
+    at,
+    heard_at: now,
+    heard_until: @heard_until,
+  }
+
   @enroll(badge)
   is_fresh = @has_been_open_since(station, at)
   if @people[badge].see(sighting, is_fresh) { @admit_if_room(badge) }
@@ -133,11 +140,21 @@ pub fn Muster.confirm(edit self, badge: Str, station: Size, now: Moment) {
   spec was = (old self).known(badge)
   claim @differs_only_in(old self, badge)
   claim @known(badge).is_aboard and @known(badge).counts_from == max(was.counts_from, now)
-  claim @known(badge).sightings is [only] and only.station == station and only.at == now and only.heard_at == now
+  claim @known(badge).sightings is [only]
+    and only.station == station
+    and only.at == now
+    and only.heard_at == now
   claim @known(badge).moved_at
     == if was.is_aboard { was.moved_at } else { max(was.moved_at else now, now) }
 
-  sighting = Sighting { station, position: @stations[station].position, at: now, heard_at: now }
+  sighting = Sighting {
+    station,
+    position: @stations[station].position,
+    at: now,
+    heard_at: now,
+    heard_until: now,
+  }
+
   @enroll(badge)
   is_fresh = @has_been_open_since(station, now)
   @people[badge].confirm(sighting, is_fresh)

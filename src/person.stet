@@ -13,11 +13,28 @@ pub table Status | label: Str {
   ashore         | "ashore"
 }
 
-// `at` is by the scanner's clock, and `heard_at` by the board's.
-pub data Sighting { station: Size, position: Position, at: Moment, heard_at: Moment }
+// `at` is by the scanner's clock, and `heard_at` by the board's. `heard_until` is the same as
+// `heard_at` unless the board's clock has been set back, and keeps the check-ins in order then.
+pub data Sighting {
+  station: Size,
+  position: Position,
+  at: Moment,
+  heard_at: Moment,
+  heard_until: Moment,
+}
 
 // A scanner's clock may be ahead, but no check-in is made after it's heard.
-pub fn Sighting.made_by(self) -> Moment { min(@at, @heard_at) }
+pub fn Sighting.made_by(self) -> Moment { min(@at, @heard_until) }
+
+// The two ways to time a check-in, when asking whether it's too close to another.
+pub type Reckoning = as_dated | as_heard
+
+pub fn Sighting.time(self, reckoning: Reckoning) -> Moment {
+  match reckoning {
+    :as_dated => @at
+    :as_heard => min(@at, @heard_at)
+  }
+}
 
 // The latest sighting has the greatest key.
 fn Sighting.order_key(self) -> (Moment, Moment) { (@made_by(), @at) }
@@ -88,9 +105,16 @@ pub fn clashes(a: Sighting, b: Sighting) -> Bool {
   claim if a.station == b.station { not result }
 
   // That goes for two scans that are heard as they're made, however far ahead the scanners are.
-  claim if a.heard_at == b.heard_at and min(a.at, b.at) >= a.heard_at and a.station != b.station { result }
+  claim if a.heard_at == b.heard_at and min(a.at, b.at) >= a.heard_at and a.station != b.station {
+    result
+  }
 
-  a.station != b.station and (a.at - b.at).abs() < walk_time(a.position, b.position)
+  clashes_by(a, b, :as_dated) or clashes_by(a, b, :as_heard)
+}
+
+fn clashes_by(a: Sighting, b: Sighting, reckoning: Reckoning) -> Bool {
+  a.station != b.station
+    and (a.time(reckoning) - b.time(reckoning)).abs() < walk_time(a.position, b.position)
 }
 
 pub fn Person.new(take member: Member, alarm: Moment) -> Person {
@@ -115,27 +139,51 @@ pub fn Person.status(self) -> Status {
   if @has_clash { :disputed } else if @is_at_place { :accounted } else { :missing }
 }
 
-// Returns two appearances that can't both be theirs, the earlier first.
-pub fn Person.clash(self) -> (Sighting, Sighting)? {
+// Two appearances that can't both be theirs, the earlier first by the reckoning that shows it.
+pub data Clash { first: Sighting, second: Sighting, reckoning: Reckoning }
+
+// It goes by the check-ins' own dates, if any of those clash.
+pub fn Person.clash(self) -> Clash? {
   claim (result is not none) == @has_clash
-  claim if result is some((a, b)) {
-    @sightings.has(a) and @sightings.has(b) and is_impossible(a, b)
+  claim if result is some(clash) {
+    @is_clash(clash) and is_impossible(clash.first, clash.second)
   }
 
   if not @has_clash { return none }
+  @clash_by(:as_dated) else @clash_by(:as_heard)
+}
+
+fn Person.clash_by(self, reckoning: Reckoning) -> Clash? {
+  claim if result is some(clash) {
+    @is_clash(clash)
+  } else {
+    every a in @sightings {
+      every b in @sightings { not clashes_by(a, b, reckoning) }
+    }
+  }
+
   for index, a in @sightings {
     invariant every done in @sightings[..index] {
-      every b in @sightings { not is_impossible(done, b) }
+      every b in @sightings { not clashes_by(done, b, reckoning) }
     }
 
     for b in @sightings {
-      if clashes(a, b) {
-        return if a.at <= b.at { (a, b) } else { (b, a) }
+      if clashes_by(a, b, reckoning) {
+        is_in_order = (a.time(reckoning), a.at) <= (b.time(reckoning), b.at)
+        (first, second) = if is_in_order { (a, b) } else { (b, a) }
+        return Clash { first, second, reckoning }
       }
     }
   }
 
   none
+}
+
+spec fn Person.is_clash(self, clash: Clash) -> Bool {
+  Clash { first, second, reckoning } = clash
+  @sightings.has(first)
+    and @sightings.has(second)
+    and is_too_quick(first, first.time(reckoning), second, second.time(reckoning))
 }
 
 // Someone who's standing at a station crowds it, even if their place is elsewhere.

@@ -9,6 +9,7 @@ fn seen(station: Size, time: Int) -> Sighting {
     position: sample_plan().stations[station].position,
     at: second(time),
     heard_at: second(time),
+    heard_until: second(time),
   }
 }
 
@@ -36,7 +37,7 @@ test "two appearances clash if there was no time to walk between them" {
 
 test "a walk isn't rounded down to whole seconds" {
   // 32 m take 10.67 s.
-  far = Sighting { ..seen(1, 10), position: Position { east: 20, north: -12 } }
+  far = Sighting { ..seen(1, 11), at: second(10), position: Position { east: 20, north: -12 } }
   expect clashes(seen(0, 0), far)
   expect clashes(seen(0, 0), Sighting { ..far, at: far.at + 666ms })
   expect not clashes(seen(0, 0), Sighting { ..far, at: far.at + 667ms })
@@ -45,7 +46,8 @@ test "a walk isn't rounded down to whole seconds" {
 test "a clash is found when check-ins come out of order, and another scan doesn't settle it" {
   var person = ann()
   expect person.scan(0, 20) and person.scan(0, 90) and not person.scan(1, 15)
-  expect person.status() is :disputed and person.clash() == (seen(1, 15), seen(0, 20))
+  expect person.status() is :disputed
+    and person.clash() == Clash { first: seen(1, 15), second: seen(0, 20), reckoning: :as_dated }
   expect person.scan(0, 500) and person.status() is :disputed
 }
 

@@ -10,6 +10,7 @@ fn accounted(take member: Member) -> Person {
       position: Position { east: 0, north: 0 },
       at: second(1),
       heard_at: second(1),
+      heard_until: second(1),
     },
     true,
   )

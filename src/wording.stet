@@ -1,7 +1,7 @@
 // Phrases that the screen, the timeline and the review share.
 import ./board { Board }
 import ./muster { Muster, Tally }
-import ./person { Sighting }
+import ./person { Clash, Reckoning, Sighting }
 import ./plan { Duty }
 
 // The time since the alarm, such as +02:14.
@@ -41,17 +41,17 @@ pub fn whereabouts(muster: Muster, badge: Str) -> Text {
     none => if known.is_aboard { "NO ROOM anywhere" } else { "not listed aboard" }
   }
 
-  if known.is_aboard and known.clash() is some((first, second)) {
-    return "seen at {seen(muster, first)} and {seen(muster, second)}, {place}"
+  if known.is_aboard and known.clash() is some(Clash { first, second, reckoning }) {
+    return "seen at {seen(muster, first, reckoning)} and {seen(muster, second, reckoning)}, {place}"
   }
 
   last = known.last_seen else return place
   if is_accounted { return "{place} {drill_time(muster, last.at)}" }
-  "{place}, seen at {seen(muster, last)}"
+  "{place}, seen at {seen(muster, last, :as_dated)}"
 }
 
-fn seen(muster: Muster, sighting: Sighting) -> Text {
-  "{muster.stations[sighting.station].code} {drill_time(muster, sighting.at)}"
+fn seen(muster: Muster, sighting: Sighting, reckoning: Reckoning) -> Text {
+  "{muster.stations[sighting.station].code} {drill_time(muster, sighting.time(reckoning))}"
 }
 
 // Says whether everyone is accounted for, and if not, why a head count would mislead.

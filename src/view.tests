@@ -1,6 +1,8 @@
 // A Session runs the view with no terminal.
 import time
 import ./drill { Drill, Journal }
+import ./plan { PlanFiles }
+import ./review
 import ./samples { sample_files, second }
 
 type Desk { app: App, session: ui.Session }
@@ -155,4 +157,45 @@ test "a short screen still shows who is missing" {
   var desk = Desk.new()
   desk.session.resize((60, 14))
   expect desk.press("").contains("missing 2 Bo")
+}
+
+fn namesakes_and_a_dispute() -> Desk {
+  plan = PlanFiles {
+    stations: """
+      station,name,capacity,east,north
+      A,Forward lifeboat,4,0,0
+      B,Galley refuge,4,30,0
+      C,Aft lifeboat,4,90,0
+
+      """,
+    crew: """
+      badge,name,station,aboard,skills
+      04A2B3C4D5E680,John Smith,A,yes,
+      04A2B3C4D5E681,John Smith,A,yes,
+      P3,Alexandra Featherstone,B,yes,
+
+      """,
+    duties: "team,skill,badge\n",
+  }
+
+  var desk = Desk.new()
+  desk.app.drill = Drill.resume(Journal { alarm: second(0), plan })
+  scans = "{time.format(second(5))},A,P3\n{time.format(second(6))},B,P3\n"
+  desk.app.drill.hear(samples.files(scans, plan: plan), second(6))
+  desk.app.drill.decide(:close(1), second(7))
+  desk
+}
+
+test "namesakes can be told apart by their long badges" {
+  var desk = namesakes_and_a_dispute()
+  screen = desk.press(each("1", "2"))
+  expect screen.contains("04A2B3C4D5E680 John Smith")
+    and screen.contains("04A2B3C4D5E681 John Smith")
+}
+
+test "a disputed person's whereabouts begin with where they're to go" {
+  var desk = namesakes_and_a_dispute()
+  expect desk.press(each("1", "2")).contains("disputed P3 Alexandra Featherstone sent to A ")
+  expect review.text(desk.app.drill)
+    .contains("disputed  sent to A Forward lifeboat, seen at A +00:05 and B +00:06\n")
 }

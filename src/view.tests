@@ -199,3 +199,68 @@ test "a disputed person's whereabouts begin with where they're to go" {
   expect review.text(desk.app.drill)
     .contains("disputed  sent to A Forward lifeboat, seen at A +00:05 and B +00:06\n")
 }
+
+type BadgeLength = Int where 1 <= it <= 20
+type CodeLength = Int where 1 <= it <= 4
+type NameLength = Int where 1 <= it <= 40
+type Closures = Int where 0 <= it <= 2
+type Columns = Int where 80 <= it <= 100
+
+// A wide character takes two columns.
+fn word(length: Int, is_wide: Bool, last: Str) -> Text {
+  if is_wide { "港".repeat(length - 1) + last } else { "W".repeat(length - 1) + last }
+}
+
+// The first of the three is accounted for, the second disputed and the third missing, until the
+// stations close. An overlong badge is scanned too, and the rest of the crew make the lists scroll.
+fn expect_whole_rows(
+  badges: [Text],
+  name: Str,
+  codes: [Text],
+  closures: Closures,
+  columns: Columns,
+) {
+  var plan = PlanFiles {
+    stations: "station,name,capacity,east,north\n{codes[0]},Fore,99,0,0\n{codes[1]},Aft,99,30,0\n",
+    crew: "badge,name,station,aboard,skills\n",
+    duties: "team,skill,badge\n",
+  }
+
+  for badge in badges { plan.crew += "{badge},A{name},{codes[0]},yes,\n" }
+  for badge in 0..30 { plan.crew += "{badge},Zed,{codes[0]},yes,\n" }
+  scans = [(0, badges[0]), (0, badges[1]), (1, badges[1]), (1, "9".repeat(70))]
+  lines = scans.map(((station, badge)) => "{time.format(second(5))},{codes[station]},{badge}\n")
+
+  var desk = Desk.new()
+  desk.session.resize((columns, 24))
+  desk.app.drill = Drill.resume(Journal { alarm: second(0), plan })
+  desk.app.drill.hear(samples.files(lines.join(""), plan: plan), second(5))
+  for station in 0..closures { desk.app.drill.decide(:close(station), second(6)) }
+
+  place: Text = if closures == 2 { "NO ROOM" } else { codes[closures] }
+  for key in ["1", "2"] {
+    rows = copy desk.press(key).lines().map(row => copy row)
+    for badge in badges[if key == "1" and closures == 0 { 1 } else { 0 }..] {
+      expect rows.any(row => row.contains(" {badge} ") and row.contains(" {place}"))
+    }
+  }
+}
+
+test "both lists show each badge whole, and each place, however long the names are" (
+  lengths: [BadgeLength; 3],
+  name_length: NameLength,
+  code_length: CodeLength,
+  is_wide: [Bool; 3],
+  closures: Closures,
+  columns: Columns,
+) {
+  badges = List.filled_by(3, who => word(lengths[who], is_wide[0], ["Q", "U", "V"][who]))
+  codes = ["X", "Y"].map(last => word(code_length, is_wide[1], last))
+  expect_whole_rows(badges, word(name_length, is_wide[2], "n"), codes, closures, columns)
+}
+
+test "the widest badges and codes fit 80 columns together" {
+  badges = ["一", "二", "三"].map(last => word(20, true, last))
+  codes = ["甲", "乙"].map(last => word(4, true, last))
+  expect_whole_rows(badges, word(40, each(false, true), "n"), codes, each(0..3), 80)
+}

@@ -53,6 +53,10 @@ None.
 - Someone is moved off a duty to fill another only if the first can be covered. Otherwise the order
   of duties.csv decides between vacancies. Of the free stand-ins, the one with the fewest skills goes.
 - Case doesn't count in a skill, but it does in a team's name.
+- In both lists of people, at 80 columns or more, a badge of up to 20 characters is shown whole.
+  Names give way, so that NO ROOM or a station code of up to 4 characters is visible too.
+- A disputed person's whereabouts begin with their place, or NO ROOM, on the screen and in
+  timeline.txt.
 - A line that can't be used becomes a query, which holds back the all clear until it's dismissed. So
   does a check-in that's dated over a minute ahead, and it never counts.
 - Dismissing a query deals only with what has happened so far. It's raised again by another line that

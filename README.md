@@ -11,7 +11,7 @@ vacant emergency duties, and saves a timeline for the review.
     │ B Galley refuge      8/10 in  5 free ││ Lifeboats 2/2 ready                  │
     ╰──────────────────────────────────────╯╰──────────────────────────────────────╯
     ╭ Outstanding: 3 ──────────────────────────────────────────────────────────────╮
-    │ disputed   P106  Omar Tait    seen at B +00:03 and C +00:03, due at B Gall…  │
+    │ disputed   P106  Omar Tait    due at B Galley refuge, seen at B +00:03 and…  │
     │ unexpected P102  Magnus Reyes not listed aboard, seen at A +00:18            │
     │ missing    P114  Omar Young   due at B Galley refuge                         │
 
@@ -113,7 +113,7 @@ reading the files or drawing the screen, and they don't say that a call ends or 
 - That the roster settles. By examples, which stand-in is chosen, and that a duty is handed back.
 - Reading the files, holding back a flight until its time, and noticing that a file can't be read.
 - That each new bad line, deleted flight or edit of the plan raises a query.
-- That everyone is shown where to go.
+- That everyone is shown where to go, and that badges and places fit 80 columns.
 - The screen, the head count, the timeline, and resuming after a kill, a power cut or a full disk.
 
 ## What's checked as it runs

@@ -23,7 +23,7 @@ test "a check-in is told with the duty that it fills" {
 test "a double appearance and its ruling are told" {
   expect story([scan("3", 1, 55)], scan("3", 2, 60)) == [
     "Cy (3) checked in at C Aft",
-    "Cy (3) is disputed: seen at B +00:55 and C +01:00, due at B Galley",
+    "Cy (3) is disputed: due at B Galley, seen at B +00:55 and C +01:00",
     "Medical now lacks medic",
   ]
   expect story([scan("4", 1, 25), scan("4", 2, 25)], :order(:confirm("4", 2)))

@@ -1,6 +1,7 @@
 // What the screen shows, and what each key does.
+import unicode
 import extra/term_ui as ui
-import extra/tui { Run, Style }
+import extra/tui { Run, Style, display_width }
 import ./app { App, Item, Menu, Page, choices, everyone, outstanding }
 import ./board { Board }
 import ./muster { Muster }
@@ -19,12 +20,9 @@ const muted = Style { dim: true }
 const latest_entries = 3
 const rows_for_latest_entries = 18
 
-const people_columns = [
-  ui.TableColumn { title: "State", width: :fit },
-  ui.TableColumn { title: "Badge", width: :at_most(10) },
-  ui.TableColumn { title: "Name", width: :at_most(22) },
-  ui.TableColumn { title: "Whereabouts" },
-]
+// A badge with up to this many characters is shown whole.
+const badge_characters = 20
+const name_columns = 22
 
 table status_style(status: Status) -> Style {
   :accounted          => good
@@ -191,12 +189,39 @@ fn outstanding_panel(edit app: App) {
 }
 
 fn item_list(edit app: App, items: [Item]) {
-  row = ui.table_list("items", people_columns, items.size, app.cursor(items), (index, column) => {
-    item_cell(app.drill.board, items[index], column)
-  })
+  ui.with_size((width, _) => {
+    columns = people_columns(app.drill.board.muster, width)
+    row = ui.table_list("items", columns, items.size, app.cursor(items), (index, column) => {
+      item_cell(app.drill.board, items[index], column)
+    })
 
-  app.select(items, row)
-  if ui.is_pressed(:enter, help: "settle") { app.open_menu(:ruling(items[row])) }
+    app.select(items, row)
+    if ui.is_pressed(:enter, help: "settle") { app.open_menu(:ruling(items[row])) }
+  })
+}
+
+// Names give way to what has to be read out, which is the badge and the code of their place.
+fn people_columns(muster: Muster, width: Size) -> List<ui.TableColumn> {
+  var badge = display_width("Badge"), place = display_width("NO ROOM…")
+  for each, _ in muster.people { badge = max(badge, badge_width(each)) }
+  for station in muster.stations { place = max(place, display_width("sent to {station.code}…")) }
+  gaps_and_scrollbar = 4
+  spare = width - display_width(Status.accounted.label) - badge - place - gaps_and_scrollbar
+  [
+    ui.TableColumn { title: "State", width: :fit },
+    ui.TableColumn { title: "Badge", width: :at_most(badge) },
+    ui.TableColumn { title: "Name", width: :at_most(spare.clamp(0, name_columns)) },
+    ui.TableColumn { title: "Whereabouts" },
+  ]
+}
+
+// A character may take two columns. A longer badge is cut, so that it can't crowd out the rest.
+fn badge_width(badge: Str) -> Size {
+  if unicode.grapheme_count(badge) <= badge_characters {
+    display_width(badge)
+  } else {
+    badge_characters
+  }
 }
 
 fn item_cell(board: Board, item: Item, column: Size) {

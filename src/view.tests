@@ -87,7 +87,7 @@ test "c closes a station and redirects its people, and reopens it" {
 test "someone who's disputed is redirected too" {
   var desk = Desk.new()
   _ = desk.scan(["C,4", "A,4"])
-  expect desk.press("c3").contains("disputed 4 Di seen at C +01:00 and A +01:00, sent to A Forward")
+  expect desk.press("c3").contains("disputed 4 Di sent to A Forward, seen at C +01:00 and A +01:00")
   expect desk.app.drill.timeline.any(entry => entry.text.contains("sent to A Forward"))
 }
 
@@ -99,7 +99,8 @@ test "a station that shows FULL takes nobody else in" {
 
 test "a double appearance comes first, and Enter settles it" {
   var desk = Desk.new()
-  expect desk.scan(["A,4", "C,4"]).contains("disputed 4 Di seen at A +01:00 and C +01:00")
+  expect desk.scan(["A,4", "C,4"])
+    .contains("disputed 4 Di sent to A Forward, seen at A +01:00 and C +01:00")
   expect desk.press("\x1b[H\r").contains("Di (4)")
   expect desk.press("3").contains("1 accounted for, 3 missing, 0 disputed")
 }
@@ -212,7 +213,8 @@ fn word(length: Int, is_wide: Bool, last: Str) -> Text {
 }
 
 // The first of the three is accounted for, the second disputed and the third missing, until the
-// stations close. An overlong badge is scanned too, and the rest of the crew make the lists scroll.
+// stations close. To take up room, an overlong badge is scanned, someone is accounted for at the
+// second station, and the rest of the crew make the lists scroll.
 fn expect_whole_rows(
   badges: [Text],
   name: Str,
@@ -228,7 +230,7 @@ fn expect_whole_rows(
 
   for badge in badges { plan.crew += "{badge},A{name},{codes[0]},yes,\n" }
   for badge in 0..30 { plan.crew += "{badge},Zed,{codes[0]},yes,\n" }
-  scans = [(0, badges[0]), (0, badges[1]), (1, badges[1]), (1, "9".repeat(70))]
+  scans = [(0, badges[0]), (0, badges[1]), (1, badges[1]), (1, "0"), (1, "9".repeat(70))]
   lines = scans.map(((station, badge)) => "{time.format(second(5))},{codes[station]},{badge}\n")
 
   var desk = Desk.new()
@@ -237,6 +239,7 @@ fn expect_whole_rows(
   desk.app.drill.hear(samples.files(lines.join(""), plan: plan), second(5))
   for station in 0..closures { desk.app.drill.decide(:close(station), second(6)) }
 
+  // TMP
   place: Text = if closures == 2 { "NO ROOM" } else { codes[closures] }
   for key in ["1", "2"] {
     rows = copy desk.press(key).lines().map(row => copy row)

@@ -30,7 +30,8 @@ pub fn counts(tally: Tally) -> Text {
   "{tally.aboard} aboard: {tally.accounted} accounted for, {tally.missing} missing, {tally.disputed} disputed"
 }
 
-// Where someone is, or what's known that would help to find them.
+// Where someone is, or what's known that would help to find them. Their place comes first, since a
+// row may have no room for the rest.
 pub fn whereabouts(muster: Muster, badge: Str) -> Text {
   known = muster.people[badge]
   is_accounted = known.status() is :accounted
@@ -42,7 +43,7 @@ pub fn whereabouts(muster: Muster, badge: Str) -> Text {
   }
 
   if known.is_aboard and known.clash() is some(Clash { first, second, reckoning }) {
-    return "seen at {seen(muster, first, reckoning)} and {seen(muster, second, reckoning)}, {place}"
+    return "{place}, seen at {seen(muster, first, reckoning)} and {seen(muster, second, reckoning)}"
   }
 
   last = known.last_seen else return place

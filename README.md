@@ -99,6 +99,11 @@ These hold for any events that reach the board, however late, out of order or bu
 - No other way of giving out the duties would fill more of them.
 - Each team is listed once, and lacks the skills of its vacant duties and no others.
 
+**Flights that are dated ahead**
+- A departure that hasn't counted is marked when it's heard over a minute before its time. A marked
+  one is never due, and hearing it or another flight never clears the mark. Any other flight that
+  hasn't counted is due exactly when its time has come.
+
 The proofs start from the parsed plan and events, and stop at the board's state. They don't cover
 reading the files or drawing the screen, and they don't say that a call ends or never panics.
 
@@ -111,8 +116,10 @@ reading the files or drawing the screen, and they don't say that a call ends or 
     heard before their flight's time
   - when a flight or a ruling accounts for someone, and how a confirmation weighs against later flights
 - That the roster settles. By examples, which stand-in is chosen, and that a duty is handed back.
-- Reading the files, holding back a flight until its time, and noticing that a file can't be read.
-- That each new bad line, deleted flight or edit of the plan raises a query.
+- Reading the files, noticing that one can't be read, and passing on just the flights that are due.
+- That a departure's mark outlasts a restart, a dismissal and edits of the file.
+- That each new bad line, early flight, deleted flight or edit of the plan raises a query.
+- Which pair of times is shown for a dispute.
 - That everyone is shown where to go, and that badges and places fit 80 columns.
 - The screen, the head count, the timeline, and resuming after a kill, a power cut or a full disk.
 

@@ -231,3 +231,14 @@ test "a board that's restarted after every step ends up like one that isn't" (
     expect ours.problems == theirs.problems and ours.outages == theirs.outages
   }
 }
+
+// Every release has to open the drills that earlier ones saved, so don't bring this up to date.
+const journal_without_planned_departures = `{"alarm":"2027-01-09T10:00:00.000Z","plan":{"stations":"station,name,capacity,east,north\nA,Fore,4,0,0\n","crew":"badge,name,station,aboard,skills\n1,Ann,A,yes,\n2,Bo,A,yes,\n","duties":"team,skill,badge\n"},"is_rehearsal":false,"steps":[{"at":"2027-01-09T10:00:05.000Z","events":[{"check_in":{"at":"2027-01-09T10:00:05.000Z","station":0,"badge":"1"}}]}],"flaws":{"flights.csv":[],"checkins.csv":[]}}`
+
+test "a drill that an earlier release saved still opens, and its planned departure is queried" {
+  journal = json.decode<Journal>(journal_without_planned_departures)
+  var drill = Drill.resume(journal)
+  drill.hear(files("", "2027-01-09T10:05:00Z,H7,departed,2\n", journal.plan), second(10))
+  expect drill.board.muster.people["1"].status() is :accounted
+  expect drill.board.problems is [query] and query.starts_with("2 on H7")
+}

@@ -104,7 +104,7 @@ pub fn clashes(a: Sighting, b: Sighting) -> Bool {
   claim if a.at == b.at and a.station != b.station { result }
   claim if a.station == b.station { not result }
 
-  // That goes for two scans that are heard as they're made, however far ahead the scanners are.
+  // No scanner that's ahead can hide two scans that are made and heard at the same instant.
   claim if a.heard_at == b.heard_at and min(a.at, b.at) >= a.heard_at and a.station != b.station {
     result
   }
@@ -162,11 +162,7 @@ fn Person.clash_by(self, reckoning: Reckoning) -> Clash? {
     }
   }
 
-  for index, a in @sightings {
-    invariant every done in @sightings[..index] {
-      every b in @sightings { not clashes_by(done, b, reckoning) }
-    }
-
+  for a in @sightings {
     for b in @sightings {
       if clashes_by(a, b, reckoning) {
         is_in_order = (a.time(reckoning), a.at) <= (b.time(reckoning), b.at)

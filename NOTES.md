@@ -6,7 +6,7 @@ None.
 ## What must always hold
 1. Everyone aboard is in exactly one state: accounted for, missing or disputed.
 2. A matching head count never substitutes for matching names. There's no all clear until each
-   person aboard has been seen, under their own badge, at an open station.
+   person aboard has been seen, under their own badge, at an open station, or found injured.
 3. Someone who appears in two places at once isn't accounted for until the question is settled.
 4. Nobody is sent to a station that's closed or already full.
 5. Nobody has two duties at once, or a duty that they aren't qualified or present for.
@@ -14,6 +14,10 @@ None.
 7. A departure that was heard over a minute before its time never takes anyone off the list.
 8. Nobody is accounted for while two of their check-ins that count are impossible, by their own
    dates or once each is taken to be no later than when it was heard.
+9. There's no all clear while anyone is out searching, and no searcher counts as accounted for once
+   their call is due.
+10. Nobody is sent out alone, is in two parties, or holds a duty while searching or injured.
+11. Sending a party never leaves a filled duty vacant.
 
 ## Other rules
 - A person is their badge, since names can repeat. Case and padding in a badge don't count.
@@ -55,8 +59,8 @@ None.
 - Case doesn't count in a skill, but it does in a team's name.
 - In both lists of people, at 80 columns or more, a badge of up to 20 characters is shown whole.
   Names give way, so that NO ROOM or a station code of up to 4 characters is visible too.
-- A disputed person's whereabouts begin with their place, or NO ROOM, on the screen and in
-  timeline.txt.
+- A disputed person's or a searcher's whereabouts begin with their place, or NO ROOM, on the screen
+  and in timeline.txt. A casualty has no place, so theirs begin with "casualty".
 - A line that can't be used becomes a query, which holds back the all clear until it's dismissed. So
   does a check-in that's dated over a minute ahead, and it never counts.
 - Dismissing a query deals only with what has happened so far. It's raised again by another line that
@@ -67,5 +71,26 @@ None.
 - Deleting a line that has counted doesn't undo it, and for a flight it raises a query. Add a later
   line instead. Deleting a flight that hasn't counted drops it, with no further query.
 - The crew list, stations and duties are fixed at the alarm. Editing them raises a query.
+- A party is two people who are accounted for at a station and have the skill `search`. Those without
+  a duty go first, then those with the fewest skills, then the crew list's order decides. Anyone whose
+  duty couldn't be covered is passed over. If two can't be found, nobody goes, and the reason is on
+  the screen and the timeline.
+- Searchers keep their places, but aren't in at a station or in the head count. If their station
+  closes they get another place, which is their own station or the nearest to that.
+- A party's call is due three minutes after its sending or its last call. From then its searchers are
+  missing until it calls in, even if the board's clock is set back. The timeline has the moment that
+  it fell due, even if the board was stopped. Lines that were written meanwhile are heard after that.
+- A searcher leaves their party at their next check-in that counts, a flight, or another ruling on
+  them. That isn't a call for their partner. SEARCHES gives that line's own time, though never one
+  later than when it was heard.
+- A casualty has no place or duty, never searches, and isn't in the head count. If their badge checks
+  in they're a disputed casualty, and it takes up room at that station like an unexpected one. "Found
+  injured" again settles that, and its time is the one that's then shown. Any other ruling, or a
+  flight, ends their being a casualty.
+- Being sent out and being found injured are rulings, and count as an arrival at that time. So an
+  earlier check-in or flight changes nothing, and nor does a departure in the same second.
+- A person's menu keeps the choices that it opened with. "Found injured" comes before "Send a search
+  party", so that it always has the same number. If a party is no longer called for when it's chosen,
+  nobody goes.
 - Only one board can run in a folder. `invent` and `rehearse` need a new or empty one, and a crew
   of at least 15.

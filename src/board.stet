@@ -14,6 +14,7 @@ pub type Order =
   | confirm(badge: Text, station: Size)
   | discount(badge: Text)
   | dismiss(problem: Text)
+  | injured(badge: Text)
 
 pub type Event =
   | flight(Flight)
@@ -47,10 +48,11 @@ pub fn Board.new(plan: Plan, alarm: Moment) -> Board {
 }
 
 pub fn Board.is_all_clear(self) -> Bool {
-  // Each person aboard was last seen at an open station, and never in two places at once.
+  // Each person aboard was last seen at an open station, and never in two places at once, or else
+  // is a casualty whose badge hasn't been seen since.
   claim if result {
     every _, each in @muster.people {
-      if each.is_aboard {
+      if each.is_aboard and each.role is not :casualty(_) {
         each.last_seen is some(last) and not @muster.closed.has(last.station) and not each.has_clash
       } else {
         each.sightings.is_empty()
@@ -176,6 +178,7 @@ fn update(edit muster: Muster, edit history: ProofOnly<History>, event: Event, n
     :order(:reopen(station)) => muster.reopen(station, now)
     :order(:confirm(badge, station)) => muster.confirm(badge, station, now)
     :order(:discount(badge)) => muster.discount(badge, now)
+    :order(:injured(badge)) => muster.find_injured(badge, now)
     :flight(_) | :order(:dismiss(_)) | :problem(_) | :outages(_) => {}
   }
 

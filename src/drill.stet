@@ -112,6 +112,7 @@ fn station_in(event: Event) -> Size? {
   match event {
     :check_in(scan) => scan.station
     :order(:close(station) | :reopen(station) | :confirm(_, station)) => station
-    :order(:discount(_) | :dismiss(_)) | :flight(_) | :problem(_) | :outages(_) => none
+    :order(:discount(_) | :dismiss(_) | :injured(_)) | :flight(_) | :problem(_) | :outages(_) =>
+      none
   }
 }

@@ -43,7 +43,8 @@ pub type Muster {
     }
   }
 
-// `heads` is what counting the badges at the open stations would give, whoever they belong to.
+// `heads` is what counting the badges at the open stations would give, whoever they belong to,
+// apart from those of casualties.
 pub data Tally { aboard: Int, accounted: Int, missing: Int, disputed: Int, strays: Int, heads: Int }
 
 // Nobody has a place until `send_waiting`.
@@ -74,9 +75,11 @@ pub fn Muster.tally(self) -> Tally {
     missing: @people.count((_, each) => each.status() is :missing),
     disputed: @people.count((_, each) => each.status() is :disputed),
     strays: @people.count((_, each) => each.status() is :stray),
-    heads: @people.count((_, each) => each.is_fresh),
+    heads: @people.count((_, each) => each.is_fresh and not each.is_casualty()),
   }
 }
+
+pub fn Muster.casualties(self) -> Int { @people.count((_, each) => each.is_casualty()) }
 
 pub fn Muster.places_given(self, station: Size) -> Int {
   @people.count((_, each) => each.place == station)
@@ -98,6 +101,7 @@ pub fn Muster.check_in(edit self, badge: Str, station: Size, at: Moment, now: Mo
   // A new check-in at an open station is enough, if their place is there or there's room for them.
   spec was = (old self).known(badge)
   claim if was.is_aboard
+      and not was.is_casualty()
       and not @known(badge).has_clash
       and (old self).is_news(was, station, at, now) {
     (@known(badge).status() is :accounted)
@@ -171,6 +175,11 @@ pub fn Muster.discount(edit self, badge: Str, now: Moment) {
   @people[badge].discount(now)
 }
 
+pub fn Muster.find_injured(edit self, badge: Str, now: Moment) {
+  @enroll(badge)
+  @people[badge].find_injured(now)
+}
+
 // Those who had a place there are missing until they check in somewhere else.
 pub fn Muster.close(edit self, station: Size) {
   claim every index: Size {
@@ -211,7 +220,7 @@ pub fn Muster.reopen(edit self, station: Size, now: Moment) {
   if @closed.swap_remove(station) { @reopened_at[station] = now }
 }
 
-// Finds a place for everyone aboard who has none, as far as there's room. Those who can go to their
+// Finds a place for everyone who needs one, as far as there's room. Those who can go to their
 // own station go first, so that nobody else takes their place.
 pub fn Muster.send_waiting(edit self) {
   // Sending people never takes a station's crowd past its capacity.
@@ -231,7 +240,7 @@ pub fn Muster.send_waiting(edit self) {
   waiting = @waiting()
   for at, badge in waiting {
     invariant @is_full() or every other, each in @people {
-      if each.is_aboard and each.place is none { waiting[at..].has(other) }
+      if each.needs_place() { waiting[at..].has(other) }
     }
 
     if @people[badge].place is none { @send_to_nearest(badge) }
@@ -274,7 +283,7 @@ spec fn Muster.is_closed_or_full(self, index: Size) -> Bool {
 
 pub spec fn Muster.has_placed_all_it_can(self) -> Bool {
   every _, each in @people {
-    if each.is_aboard and each.place is none { @is_full() }
+    if each.is_aboard and each.place is none and each.role is not :casualty(_) { @is_full() }
   }
 }
 
@@ -290,15 +299,9 @@ fn Muster.has_been_open_since(self, station: Size, at: Moment) -> Bool {
 }
 
 fn Muster.waiting(self) -> List<Text> {
-  claim every badge, each in @people {
-    result.has(badge) == (each.is_aboard and each.place is none)
-  }
+  claim every badge, each in @people { result.has(badge) == each.needs_place() }
 
-  @people.filter_map((badge, each) => if each.is_aboard and each.place is none {
-    badge
-  } else {
-    none
-  })
+  @people.filter_map((badge, each) => if each.needs_place() { badge } else { none })
 }
 
 fn Muster.nearest_first(self, walker: Person) -> List<Size> {
@@ -316,14 +319,14 @@ fn Muster.send_to_nearest(edit self, badge: Str) {
     at_or_bound_for(@people, index) <= max(at_or_bound_for(old @people, index), each.capacity)
   }
 
-  claim if @known(badge).is_aboard and @known(badge).place is none { @is_full() }
+  claim if @known(badge).needs_place() { @is_full() }
   claim if (old self).is_full() and (old self).known(badge).place is none { @is_full() }
 
   nearest = @nearest_first(@people[badge])
   for at, station in nearest {
     invariant identical(self, old self)
     invariant every tried in nearest[..at] {
-      not @known(badge).is_aboard or @is_closed_or_full(tried)
+      not @known(badge).needs_place() or @is_closed_or_full(tried)
     }
 
     if @send_if_room(badge, station) { return }
@@ -337,7 +340,7 @@ fn Muster.send_if_room(edit self, badge: Str, station: Size) -> Bool {
     at_or_bound_for(@people, index) <= max(at_or_bound_for(old @people, index), each.capacity)
   }
 
-  if not @people[badge].is_aboard or not @has_room_for(@people[badge], station) { return false }
+  if not @people[badge].needs_place() or not @has_room_for(@people[badge], station) { return false }
   @people[badge].send_to(station)
   true
 }
@@ -348,7 +351,10 @@ fn Muster.admit_if_room(edit self, badge: Str) {
 
   each = @people[badge]
   station = each.last_seen?.station else return
-  if not each.is_aboard or not each.is_fresh or each.has_clash { return }
+  if not each.is_aboard or each.role is not :mustering or not each.is_fresh or each.has_clash {
+    return
+  }
+
   if each.place == station or @has_room_for(each, station) { @people[badge].admit() }
 }
 

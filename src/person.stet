@@ -39,10 +39,14 @@ pub fn Sighting.time(self, reckoning: Reckoning) -> Moment {
 // The latest sighting has the greatest key.
 fn Sighting.order_key(self) -> (Moment, Moment) { (@made_by(), @at) }
 
+// Only someone who's mustering is accounted for by checking in.
+pub type Role = mustering | casualty(found_at: Moment)
+
 pub type Person {
   pub readonly member: Member,
   pub readonly is_aboard: Bool,
-  // When they last came aboard or left.
+  pub readonly role: Role = :mustering,
+  // When they last came aboard or left, or a ruling gave them their role.
   pub readonly moved_at: Moment? = none,
   // The latest of the alarm, their last flight and the last ruling on them. An earlier check-in
   // says nothing about where they are now.
@@ -71,6 +75,8 @@ pub type Person {
   }
   claim if @place is not none { @is_aboard }
   claim if @moved_at is some(moved) { moved <= @counts_from }
+  claim if @role is not :mustering { @is_aboard and not @is_at_place }
+  claim if @role is :casualty(_) { @place is none }
 
 // Walkways run along and across the platform, so there are no diagonals.
 pub fn walk_meters(from: Position, to: Position) -> Int {
@@ -123,11 +129,18 @@ pub fn Person.new(take member: Member, alarm: Moment) -> Person {
 
 pub fn Person.status(self) -> Status {
   claim @is_aboard == (result is :accounted | :missing | :disputed)
-  claim if result is :accounted { @last_seen is some(last) and @place == last.station }
-  claim if @is_aboard {
+  claim if result is :accounted and @role is :mustering {
+    @last_seen is some(last) and @place == last.station
+  }
+
+  claim if @is_aboard and not @is_casualty() {
     (result is :disputed) == any a in @sightings {
       any b in @sightings { is_impossible(a, b) }
     }
+  }
+
+  claim if @role is :casualty(_) {
+    if @sightings.is_empty() { result is :accounted } else { result is :disputed }
   }
 
   claim (result is :stray) == (not @is_aboard and not @sightings.is_empty())
@@ -136,8 +149,18 @@ pub fn Person.status(self) -> Status {
     return if @last_seen is none { :ashore } else { :stray }
   }
 
-  if @has_clash { :disputed } else if @is_at_place { :accounted } else { :missing }
+  match @role {
+    :mustering => if @has_clash { :disputed } else if @is_at_place { :accounted } else { :missing }
+    // Someone else may be carrying their badge.
+    :casualty(_) => if @last_seen is none { :accounted } else { :disputed }
+  }
 }
+
+pub fn Person.is_at_station(self) -> Bool { @role is :mustering and @status() is :accounted }
+
+pub fn Person.is_casualty(self) -> Bool { @role is :casualty(_) }
+
+pub fn Person.needs_place(self) -> Bool { @is_aboard and @place is none and not @is_casualty() }
 
 // Two appearances that can't both be theirs, the earlier first by the reckoning that shows it.
 pub data Clash { first: Sighting, second: Sighting, reckoning: Reckoning }
@@ -214,7 +237,7 @@ pub fn Person.fly(edit self, is_arrival: Bool, at: Moment) -> Bool {
 
   if @moved_at is some(last) and (at < last or (at == last and not is_arrival)) { return false }
   if not is_arrival { @lose_place() }
-  (@is_aboard, @moved_at) = (is_arrival, at)
+  (@is_aboard, @moved_at, @role) = (is_arrival, at, :mustering)
   @counts_from = max(@counts_from, at)
 
   @sightings.retain(sighting => sighting.at >= at)
@@ -235,7 +258,7 @@ pub fn Person.discount(edit self, now: Moment) {
   claim @status() is :missing | :ashore
 
   @lapse()
-  (@sightings, @last_seen, @has_clash) = ([], none, false)
+  (@sightings, @last_seen, @has_clash, @role) = ([], none, false, :mustering)
   @counts_from = max(@counts_from, now)
 }
 
@@ -251,15 +274,29 @@ pub fn Person.confirm(edit self, sighting: Sighting, is_fresh: Bool) {
   (@sightings, @last_seen, @is_fresh) = ([sighting], sighting, is_fresh)
 }
 
+pub fn Person.find_injured(edit self, now: Moment) {
+  claim @status() is :accounted and @role == :casualty(now)
+
+  @rule_aboard(now)
+  @lose_place()
+  @role = :casualty(now)
+}
+
+// They're aboard just now, so no check-in or flight that's dated earlier can say otherwise.
+fn Person.rule_aboard(edit self, now: Moment) {
+  @discount(now)
+  (@is_aboard, @moved_at) = (true, max(@moved_at else now, now))
+}
+
 pub fn Person.send_to(edit self, station: Size) {
-  proved require @is_aboard
+  proved require @needs_place()
 
   (@place, @is_at_place) = (station, false)
 }
 
 // Gives them a place at the station where they were last seen.
 pub fn Person.admit(edit self) {
-  proved require @is_aboard and @is_fresh
+  proved require @is_aboard and @is_fresh and @role is :mustering
 
   if @last_seen is some(last) { (@place, @is_at_place) = (last.station, true) }
 }
@@ -281,7 +318,7 @@ fn Person.lapse(edit self) { (@is_fresh, @is_at_place) = (false, false) }
 pub spec fn Person.has_same_news(self, was: Person) -> Bool {
   (@member, @is_aboard, @moved_at, @counts_from)
       == (was.member, was.is_aboard, was.moved_at, was.counts_from)
-    and (@sightings, @last_seen) == (was.sightings, was.last_seen)
+    and (@sightings, @last_seen, @role) == (was.sightings, was.last_seen, was.role)
     and (was.is_fresh or not @is_fresh)
 }
 

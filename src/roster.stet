@@ -25,17 +25,16 @@ pub fn Roster.new(duties: [Duty]) -> Roster {
 }
 
 pub fn can_do(people: Map<Text, Person>, badge: Str, duty: Duty) -> Bool {
-  people.get(badge) is some(each)
-    and each.status() is :accounted
-    and each.member.skills.has(duty.skill)
+  people.get(badge) is some(each) and each.is_at_station() and each.member.skills.has(duty.skill)
 }
 
-// Every duty that's held is held by someone who is accounted for and has its skill.
+// Every duty that's held is held by someone who is accounted for at a station and has its skill.
 pub spec fn Roster.is_sound(self, people: Map<Text, Person>) -> Bool {
   every index, holder in @holders {
     if holder is some(badge) {
       people.get(badge) is some(each)
         and each.status() is :accounted
+        and each.role is :mustering
         and each.member.skills.has(@duties[index].skill)
     }
   }
@@ -62,6 +61,7 @@ spec fn is_allowed(holders: [Text?], duties: [Duty], people: Map<Text, Person>) 
 spec fn is_able(people: Map<Text, Person>, badge: Str, duty: Duty) -> Bool {
   people.get(badge) is some(each)
     and each.status() is :accounted
+    and each.role is :mustering
     and each.member.skills.has(duty.skill)
 }
 
@@ -174,7 +174,7 @@ fn Roster.release_costs(self, people: Map<Text, Person>) -> Map<Text, Int> {
 
   var costs = Map<Text, Int>()
   for badge, each in people {
-    if each.status() is :accounted { costs[badge] = 0 }
+    if each.is_at_station() { costs[badge] = 0 }
   }
 
   for holder in @holders {

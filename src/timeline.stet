@@ -2,7 +2,7 @@
 // have to report on themselves.
 import ./board { Board, Event, Order }
 import ./muster { Muster }
-import ./wording { counts, drill_time, duty_name, station_name, whereabouts, who }
+import ./wording { and_casualties, counts, drill_time, duty_name, station_name, whereabouts, who }
 
 pub type Tone = routine | decision | trouble | good_news
 
@@ -22,6 +22,7 @@ pub fn narrate(
 ) -> List<Entry> {
   var lines = events.flat_map(event => tell_event(before, event, after.muster, now))
   for badge, _ in after.muster.people {
+    if tell_role_ended(before.muster, after.muster, badge) is some(line) { lines.push(line) }
     if tell_person(before.muster, after.muster, badge, is_opening) is some(line) {
       lines.push(line)
     }
@@ -34,7 +35,7 @@ pub fn narrate(
   if after.is_all_clear() != (before.is_all_clear() and not is_opening) {
     lines.push(
       if after.is_all_clear() {
-        (:good_news, "ALL CLEAR. {counts(after.muster.tally())}")
+        (:good_news, "ALL CLEAR. {counts(after.muster.tally())}{and_casualties(after.muster)}")
       } else {
         (:trouble, "The all clear is withdrawn")
       }
@@ -48,12 +49,12 @@ fn tell_event(before: Board, event: Event, muster: Muster, now: Moment) -> List<
   match event {
     :flight(flight) => {
       movement = if flight.is_arrival { "arrived" } else { "left" }
-      [
-        (
-          :routine,
-          "{who(muster, flight.badge)} {movement} on {flight.name}{when(muster, flight.at, now)}",
-        ),
-      ]
+
+      // A flight that counted would have ended their role.
+      is_stale = muster.people[flight.badge].role is not :mustering
+      remark = if is_stale { ", too early to count" } else { "" }
+      which = "{flight.name}{when(muster, flight.at, now)}"
+      [(:routine, "{who(muster, flight.badge)} {movement} on {which}{remark}")]
     }
     :check_in(scan) => {
       is_stale = scan.at < muster.people[scan.badge].counts_from
@@ -81,6 +82,16 @@ fn tell_order(order: Order, muster: Muster) -> Text {
     :confirm(badge, station) => "Confirmed {who(muster, badge)} at {station_name(muster, station)}"
     :discount(badge) => "Threw out the check-ins of {who(muster, badge)}"
     :dismiss(problem) => "Dismissed: {problem}"
+    :injured(badge) => "Found {who(muster, badge)} injured"
+  }
+}
+
+fn tell_role_ended(before: Muster, after: Muster, badge: Str) -> Line? {
+  match (try before.people.get(badge)).role {
+    :casualty(_) if not after.people[badge].is_casualty() => {
+      (:routine, "{who(after, badge)} is no longer a casualty")
+    }
+    :casualty(_) | :mustering => none
   }
 }
 
@@ -90,6 +101,10 @@ fn tell_person(before: Muster, after: Muster, badge: Str, is_opening: Bool) -> L
   was = earlier.map(each => each.status()) else :ashore
   match known.status() {
     :ashore => none
+    :accounted if known.is_casualty() => {
+      if was is :accounted and earlier?.role is some(:casualty(_)) { return none }
+      (:good_news, "{who(after, badge)} is accounted for as a casualty")
+    }
     :accounted if was is :accounted | :missing => none  // Their check-in says it all.
     :accounted => (:good_news, "{who(after, badge)} is accounted for {whereabouts(after, badge)}")
     :disputed | :stray if known.status() == was and earlier?.place == known.place => none

@@ -150,7 +150,7 @@ fn station_panel(muster: Muster) {
 }
 
 fn station_row(muster: Muster, index: Size) {
-  present = muster.people.count((_, each) => each.place == index and each.status() is :accounted)
+  present = muster.people.count((_, each) => each.place == index and each.is_at_station())
   given = muster.places_given(index)
   spare = muster.stations[index].capacity - muster.crowd(index)
   ui.row(gap: 1, () => {

@@ -1,7 +1,7 @@
 // Phrases that the screen, the timeline and the review share.
 import ./board { Board }
 import ./muster { Muster, Tally }
-import ./person { Clash, Reckoning, Sighting }
+import ./person { Clash, Person, Reckoning, Sighting }
 import ./plan { Duty }
 
 // The time since the alarm, such as +02:14.
@@ -34,9 +34,19 @@ pub fn counts(tally: Tally) -> Text {
 // row may have no room for the rest.
 pub fn whereabouts(muster: Muster, badge: Str) -> Text {
   known = muster.people[badge]
-  is_accounted = known.status() is :accounted
+  match known.role {
+    :mustering => place_and_sightings(muster, known)
+    :casualty(found_at) => {
+      found = "casualty, found injured {drill_time(muster, found_at)}"
+      last = known.last_seen else return found
+      "{found}, badge seen at {seen(muster, last, :as_dated)}"
+    }
+  }
+}
+
+fn place_and_sightings(muster: Muster, known: Person) -> Text {
   place: Text = match known.place {
-    some(station) if is_accounted => "at {station_name(muster, station)}"
+    some(station) if known.is_at_station() => "at {station_name(muster, station)}"
     some(station) if known.member.home == station => "due at {station_name(muster, station)}"
     some(station) => "sent to {station_name(muster, station)}"
     none => if known.is_aboard { "NO ROOM anywhere" } else { "not listed aboard" }
@@ -47,7 +57,7 @@ pub fn whereabouts(muster: Muster, badge: Str) -> Text {
   }
 
   last = known.last_seen else return place
-  if is_accounted { return "{place} {drill_time(muster, last.at)}" }
+  if known.is_at_station() { return "{place} {drill_time(muster, last.at)}" }
   "{place}, seen at {seen(muster, last, :as_dated)}"
 }
 
@@ -55,9 +65,18 @@ fn seen(muster: Muster, sighting: Sighting, reckoning: Reckoning) -> Text {
   "{muster.stations[sighting.station].code} {drill_time(muster, sighting.time(reckoning))}"
 }
 
+// How an all clear ends.
+pub fn and_casualties(muster: Muster) -> Text {
+  count = muster.casualties()
+  if count == 0 { "" } else { ", {count.with_noun("casualty", "casualties")}" }
+}
+
 // Says whether everyone is accounted for, and if not, why a head count would mislead.
 pub fn verdict(board: Board) -> Text {
-  if board.is_all_clear() { return "ALL CLEAR: everyone is accounted for by name" }
+  if board.is_all_clear() {
+    return "ALL CLEAR: everyone is accounted for by name{and_casualties(board.muster)}"
+  }
+
   tally = board.muster.tally()
   if tally.accounted == tally.aboard { return "NOT CLEAR: questions are still open" }
   if tally.heads == tally.aboard {

@@ -8,7 +8,7 @@ spec fn is_out_of_reach(duty: Duty, people: Map<Text, Person>, spare: Map<Text, 
 
 spec fn Roster.lists_the_free(self, people: Map<Text, Person>, spare: Map<Text, Int>) -> Bool {
   every badge, each in people {
-    if each.status() is :accounted { spare.has(badge) or @holders.has(badge) }
+    if each.is_at_station() { spare.has(badge) or @holders.has(badge) }
   }
 }
 

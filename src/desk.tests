@@ -1,0 +1,122 @@
+// A drill that the tests of searches and casualties share. Its times are like "10:40", in minutes
+// and seconds from the alarm.
+import json
+import time
+import extra/term_ui as ui
+import ./app { App }
+import ./board { Order }
+import ./drill { Drill, Journal }
+import ./muster { Tally }
+import ./person { Person }
+import ./plan { PlanFiles }
+import ./review
+import ./samples { files, second }
+import ./view
+import ./wording
+
+pub fn at(clock: Str) -> Moment {
+  [some(minutes), some(seconds)] =
+    clock.split(':').map(part => part.to_int()) else panic("a time is like 10:40")
+  second(minutes * 60 + seconds)
+}
+
+pub fn platform() -> PlanFiles {
+  PlanFiles {
+    stations: "station,name,capacity,east,north\nA,Fore,4,0,0\nB,Mid,4,30,0\nC,Aft,4,90,0\n",
+    crew: """
+      badge,name,station,aboard,skills
+      P1,Ann,A,yes,
+      P2,Bo,A,yes,search;medic
+      P3,Cy,B,yes,search;fire
+      P4,Di,B,yes,fire
+      P5,Ed,C,yes,search
+      P6,Flo,C,yes,
+
+      """,
+    duties: "team,skill,badge\nMedical,medic,P2\nFire,fire,P3\n",
+  }
+}
+
+pub type Desk {
+  pub app: App,
+  session: ui.Session,
+  now: Moment,
+  check_ins: Text = "",
+  flights: Text = "",
+}
+
+// Everyone who isn't absent has checked in at their own station at +00:10.
+pub fn Desk.new(take given: PlanFiles = platform(), absent: [Str] = ["P1"]) -> Desk {
+  read = plan.parse(given)
+  drill = Drill.resume(Journal { alarm: second(0), plan: given })
+  var desk = Desk { app: App { drill }, session: ui.Session.new((80, 24)), now: second(0) }
+  for badge, member in read.crew {
+    if not absent.has(badge) and member.home is some(home) {
+      desk.check_ins += "{time.format(at("00:10"))},{read.stations[home].code},{badge}\n"
+    }
+  }
+
+  desk.poll("00:10")
+  desk
+}
+
+pub fn Desk.poll(edit self, clock: Str) {
+  @now = at(clock)
+  @app.drill.hear(files(@check_ins, @flights, @app.drill.journal.plan), @now)
+}
+
+// The line is like "A,P1".
+pub fn Desk.scan(edit self, line: Str, dated: Str, heard: Str? = none) {
+  @check_ins += "{time.format(at(dated))},{line}\n"
+  @poll(heard else dated)
+}
+
+// The line is like "departed,P1".
+pub fn Desk.fly(edit self, line: Str, dated: Str, heard: Str? = none) {
+  @flights += "{time.format(at(dated))},H1,{line}\n"
+  @poll(heard else dated)
+}
+
+pub fn Desk.decide(edit self, order: Order, clock: Str) {
+  @now = at(clock)
+  @app.drill.decide(order, @now)
+}
+
+pub fn Desk.restart(edit self, clock: Str) {
+  @app = App { drill: Drill.resume(json.decode<Journal>(json.encode(@app.drill.journal))) }
+  @poll(clock)
+}
+
+// Types the keys, and returns the screen with each run of spaces as one.
+pub fn Desk.press(edit self, keys: Str) -> Text {
+  _ = @screen()
+  @session.send_keys(keys)
+  @screen()
+}
+
+pub fn Desk.screen(edit self) -> Text {
+  frame =
+    @session.render((edit provider) => with ui.View = edit provider { view.show(edit @app, @now) })
+
+  frame.text().lines().map(line => line.words().list().join(" ")).join("\n")
+}
+
+pub fn Desk.told_since(self, clock: Str) -> List<Text> {
+  @app.drill.timeline
+    .filter(entry => entry.at >= at(clock))
+    .map(entry => "{wording.drill_time(@app.drill.board.muster, entry.at)} {entry.text}")
+}
+
+// Each duty's holder, or a dash.
+pub fn Desk.holders(self) -> Text {
+  @app.drill.board.roster.holders.map(holder => holder else "-").join(" ")
+}
+
+pub fn Desk.person(self, badge: Str) -> Person { @app.drill.board.muster.people[badge] }
+pub fn Desk.tally(self) -> Tally { @app.drill.board.muster.tally() }
+pub fn Desk.verdict(self) -> Text { wording.verdict(@app.drill.board) }
+pub fn Desk.review(self) -> Text { review.text(@app.drill) }
+
+pub fn Desk.whereabouts(self, badge: Str) -> Text {
+  wording.whereabouts(@app.drill.board.muster, badge)
+}

@@ -1,13 +1,15 @@
 // The state of the interface. There are no ports here, so the caller says what time it is.
 import ./board { Board, Order }
 import ./drill { Drill }
+import ./muster { Muster }
 import ./wording { station_name }
 
 // A row of a list, on which there can be a ruling.
 pub type Item = person(badge: Text) | problem(Text)
 
-// A ruling holds its own item, so news that comes while it's open can't turn it on someone else.
-pub type Menu = stations | ruling(Item)
+// A ruling holds its own item and choices, so news that comes while it's open can't turn it on
+// someone else, or into another ruling.
+pub type Menu = stations | ruling(Item, List<Choice>)
 
 pub data Choice { label: Text, order: Order }
 
@@ -66,6 +68,10 @@ pub fn App.select(edit self, items: [Item], row: Size) {
 
 pub fn App.open_menu(edit self, take menu: Menu) { (@menu, @menu_row) = (menu, 0) }
 
+pub fn App.open_ruling(edit self, item: Item) {
+  @open_menu(:ruling(item, rulings(@drill.board.muster, item)))
+}
+
 pub fn App.choose(edit self, row: Size, now: Moment) {
   menu = @menu.take() else return
   if row > 0 {
@@ -85,17 +91,25 @@ pub fn choices(board: Board, menu: Menu) -> List<Choice> {
         Choice { label: "Close {station_name(muster, station)} ({load})", order: :close(station) }
       }
     })
-    :ruling(:problem(problem)) => [
-      Choice { label: "Dismiss: it's dealt with", order: :dismiss(problem) },
-    ]
-    :ruling(:person(badge)) => {
-      confirmations = List.filled_by(muster.stations.size, station => Choice {
+    :ruling(_, offered) => offered
+  }
+}
+
+fn rulings(muster: Muster, item: Item) -> List<Choice> {
+  match item {
+    :problem(problem) => [Choice { label: "Dismiss: it's dealt with", order: :dismiss(problem) }]
+    :person(badge) => {
+      var offered = List.filled_by(muster.stations.size, station => Choice {
         label: "Seen in person at {station_name(muster, station)}",
         order: :confirm(badge, station),
       })
 
-      confirmations
-        + [Choice { label: "Not seen: throw out their check-ins", order: :discount(badge) }]
+      offered.push(Choice { label: "Not seen: throw out their check-ins", order: :discount(badge) })
+      if muster.people[badge].is_aboard {
+        offered.push(Choice { label: "Found injured", order: :injured(badge) })
+      }
+
+      offered
     }
   }
 }

@@ -101,3 +101,23 @@ test "someone who's found injured is aboard, whatever was heard of their flights
   desk.fly("departed,P1", "10:40")
   expect desk.tally().aboard == 6 and desk.person("P1").role == :casualty(at("10:40"))
 }
+
+test "the menu for anyone aboard offers Found injured, after the older choices" {
+  var desk = Desk.new()
+  menu = desk.press("\r")
+  expect menu.contains("4 Not seen: throw out") and menu.contains("5 Found injured")
+  expect desk.press("5").contains("{all_clear}, 1 casualty")
+  expect desk.press("2").contains("accounted for P1 Ann casualty, found injured +00:10")
+  expect desk.press("\x1b[B\r5").contains("{all_clear}, 2 casualties")
+
+  desk.fly("departed,P2", "01:00")
+  menu_ashore = desk.press("\r")
+  expect menu_ashore.contains("Now ashore") and not menu_ashore.contains("Found injured")
+}
+
+test "Found injured stays under the cursor if a departure is heard while the menu is open" {
+  var desk = Desk.new()
+  _ = desk.press("\r" + "\x1b[B".repeat(5))
+  desk.fly("departed,P1", "01:00")
+  expect desk.press("\r").contains("{all_clear}, 1 casualty")
+}

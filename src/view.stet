@@ -196,7 +196,7 @@ fn item_list(edit app: App, items: [Item]) {
     })
 
     app.select(items, row)
-    if ui.is_pressed(:enter, help: "settle") { app.open_menu(:ruling(items[row])) }
+    if ui.is_pressed(:enter, help: "settle") { app.open_ruling(items[row]) }
   })
 }
 
@@ -247,8 +247,8 @@ fn menu_dialog(edit app: App, menu: Menu, now: Moment) {
   muster = app.drill.board.muster
   (title, detail): (Text, Text) = match menu {
     :stations => ("Stations", "Closing a station sends its people to others that have room.")
-    :ruling(:problem(problem)) => ("Query", problem)
-    :ruling(:person(badge)) => {
+    :ruling(:problem(problem), _) => ("Query", problem)
+    :ruling(:person(badge), _) => {
       (
         who(muster, badge),
         "Now {muster.people[badge].status().label}: {whereabouts(muster, badge)}",

@@ -128,6 +128,11 @@ pub fn Roster.refill(edit self, people: Map<Text, Person>) {
   while @fill_one(people) {}
 }
 
+// Those at a station who are free, or whose duty could be covered by moving stand-ins round.
+pub fn Roster.spare(self, people: Map<Text, Person>) -> Set<Text> {
+  Set.of(@release_costs(people).keys())
+}
+
 fn Roster.hand_one_back(edit self, people: Map<Text, Person>) -> Bool {
   for index, duty in @duties {
     if duty.usual_holder is some(badge)

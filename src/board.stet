@@ -3,6 +3,7 @@ import ./history { Heard, History, flights_decide, flights_in, has_reported, las
 import ./muster { Muster }
 import ./plan { Plan }
 import ./roster { Roster }
+import ./search
 
 pub data Flight { at: Moment, name: Text, is_arrival: Bool, badge: Text }
 pub data CheckIn { at: Moment, station: Size, badge: Text }
@@ -15,6 +16,7 @@ pub type Order =
   | discount(badge: Text)
   | dismiss(problem: Text)
   | injured(badge: Text)
+  | search(target: Text)
 
 pub type Event =
   | flight(Flight)
@@ -67,6 +69,11 @@ pub fn Board.is_all_clear(self) -> Bool {
     }
   }
 
+  // Nobody is left out searching.
+  claim if result {
+    every _, each in @muster.people { each.role is not :searching(_) }
+  }
+
   claim if result { @problems.is_empty() and @outages.is_empty() }
   claim if result {
     every _, each in @muster.people { each.status() is not :missing | :disputed | :stray }
@@ -76,7 +83,9 @@ pub fn Board.is_all_clear(self) -> Bool {
   claim result
     or not @problems.is_empty()
     or not @outages.is_empty()
-    or any _, each in @muster.people { each.status() is :missing | :disputed | :stray }
+    or any _, each in @muster.people {
+      each.status() is :missing | :disputed | :stray or each.role is :searching(_)
+    }
 
   // The board is looking for everyone that the flights put aboard.
   prove every badge: Text {
@@ -86,7 +95,7 @@ pub fn Board.is_all_clear(self) -> Bool {
     flights_decide(@history, @muster, badge)
   }
 
-  @muster.people.all((_, each) => each.status() is :accounted | :ashore)
+  @muster.people.all((_, each) => each.status() is :accounted | :ashore and each.search() is none)
     and @problems.is_empty()
     and @outages.is_empty()
 }
@@ -140,6 +149,7 @@ pub fn Board.apply(edit self, events: [Event], now: Moment) {
     update(edit @muster, edit @history, event, now)
     match event {
       :order(:dismiss(dismissed)) => @problems.retain(problem => problem != dismissed)
+      :order(:search(target)) => send_party(edit @muster, edit @roster, target, now)
       :problem(problem) => _ = @problems.push_unique(problem)
       :outages(outages) => @outages = outages
       :flight(_) | :check_in(_) | :order(_) => {}
@@ -179,8 +189,20 @@ fn update(edit muster: Muster, edit history: ProofOnly<History>, event: Event, n
     :order(:confirm(badge, station)) => muster.confirm(badge, station, now)
     :order(:discount(badge)) => muster.discount(badge, now)
     :order(:injured(badge)) => muster.find_injured(badge, now)
-    :flight(_) | :order(:dismiss(_)) | :problem(_) | :outages(_) => {}
+    :flight(_) | :order(:dismiss(_) | :search(_)) | :problem(_) | :outages(_) => {}
   }
 
   history = proof_only(history.with_event(event, now))
+}
+
+fn send_party(edit muster: Muster, edit roster: Roster, target: Str, now: Moment) {
+  if not muster.needs_party(target) { return }
+
+  // News that was heard with the order may have changed the duties.
+  roster.refill(muster.people)
+  :pair(first, second) = search.pick(roster, muster.people) else return
+  before = roster
+  muster.send_party(target, first, second, now)
+  roster.refill(muster.people)
+  if not roster.fills_all_that(before) { panic("a party never leaves a filled duty vacant") }
 }

@@ -6,7 +6,7 @@ import extra/term_ui as ui
 import ./app { App }
 import ./board { Order }
 import ./drill { Drill, Journal }
-import ./muster { Tally }
+import ./muster { Muster, Tally }
 import ./person { Person }
 import ./plan { PlanFiles }
 import ./review
@@ -113,6 +113,7 @@ pub fn Desk.holders(self) -> Text {
 }
 
 pub fn Desk.person(self, badge: Str) -> Person { @app.drill.board.muster.people[badge] }
+pub fn Desk.muster(self) -> read Muster { @app.drill.board.muster }
 pub fn Desk.tally(self) -> Tally { @app.drill.board.muster.tally() }
 pub fn Desk.verdict(self) -> Text { wording.verdict(@app.drill.board) }
 pub fn Desk.review(self) -> Text { review.text(@app.drill) }

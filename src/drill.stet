@@ -112,7 +112,9 @@ fn station_in(event: Event) -> Size? {
   match event {
     :check_in(scan) => scan.station
     :order(:close(station) | :reopen(station) | :confirm(_, station)) => station
-    :order(:discount(_) | :dismiss(_) | :injured(_)) | :flight(_) | :problem(_) | :outages(_) =>
-      none
+    :order(:discount(_) | :dismiss(_) | :injured(_) | :search(_))
+      | :flight(_)
+      | :problem(_)
+      | :outages(_) => none
   }
 }

@@ -1,6 +1,10 @@
 // Everyone that the board knows of, and the places that the stations keep for them.
 import ./person { Person, Sighting, Status, walk_meters }
 import ./plan { Member, Plan, Station }
+import ./search { is_fit_to_go }
+
+// This is a record of its sending. Whether each searcher is still out is part of their role.
+pub data Party { target: Text, sent_at: Moment, searchers: [Text; 2] }
 
 pub type Muster {
   pub readonly alarm: Moment,
@@ -12,7 +16,11 @@ pub type Muster {
   heard_until: Moment,
   // By badge.
   pub readonly people: Map<Text, Person>,
+  // Every party that has been sent, in order.
+  pub readonly parties: List<Party> = [],
 }
+  // Nobody is sent out alone.
+  claim every party in @parties { party.searchers[0] != party.searchers[1] }
   // No station has promised more places than it has, and a closed one has promised none.
   claim every index, station in @stations {
     @people.values().count(each => each.place == index) <= station.capacity
@@ -80,6 +88,27 @@ pub fn Muster.tally(self) -> Tally {
 }
 
 pub fn Muster.casualties(self) -> Int { @people.count((_, each) => each.is_casualty()) }
+
+pub fn Muster.still_out(self, party: Size) -> List<Text> {
+  @parties[party].searchers.filter(badge => @people[badge].search()?.party == party)
+}
+
+pub fn Muster.parties_out(self) -> List<Size> {
+  var out = List<Size>()
+  for party in 0..@parties.size {
+    if not @still_out(party).is_empty() { out.push(party) }
+  }
+
+  out
+}
+
+pub fn Muster.is_lost(self, badge: Str) -> Bool {
+  @people.get(badge) is some(each) and each.status() is :missing | :disputed
+}
+
+pub fn Muster.needs_party(self, badge: Str) -> Bool {
+  @is_lost(badge) and not @parties_out().any(party => @parties[party].target == badge)
+}
 
 pub fn Muster.places_given(self, station: Size) -> Int {
   @people.count((_, each) => each.place == station)
@@ -178,6 +207,15 @@ pub fn Muster.discount(edit self, badge: Str, now: Moment) {
 pub fn Muster.find_injured(edit self, badge: Str, now: Moment) {
   @enroll(badge)
   @people[badge].find_injured(now)
+}
+
+pub fn Muster.send_party(edit self, target: Str, first: Str, second: Str, now: Moment) {
+  // Nobody is taken out of another party, or sent out injured.
+  proved require first != second and is_fit_to_go(@people, first) and is_fit_to_go(@people, second)
+
+  @people[first].send_out(@parties.size, now)
+  @people[second].send_out(@parties.size, now)
+  @parties.push(Party { target, sent_at: now, searchers: [first, second] })
 }
 
 // Those who had a place there are missing until they check in somewhere else.

@@ -40,12 +40,19 @@ pub fn Sighting.time(self, reckoning: Reckoning) -> Moment {
 fn Sighting.order_key(self) -> (Moment, Moment) { (@made_by(), @at) }
 
 // Only someone who's mustering is accounted for by checking in.
-pub type Role = mustering | casualty(found_at: Moment)
+pub type Role = mustering | searching(Search) | casualty(found_at: Moment)
+
+// A party is known by its index in the muster's list.
+pub data Search { party: Size }
+
+pub data Return { party: Size, at: Moment }
 
 pub type Person {
   pub readonly member: Member,
   pub readonly is_aboard: Bool,
   pub readonly role: Role = :mustering,
+  // When they left each party that they've been in.
+  pub readonly returns: List<Return> = [],
   // When they last came aboard or left, or a ruling gave them their role.
   pub readonly moved_at: Moment? = none,
   // The latest of the alarm, their last flight and the last ruling on them. An earlier check-in
@@ -77,6 +84,7 @@ pub type Person {
   claim if @moved_at is some(moved) { moved <= @counts_from }
   claim if @role is not :mustering { @is_aboard and not @is_at_place }
   claim if @role is :casualty(_) { @place is none }
+  claim if @role is :searching(_) { @last_seen is none }
 
 // Walkways run along and across the platform, so there are no diagonals.
 pub fn walk_meters(from: Position, to: Position) -> Int {
@@ -151,12 +159,17 @@ pub fn Person.status(self) -> Status {
 
   match @role {
     :mustering => if @has_clash { :disputed } else if @is_at_place { :accounted } else { :missing }
+    :searching(_) => :accounted
     // Someone else may be carrying their badge.
     :casualty(_) => if @last_seen is none { :accounted } else { :disputed }
   }
 }
 
 pub fn Person.is_at_station(self) -> Bool { @role is :mustering and @status() is :accounted }
+
+pub fn Person.search(self) -> Search? {
+  if @role is :searching(search) { search } else { none }
+}
 
 pub fn Person.is_casualty(self) -> Bool { @role is :casualty(_) }
 
@@ -221,6 +234,7 @@ pub fn Person.see(edit self, sighting: Sighting, is_fresh: Bool) -> Bool {
   claim @place == old @place and @is_aboard == old @is_aboard
 
   if sighting.at < @counts_from { return false }
+  if @role is :searching(_) { @end_role(sighting.made_by()) }
   if @sightings.any(earlier => clashes(earlier, sighting)) { @has_clash = true }
   @sightings.push(sighting)
   if @last_seen is some(last) and sighting.order_key() < last.order_key() { return false }
@@ -236,8 +250,9 @@ pub fn Person.fly(edit self, is_arrival: Bool, at: Moment) -> Bool {
   claim @place is none or @place == old @place
 
   if @moved_at is some(last) and (at < last or (at == last and not is_arrival)) { return false }
+  @end_role(at)
   if not is_arrival { @lose_place() }
-  (@is_aboard, @moved_at, @role) = (is_arrival, at, :mustering)
+  (@is_aboard, @moved_at) = (is_arrival, at)
   @counts_from = max(@counts_from, at)
 
   @sightings.retain(sighting => sighting.at >= at)
@@ -258,7 +273,8 @@ pub fn Person.discount(edit self, now: Moment) {
   claim @status() is :missing | :ashore
 
   @lapse()
-  (@sightings, @last_seen, @has_clash, @role) = ([], none, false, :mustering)
+  @end_role(now)
+  (@sightings, @last_seen, @has_clash) = ([], none, false)
   @counts_from = max(@counts_from, now)
 }
 
@@ -280,6 +296,18 @@ pub fn Person.find_injured(edit self, now: Moment) {
   @rule_aboard(now)
   @lose_place()
   @role = :casualty(now)
+}
+
+pub fn Person.send_out(edit self, party: Size, now: Moment) {
+  claim @search()?.party == party and @place == old @place
+
+  @rule_aboard(now)
+  @role = :searching(Search { party })
+}
+
+fn Person.end_role(edit self, at: Moment) {
+  if @role is :searching(search) { @returns.push(Return { party: search.party, at }) }
+  @role = :mustering
 }
 
 // They're aboard just now, so no check-in or flight that's dated earlier can say otherwise.

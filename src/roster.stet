@@ -133,6 +133,14 @@ pub fn Roster.spare(self, people: Map<Text, Person>) -> Set<Text> {
   Set.of(@release_costs(people).keys())
 }
 
+pub fn Roster.fills_all_that(self, earlier: Roster) -> Bool {
+  for index, holder in earlier.holders {
+    if holder is not none and @holders[index] is none { return false }
+  }
+
+  true
+}
+
 fn Roster.hand_one_back(edit self, people: Map<Text, Person>) -> Bool {
   for index, duty in @duties {
     if duty.usual_holder is some(badge)

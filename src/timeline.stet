@@ -2,7 +2,10 @@
 // have to report on themselves.
 import ./board { Board, Event, Order }
 import ./muster { Muster }
-import ./wording { and_casualties, counts, drill_time, duty_name, station_name, whereabouts, who }
+import ./wording {
+  and_casualties, counts, drill_time, duty_name, party_name, refusal, station_name, whereabouts,
+  who,
+}
 
 pub type Tone = routine | decision | trouble | good_news
 
@@ -22,7 +25,7 @@ pub fn narrate(
 ) -> List<Entry> {
   var lines = events.flat_map(event => tell_event(before, event, after.muster, now))
   for badge, _ in after.muster.people {
-    if tell_role_ended(before.muster, after.muster, badge) is some(line) { lines.push(line) }
+    if tell_role_ended(before.muster, after.muster, badge, now) is some(line) { lines.push(line) }
     if tell_person(before.muster, after.muster, badge, is_opening) is some(line) {
       lines.push(line)
     }
@@ -62,7 +65,7 @@ fn tell_event(before: Board, event: Event, muster: Muster, now: Moment) -> List<
       where = "{station_name(muster, scan.station)}{when(muster, scan.at, now)}"
       [(:routine, "{who(muster, scan.badge)} checked in at {where}{remark}")]
     }
-    :order(order) => [(:decision, tell_order(order, muster))]
+    :order(order) => [(:decision, tell_order(before, order, muster))]
     :problem(problem) => [(:trouble, problem)]
     :outages([]) => [(:good_news, "Both files can be heard again")]
     :outages(outages) =>
@@ -75,7 +78,7 @@ fn when(muster: Muster, at: Moment, now: Moment) -> Text {
   if now - 2s <= at <= now + 2s { "" } else { " ({drill_time(muster, at)})" }
 }
 
-fn tell_order(order: Order, muster: Muster) -> Text {
+fn tell_order(before: Board, order: Order, muster: Muster) -> Text {
   match order {
     :close(station) => "Closed {station_name(muster, station)}"
     :reopen(station) => "Reopened {station_name(muster, station)}"
@@ -83,11 +86,20 @@ fn tell_order(order: Order, muster: Muster) -> Text {
     :discount(badge) => "Threw out the check-ins of {who(muster, badge)}"
     :dismiss(problem) => "Dismissed: {problem}"
     :injured(badge) => "Found {who(muster, badge)} injured"
+    :search(target) => refusal(before, target) else {
+      sent = muster.parties[before.muster.parties.size].searchers.map(badge => who(muster, badge))
+      "Sent {sent.join(" and ")} to search for {who(muster, target)}"
+    }
   }
 }
 
-fn tell_role_ended(before: Muster, after: Muster, badge: Str) -> Line? {
+fn tell_role_ended(before: Muster, after: Muster, badge: Str, now: Moment) -> Line? {
   match (try before.people.get(badge)).role {
+    :searching(search) => {
+      left = try after.people[badge].returns.last_where(each => each.party == search.party)
+      party = party_name(after, search.party)
+      (:routine, "{who(after, badge)} left the {party}{when(after, left.at, now)}")
+    }
     :casualty(_) if not after.people[badge].is_casualty() => {
       (:routine, "{who(after, badge)} is no longer a casualty")
     }
@@ -104,6 +116,10 @@ fn tell_person(before: Muster, after: Muster, badge: Str, is_opening: Bool) -> L
     :accounted if known.is_casualty() => {
       if was is :accounted and earlier?.role is some(:casualty(_)) { return none }
       (:good_news, "{who(after, badge)} is accounted for as a casualty")
+    }
+    :accounted if known.role is :searching(_) => {
+      if was is :accounted and earlier?.place == known.place { return none }
+      (:routine, "{who(after, badge)} is accounted for: {whereabouts(after, badge)}")
     }
     :accounted if was is :accounted | :missing => none  // Their check-in says it all.
     :accounted => (:good_news, "{who(after, badge)} is accounted for {whereabouts(after, badge)}")

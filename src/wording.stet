@@ -3,6 +3,7 @@ import ./board { Board }
 import ./muster { Muster, Tally }
 import ./person { Clash, Person, Reckoning, Sighting }
 import ./plan { Duty }
+import ./search { can_search }
 
 // The time since the alarm, such as +02:14.
 pub fn drill_time(muster: Muster, at: Moment) -> Text {
@@ -36,6 +37,10 @@ pub fn whereabouts(muster: Muster, badge: Str) -> Text {
   known = muster.people[badge]
   match known.role {
     :mustering => place_and_sightings(muster, known)
+    :searching(errand) => {
+      target = muster.parties[errand.party].target
+      "{place_and_sightings(muster, known)}, searching for {who(muster, target)}"
+    }
     :casualty(found_at) => {
       found = "casualty, found injured {drill_time(muster, found_at)}"
       last = known.last_seen else return found
@@ -65,6 +70,27 @@ fn seen(muster: Muster, sighting: Sighting, reckoning: Reckoning) -> Text {
   "{muster.stations[sighting.station].code} {drill_time(muster, sighting.time(reckoning))}"
 }
 
+pub fn party_name(muster: Muster, party: Size) -> Text {
+  "party for {who(muster, muster.parties[party].target)}"
+}
+
+// Says why the board sends nobody, if it's asked for a party just now.
+pub fn refusal(board: Board, target: Str) -> Text? {
+  muster = board.muster
+  reason: Text = match search.pick(board.roster, muster.people) {
+    _ if not muster.is_lost(target) => "they aren't missing or disputed"
+    _ if not muster.needs_party(target) => "a party is already out for them"
+    :pair(..) => return none
+    :only(badge) => "it takes two, and only {who(muster, badge)} can be spared"
+    :nobody if muster.people.any((_, each) => can_search(each)) => {
+      "no searcher can be spared without leaving a duty vacant"
+    }
+    :nobody => "nobody at a station has the search skill"
+  }
+
+  "Nobody was sent for {who(muster, target)}: {reason}"
+}
+
 // How an all clear ends.
 pub fn and_casualties(muster: Muster) -> Text {
   count = muster.casualties()
@@ -78,7 +104,12 @@ pub fn verdict(board: Board) -> Text {
   }
 
   tally = board.muster.tally()
-  if tally.accounted == tally.aboard { return "NOT CLEAR: questions are still open" }
+  if tally.accounted == tally.aboard {
+    out = board.muster.parties_out().size
+    if out == 0 { return "NOT CLEAR: questions are still open" }
+    return "NOT CLEAR: {out.with_noun("search party is", "search parties are")} still out"
+  }
+
   if tally.heads == tally.aboard {
     return "NOT CLEAR: the head count of {tally.heads} matches, but not every name is accounted for"
   }

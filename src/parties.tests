@@ -1,0 +1,122 @@
+// Search parties, from the files to the verdict.
+import ./desk { Desk, platform }
+import ./muster { Tally }
+import ./plan { PlanFiles }
+
+const all_clear = "ALL CLEAR: everyone is accounted for by name"
+
+// P5 and P3 are sent for P1 at +10:00.
+fn with_party() -> Desk {
+  var desk = Desk.new()
+  desk.decide(:search("P1"), "10:00")
+  desk
+}
+
+fn Desk.out(self) -> List<Text> {
+  @muster().parties_out().flat_map(party => @muster().still_out(party))
+}
+
+test "searchers stay accounted for and keep their places, but aren't in and hold no duty" {
+  var desk = with_party()
+  expect desk.out() == ["P5", "P3"] and desk.holders() == "P2 P4"
+  expect desk.tally()
+    == Tally { aboard: 6, accounted: 5, missing: 1, disputed: 0, strays: 0, heads: 3 }
+  expect desk.screen().contains("B Mid 1/2 in 2 free")
+    and desk.screen().contains("C Aft 1/2 in 2 free")
+  expect desk.whereabouts("P3") == "due at B Mid, searching for Ann (P1)"
+  expect desk.told_since("10:00") == [
+    "+10:00 Sent Ed (P5) and Cy (P3) to search for Ann (P1)",
+    "+10:00 Di (P4) stands in for Fire: fire",
+  ]
+}
+
+test "with no duties, those with the fewest skills go, in the crew list's order" {
+  var desk = Desk.new(PlanFiles { ..platform(), duties: "team,skill,badge\n" })
+  desk.decide(:search("P1"), "10:00")
+  expect desk.out() == ["P5", "P2"]
+}
+
+test "if two can't be found nobody goes, and the timeline says why" {
+  (absent, reason) = each(
+    ("P1 P4", "it takes two, and only Ed (P5) can be spared"),
+    ("P1 P4 P5", "no searcher can be spared without leaving a duty vacant"),
+    ("P1 P2 P3 P5", "nobody at a station has the search skill"),
+    ("P6", "they aren't missing or disputed"),
+  )
+
+  var desk = Desk.new(absent: absent.words().list())
+  before = desk.app.drill.board
+  desk.decide(:search("P1"), "10:00")
+  expect desk.muster() == before.muster and desk.app.drill.board.roster == before.roster
+  expect desk.told_since("10:00") == ["+10:00 Nobody was sent for Ann (P1): {reason}"]
+}
+
+test "there's only one party out for a person at a time, and another can follow it" {
+  var desk = Desk.new(PlanFiles {
+    ..platform(),
+    crew: platform().crew + "P7,Gus,A,yes,search\nP8,Hal,C,yes,search\n",
+  })
+
+  for clock in ["10:00", "10:10"] { desk.decide(:search("P1"), clock) }
+  expect desk.out() == ["P5", "P7"]
+  expect desk.told_since("10:10")
+    == ["+10:10 Nobody was sent for Ann (P1): a party is already out for them"]
+
+  for badge in ["P5", "P7"] { desk.decide(:discount(badge), "10:20") }
+  desk.decide(:search("P1"), "10:30")
+  expect desk.out() == ["P8", "P3"]
+}
+
+test "there's no all clear until both searchers are back" {
+  var desk = with_party()
+  desk.scan("A,P1", "10:30")
+  expect desk.tally().accounted == 6 and desk.verdict() == "NOT CLEAR: 1 search party is still out"
+  desk.scan("B,P3", "10:50")
+  expect desk.out() == ["P5"] and desk.holders() == "P2 P3"
+  expect desk.verdict() == "NOT CLEAR: 1 search party is still out"
+  desk.scan("C,P5", "11:00")
+  expect desk.verdict() == all_clear
+}
+
+test "a check-in, a flight or a ruling ends a search, and the usual rules then apply" {
+  var desk = with_party()
+  desk.decide(:close(0), "10:10")
+  ending = each(0..7)
+  match ending {
+    0 => desk.scan("C,P5", "11:00")
+    1 => desk.scan("A,P5", "11:00")
+    2 => desk.fly("arrived,P5", "11:00")
+    3 => desk.fly("departed,P5", "11:00")
+    4 => desk.decide(:confirm("P5", 2), "11:00")
+    5 => desk.decide(:discount("P5"), "11:00")
+    else => desk.decide(:injured("P5"), "11:00")
+  }
+
+  expect desk.out() == ["P3"]
+  expect desk.person("P5").status().name
+    == ["accounted", "missing", "missing", "ashore", "accounted", "missing", "accounted"][ending]
+  expect desk.told_since("11:00").has("+11:00 Ed (P5) left the party for Ann (P1)")
+}
+
+test "lines from before the sending change nothing, and a closure changes only a searcher's place" {
+  var desk = with_party()
+  desk.scan("C,P5", "09:55", heard: "10:20")
+  desk.fly("departed,P3", "09:00", heard: "10:20")
+  expect desk.out() == ["P5", "P3"] and desk.tally().aboard == 6
+
+  desk.decide(:close(1), "10:30")
+  expect desk.out() == ["P5", "P3"] and desk.holders() == "P2 -"
+  expect desk.told_since("10:30") == [
+    "+10:30 Closed B Mid",
+    "+10:30 Cy (P3) is accounted for: sent to A Fore, searching for Ann (P1)",
+    "+10:30 Di (P4) is missing: sent to A Fore, seen at B +00:10",
+    "+10:30 Fire now lacks fire",
+  ]
+}
+
+test "a departure from before the sending still changes nothing once they're back" {
+  var desk = with_party()
+  desk.scan("B,P3", "10:50")
+  desk.fly("departed,P3", "09:00", heard: "11:00")
+  expect desk.person("P3").is_at_station()
+}

@@ -17,6 +17,7 @@ pub type Order =
   | dismiss(problem: Text)
   | injured(badge: Text)
   | search(target: Text)
+  | called_in(party: Size)
 
 pub type Event =
   | flight(Flight)
@@ -106,6 +107,11 @@ pub fn Board.apply(edit self, events: [Event], now: Moment) {
   claim @muster.has_placed_all_it_can()
   claim @muster.stations == old @muster.stations and @roster.duties == old @roster.duties
 
+  // No searcher counts as accounted for once their call is due.
+  claim every _, each in @muster.people {
+    if each.role is :searching(errand) and errand.call_due <= now { each.status() is :missing }
+  }
+
   // A query stays open until it's dismissed.
   claim every problem: Text {
     if ((old @problems).has(problem) or events.has(:problem(problem)))
@@ -156,6 +162,7 @@ pub fn Board.apply(edit self, events: [Event], now: Moment) {
     }
   }
 
+  @muster.pass_time(now)
   send_waiting(edit @muster, @history)
   @roster.refill(@muster.people)
 }
@@ -189,6 +196,7 @@ fn update(edit muster: Muster, edit history: ProofOnly<History>, event: Event, n
     :order(:confirm(badge, station)) => muster.confirm(badge, station, now)
     :order(:discount(badge)) => muster.discount(badge, now)
     :order(:injured(badge)) => muster.find_injured(badge, now)
+    :order(:called_in(party)) => muster.call_in(party, now)
     :flight(_) | :order(:dismiss(_) | :search(_)) | :problem(_) | :outages(_) => {}
   }
 

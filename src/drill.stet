@@ -1,7 +1,8 @@
 // A drill in progress. All that changes it is kept in a journal, from which it can be resumed.
 import json { Json }
-import ./board { Board, Event, Flight, Order }
+import ./board { Board, CheckIn, Event, Flight, Order }
 import ./feeds { Contents, Flaws, Listener }
+import ./muster { Muster }
 import ./plan { PlanFiles, crew_file, duties_file, stations_file }
 import ./timeline { Entry }
 
@@ -31,7 +32,8 @@ pub data Files {
   check_ins: Contents,
 }
 
-pub data DamagedJournal {}
+pub type Unknown = station | badge | party
+pub data DamagedJournal { unknown: Unknown }
 
 pub type Drill {
   pub readonly journal: Journal,
@@ -51,10 +53,7 @@ pub fn Drill.resume(journal: Journal) -> Drill {
 
   for step in journal.steps {
     for event in step.events {
-      if station_in(event) is some(station) and station >= drill.board.muster.stations.size {
-        fail DamagedJournal {}
-      }
-
+      if unknown_in(event, drill.board.muster) is some(unknown) { fail DamagedJournal { unknown } }
       _ = drill.listener.remember(event)
     }
 
@@ -65,6 +64,7 @@ pub fn Drill.resume(journal: Journal) -> Drill {
 }
 
 pub fn Drill.hear(edit self, files: Files, now: Moment) {
+  @catch_up(now)
   var events = @listener.news(files.flights, files.check_ins, @board.muster.stations, now)
   events += @notice_edit(stations_file, files.stations, @journal.plan.stations)
   events += @notice_edit(crew_file, files.crew, @journal.plan.crew)
@@ -85,7 +85,15 @@ pub fn Drill.hear(edit self, files: Files, now: Moment) {
 }
 
 pub fn Drill.decide(edit self, order: Order, now: Moment) {
+  @catch_up(now)
   @take_step(Step { at: now, events: [:order(order)] })
+}
+
+// Each call that has fallen due is a step at its own time, even if the board was stopped then.
+pub fn Drill.catch_up(edit self, now: Moment) {
+  while @board.muster.next_call_due() is some(due) and due <= now {
+    @take_step(Step { at: due, events: [] })
+  }
 }
 
 pub fn Drill.flights_not_due(self) -> Int { @listener.flights_not_due }
@@ -108,13 +116,16 @@ fn Drill.take_step(edit self, step: Step) {
   @journal.steps.push(step)
 }
 
-fn station_in(event: Event) -> Size? {
+// What the event names that has to exist already, and doesn't.
+fn unknown_in(event: Event, muster: Muster) -> Unknown? {
   match event {
-    :check_in(scan) => scan.station
-    :order(:close(station) | :reopen(station) | :confirm(_, station)) => station
-    :order(:discount(_) | :dismiss(_) | :injured(_) | :search(_))
-      | :flight(_)
-      | :problem(_)
-      | :outages(_) => none
+    :check_in(CheckIn { station, .. })
+        | :order(:close(station) | :reopen(station) | :confirm(_, station)) => {
+      if station < muster.stations.size { none } else { :station }
+    }
+    :order(:search(target)) => if muster.people.has(target) { none } else { :badge }
+    :order(:called_in(party)) => if party < muster.parties.size { none } else { :party }
+    :order(:discount(_) | :dismiss(_) | :injured(_)) | :flight(_) | :problem(_) | :outages(_) =>
+      none
   }
 }

@@ -179,7 +179,17 @@ test "a journal that names a station that doesn't exist is refused" {
     alarm: second(0),
     plan: sample_files(),
     steps,
-  }) fails DamagedJournal {}
+  }) fails DamagedJournal { unknown: :station }
+}
+
+test "a journal that sends for an unknown badge, or hears from an unknown party, is refused" {
+  (order, unknown) = each((Order.search("X"), Unknown.badge), (Order.called_in(0), Unknown.party))
+  steps: List<Step> = [Step { at: second(1), events: [:order(order)] }]
+  expect Drill.resume(Journal {
+    alarm: second(0),
+    plan: sample_files(),
+    steps,
+  }) fails DamagedJournal(damage) and damage.unknown == unknown
 }
 
 type Badge = Int where 1 <= it <= 6

@@ -61,7 +61,8 @@ pub fn resume(journal: Journal) -> Drill {
     fail Failure {
       message: match e {
         PlanError(mistake) => "{mistake.file}, line {mistake.line}: {mistake.problem}"
-        drill.DamagedJournal(_) => "{journal_file} is damaged: it names an unknown station"
+        drill.DamagedJournal(damage) =>
+          "{journal_file} is damaged: it names an unknown {damage.unknown.name}"
       },
     }
   }

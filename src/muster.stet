@@ -1,5 +1,5 @@
 // Everyone that the board knows of, and the places that the stations keep for them.
-import ./person { Person, Sighting, Status, walk_meters }
+import ./person { Person, Search, Sighting, Status, walk_meters }
 import ./plan { Member, Plan, Station }
 import ./search { is_fit_to_go }
 
@@ -91,6 +91,20 @@ pub fn Muster.casualties(self) -> Int { @people.count((_, each) => each.is_casua
 
 pub fn Muster.still_out(self, party: Size) -> List<Text> {
   @parties[party].searchers.filter(badge => @people[badge].search()?.party == party)
+}
+
+// Partners share their calls, so either's will do. It's none once both have left the party.
+pub fn Muster.search_of(self, party: Size) -> Search? {
+  @people[try @still_out(party).first()].search()
+}
+
+// When the next party will fall overdue, unless it calls in.
+pub fn Muster.next_call_due(self) -> Moment? {
+  @parties_out()
+    .filter_map(party => @search_of(party))
+    .filter(search => not search.is_overdue)
+    .map(search => search.call_due)
+    .min()
 }
 
 pub fn Muster.parties_out(self) -> List<Size> {
@@ -216,6 +230,14 @@ pub fn Muster.send_party(edit self, target: Str, first: Str, second: Str, now: M
   @people[first].send_out(@parties.size, now)
   @people[second].send_out(@parties.size, now)
   @parties.push(Party { target, sent_at: now, searchers: [first, second] })
+}
+
+pub fn Muster.call_in(edit self, party: Size, now: Moment) {
+  for _, edit each in @people { each.call_in(party, now) }
+}
+
+pub fn Muster.pass_time(edit self, now: Moment) {
+  for _, edit each in @people { each.pass_time(now) }
 }
 
 // Those who had a place there are missing until they check in somewhere else.

@@ -1,7 +1,8 @@
 // Search parties, from the files to the verdict.
-import ./desk { Desk, platform }
+import ./desk { Desk, at, platform }
 import ./muster { Tally }
 import ./plan { PlanFiles }
+import ./search { Standing, standing }
 
 const all_clear = "ALL CLEAR: everyone is accounted for by name"
 
@@ -15,6 +16,9 @@ fn with_party() -> Desk {
 fn Desk.out(self) -> List<Text> {
   @muster().parties_out().flat_map(party => @muster().still_out(party))
 }
+
+fn Desk.standing(self) -> Standing { standing(@muster(), 0) }
+fn Desk.call_due(self) -> Moment? { @muster().search_of(0)?.call_due }
 
 test "searchers stay accounted for and keep their places, but aren't in and hold no duty" {
   var desk = with_party()
@@ -119,4 +123,106 @@ test "a departure from before the sending still changes nothing once they're bac
   desk.scan("B,P3", "10:50")
   desk.fly("departed,P3", "09:00", heard: "11:00")
   expect desk.person("P3").is_at_station()
+}
+
+test "searchers are missing from the moment that their call is due" {
+  var desk = with_party()
+  desk.poll("12:59")
+  expect desk.call_due() == at("13:00") and desk.standing() is :searching
+  desk.poll("13:00")
+  expect desk.standing() is :overdue and desk.tally().missing == 3
+}
+
+test "a party falls overdue while the board is stopped, once, until it calls in" {
+  var desk = with_party()
+  desk.decide(:called_in(0), "12:00")
+  desk.poll("14:59")
+  expect desk.tally().accounted == 5
+
+  for clock in ["16:00", "16:05"] { desk.restart(clock) }
+  expect desk.standing() is :overdue and desk.tally().accounted == 3 and desk.tally().missing == 3
+  desk.decide(:called_in(0), "16:10")
+  expect desk.tally().accounted == 5 and desk.call_due() == at("19:10")
+  expect desk.told_since("12:00") == [
+    "+12:00 The party for Ann (P1) called in",
+    "+15:00 The party for Ann (P1) is OVERDUE",
+    "+15:00 Cy (P3) is missing: due at B Mid, searching for Ann (P1)",
+    "+15:00 Ed (P5) is missing: due at C Aft, searching for Ann (P1)",
+    "+16:10 The party for Ann (P1) called in",
+    "+16:10 Cy (P3) is accounted for: due at B Mid, searching for Ann (P1)",
+    "+16:10 Ed (P5) is accounted for: due at C Aft, searching for Ann (P1)",
+  ]
+}
+
+test "a late call doesn't hide that the party was overdue, even if the board hadn't looked" {
+  var desk = with_party()
+  desk.decide(:called_in(0), "13:30")
+  expect desk.told_since("13:00")[0] == "+13:00 The party for Ann (P1) is OVERDUE"
+}
+
+test "setting the board's clock back doesn't account for an overdue party" {
+  var desk = with_party()
+  desk.poll("13:00")
+  desk.restart("11:00")
+  desk.scan("A,P2", "11:00")
+  expect desk.standing() is :overdue and desk.tally().missing == 3
+}
+
+test "one searcher's return isn't a call for their partner" {
+  var desk = with_party()
+  desk.scan("B,P3", "12:50")
+  desk.poll("13:00")
+  expect desk.person("P3").is_at_station() and desk.person("P5").status() is :missing
+  desk.decide(:called_in(0), "13:10")
+  expect desk.person("P3").is_at_station() and desk.out() == ["P5"]
+
+  desk.scan("C,P5", "13:20")
+  desk.decide(:called_in(0), "13:30")
+  desk.poll("30:00")
+  expect desk.standing() is :back and desk.tally().accounted == 5
+  expect desk.told_since("13:20").has("+13:20 The party for Ann (P1) is no longer out")
+}
+
+test "a party is recalled while the person it's for is accounted for or has left, unless it's overdue" {
+  var desk = with_party()
+  match each(0..3) {
+    0 => desk.scan("A,P1", "10:30")
+    1 => desk.fly("departed,P1", "10:30")
+    else => desk.decide(:injured("P1"), "10:30")
+  }
+
+  expect desk.standing() is :recall
+  expect desk.told_since("10:30").has("+10:30 RECALL the party for Ann (P1)")
+  desk.poll("13:00")
+  expect desk.standing() is :overdue
+  desk.decide(:called_in(0), "13:10")
+  expect desk.standing() is :recall
+  desk.fly("arrived,P1", "13:20")
+  expect desk.standing() is :searching
+}
+
+test "a party finds a casualty, whose badge is later scanned, and who's then flown off" {
+  var desk = with_party()
+  desk.decide(:injured("P1"), "10:40")
+  expect desk.person("P1").status() is :accounted and desk.standing() is :recall
+  expect desk.screen().contains("A Fore 1/1 in 3 free")
+  for line in ["B,P3", "C,P5"] { desk.scan(line, "11:00") }
+  expect desk.screen().contains("{all_clear}, 1 casualty")
+
+  desk.scan("A,P1", "12:00")
+  expect desk.person("P1").status() is :disputed and desk.verdict().starts_with("NOT CLEAR")
+  desk.fly("departed,P1", "12:50", heard: "13:00")
+  expect desk.tally().aboard == 5 and desk.verdict() == all_clear
+}
+
+test "an injured searcher stays accounted for when their partner falls overdue" {
+  var desk = with_party()
+  desk.decide(:injured("P3"), "11:00")
+  expect desk.out() == ["P5"] and desk.holders() == "P2 P4"
+  desk.poll("13:00")
+  expect desk.standing() is :overdue and desk.tally().missing == 2
+  expect desk.person("P5").status() is :missing and desk.person("P3").status() is :accounted
+
+  desk.decide(:search("P5"), "13:10")
+  expect desk.out() == ["P5"] and desk.told_since("13:10")[0].contains("Nobody was sent for Ed")
 }

@@ -3,6 +3,7 @@ import ./plan { Member, Position }
 
 const hurrying_meters_per_second = 3
 const shortest_walk = 5s
+const time_between_calls = 3m
 
 // A stray is a badge that has checked in, though the flights say that its owner isn't aboard.
 pub table Status | label: Str {
@@ -42,8 +43,9 @@ fn Sighting.order_key(self) -> (Moment, Moment) { (@made_by(), @at) }
 // Only someone who's mustering is accounted for by checking in.
 pub type Role = mustering | searching(Search) | casualty(found_at: Moment)
 
-// A party is known by its index in the muster's list.
-pub data Search { party: Size }
+// A party is known by its index in the muster's list. Once it's overdue it stays so until it calls
+// in, even if the board's clock is set back.
+pub data Search { party: Size, call_due: Moment, is_overdue: Bool = false }
 
 pub data Return { party: Size, at: Moment }
 
@@ -159,7 +161,7 @@ pub fn Person.status(self) -> Status {
 
   match @role {
     :mustering => if @has_clash { :disputed } else if @is_at_place { :accounted } else { :missing }
-    :searching(_) => :accounted
+    :searching(search) => if search.is_overdue { :missing } else { :accounted }
     // Someone else may be carrying their badge.
     :casualty(_) => if @last_seen is none { :accounted } else { :disputed }
   }
@@ -299,10 +301,22 @@ pub fn Person.find_injured(edit self, now: Moment) {
 }
 
 pub fn Person.send_out(edit self, party: Size, now: Moment) {
-  claim @search()?.party == party and @place == old @place
+  claim @role == :searching(Search { party, call_due: now + 3m }) and @place == old @place
 
   @rule_aboard(now)
-  @role = :searching(Search { party })
+  @role = :searching(Search { party, call_due: now + time_between_calls })
+}
+
+pub fn Person.call_in(edit self, party: Size, now: Moment) {
+  if @search()?.party == party {
+    @role = :searching(Search { party, call_due: now + time_between_calls })
+  }
+}
+
+pub fn Person.pass_time(edit self, now: Moment) {
+  if @role is :searching(search) and search.call_due <= now {
+    @role = :searching(Search { ..search, is_overdue: true })
+  }
 }
 
 fn Person.end_role(edit self, at: Moment) {

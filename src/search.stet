@@ -1,10 +1,19 @@
-// Who goes out to search.
+// Who goes out to search, and how a party stands.
+import ./muster { Muster }
 import ./person { Person }
 import ./roster { Roster }
 
 pub const search_skill = "search"
 
 pub type Pick = pair(Text, Text) | only(Text) | nobody
+
+pub type Standing = searching | overdue | recall | back
+
+pub fn standing(muster: Muster, party: Size) -> Standing {
+  search = muster.search_of(party) else return :back
+  if search.is_overdue { return :overdue }
+  if muster.is_lost(muster.parties[party].target) { :searching } else { :recall }
+}
 
 pub fn can_search(known: Person) -> Bool {
   known.is_at_station() and known.member.skills.has(search_skill)

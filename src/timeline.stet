@@ -2,6 +2,7 @@
 // have to report on themselves.
 import ./board { Board, Event, Order }
 import ./muster { Muster }
+import ./search { standing }
 import ./wording {
   and_casualties, counts, drill_time, duty_name, party_name, refusal, station_name, whereabouts,
   who,
@@ -26,6 +27,13 @@ pub fn narrate(
   var lines = events.flat_map(event => tell_event(before, event, after.muster, now))
   for badge, _ in after.muster.people {
     if tell_role_ended(before.muster, after.muster, badge, now) is some(line) { lines.push(line) }
+  }
+
+  for party in 0..before.muster.parties.size {
+    if tell_party(before.muster, after.muster, party) is some(line) { lines.push(line) }
+  }
+
+  for badge, _ in after.muster.people {
     if tell_person(before.muster, after.muster, badge, is_opening) is some(line) {
       lines.push(line)
     }
@@ -90,6 +98,7 @@ fn tell_order(before: Board, order: Order, muster: Muster) -> Text {
       sent = muster.parties[before.muster.parties.size].searchers.map(badge => who(muster, badge))
       "Sent {sent.join(" and ")} to search for {who(muster, target)}"
     }
+    :called_in(party) => "The {party_name(muster, party)} called in"
   }
 }
 
@@ -104,6 +113,16 @@ fn tell_role_ended(before: Muster, after: Muster, badge: Str, now: Moment) -> Li
       (:routine, "{who(after, badge)} is no longer a casualty")
     }
     :casualty(_) | :mustering => none
+  }
+}
+
+fn tell_party(before: Muster, after: Muster, party: Size) -> Line? {
+  if standing(after, party) == standing(before, party) { return none }
+  match standing(after, party) {
+    :searching => none  // Its call, or the news of the person it's for, says it all.
+    :overdue => (:trouble, "The {party_name(after, party)} is OVERDUE")
+    :recall => (:good_news, "RECALL the {party_name(after, party)}")
+    :back => (:good_news, "The {party_name(after, party)} is no longer out")
   }
 }
 

@@ -2,10 +2,11 @@
 import ./board { Board, Order }
 import ./drill { Drill }
 import ./muster { Muster }
-import ./wording { station_name }
+import ./search { standing }
+import ./wording { refusal, station_name }
 
 // A row of a list, on which there can be a ruling.
-pub type Item = person(badge: Text) | problem(Text)
+pub type Item = person(badge: Text) | problem(Text) | party(Size)
 
 // A ruling holds its own item and choices, so news that comes while it's open can't turn it on
 // someone else, or into another ruling.
@@ -31,10 +32,12 @@ pub data App {
   selected: Item? = none,
   selected_row: Size = 0,
   save_failure: Text? = none,
+  // Why the last order sent nobody. It's shown until another menu or page is opened.
+  refusal: Text? = none,
 }
 
-// What stands in the way of the all clear. Questions come first, since they need a decision. Then
-// come those with nowhere to go.
+// What stands in the way of the all clear. Parties come first, and then questions, since they need
+// a decision. Then come those with nowhere to go.
 pub fn outstanding(board: Board) -> List<Item> {
   var ranked = board.problems.map(problem => (0, Item.problem(problem)))
   for badge, known in board.muster.people {
@@ -48,7 +51,10 @@ pub fn outstanding(board: Board) -> List<Item> {
     ranked.push((rank, :person(badge)))
   }
 
-  ranked.sorted_by(((rank, _)) => rank).map(((_, item)) => item)
+  parties = board.muster.parties_out()
+    .sorted_by(party => standing(board.muster, party) is not :overdue)
+    .map(party => Item.party(party))
+  parties + ranked.sorted_by(((rank, _)) => rank).map(((_, item)) => item)
 }
 
 pub fn everyone(board: Board) -> List<Item> {
@@ -56,7 +62,9 @@ pub fn everyone(board: Board) -> List<Item> {
   people.keys().sorted_by(badge => people[badge].member.name[..]).map(badge => Item.person(badge))
 }
 
-pub fn App.turn_to(edit self, page: Page) { (@page, @selected, @selected_row) = (page, none, 0) }
+pub fn App.turn_to(edit self, page: Page) {
+  (@page, @selected, @selected_row, @refusal) = (page, none, 0, none)
+}
 
 pub fn App.cursor(self, items: [Item]) -> Size {
   items.find_where(item => @selected == item) else @selected_row
@@ -66,7 +74,7 @@ pub fn App.select(edit self, items: [Item], row: Size) {
   (@selected, @selected_row) = (items.get(row), row)
 }
 
-pub fn App.open_menu(edit self, take menu: Menu) { (@menu, @menu_row) = (menu, 0) }
+pub fn App.open_menu(edit self, take menu: Menu) { (@menu, @menu_row, @refusal) = (menu, 0, none) }
 
 pub fn App.open_ruling(edit self, item: Item) {
   @open_menu(:ruling(item, rulings(@drill.board.muster, item)))
@@ -74,9 +82,11 @@ pub fn App.open_ruling(edit self, item: Item) {
 
 pub fn App.choose(edit self, row: Size, now: Moment) {
   menu = @menu.take() else return
-  if row > 0 {
-    @drill.decide(choices(@drill.board, menu)[row - 1].order, now)
-  }
+  if row == 0 { return }
+  order = choices(@drill.board, menu)[row - 1].order
+  @drill.catch_up(now)
+  if order is :search(target) { @refusal = refusal(@drill.board, target) }
+  @drill.decide(order, now)
 }
 
 // A station has the same number in every menu, and the choices don't move while one is open.
@@ -98,6 +108,7 @@ pub fn choices(board: Board, menu: Menu) -> List<Choice> {
 fn rulings(muster: Muster, item: Item) -> List<Choice> {
   match item {
     :problem(problem) => [Choice { label: "Dismiss: it's dealt with", order: :dismiss(problem) }]
+    :party(party) => [Choice { label: "Called in", order: :called_in(party) }]
     :person(badge) => {
       var offered = List.filled_by(muster.stations.size, station => Choice {
         label: "Seen in person at {station_name(muster, station)}",
@@ -107,6 +118,11 @@ fn rulings(muster: Muster, item: Item) -> List<Choice> {
       offered.push(Choice { label: "Not seen: throw out their check-ins", order: :discount(badge) })
       if muster.people[badge].is_aboard {
         offered.push(Choice { label: "Found injured", order: :injured(badge) })
+      }
+
+      // This comes and goes, so it's last, where it can't renumber the rest.
+      if muster.needs_party(badge) {
+        offered.push(Choice { label: "Send a search party", order: :search(badge) })
       }
 
       offered

@@ -65,6 +65,9 @@ pub fn Desk.poll(edit self, clock: Str) {
   @app.drill.hear(files(@check_ins, @flights, @app.drill.journal.plan), @now)
 }
 
+// The clock moves, but the files aren't read.
+pub fn Desk.wait_until(edit self, clock: Str) { @now = at(clock) }
+
 // The line is like "A,P1".
 pub fn Desk.scan(edit self, line: Str, dated: Str, heard: Str? = none) {
   @check_ins += "{time.format(at(dated))},{line}\n"

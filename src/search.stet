@@ -7,7 +7,12 @@ pub const search_skill = "search"
 
 pub type Pick = pair(Text, Text) | only(Text) | nobody
 
-pub type Standing = searching | overdue | recall | back
+pub table Standing | label: Str {
+  searching        | "search party"
+  overdue          | "party OVERDUE"
+  recall           | "party RECALL"
+  back             | "party back"
+}
 
 pub fn standing(muster: Muster, party: Size) -> Standing {
   search = muster.search_of(party) else return :back

@@ -7,6 +7,7 @@ import ./board { Board }
 import ./muster { Muster }
 import ./person { Status }
 import ./roster { Roster }
+import ./search { Standing, standing }
 import ./timeline { Entry, Tone }
 import ./wording {
   counts, drill_time, duty_holder, duty_name, station_name, verdict, whereabouts, who,
@@ -31,6 +32,13 @@ table status_style(status: Status) -> Style {
   :ashore             => muted
 }
 
+table standing_style(standing: Standing) -> Style {
+  :searching => warning
+  :overdue   => bad
+  :recall    => good
+  :back      => muted
+}
+
 table tone_style(tone: Tone) -> Style {
   :routine   => Style {}
   :decision  => Style { color: :cyan }
@@ -38,8 +46,10 @@ table tone_style(tone: Tone) -> Style {
   :good_news => good
 }
 
-// This runs again after every key or timer, so it only changes the drill inside a handler.
+// This runs again after every key or timer, so it only gives an order inside a handler.
 pub fn show(edit app: App, now: Moment) {
+  // A call may have fallen due since the last poll.
+  app.drill.catch_up(now)
   heading(app, now)
   match app.page {
     :overview => overview_page(edit app)
@@ -74,6 +84,7 @@ fn heading(app: App, now: Moment) {
   )
   for outage in board.outages { ui.label(outage, style: bad) }
   if app.save_failure is some(failure) { ui.label("Not saved: {failure}", style: bad) }
+  if app.refusal is some(refusal) { ui.text(refusal, style: bad) }
   if app.drill.flights_not_due() > 0 {
     ui.label(
       "Not due yet: {app.drill.flights_not_due().with_noun("line", "lines")} of flights",
@@ -231,6 +242,7 @@ fn item_cell(board: Board, item: Item, column: Size) {
       3 => ui.label(problem)
       else => ui.label("")
     }
+    :party(party) => party_cell(board.muster, party, column)
     :person(badge) => {
       known = board.muster.people[badge]
       match column {
@@ -243,11 +255,34 @@ fn item_cell(board: Board, item: Item, column: Size) {
   }
 }
 
+fn party_cell(muster: Muster, party: Size, column: Size) {
+  target = muster.parties[party].target
+  match column {
+    0 => ui.label(standing(muster, party).label, style: standing_style(standing(muster, party)))
+    1 => ui.label(target)
+    2 => ui.label(muster.people[target].member.name)
+    else => ui.label(call_and_searchers(muster, party, muster.still_out(party)))
+  }
+}
+
+// A party can come back while its menu is open.
+fn call_and_searchers(muster: Muster, party: Size, searchers: [Text]) -> Text {
+  search = muster.search_of(party) else return "nobody is out"
+  "call due {drill_time(muster, search.call_due)}, out: {searchers.join(", ")}"
+}
+
+fn party_detail(muster: Muster, party: Size) -> Text {
+  searchers = muster.still_out(party).map(badge => who(muster, badge))
+  target = who(muster, muster.parties[party].target)
+  "For {target}\n{standing(muster, party).label}: {call_and_searchers(muster, party, searchers)}"
+}
+
 fn menu_dialog(edit app: App, menu: Menu, now: Moment) {
   muster = app.drill.board.muster
   (title, detail): (Text, Text) = match menu {
     :stations => ("Stations", "Closing a station sends its people to others that have room.")
     :ruling(:problem(problem), _) => ("Query", problem)
+    :ruling(:party(party), _) => ("Search party", party_detail(muster, party))
     :ruling(:person(badge), _) => {
       (
         who(muster, badge),

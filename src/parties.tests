@@ -226,3 +226,37 @@ test "an injured searcher stays accounted for when their partner falls overdue" 
   desk.decide(:search("P5"), "13:10")
   expect desk.out() == ["P5"] and desk.told_since("13:10")[0].contains("Nobody was sent for Ed")
 }
+
+test "the review says whom each party was for, when it was sent, who went and when each left" {
+  var desk = with_party()
+  desk.scan("A,P1", "10:30")
+  desk.scan("B,P3", "10:50")
+  desk.scan("C,P5", "11:00")
+  desk.decide(:discount("P6"), "12:00")
+  desk.decide(:search("P6"), "12:10")
+  desk.restart("12:20")
+  expect desk.review().contains("Cy (P3)   accounted for  due at B Mid, searching for Flo (P6)\n")
+  expect desk.review().cut_text("\n\nSEARCHES\n").1 == """
+    For Ann (P1), sent at +10:00
+      Ed (P5) left it at +11:00
+      Cy (P3) left it at +10:50
+    For Flo (P6), sent at +12:10
+      Ed (P5) is still out
+      Cy (P3) is still out
+
+    """
+}
+
+test "a searcher left when their line is dated, but no later than when it was heard" {
+  var desk = with_party()
+  desk.fly("departed,P5", "10:20", heard: "11:00")
+  desk.scan("B,P3", each("11:10", "11:50"), heard: "11:10")
+  expect desk.review().ends_with("Ed (P5) left it at +10:20\n  Cy (P3) left it at +11:10\n")
+  expect desk.told_since("11:00").has("+11:00 Ed (P5) left the party for Ann (P1) (+10:20)")
+}
+
+test "the review has no SEARCHES if nobody went" {
+  var desk = Desk.new(absent: ["P1", "P4"])
+  desk.decide(:search("P1"), "10:00")
+  expect not desk.review().contains("SEARCHES")
+}

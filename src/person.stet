@@ -47,14 +47,14 @@ pub type Role = mustering | searching(Search) | casualty(found_at: Moment)
 // in, even if the board's clock is set back.
 pub data Search { party: Size, call_due: Moment, is_overdue: Bool = false }
 
-pub data Return { party: Size, at: Moment }
+data Return { party: Size, at: Moment }
 
 pub type Person {
   pub readonly member: Member,
   pub readonly is_aboard: Bool,
   pub readonly role: Role = :mustering,
   // When they left each party that they've been in.
-  pub readonly returns: List<Return> = [],
+  returns: List<Return> = [],
   // When they last came aboard or left, or a ruling gave them their role.
   pub readonly moved_at: Moment? = none,
   // The latest of the alarm, their last flight and the last ruling on them. An earlier check-in
@@ -171,6 +171,10 @@ pub fn Person.is_at_station(self) -> Bool { @role is :mustering and @status() is
 
 pub fn Person.search(self) -> Search? {
   if @role is :searching(search) { search } else { none }
+}
+
+pub fn Person.left_party_at(self, party: Size) -> Moment? {
+  @returns.first_where(each => each.party == party)?.at
 }
 
 pub fn Person.is_casualty(self) -> Bool { @role is :casualty(_) }

@@ -105,9 +105,9 @@ fn tell_order(before: Board, order: Order, muster: Muster) -> Text {
 fn tell_role_ended(before: Muster, after: Muster, badge: Str, now: Moment) -> Line? {
   match (try before.people.get(badge)).role {
     :searching(search) => {
-      left = try after.people[badge].returns.last_where(each => each.party == search.party)
+      left = try after.people[badge].left_party_at(search.party)
       party = party_name(after, search.party)
-      (:routine, "{who(after, badge)} left the {party}{when(after, left.at, now)}")
+      (:routine, "{who(after, badge)} left the {party}{when(after, left, now)}")
     }
     :casualty(_) if not after.people[badge].is_casualty() => {
       (:routine, "{who(after, badge)} is no longer a casualty")

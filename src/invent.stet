@@ -3,6 +3,7 @@ import random
 import time
 import ./feeds { Feed }
 import ./plan { PlanFiles }
+import ./search { search_skill }
 
 const given_names: List<Text> = [
   "Ada", "Bjørn", "Callum", "Dina", "Emeka", "Freya", "Gus", "Hana", "Ivar", "Jo", "Kofi", "Leila",
@@ -43,6 +44,9 @@ const relief_coxswain = 9
 const relief_medic = 10
 const relief_medic_delay = 50s
 
+// These are the last on the crew list, so that few of them have a duty.
+const searcher_count = 6
+
 // There have to be enough for the duties and the story.
 pub type CrewSize = Int where 15 <= it, "has to be at least 15"
 
@@ -74,7 +78,9 @@ fn crew_list(seed: Int, crew_size: CrewSize) -> Text {
     name = "{given_names[rng.below(given_names.size)]} {family_names[rng.below(family_names.size)]}"
     aboard = if index == relief_coxswain or index == relief_medic { "no" } else { "yes" }
     station = stations[index % stations.size].0
-    text += "{badge(index)},{name},{station},{aboard},{skills(index, edit rng).join(";")}\n"
+    var held = skills(index, edit rng)
+    if index >= crew_size - searcher_count { held.push(search_skill) }
+    text += "{badge(index)},{name},{station},{aboard},{held.join(";")}\n"
   }
 
   text

@@ -19,3 +19,11 @@ test "a seed always gives the same crew" {
   expect platform(1, 40, second(0)) == platform(1, 40, second(0))
   expect platform(1, 40, second(0)) != platform(2, 40, second(0))
 }
+
+test "an invented crew has at least six searchers aboard" (seed: Int, extra: u8) {
+  invented = platform(seed, 15 + Int(extra) % 50, second(0))
+  var drill = Drill.resume(Journal { alarm: second(0), plan: invented.plan })
+  drill.hear(samples.files("", invented.flights, invented.plan), second(60))
+  people = drill.board.muster.people
+  expect people.count((_, each) => each.is_aboard and each.member.skills.has("search")) >= 6
+}

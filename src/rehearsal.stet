@@ -9,6 +9,7 @@ import ./person { Person, walk_time }
 
 // Each person gets a chance to check in once in this many seconds.
 const round_seconds = 29
+const search_time = 30s
 
 // The mishaps, by index in the crew list. Someone has kept the departed coxswain's badge, so while
 // the heavy sleeper is missing, the head count is right.
@@ -23,9 +24,17 @@ pub fn check_ins(drill: Drill, now: Moment) -> Text {
   elapsed = now - muster.alarm
   var lines = ""
   for index in 0..muster.people.size {
-    if (elapsed.seconds() + index * 11) % round_seconds != 0 or elapsed < 1s { continue }
+    is_their_turn = (elapsed.seconds() + index * 11) % round_seconds == 0 and elapsed >= 1s
+    stations = if muster.people.value_at(index).role is :searching(search) {
+      searcher_scans(muster, index, search.party, now)
+    } else if is_their_turn {
+      scans(drill, index, now)
+    } else {
+      continue
+    }
+
     badge = muster.people.key_at(index)
-    for station in scans(drill, index, now) {
+    for station in stations {
       lines += "{time.Timestamp.of(now)},{muster.stations[station].code},{badge}\n"
     }
   }
@@ -49,6 +58,14 @@ fn scans(drill: Drill, index: Size, now: Moment) -> List<Size> {
   if index == lends_their_badge and not has_scanned(drill, badge) { return [place, next_door] }
   if index == goes_to_the_wrong_station and not has_scanned(drill, badge) { return [next_door] }
   [place]
+}
+
+// A searcher doesn't wait for their turn, and comes back even if there's no room for them.
+fn searcher_scans(muster: Muster, index: Size, party: Size, now: Moment) -> List<Size> {
+  if now - muster.parties[party].sent_at < search_time { return [] }
+  walker = muster.people.value_at(index)
+  station = walker.place else walker.member.home else return []
+  [station]
 }
 
 fn could_have_walked(muster: Muster, walker: Person, station: Size, now: Moment) -> Bool {

@@ -48,3 +48,26 @@ test "the crew follow a redirection, whenever it comes" {
   stage.play_until(180)
   expect stage.drill.board.is_all_clear()
 }
+
+test "searchers check in again after half a minute, wherever they've been sent meanwhile" {
+  var stage = Stage.new()
+  sent = each(31, 45, 59)
+  stage.play_until(sent)
+  stage.drill.decide(:search("P114"), second(sent))
+  for station in 0..each(0, 2, 4) { stage.drill.decide(:close(3 - station), second(sent)) }
+  stage.play_until(sent + 30)
+  expect stage.drill.board.muster.still_out(0).size == 2
+  stage.play_until(sent + 31)
+  expect stage.drill.board.muster.parties_out().is_empty()
+}
+
+test "a rehearsal with a search and a casualty reaches the all clear" {
+  var stage = Stage.new()
+  stage.play_until(45)
+  stage.drill.decide(:search("P114"), second(45))
+  stage.play_until(60)
+  stage.drill.decide(:injured("P114"), second(60))
+  stage.settle()
+  stage.play_until(150)
+  expect stage.drill.board.is_all_clear() and stage.drill.board.muster.casualties() == 1
+}

@@ -204,6 +204,7 @@ type Action =
   | close(Stop)
   | confirm(Badge, Stop)
   | discount(Badge)
+  | injured(Badge)
 
 test "a board that's restarted after every step ends up like one that isn't" (
   actions: List<Action>,
@@ -225,6 +226,7 @@ test "a board that's restarted after every step ends up like one that isn't" (
       :close(station) => order = :close(station)
       :confirm(badge, station) => order = :confirm("{badge}", station)
       :discount(badge) => order = :discount("{badge}")
+      :injured(badge) => order = :injured("{badge}")
     }
 
     steady.hear(files(check_ins, flights), now)

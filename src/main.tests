@@ -271,3 +271,31 @@ test "a planned departure that has been shown doesn't count after a power cut" w
     expect shows(board, "Dismissed") and shows(board, "4 aboard: 3 accounted for, 1 missing")
   })
 }
+
+test "a party survives a power cut, falls overdue while the board is off, and calls in"
+    with scenarios {
+  with_sample_drill(() => {
+    write_file("drill/crew.csv", sample_files().crew + "6,Flo,B,yes,search\n7,Gus,C,yes,search\n")
+    first = start_board()
+    scan(["B,6", "C,7"])
+    expect shows(first, "2 accounted for")
+    first.type_text("\r6")
+    while not screen(first).contains("search party 1") { scenarios.wait(1ms) }
+    scenarios.power_loss()
+    scenarios.wait(10m)
+
+    board = start_board()
+    expect shows(board, "OVERDUE") and shows(board, "0 accounted for")
+    expect scenarios.holds(
+      read_file("drill/timeline.txt"),
+      "+03:00  The party for Ann (1) is OVERDUE",
+    )
+    board.type_text("\r1")
+    expect shows(board, "2 accounted for") and shows(board, "call due +13:0")
+
+    // It needs no key or news to fall overdue again.
+    scenarios.wait(3m)
+    expect shows(board, "OVERDUE") and shows(board, "0 accounted for")
+    expect (read_file("drill/timeline.txt") else "").count("OVERDUE") == 2
+  })
+}

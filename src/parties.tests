@@ -1,4 +1,6 @@
 // Search parties, from the files to the verdict.
+import random
+import ./board { Order }
 import ./desk { Desk, at, platform }
 import ./muster { Tally }
 import ./plan { PlanFiles }
@@ -259,4 +261,77 @@ test "the review has no SEARCHES if nobody went" {
   var desk = Desk.new(absent: ["P1", "P4"])
   desk.decide(:search("P1"), "10:00")
   expect not desk.review().contains("SEARCHES")
+}
+
+const codes: List<Text> = ["A", "B", "C"]
+
+fn clock(seconds: Int) -> Text { "{seconds / 60}:{seconds % 60}" }
+
+// It goes by the record of who went and who has left, as the review does.
+fn Desk.expect_no_harm(self, called_at: [Int], now: Int) {
+  var out = List<Text>()
+  for index, party in @muster().parties {
+    expect party.searchers[0] != party.searchers[1]
+    for badge in party.searchers.filter(badge => @person(badge).left_party_at(index) is none) {
+      expect not out.has(badge)
+      out.push(badge)
+      expect (@person(badge).status() is :accounted) == (now < called_at[index] + 180)
+    }
+  }
+
+  expect out == @out()
+  expect out.is_empty() or not @verdict().contains("ALL CLEAR")
+  for holder in @app.drill.board.roster.holders.filter_map(holder => holder) {
+    expect not out.has(holder) and not @person(holder).is_casualty()
+  }
+}
+
+test "whatever happens, nobody is forgotten or does two jobs, and a restart changes nothing" (
+  seed: Int,
+) {
+  crew = platform().crew + "P7,Gus,A,yes,search;fire;medic\nP8,Hal,C,yes,search;radio\n"
+  given = PlanFiles {
+    ..platform(),
+    crew,
+    duties: platform().duties + "Control,radio,\nFire,fire,\n".repeat(seed.floor_mod(2)),
+  }
+
+  var desk = Desk.new(given), rng = random.new(seed), now = 60, called_at = List<Int>()
+  for _ in 0..40 {
+    now += rng.below(70)
+    (badge, late) = ("P{1 + rng.below(8)}", clock(now - rng.below(2) * rng.below(60)))
+    desk.poll(clock(now))
+    match rng.below(12) {
+      0 => desk.scan("{codes[rng.below(3)]},{badge}", late, heard: clock(now))
+      // Parties have to come back for others to go.
+      1..=3 => {
+        back = rng.choice(desk.out() + [badge]) else badge
+        desk.scan("{codes[desk.person(back).place else 0]},{back}", late, heard: clock(now))
+      }
+      4 => desk.fly("{["arrived", "departed"][rng.below(2)]},{badge}", late, heard: clock(now))
+      5 => desk.decide(
+        [Order.injured(badge), :discount(badge), :confirm(badge, 1)][rng.below(3)],
+        clock(now),
+      )
+      6 => desk.decide([Order.close(1), :reopen(1)][rng.below(2)], clock(now))
+      7 if not called_at.is_empty() => {
+        party = rng.below(called_at.size)
+        desk.decide(:called_in(party), clock(now))
+        called_at[party] = now
+      }
+      else => {
+        filled = desk.app.drill.board.roster.holders.map(holder => holder is not none)
+        lost = desk.muster().people.keys().filter(each => desk.muster().is_lost(each))
+        desk.decide(:search(rng.choice(lost) else badge), clock(now))
+        called_at.grow_to(desk.muster().parties.size, now)
+        expect desk.app.drill.board.roster.holders.map(holder => holder is not none) == filled
+      }
+    }
+
+    desk.expect_no_harm(called_at, now)
+  }
+
+  (review, muster) = (desk.review(), copy desk.muster())
+  desk.restart(clock(now))
+  expect desk.review() == review and desk.muster() == muster
 }

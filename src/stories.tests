@@ -3,11 +3,14 @@
 import random
 import ./board { Board, CheckIn, Event, Flight }
 import ./person { Status }
+import ./plan { Plan }
 import ./samples { sample_plan, second }
+import ./search { Standing, standing }
 
 // The sample crew are 0 to 4 here, and 5 is an unknown badge.
 type Who = Int where 0 <= it <= 5
 type Stop = Int where 0 <= it <= 2
+type PartyIndex = Int where 0 <= it <= 3
 
 // Time goes in ticks of 5 seconds, so that there are ties.
 const tick = 5
@@ -22,6 +25,9 @@ type Step =
   | reopen(Stop)
   | confirm(Who, Stop)
   | discount(Who)
+  | injured(Who)
+  | search(Who)
+  | called_in(PartyIndex)
 
 // After a wait, these steps are heard together.
 type Round = (Ticks, List<Step>)
@@ -29,6 +35,20 @@ type Round = (Ticks, List<Step>)
 const walk_seconds = [[0, 10, 30], [10, 0, 20], [30, 20, 0]]
 const capacities = [3, 2, 2]
 const homes: List<Stop?> = [0, 0, 1, 2, 1, none]
+
+// There are no duties here, so it's in this order that they're sent. search.tests covers the
+// duties.
+const searchers: List<Who> = [1, 2, 4, 0]
+
+fn plan_with_searchers() -> Plan {
+  var given = Plan { ..sample_plan(), duties: [] }
+  for who in searchers { given.crew[badge_of(who)].skills.push("search") }
+  given
+}
+
+type Ruling = ordinary | injured | sent(party: Size)
+
+data Party { target: Who, called_at: Int }
 
 // `turn` is its position among all the steps.
 data Scan { station: Stop, dated: Int, heard: Int, turn: Int }
@@ -40,6 +60,9 @@ data Story {
   scans: List<Scan> = [],
   ruled_at: Int = 0,
   ruled_in_turn: Int = 0,
+  ruling: Ruling = :ordinary,
+  // The turn of the last flight that wasn't old news.
+  flown_in_turn: Int = 0,
   place: Stop? = none,
   // The turn of the scan by which they took up their place.
   taken_in_by: Int? = none,
@@ -47,7 +70,13 @@ data Story {
 
 data Door { is_open: Bool = true, opened_at: Int = 0, opened_in_turn: Int = 0 }
 
-type Model { stories: List<Story>, doors: List<Door>, turn: Int = 0 }
+type Model {
+  stories: List<Story>,
+  doors: List<Door>,
+  parties: List<Party> = [],
+  turn: Int = 0,
+  clock: Int = 0,
+}
 
 fn Story.is_aboard(self) -> Bool { @moves.max()?.1 else @starts_aboard }
 
@@ -57,6 +86,13 @@ fn Story.counting(self) -> List<Scan> {
       and scan.dated >= @ruled_at
       and @moves.all(move => scan.dated >= move.0)
   })
+}
+
+fn Story.is_casualty(self) -> Bool { @ruling is :injured and @flown_in_turn < @ruled_in_turn }
+
+fn Story.party(self) -> Size? {
+  :sent(party) = @ruling else return none
+  if @flown_in_turn < @ruled_in_turn and @counting().is_empty() { party } else { none }
 }
 
 fn Story.latest(self) -> Scan? {
@@ -86,12 +122,54 @@ fn Model.status(self, who: Who) -> Status {
     return if story.counting().is_empty() { :ashore } else { :stray }
   }
 
+  if story.is_casualty() {
+    return if story.counting().is_empty() { :accounted } else { :disputed }
+  }
+
+  if story.party() is some(party) {
+    return if @is_overdue(party) { :missing } else { :accounted }
+  }
+
   if story.is_impossible() { return :disputed }
   if @evidence(who) is some(scan) and story.taken_in_by == scan.turn {
     :accounted
   } else {
     :missing
   }
+}
+
+fn Model.is_overdue(self, party: Size) -> Bool { @clock - @parties[party].called_at >= 180 }
+
+fn Model.standing(self, party: Size) -> Standing {
+  if @stories.all(story => story.party() != party) { return :back }
+  if @is_overdue(party) { return :overdue }
+  target = @parties[party].target
+  if @status(target) is :accounted or not @stories[target].is_aboard() {
+    :recall
+  } else {
+    :searching
+  }
+}
+
+fn Model.rule(edit self, who: Who, ruling: Ruling, now: Int) {
+  edit story = @stories[who]
+  (story.ruling, story.ruled_at, story.ruled_in_turn) = (ruling, now, @turn)
+  if ruling is not :ordinary { story.moves.push((now, true)) }
+}
+
+fn Model.search_for(edit self, target: Who, now: Int) {
+  if @status(target) is not :missing | :disputed { return }
+  if @stories.any(story => story.party() is some(party) and @parties[party].target == target) {
+    return
+  }
+
+  able = searchers.filter(who => {
+    @status(who) is :accounted and not @stories[who].is_casualty() and @stories[who].party() is none
+  })
+
+  if able.size < 2 { return }
+  for who in able[..2] { @rule(who, :sent(@parties.size), now) }
+  @parties.push(Party { target, called_at: now })
 }
 
 fn Model.has_room(self, who: Who, station: Stop) -> Bool {
@@ -107,6 +185,7 @@ fn Model.has_room(self, who: Who, station: Stop) -> Bool {
 
 fn Model.take_in(edit self, who: Who) {
   scan = @evidence(who) else return
+  if @stories[who].is_casualty() { return }
   if not @stories[who].is_aboard() or @stories[who].is_impossible() { return }
   if @stories[who].place == scan.station or @has_room(who, scan.station) {
     (@stories[who].place, @stories[who].taken_in_by) = (scan.station, scan.turn)
@@ -114,6 +193,7 @@ fn Model.take_in(edit self, who: Who) {
 }
 
 fn Model.send(edit self, who: Who, station: Stop) {
+  if @stories[who].is_casualty() { return }
   if @stories[who].is_aboard() and @stories[who].place is none and @has_room(who, station) {
     (@stories[who].place, @stories[who].taken_in_by) = (station, none)
   }
@@ -141,6 +221,7 @@ fn Model.take_step(edit self, step: Step, now: Int) {
       move = (now - delay * tick, is_arrival)
       is_latest = @stories[who].moves.all(other => other <= move)
       @stories[who].moves.push(move)
+      if is_latest { @stories[who].flown_in_turn = @turn }
       if not @stories[who].is_aboard() { @stories[who].place = none }
       if not is_arrival and is_latest { @stories[who].taken_in_by = none }
       if is_latest { @take_in(who) }
@@ -155,13 +236,19 @@ fn Model.take_step(edit self, step: Step, now: Int) {
       @doors[station] = Door { opened_at: now, opened_in_turn: @turn }
     }
     :confirm(who, station) => {
+      @rule(who, :ordinary, now)
       edit story = @stories[who]
       if not story.is_aboard() { story.moves.push((now, true)) }
-      (story.ruled_at, story.ruled_in_turn) = (now, @turn)
       story.scans.push(Scan { station, dated: now, heard: now, turn: @turn })
       @take_in(who)
     }
-    :discount(who) => (@stories[who].ruled_at, @stories[who].ruled_in_turn) = (now, @turn)
+    :discount(who) => @rule(who, :ordinary, now)
+    :injured(who) => {
+      @rule(who, :injured, now)
+      @stories[who].place = none
+    }
+    :search(who) => @search_for(who, now)
+    :called_in(party) => if party < @parties.size { @parties[party].called_at = now }
   }
 }
 
@@ -170,6 +257,7 @@ fn Model.hear(edit self, steps: [Step], now: Int) {
   @send_waiting()
   for step in steps.filter(step => step is not :fly(..)) { @take_step(step, now) }
   @send_waiting()
+  @clock = now
 }
 
 fn badge_of(who: Who) -> Text { "{who + 1}" }
@@ -188,11 +276,14 @@ fn to_event(step: Step, now: Int) -> Event {
     :reopen(station) => :order(:reopen(station))
     :confirm(who, station) => :order(:confirm(badge_of(who), station))
     :discount(who) => :order(:discount(badge_of(who)))
+    :injured(who) => :order(:injured(badge_of(who)))
+    :search(who) => :order(:search(badge_of(who)))
+    :called_in(party) => :order(:called_in(party))
   }
 }
 
 fn compare(rounds: [Round]) {
-  var board = Board.new(sample_plan(), second(0)), now = 0
+  var board = Board.new(plan_with_searchers(), second(0)), now = 0
   var model = Model {
     stories: List.filled_by(6, who => Story { starts_aboard: who < 4 }),
     doors: List.filled(3, Door {}),
@@ -203,11 +294,18 @@ fn compare(rounds: [Round]) {
     board.apply(steps.map(step => to_event(step, now)), second(now))
     model.hear(steps, now)
     statuses = List.filled_by(6, who => model.status(who))
-    expect board.is_all_clear() == statuses.all(status => status is :accounted | :ashore)
+    standings = List.filled_by(model.parties.size, party => model.standing(party))
+    expect List.filled_by(board.muster.parties.size, party => standing(board.muster, party))
+      == standings
+    expect board.is_all_clear()
+      == (statuses.all(status => status is :accounted | :ashore)
+        and standings.all(each => each is :back))
+    expect board.muster.casualties() == model.stories.count(story => story.is_casualty())
     for who, story in model.stories {
       known = board.muster.people.get(badge_of(who))
       expect (known.map(each => each.status()) else :ashore) == statuses[who]
       expect known?.place == story.place
+      expect known?.search()?.party == story.party()
       expect (known?.sightings.size else 0) == story.counting().size
       expect known?.last_seen?.station == story.latest()?.station
     }
@@ -239,6 +337,29 @@ test "the board agrees with the model over a long drill" (seed: Int) {
     var steps = List<Step>()
     for _ in 0..=rng.below(3) { steps.push(draw_step(edit rng, cast)) }
     rounds.push((rng.below(5), steps))
+  }
+
+  compare(rounds)
+}
+
+// Searchers have to be at their stations to be sent, and then be left alone to fall overdue.
+fn draw_search_step(edit rng: random.Rng) -> Step {
+  who = rng.below(6)
+  match rng.below(12) {
+    0..=3 => :scan(who, homes[who] else 0, 0)
+    4..=6 => :search(who)
+    7 => :called_in(rng.below(4))
+    8 => :injured(who)
+    else => draw_step(edit rng, 6)
+  }
+}
+
+test "the board agrees with the model over a long drill with searches and casualties" (seed: Int) {
+  var rng = random.new(seed), rounds = List<Round>()
+  for _ in 0..80 {
+    var steps = List<Step>()
+    for _ in 0..rng.below(3) { steps.push(draw_search_step(edit rng)) }
+    rounds.push((rng.below(9), steps))
   }
 
   compare(rounds)

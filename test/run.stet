@@ -30,7 +30,7 @@ fn write_drill() {
   var duties = "team,skill,badge\n"
   for index in 0..4 { stations += "{station(index)},Lifeboat,600,{index * 30},0\n" }
   for badge in 0..crew_size {
-    crew += "{badge},Hand,{station(badge)},yes,skill {badge % 25}\n"
+    crew += "{badge},Hand,{station(badge)},yes,skill {badge % 25};search\n"
   }
 
   for badge in 0..100 { duties += "Team {badge % 5},skill {badge % 25},{badge}\n" }
@@ -68,11 +68,19 @@ fn main() {
   wait_for(terminal, edit screen, "ALL CLEAR")
   terminal.add("c1".bytes)
   wait_for(terminal, edit screen, " 500 missing")
+
+  // The first row is searched for, and then found injured. With four stations, those are 7 and 6.
+  terminal.add("\x1b[H\r7".bytes)
+  wait_for(terminal, edit screen, "search party")
+  terminal.add("\r6".bytes)
+  wait_for(terminal, edit screen, "party RECALL")
   terminal.add("q".bytes)
 
   // Read to the end, since it can't end while the terminal's buffer is full.
   while tasks.limit_waits(10s, () => terminal.next()) is not none {}
   if not exec.wait_for_end(child) is :exited(0) { panic("it didn't end cleanly") }
-  stranded = io.read_text("drill/timeline.txt").count("is missing: NO ROOM")
+  review = io.read_text("drill/timeline.txt")
+  if review.count("is still out") != 2 { panic("the review doesn't have two searchers out") }
+  stranded = review.count("is missing: NO ROOM")
   if stranded != 200 { panic("the timeline says that {stranded} had no room") }
 }

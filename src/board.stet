@@ -1,9 +1,11 @@
 // The state of a drill, the events that change it, and the rule for the all clear.
-import ./history { Heard, History, flights_decide, flights_in, has_reported, last_outages }
+import ./history {
+  History, flights_decide, flights_in, has_reported, last_outages, was_found_injured,
+}
 import ./muster { Muster }
 import ./plan { Plan }
 import ./roster { Roster }
-import ./search
+import ./search { is_fit_to_go, pick }
 
 pub data Flight { at: Moment, name: Text, is_arrival: Bool, badge: Text }
 pub data CheckIn { at: Moment, station: Size, badge: Text }
@@ -63,10 +65,13 @@ pub fn Board.is_all_clear(self) -> Bool {
     }
   }
 
-  // Everyone that the crew list and the flights put aboard has reported, under their own badge.
+  // Everyone that the crew list and the flights put aboard has reported, under their own badge, or
+  // has been found injured.
   claim every badge: Text {
     if result and @history.lists_aboard(badge) {
-      @muster.known(badge).place is some(station) and has_reported(@history.log, badge, station)
+      was_found_injured(@history.log, badge)
+        or (@muster.known(badge).place is some(station)
+          and has_reported(@history.log, badge, station))
     }
   }
 
@@ -104,13 +109,8 @@ pub fn Board.is_all_clear(self) -> Bool {
 // Applies events that were heard together. Flights go first, so that a helicopter frees its places
 // before it fills them, and its passengers have theirs before anyone else can walk in and take one.
 pub fn Board.apply(edit self, events: [Event], now: Moment) {
-  claim @muster.has_placed_all_it_can()
+  claim @muster.has_placed_all_it_can() and @muster.is_up_to_date(now)
   claim @muster.stations == old @muster.stations and @roster.duties == old @roster.duties
-
-  // No searcher counts as accounted for once their call is due.
-  claim every _, each in @muster.people {
-    if each.role is :searching(errand) and errand.call_due <= now { each.status() is :missing }
-  }
 
   // A query stays open until it's dismissed.
   claim every problem: Text {
@@ -126,7 +126,7 @@ pub fn Board.apply(edit self, events: [Event], now: Moment) {
   // The history is just what it has been given.
   claim @history.alarm == old @history.alarm and identical(@history.crew, old @history.crew)
   claim @history.flights == old @history.flights + flights_in(events)
-  claim @history.log == old @history.log + events.map(event => Heard { event, at: now })
+  claim @history.has_logged(old @history, events, now)
 
   for index, event in events {
     invariant identical(@history, History {
@@ -141,8 +141,7 @@ pub fn Board.apply(edit self, events: [Event], now: Moment) {
   for index, event in events {
     invariant @history.alarm == old @history.alarm and identical(@history.crew, old @history.crew)
     invariant @history.flights == old @history.flights + flights_in(events)
-    invariant @history.log
-      == old @history.log + events[..index].map(event => Heard { event, at: now })
+    invariant @history.has_logged(old @history, events[..index], now)
     invariant every problem: Text {
       if ((old @problems).has(problem) or events[..index].has(:problem(problem)))
           and not events.has(:order(:dismiss(problem))) {
@@ -152,22 +151,26 @@ pub fn Board.apply(edit self, events: [Event], now: Moment) {
 
     invariant @outages == last_outages(events[..index], old @outages)
 
-    update(edit @muster, edit @history, event, now)
+    if event is :order(:search(target)) {
+      search_for(edit @muster, edit @roster, edit @history, target, now)
+    } else {
+      update(edit @muster, edit @history, event, now)
+    }
+
     match event {
       :order(:dismiss(dismissed)) => @problems.retain(problem => problem != dismissed)
-      :order(:search(target)) => send_party(edit @muster, edit @roster, target, now)
       :problem(problem) => _ = @problems.push_unique(problem)
       :outages(outages) => @outages = outages
       :flight(_) | :check_in(_) | :order(_) => {}
     }
   }
 
-  @muster.pass_time(now)
+  pass_time(edit @muster, @history, now)
   send_waiting(edit @muster, @history)
   @roster.refill(@muster.people)
 }
 
-// These three are apart from `apply` so that each has a small proof.
+// These are apart from `apply` so that each has a small proof.
 fn fly(edit muster: Muster, edit history: ProofOnly<History>, flight: Flight) {
   proved require history.explains(muster)
   claim history.explains(muster)
@@ -180,14 +183,22 @@ fn fly(edit muster: Muster, edit history: ProofOnly<History>, flight: Flight) {
 fn send_waiting(edit muster: Muster, history: ProofOnly<History>) {
   proved require history.explains(muster)
   claim history.explains(muster) and muster.has_placed_all_it_can()
+  claim muster.has_same_roles(old muster)
 
   muster.send_waiting()
+}
+
+fn pass_time(edit muster: Muster, history: ProofOnly<History>, now: Moment) {
+  proved require history.explains(muster)
+  claim history.explains(muster) and muster.is_up_to_date(now)
+
+  muster.pass_time(now)
 }
 
 fn update(edit muster: Muster, edit history: ProofOnly<History>, event: Event, now: Moment) {
   proved require history.explains(muster)
   claim history.explains(muster)
-  claim identical(history, (old history).with_event(event, now))
+  claim identical(history, (old history).with_event(event, now, []))
 
   match event {
     :check_in(scan) => muster.check_in(scan.badge, scan.station, scan.at, now)
@@ -200,17 +211,52 @@ fn update(edit muster: Muster, edit history: ProofOnly<History>, event: Event, n
     :flight(_) | :order(:dismiss(_) | :search(_)) | :problem(_) | :outages(_) => {}
   }
 
-  history = proof_only(history.with_event(event, now))
+  history = proof_only(history.with_event(event, now, []))
 }
 
-fn send_party(edit muster: Muster, edit roster: Roster, target: Str, now: Moment) {
-  if not muster.needs_party(target) { return }
+fn send_party(
+  edit muster: Muster,
+  edit history: ProofOnly<History>,
+  target: Str,
+  first: Str,
+  second: Str,
+  now: Moment,
+) {
+  proved require history.explains(muster)
+  proved require first != second
+    and is_fit_to_go(muster.people, first)
+    and is_fit_to_go(muster.people, second)
+  claim history.explains(muster)
+  claim identical(history, (old history).with_event(:order(:search(target)), now, [first, second]))
+
+  muster.send_party(target, first, second, now)
+  history = proof_only(history.with_event(:order(:search(target)), now, [first, second]))
+}
+
+// Sends a party if one is needed and can be spared.
+fn search_for(
+  edit muster: Muster,
+  edit roster: Roster,
+  edit history: ProofOnly<History>,
+  target: Str,
+  now: Moment,
+) {
+  proved require history.explains(muster)
+  claim history.explains(muster) and roster.duties == old roster.duties
+  claim if muster.parties.get(old muster.parties.size) is some(party) {
+    identical(history, (old history).with_event(:order(:search(target)), now, party.searchers))
+  } else {
+    identical(history, (old history).with_event(:order(:search(target)), now, []))
+  }
 
   // News that was heard with the order may have changed the duties.
   roster.refill(muster.people)
-  :pair(first, second) = search.pick(roster, muster.people) else return
-  before = roster
-  muster.send_party(target, first, second, now)
-  roster.refill(muster.people)
-  if not roster.fills_all_that(before) { panic("a party never leaves a filled duty vacant") }
+  if muster.needs_party(target) and pick(roster, muster.people) is :pair(first, second) {
+    before = roster
+    send_party(edit muster, edit history, target, first, second, now)
+    roster.refill(muster.people)
+    if not roster.fills_all_that(before) { panic("a party never leaves a filled duty vacant") }
+  } else {
+    update(edit muster, edit history, :order(:search(target)), now)
+  }
 }

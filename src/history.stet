@@ -5,7 +5,17 @@ import ./muster { Muster }
 import ./person { Person, Sighting }
 import ./plan { Member }
 
-pub spec data Heard { event: Event, at: Moment }
+// The board picks the searchers itself, so whom it `sent` is kept beside the order.
+pub spec data Heard { event: Event, at: Moment, sent: List<Text> }
+
+// It's a ruling that sends them out or finds them injured.
+spec fn Heard.gives_role(self, badge: Str) -> Bool {
+  @sent.has(badge) or (@event is :order(:injured(named)) and named == badge)
+}
+
+spec fn Heard.is_ruling_on(self, badge: Str) -> Bool {
+  @gives_role(badge) or (@event is :order(:confirm(named, _) | :discount(named)) and named == badge)
+}
 
 // The flights are listed again by themselves, since the order in which they're heard doesn't count.
 pub spec data History {
@@ -19,8 +29,20 @@ pub spec fn History.with_flight(self, flight: Flight) -> History {
   History { ..self, flights: @flights + [flight] }
 }
 
-pub spec fn History.with_event(self, event: Event, at: Moment) -> History {
-  History { ..self, log: @log + [Heard { event, at }] }
+pub spec fn History.with_event(self, event: Event, at: Moment, sent: [Text]) -> History {
+  History { ..self, log: @log + [Heard { event, at, sent }] }
+}
+
+// The log has gained just these events, and only an order for a party has sent anyone out.
+pub spec fn History.has_logged(self, was: History, events: [Event], now: Moment) -> Bool {
+  @log.size == was.log.size + events.size
+    and was.log.is_prefix_of(@log)
+    and every index, event in events {
+      heard = @log[was.log.size + index]
+      heard.event == event
+        and heard.at == now
+        and (heard.sent.is_empty() or event is :order(:search(_)))
+    }
 }
 
 pub spec fn flights_in(events: [Event]) -> [Flight] {
@@ -53,12 +75,18 @@ pub spec fn History.starts_aboard(self, badge: Str) -> Bool {
   @crew.get(badge) is some(member) and member.starts_aboard
 }
 
+// They've been confirmed at a station, sent out or found injured.
 pub spec fn History.has_confirmed(self, badge: Str) -> Bool {
-  any heard in @log { heard.event is :order(:confirm(named, _)) and named == badge }
+  any heard in @log {
+    heard.gives_role(badge) or (heard.event is :order(:confirm(named, _)) and named == badge)
+  }
 }
 
 pub spec fn History.explains(self, muster: Muster) -> Bool {
-  @explains_who_is_aboard(muster) and @explains_sightings(muster) and @explains_stations(muster)
+  @explains_who_is_aboard(muster)
+    and @explains_sightings(muster)
+    and @explains_stations(muster)
+    and @explains_casualties(muster)
 }
 
 spec fn History.explains_who_is_aboard(self, muster: Muster) -> Bool {
@@ -106,6 +134,7 @@ spec fn Appearance.is_kept_as(self, seen: Sighting) -> Bool {
 // Their own badge's check-ins since the last ruling on them, after that one if it confirmed them.
 spec fn appearances(log: [Heard], badge: Str) -> [Appearance] {
   last = log.last() else return []
+  if last.gives_role(badge) { return [] }
   earlier = appearances(log[..log.size - 1], badge)
   match last.event {
     :check_in(scan) if scan.badge == badge =>
@@ -121,8 +150,7 @@ spec fn appearances(log: [Heard], badge: Str) -> [Appearance] {
 spec fn last_ruling(log: [Heard], badge: Str, alarm: Moment) -> Moment {
   last = log.last() else return alarm
   earlier = last_ruling(log[..log.size - 1], badge, alarm)
-  is_ruling = last.event is :order(:confirm(named, _) | :discount(named)) and named == badge
-  if is_ruling { max(earlier, last.at) } else { earlier }
+  if last.is_ruling_on(badge) { max(earlier, last.at) } else { earlier }
 }
 
 spec fn last_flight(flights: [Flight], badge: Str, alarm: Moment) -> Moment {
@@ -167,6 +195,7 @@ spec fn is_closed(log: [Heard], station: Size) -> Bool {
 // their check-ins been thrown out.
 pub spec fn has_reported(log: [Heard], badge: Str, station: Size) -> Bool {
   last = log.last() else return false
+  if last.gives_role(badge) { return false }
   earlier = log[..log.size - 1]
   match last.event {
     :check_in(scan) if scan.badge == badge and scan.station == station =>
@@ -188,4 +217,18 @@ spec fn History.explains_stations(self, muster: Muster) -> Bool {
         each.last_seen is some(last) and has_reported(@log, badge, last.station)
       }
     }
+}
+
+// The last ruling on them found them injured.
+pub spec fn was_found_injured(log: [Heard], badge: Str) -> Bool {
+  last = log.last() else return false
+  if last.is_ruling_on(badge) { return last.event is :order(:injured(_)) }
+  was_found_injured(log[..log.size - 1], badge)
+}
+
+spec fn History.explains_casualties(self, muster: Muster) -> Bool {
+  opaque
+  every badge: Text {
+    if muster.known(badge).is_casualty() { was_found_injured(@log, badge) }
+  }
 }

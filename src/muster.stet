@@ -21,6 +21,12 @@ pub type Muster {
 }
   // Nobody is sent out alone.
   claim every party in @parties { party.searchers[0] != party.searchers[1] }
+  // Whoever is out belongs to one party, which lists them.
+  claim every badge, each in @people {
+    if each.role is :searching(search) {
+      @parties.get(search.party) is some(party) and party.searchers.has(badge)
+    }
+  }
   // No station has promised more places than it has, and a closed one has promised none.
   claim every index, station in @stations {
     @people.values().count(each => each.place == index) <= station.capacity
@@ -155,6 +161,7 @@ pub fn Muster.check_in(edit self, badge: Str, station: Size, at: Moment, now: Mo
   claim @known(badge).last_move() == was.last_move()
     and @known(badge).counts_from == was.counts_from
   claim @known(badge).has_added(was, station, at, now)
+  claim @known(badge).is_casualty() == was.is_casualty()
   claim @known(badge).is_no_fresher_than(was) or @known(badge).last_seen?.station == station
 
   @heard_until = max(@heard_until, now)
@@ -176,6 +183,7 @@ pub fn Muster.fly(edit self, badge: Str, is_arrival: Bool, at: Moment) {
   claim @known(badge).has_moved((old self).known(badge), is_arrival, at)
   claim @known(badge).keeps_sightings_since((old self).known(badge), at)
   claim @known(badge).is_no_fresher_than((old self).known(badge))
+  claim (old self).known(badge).is_casualty() or not @known(badge).is_casualty()
 
   @enroll(badge)
 
@@ -185,7 +193,7 @@ pub fn Muster.fly(edit self, badge: Str, is_arrival: Bool, at: Moment) {
 
 pub fn Muster.confirm(edit self, badge: Str, station: Size, now: Moment) {
   spec was = (old self).known(badge)
-  claim @differs_only_in(old self, badge)
+  claim @differs_only_in(old self, badge) and @known(badge).role is :mustering
   claim @known(badge).is_aboard and @known(badge).counts_from == max(was.counts_from, now)
   claim @known(badge).sightings is [only]
     and only.station == station
@@ -211,7 +219,7 @@ pub fn Muster.confirm(edit self, badge: Str, station: Size, now: Moment) {
 pub fn Muster.discount(edit self, badge: Str, now: Moment) {
   claim @differs_only_in(old self, badge)
   claim @known(badge).last_move() == (old self).known(badge).last_move()
-  claim @known(badge).sightings.is_empty()
+  claim @known(badge).sightings.is_empty() and @known(badge).role is :mustering
   claim @known(badge).counts_from == max((old self).known(badge).counts_from, now)
 
   @enroll(badge)
@@ -219,6 +227,9 @@ pub fn Muster.discount(edit self, badge: Str, now: Moment) {
 }
 
 pub fn Muster.find_injured(edit self, badge: Str, now: Moment) {
+  claim @differs_only_in(old self, badge)
+  claim @known(badge).is_ruled_aboard((old self).known(badge), now)
+
   @enroll(badge)
   @people[badge].find_injured(now)
 }
@@ -226,6 +237,16 @@ pub fn Muster.find_injured(edit self, badge: Str, now: Moment) {
 pub fn Muster.send_party(edit self, target: Str, first: Str, second: Str, now: Moment) {
   // Nobody is taken out of another party, or sent out injured.
   proved require first != second and is_fit_to_go(@people, first) and is_fit_to_go(@people, second)
+  claim @parties == old @parties + [Party { target, sent_at: now, searchers: [first, second] }]
+  claim @alarm == old @alarm and identical(@closed, old @closed)
+  claim every badge: Text {
+    if badge == first or badge == second {
+      @known(badge).is_ruled_aboard((old self).known(badge), now)
+        and @known(badge).search()?.party == old @parties.size
+    } else {
+      identical(@known(badge), (old self).known(badge))
+    }
+  }
 
   @people[first].send_out(@parties.size, now)
   @people[second].send_out(@parties.size, now)
@@ -233,10 +254,15 @@ pub fn Muster.send_party(edit self, target: Str, first: Str, second: Str, now: M
 }
 
 pub fn Muster.call_in(edit self, party: Size, now: Moment) {
+  claim @has_same_news(old self) and identical(@closed, old @closed)
+
   for _, edit each in @people { each.call_in(party, now) }
 }
 
 pub fn Muster.pass_time(edit self, now: Moment) {
+  claim @has_same_news(old self) and identical(@closed, old @closed)
+  claim @is_up_to_date(now)
+
   for _, edit each in @people { each.pass_time(now) }
 }
 
@@ -285,7 +311,7 @@ pub fn Muster.reopen(edit self, station: Size, now: Moment) {
 pub fn Muster.send_waiting(edit self) {
   // Sending people never takes a station's crowd past its capacity.
   claim @stations == old @stations and identical(@closed, old @closed)
-  claim @has_same_news(old self)
+  claim @has_same_news(old self) and @has_same_roles(old self)
   claim every index, station in @stations {
     at_or_bound_for(@people, index) <= max(at_or_bound_for(old @people, index), station.capacity)
   }
@@ -313,6 +339,18 @@ pub spec fn Muster.known(self, badge: Str) -> Person { @people.get(badge) else s
 // Only places have changed, and check-ins may have lapsed.
 pub spec fn Muster.has_same_news(self, was: Muster) -> Bool {
   @alarm == was.alarm and every badge: Text { @known(badge).has_same_news(was.known(badge)) }
+}
+
+pub spec fn Muster.has_same_roles(self, was: Muster) -> Bool {
+  every badge: Text { @known(badge).role == was.known(badge).role }
+}
+
+// No searcher counts as accounted for once their call is due.
+pub spec fn Muster.is_up_to_date(self, now: Moment) -> Bool {
+  every badge: Text {
+    each = @known(badge)
+    if each.role is :searching(search) and search.call_due <= now { each.status() is :missing }
+  }
 }
 
 pub spec fn Muster.differs_only_in(self, was: Muster, badge: Str) -> Bool {
@@ -374,7 +412,7 @@ fn Muster.nearest_first(self, walker: Person) -> List<Size> {
 }
 
 fn Muster.send_to_nearest(edit self, badge: Str) {
-  claim @differs_only_in(old self, badge) and @has_same_news(old self)
+  claim @differs_only_in(old self, badge) and @has_same_news(old self) and @has_same_roles(old self)
   claim every index, each in @stations {
     at_or_bound_for(@people, index) <= max(at_or_bound_for(old @people, index), each.capacity)
   }
@@ -395,7 +433,7 @@ fn Muster.send_to_nearest(edit self, badge: Str) {
 
 fn Muster.send_if_room(edit self, badge: Str, station: Size) -> Bool {
   claim @stations == old @stations and identical(@closed, old @closed)
-  claim @has_same_news(old self)
+  claim @has_same_news(old self) and @has_same_roles(old self)
   claim every index, each in @stations {
     at_or_bound_for(@people, index) <= max(at_or_bound_for(old @people, index), each.capacity)
   }
@@ -408,6 +446,7 @@ fn Muster.send_if_room(edit self, badge: Str, station: Size) -> Bool {
 // Accounts for someone where they were last seen, if that's their place or it has one to spare.
 fn Muster.admit_if_room(edit self, badge: Str) {
   claim @differs_only_in(old self, badge) and @known(badge).has_same_news((old self).known(badge))
+  claim @known(badge).role == (old self).known(badge).role
 
   each = @people[badge]
   station = each.last_seen?.station else return

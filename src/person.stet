@@ -239,6 +239,14 @@ pub fn Person.see(edit self, sighting: Sighting, is_fresh: Bool) -> Bool {
 
   claim @place == old @place and @is_aboard == old @is_aboard
 
+  // A check-in that counts ends a search, but doesn't end their being a casualty.
+  claim @role
+    == if old @role is :searching(_) and sighting.at >= old @counts_from {
+      Role.mustering
+    } else {
+      old @role
+    }
+
   if sighting.at < @counts_from { return false }
   if @role is :searching(_) { @end_role(sighting.made_by()) }
   if @sightings.any(earlier => clashes(earlier, sighting)) { @has_clash = true }
@@ -254,6 +262,8 @@ pub fn Person.see(edit self, sighting: Sighting, is_fresh: Bool) -> Bool {
 pub fn Person.fly(edit self, is_arrival: Bool, at: Moment) -> Bool {
   claim if result { @is_aboard == is_arrival } else { self == old self }
   claim @place is none or @place == old @place
+  claim if old @moved_at is some(moved) and at < moved { not result }
+  claim if result { @role is :mustering }
 
   if @moved_at is some(last) and (at < last or (at == last and not is_arrival)) { return false }
   @end_role(at)
@@ -297,7 +307,7 @@ pub fn Person.confirm(edit self, sighting: Sighting, is_fresh: Bool) {
 }
 
 pub fn Person.find_injured(edit self, now: Moment) {
-  claim @status() is :accounted and @role == :casualty(now)
+  claim @status() is :accounted and @role == :casualty(now) and @is_ruled_aboard(old self, now)
 
   @rule_aboard(now)
   @lose_place()
@@ -306,18 +316,29 @@ pub fn Person.find_injured(edit self, now: Moment) {
 
 pub fn Person.send_out(edit self, party: Size, now: Moment) {
   claim @role == :searching(Search { party, call_due: now + 3m }) and @place == old @place
+  claim @is_ruled_aboard(old self, now)
 
   @rule_aboard(now)
   @role = :searching(Search { party, call_due: now + time_between_calls })
 }
 
 pub fn Person.call_in(edit self, party: Size, now: Moment) {
+  claim @has_same_news(old self) and @place == old @place
+  claim @role
+    == if (old self).search()?.party == party {
+      Role.searching(Search { party, call_due: now + 3m })
+    } else {
+      old @role
+    }
+
   if @search()?.party == party {
     @role = :searching(Search { party, call_due: now + time_between_calls })
   }
 }
 
 pub fn Person.pass_time(edit self, now: Moment) {
+  claim @has_same_news(old self) and @place == old @place
+
   if @role is :searching(search) and search.call_due <= now {
     @role = :searching(Search { ..search, is_overdue: true })
   }
@@ -364,8 +385,18 @@ fn Person.lapse(edit self) { (@is_fresh, @is_at_place) = (false, false) }
 pub spec fn Person.has_same_news(self, was: Person) -> Bool {
   (@member, @is_aboard, @moved_at, @counts_from)
       == (was.member, was.is_aboard, was.moved_at, was.counts_from)
-    and (@sightings, @last_seen, @role) == (was.sightings, was.last_seen, was.role)
+    and (@sightings, @last_seen, @is_casualty())
+      == (was.sightings, was.last_seen, was.is_casualty())
     and (was.is_fresh or not @is_fresh)
+}
+
+// Their check-ins so far are thrown out, and no earlier check-in or flight can count.
+pub spec fn Person.is_ruled_aboard(self, was: Person, now: Moment) -> Bool {
+  @member == was.member
+    and @is_aboard
+    and @moved_at == max(was.moved_at else now, now)
+    and @counts_from == max(was.counts_from, now)
+    and @sightings.is_empty()
 }
 
 pub spec fn Person.last_move(self) -> (Moment?, Bool) { (@moved_at, @is_aboard) }

@@ -2,7 +2,7 @@
 
 A full-screen board for an offshore emergency drill. It reconciles check-ins at muster stations with
 who is really aboard, queries double appearances, redirects people when a station closes, fills
-vacant emergency duties, and saves a timeline for the review.
+vacant emergency duties, sends search parties, and saves a timeline for the review.
 
     +00:35  37 aboard: 35 accounted for, 1 missing, 1 disputed             REHEARSAL
      NOT CLEAR: the head count of 37 matches, but not every name is accounted for
@@ -24,7 +24,7 @@ They go where the board sends them, so try closing a station. Two of the queries
 
 | Key | What it does |
 |-|-|
-| Up, Down, Enter | Pick a person or a query, and settle it: confirm them at a station, throw out their check-ins, or dismiss the query |
+| Up, Down, Enter | Pick a row, and settle it: confirm a person at a station, throw out their check-ins, find them injured or send a party for them; take a party's call; or dismiss a query |
 | c | Close or reopen a station |
 | 1 to 4 | Show the board, everyone, the duties or the timeline. In a menu, a digit chooses |
 | q | Quit |
@@ -64,8 +64,26 @@ their own dates, or once each is taken to be no later than when it was heard. A 
 can't be told from a late report, so it can still hide one. A wrong clock may also raise a needless
 dispute.
 
-The board writes **timeline.txt** for the review, with the roll call and the duties, at every change.
-It resumes from journal.json. NOTES.md has the finer rules.
+The board writes **timeline.txt** for the review, with the roll call, the duties and any searches, at
+every change. It resumes from journal.json. NOTES.md has the finer rules.
+
+## Searches and casualties
+**Send a search party**, in the menu for someone who's missing or disputed, picks two people with the
+skill `search` who can be spared from the duties, or says why it can't. They stay accounted for, but
+there's no all clear until both are back. A searcher is back at their next check-in, or after a flight
+or another ruling on them.
+
+    │ State         Badge Name       Whereabouts                                   │
+    │ party OVERDUE P114  Omar Young call due +03:45, out: P135, P137              │
+    │ search party  P106  Omar Tait  call due +04:10, out: P138, P139              │
+
+A party has to call every three minutes, even while the board is stopped. Press Enter on its row and
+choose **Called in**. Once a call is due, the party is OVERDUE and its searchers are missing.
+Otherwise it says RECALL while the person it's for is accounted for or no longer aboard.
+
+**Found injured** accounts for someone as a casualty, without a station, and the all clear says how
+many there are. If their badge then checks in, they're disputed until they're found injured again. Any
+other ruling, or a flight, ends their being a casualty.
 
 ## What's proved
 These hold for any events that reach the board, however late, out of order or bunched together.
@@ -74,30 +92,39 @@ These hold for any events that reach the board, however late, out of order or bu
 - Everyone aboard is accounted for, missing or disputed. Each of those three counts is right, and
   they add up to the number aboard.
 - Someone is aboard if their latest flight is an arrival or ties with one, or if they started aboard
-  and haven't flown. Nobody else is, unless they've been confirmed in person.
+  and haven't flown. Nobody else is, unless they've been confirmed in person, sent out or found injured.
 - A person's check-ins are just those of their own badge. All count but those that were heard before
   a ruling on them, or are dated before it, the alarm or one of their flights.
-- Someone aboard is disputed exactly when two check-ins that count are at different stations, and are
-  under 5 seconds apart or too far apart to cover at 3 m/s. That goes by their own dates, and again
-  with each taken to be no later than when it was heard. Either is enough.
+- Someone aboard who isn't a casualty is disputed exactly when two check-ins that count are at
+  different stations, and are under 5 seconds apart or too far apart to cover at 3 m/s. That goes by
+  their own dates, and again with each taken to be no later than when it was heard. Either is enough.
 - Nobody is accounted for at a station unless they checked in or were confirmed there while it was
   open, and it hasn't been closed since. That goes by when the board heard of it.
 - Recording a check-in touches only that badge's owner. If it's the latest news of someone who's
-  aboard and undisputed, at an open station, it accounts for them exactly when their place is there or
-  there's room.
-- The all clear is given exactly when nobody is missing, disputed or unexpected, and there's no open
-  query or reported trouble with a file. A query stays open until it's dismissed.
+  aboard, undisputed and not a casualty, at an open station, it accounts for them exactly when their
+  place is there or there's room.
+- The all clear is given exactly when nobody is missing, disputed, unexpected or out searching, and
+  there's no open query or reported trouble with a file. A query stays open until it's dismissed.
 
 **Stations**
 - No station gives out more places than its capacity, and a closed one gives out none.
 - Nobody is given a place at a full station, whether they're sent, walk in or are confirmed there.
   Full counts everyone who has a place there or was last seen there.
-- Nobody is left without a place while an open station has room.
+- Nobody but a casualty is left without a place while an open station has room.
 
 **Duties**
-- Nobody has two duties, and whoever has one is accounted for and has its skill.
+- Nobody has two duties, and whoever has one is accounted for at a station and has its skill. So
+  no searcher or casualty has one.
 - No other way of giving out the duties would fill more of them.
 - Each team is listed once, and lacks the skills of its vacant duties and no others.
+
+**Searches and casualties**
+- A party is sent as two different people, who were accounted for at a station and have the skill
+  `search`. So neither was injured or already out. Whoever is out is in one party, which lists them.
+- Whenever the board has been told the time, each searcher whose call is due by then is missing. When
+  a call is due, and telling the board the time, are only tested.
+- Nobody is a casualty unless the last ruling on them found them injured. A casualty has no place, and
+  is disputed if they have a check-in that counts, and otherwise accounted for.
 
 **Flights that are dated ahead**
 - A departure that hasn't counted is marked when it's heard over a minute before its time. A marked
@@ -115,6 +142,10 @@ reading the files or drawing the screen, and they don't say that a call ends or 
   - that a check-in accounts for nobody if it's heard after a reopening but dated before it, or was
     heard before their flight's time
   - when a flight or a ruling accounts for someone, and how a confirmation weighs against later flights
+  - when a party goes, is OVERDUE or says RECALL, and when someone stops being a searcher or a casualty
+  - that an earlier flight changes nothing about someone who was sent out or found injured
+- Which two searchers are picked, and that two are found whenever two can be spared, against trying
+  every way to give out the duties.
 - That the roster settles. By examples, which stand-in is chosen, and that a duty is handed back.
 - Reading the files, noticing that one can't be read, and passing on just the flights that are due.
 - That a departure's mark outlasts a restart, a dismissal and edits of the file.
@@ -124,6 +155,9 @@ reading the files or drawing the screen, and they don't say that a call ends or 
 - The screen, the head count, the timeline, and resuming after a kill, a power cut or a full disk.
 
 ## What's checked as it runs
-- A journal that names a station that doesn't exist is refused.
+- Sending a party never leaves a filled duty vacant. That's checked at every sending, and the order
+  would panic and be undone if it did.
+- A journal that names a station or a party that doesn't exist, or sends for an unknown badge, is
+  refused.
 - Indexes and lookups that the compiler couldn't prove safe are guarded. So is the roster's search,
   which panics if a chain of stand-ins doesn't end with someone free.

@@ -61,8 +61,8 @@ test "the pick is the best that leaves every filled duty filled, and is made whe
   }
 
   for skill in needs { given.duties += "Team,{skills[skill]},\n" }
-  desk = Desk.new(given)
-  holders = desk.app.drill.board.roster.holders
+  var desk = Desk.new(given)
+  holders = copy desk.app.drill.board.roster.holders
   var filled = List<Text>()
   for index, skill in needs {
     if holders[index] is not none { filled.push(skills[skill]) }
@@ -85,4 +85,9 @@ test "the pick is the best that leaves every filled duty filled, and is made whe
     [first] => :only(first)
     [first, second, ..] => :pair(first, second)
   }
+
+  desk.decide(:search("P1"), "10:00")
+  expect desk.muster().parties.size == if can_go.is_empty() { 0 } else { 1 }
+  expect desk.app.drill.board.roster.holders.map(holder => holder is none)
+    == holders.map(holder => holder is none)
 }

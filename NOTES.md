@@ -1,14 +1,18 @@
 # Notes
 
 ## Open questions
-None.
+- What should happen when a station is given fewer places than it has already given out? The ticket
+  doesn't say. For now the number is taken, and those who no longer fit are sent elsewhere, even if
+  they had checked in, so it can withdraw an all clear. Letting them all stay would break rule 4, and
+  refusing the number would leave the board counting on places that are roped off.
 
 ## What must always hold
 1. Everyone aboard is in exactly one state: accounted for, missing or disputed.
 2. A matching head count never substitutes for matching names. There's no all clear until each
    person aboard has been seen, under their own badge, at an open station, or found injured.
 3. Someone who appears in two places at once isn't accounted for until the question is settled.
-4. Nobody is sent to a station that's closed or already full.
+4. Nobody is sent to a station that's closed or already full, and no station keeps places for more
+   people than it holds.
 5. Nobody has two duties at once, or a duty that they aren't qualified or present for.
 6. Stopping the board loses nothing that it has shown, unless it said that it couldn't save.
 7. A departure that was heard over a minute before its time never takes anyone off the list.
@@ -18,6 +22,7 @@ None.
    their call is due.
 10. Nobody is sent out alone, is in two parties, or holds a duty while searching or injured.
 11. Sending a party never leaves a filled duty vacant.
+12. Changing a station's places never accounts for anyone by itself.
 
 ## Other rules
 - A person is their badge, since names can repeat. Case and padding in a badge don't count.
@@ -51,6 +56,16 @@ None.
 - Reopening a station doesn't turn anyone round, or revive its old check-ins. One that was heard or is
   dated before the reopening accounts for nobody, and isn't in the head count. It still says where
   its owner was last seen, and can still make them disputed or unexpected.
+- A station's number of places can be changed to any from 0 to 9999, even while it's closed. Added
+  places go at once to those with NO ROOM. They turn nobody round, and a walk-in who was refused still
+  has to check in again. Entering the number that it already has does nothing.
+- If a station is left with fewer places than it has given out, just enough people lose theirs. Those
+  who weren't last seen there go first, searchers included, and those who are accounted for there go
+  last. Among equals, visitors go before its own people, and then the last on the crew list goes first.
+  They're sent on as after a closure. One who had checked in is like a walk-in who was refused: they're
+  missing until they check in again, even if the number is put back, and take up room until then.
+- While a number is being typed, a leading zero counts as one of its four digits. Ctrl-C and Ctrl-Z
+  still work, as they do in a menu.
 - Nobody has to approve a stand-in. The board fills a duty as soon as someone qualified is present,
   and hands it back when its usual holder is present and free.
 - A vacant duty doesn't hold back the all clear, which is about people.
@@ -70,7 +85,8 @@ None.
   can't be read, there's no all clear. Their columns have to be in README.md's order.
 - Deleting a line that has counted doesn't undo it, and for a flight it raises a query. Add a later
   line instead. Deleting a flight that hasn't counted drops it, with no further query.
-- The crew list, stations and duties are fixed at the alarm. Editing them raises a query.
+- The crew list, stations and duties are fixed at the alarm, apart from places that are changed at the
+  board. Editing their files raises a query, even if the edit only matches such a change.
 - A party is two people who are accounted for at a station and have the skill `search`. Those without
   a duty go first, then those with the fewest skills, then the crew list's order decides. Anyone whose
   duty couldn't be covered is passed over. If two can't be found, nobody goes, and the reason is on

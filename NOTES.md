@@ -62,8 +62,8 @@
 - If a station is left with fewer places than it has given out, just enough people lose theirs. Those
   who weren't last seen there go first, searchers included, and those who are accounted for there go
   last. Among equals, visitors go before its own people, and then the last on the crew list goes first.
-  They're sent on as after a closure. One who had checked in is like a walk-in who was refused: they're
-  missing until they check in again, even if the number is put back, and take up room until then.
+  They're sent on as after a closure. One who had checked in there is missing, and out of the head count,
+  until they check in again, even if the number is put back. They take up room there until then.
 - While a number is being typed, a leading zero counts as one of its four digits. Ctrl-C and Ctrl-Z
   still work, as they do in a menu.
 - Nobody has to approve a stand-in. The board fills a duty as soon as someone qualified is present,

@@ -10,6 +10,8 @@ import ./search { is_fit_to_go, pick }
 pub data Flight { at: Moment, name: Text, is_arrival: Bool, badge: Text }
 pub data CheckIn { at: Moment, station: Size, badge: Text }
 
+pub type Places = Int where 0 <= it <= 9999
+
 // What the person at the board can decide.
 pub type Order =
   | close(station: Size)
@@ -20,6 +22,7 @@ pub type Order =
   | injured(badge: Text)
   | search(target: Text)
   | called_in(party: Size)
+  | set_places(station: Size, places: Places)
 
 pub type Event =
   | flight(Flight)
@@ -208,6 +211,7 @@ fn update(edit muster: Muster, edit history: ProofOnly<History>, event: Event, n
     :order(:discount(badge)) => muster.discount(badge, now)
     :order(:injured(badge)) => muster.find_injured(badge, now)
     :order(:called_in(party)) => muster.call_in(party, now)
+    :order(:set_places(station, places)) => muster.set_places(station, places)
     :flight(_) | :order(:dismiss(_) | :search(_)) | :problem(_) | :outages(_) => {}
   }
 

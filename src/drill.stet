@@ -120,7 +120,9 @@ fn Drill.take_step(edit self, step: Step) {
 fn unknown_in(event: Event, muster: Muster) -> Unknown? {
   match event {
     :check_in(CheckIn { station, .. })
-        | :order(:close(station) | :reopen(station) | :confirm(_, station)) => {
+        | :order(
+          :close(station) | :reopen(station) | :confirm(_, station) | :set_places(station, _)
+        ) => {
       if station < muster.stations.size { none } else { :station }
     }
     :order(:search(target)) => if muster.people.has(target) { none } else { :badge }

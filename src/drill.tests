@@ -174,7 +174,8 @@ test "there's a query just when something goes wrong in a file, whatever was dis
 }
 
 test "a journal that names a station that doesn't exist is refused" {
-  steps: List<Step> = [Step { at: second(1), events: [:order(:close(3))] }]
+  order = each(Order.close(3), Order.set_places(3, 1))
+  steps: List<Step> = [Step { at: second(1), events: [:order(order)] }]
   expect Drill.resume(Journal {
     alarm: second(0),
     plan: sample_files(),

@@ -8,6 +8,7 @@ pub data Party { target: Text, sent_at: Moment, searchers: [Text; 2] }
 
 pub type Muster {
   pub readonly alarm: Moment,
+  // As in the plan, apart from the capacities that have been changed since.
   pub readonly stations: List<Station>,
   pub readonly closed: Set<Size> = Set(),
   // When each station that has been closed was last reopened.
@@ -306,6 +307,16 @@ pub fn Muster.reopen(edit self, station: Size, now: Moment) {
   if @closed.swap_remove(station) { @reopened_at[station] = now }
 }
 
+// If more places have been given than there now are, just enough people are turned out.
+pub fn Muster.set_places(edit self, station: Size, places: Size) {
+  for badge in @first_to_make_way(station) {
+    if @places_given(station) <= places { break }
+    @people[badge].turn_out_of(station)
+  }
+
+  @stations[station].capacity = places
+}
+
 // Finds a place for everyone who needs one, as far as there's room. Those who can go to their
 // own station go first, so that nobody else takes their place.
 pub fn Muster.send_waiting(edit self) {
@@ -400,6 +411,16 @@ fn Muster.waiting(self) -> List<Text> {
   claim every badge, each in @people { result.has(badge) == each.needs_place() }
 
   @people.filter_map((badge, each) => if each.needs_place() { badge } else { none })
+}
+
+// Everyone who has a place there. Those who have yet to arrive come before those who are in, then
+// visitors before its own people, and then the last on the crew list comes first.
+fn Muster.first_to_make_way(self, station: Size) -> List<Text> {
+  holders = @people.keys().filter(badge => @people[badge].place == station)
+  holders.reversed().sorted_by(badge => {
+    each = @people[badge]
+    (each.last_seen?.station == station, each.is_at_station(), each.member.home == station)
+  })
 }
 
 fn Muster.nearest_first(self, walker: Person) -> List<Size> {

@@ -99,6 +99,10 @@ fn tell_order(before: Board, order: Order, muster: Muster) -> Text {
       "Sent {sent.join(" and ")} to search for {who(muster, target)}"
     }
     :called_in(party) => "The {party_name(muster, party)} called in"
+    :set_places(station, places) => {
+      was = before.muster.stations[station].capacity
+      "{station_name(muster, station)} now has {places.with_noun("place", "places")}, was {was}"
+    }
   }
 }
 

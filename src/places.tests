@@ -1,0 +1,169 @@
+// Changing a station's number of places, from the order to the screen.
+import json
+import ./desk { Desk }
+import ./drill { Journal }
+import ./plan { PlanFiles }
+
+const all_clear = "ALL CLEAR: everyone is accounted for by name"
+
+fn two_places_each() -> PlanFiles {
+  PlanFiles {
+    stations: "station,name,capacity,east,north\nA,Fore,2,0,0\nB,Mid,2,30,0\nC,Aft,2,90,0\n",
+    crew: """
+      badge,name,station,aboard,skills
+      P1,Ann,A,yes,
+      P2,Bo,A,yes,
+      P3,Cy,B,yes,
+      P4,Di,B,yes,
+      P5,Ed,C,yes,
+
+      """,
+    duties: "team,skill,badge\n",
+  }
+}
+
+fn mustered(absent: [Str] = []) -> Desk {
+  var desk = Desk.new(two_places_each(), absent)
+  desk.poll("10:00")
+  desk
+}
+
+// Each person's station, or a dash, in the order of the crew list.
+fn places_of(desk: Desk) -> Text {
+  desk.muster().people.map((_, each) => each.place.map(at => ["A", "B", "C"][at]) else "-").join("")
+}
+
+test "added places are shown and told, and raise no query" {
+  var desk = mustered()
+  desk.decide(:set_places(1, 5), "10:00")
+  desk.poll("10:01")
+  expect desk.screen().contains("B Mid 2/2 in 3 free") and desk.verdict() == all_clear
+  expect desk.told_since("10:00") == ["+10:00 B Mid now has 5 places, was 2"]
+  expect desk.app.drill.journal.plan == two_places_each()
+}
+
+test "an added place goes to someone with no room, turns nobody round, and outlasts a restart" {
+  var desk = mustered()
+  desk.decide(:close(0), "10:00")
+  expect places_of(desk) == "C-BBC"
+  desk.decide(:set_places(1, 3), "10:10")
+  expect places_of(desk) == "CBBBC" and desk.tally().missing == 2
+  expect desk.screen().contains("B Mid 2/3 in FULL")
+  expect desk.told_since("10:10") == [
+    "+10:10 B Mid now has 3 places, was 2",
+    "+10:10 Bo (P2) is missing: sent to B Mid, seen at A +00:10",
+  ]
+
+  for line in ["C,P1", "B,P2"] { desk.scan(line, "10:40") }
+  expect desk.verdict() == all_clear
+  told = desk.told_since("00:00")
+  desk.restart("11:00")
+  expect desk.screen().contains("B Mid 3/3 in FULL") and desk.verdict() == all_clear
+  expect desk.told_since("00:00") == told
+}
+
+test "a walk-in who was refused has to check in again once a place is added" {
+  var desk = mustered(absent: ["P5"])
+  desk.scan("B,P5", "10:00")
+  desk.decide(:set_places(1, 3), "10:10")
+  expect desk.screen().contains("missing P5 Ed due at C Aft")
+  desk.scan("B,P5", "10:20")
+  expect desk.screen().contains("B Mid 3/3 in FULL") and desk.verdict() == all_clear
+}
+
+test "someone with no room isn't accounted for by a place that's added where they stand" {
+  var desk = mustered()
+  desk.decide(:close(0), "10:00")
+  desk.scan("B,P2", "10:20")
+  desk.decide(:set_places(1, 3), "10:30")
+  expect desk.screen().contains("missing P2 Bo sent to B Mid, seen at B +10:20")
+}
+
+test "a spare place that's taken away is given to nobody" {
+  var desk = mustered()
+  desk.decide(:set_places(2, 1), "10:00")
+  expect desk.screen().contains("C Aft 1/1 in FULL") and desk.verdict() == all_clear
+  expect desk.told_since("10:00") == ["+10:00 C Aft now has 1 place, was 2"]
+  desk.decide(:close(0), "10:10")
+  expect places_of(desk) == "--BBC"
+}
+
+test "a closed station can be changed, and stays closed" {
+  var desk = mustered()
+  desk.decide(:close(0), "10:00")
+  desk.decide(:set_places(0, 6), "10:10")
+  expect desk.screen().contains("A Fore CLOSED") and places_of(desk) == "C-BBC"
+  desk.decide(:reopen(0), "10:20")
+  expect desk.screen().contains("A Fore 0/1 in 4 free") and places_of(desk) == "CABBC"
+}
+
+test "someone who no longer fits is sent on, and is missing until they check in there" {
+  var desk = mustered()
+  desk.decide(:set_places(1, 1), "10:00")
+  expect desk.screen().contains("B Mid 1/1 in FULL")
+  expect desk.verdict() == "NOT CLEAR: 1 still to account for, head count 4"
+  expect desk.told_since("10:00") == [
+    "+10:00 B Mid now has 1 place, was 2",
+    "+10:00 Di (P4) is missing: sent to C Aft, seen at B +00:10",
+    "+10:00 The all clear is withdrawn",
+  ]
+
+  desk.scan("B,P4", "10:05")
+  expect desk.tally().missing == 1
+  desk.scan("C,P4", "10:40")
+  expect desk.verdict() == all_clear
+}
+
+test "putting the number back accounts for nobody who was turned out" {
+  var desk = mustered()
+  desk.decide(:set_places(1, 0), "10:00")
+  expect desk.screen().contains("B Mid 0/0 in FULL") and places_of(desk) == "AAC-C"
+  desk.decide(:set_places(1, 2), "10:10")
+  expect places_of(desk) == "AACBC" and desk.tally().missing == 2
+
+  // Nor does old news of their arrival bring their check-in back.
+  desk.fly("arrived,P4", "00:01", heard: "10:15")
+  expect desk.tally().missing == 2
+  for line in ["B,P3", "B,P4"] { desk.scan(line, "10:20") }
+  expect desk.verdict() == all_clear
+}
+
+test "those who haven't arrived make way first, then visitors, and then the last on the list" {
+  var desk = mustered(absent: ["P3"])
+  desk.decide(:set_places(1, 4), "10:00")
+  for line in ["B,P1", "B,P2"] { desk.scan(line, "10:00") }
+  desk.decide(:close(0), "10:00")
+  desk.decide(:set_places(2, 1), "10:00")
+  for (places, left) in [(4, "BBBBC"), (3, "BB-BC"), (2, "B--BC"), (1, "---BC"), (0, "----C")] {
+    desk.decide(:set_places(1, places), "10:10")
+    expect places_of(desk) == left
+  }
+}
+
+test "a stray doesn't cost anyone their place when the number is lowered" {
+  var desk = mustered()
+  desk.scan("C,X", "10:00")
+  desk.decide(:set_places(2, 1), "10:10")
+  expect places_of(desk) == "AABBC-" and desk.tally().accounted == 5
+}
+
+test "a searcher who makes way stays accounted for, and one who was in loses their duty" {
+  var desk = Desk.new()
+  desk.decide(:search("P1"), "10:00")
+  expect desk.holders() == "P2 P4"
+  desk.decide(:set_places(1, 1), "10:10")
+  expect desk.told_since("10:10") == [
+    "+10:10 B Mid now has 1 place, was 4",
+    "+10:10 Cy (P3) is accounted for: sent to A Fore, searching for Ann (P1)",
+  ]
+
+  desk.decide(:set_places(1, 0), "10:20")
+  expect desk.holders() == "P2 -"
+}
+
+test "a journal with a number of places that couldn't be typed is refused" {
+  var desk = mustered()
+  desk.decide(:set_places(1, 9999), "10:00")
+  damaged = json.encode(desk.app.drill.journal).replace("9999", each("10000", "-1"))
+  expect json.decode<Journal>(damaged) fails _
+}

@@ -195,6 +195,7 @@ test "a journal that sends for an unknown badge, or hears from an unknown party,
 
 type Badge = Int where 1 <= it <= 6
 type Stop = Int where 0 <= it <= 2
+type Capacity = Int where 0 <= it <= 4
 type Offset = Int where -80 <= it <= 80
 
 type Action =
@@ -206,6 +207,7 @@ type Action =
   | confirm(Badge, Stop)
   | discount(Badge)
   | injured(Badge)
+  | set_places(Stop, Capacity)
 
 test "a board that's restarted after every step ends up like one that isn't" (
   actions: List<Action>,
@@ -228,6 +230,7 @@ test "a board that's restarted after every step ends up like one that isn't" (
       :confirm(badge, station) => order = :confirm("{badge}", station)
       :discount(badge) => order = :discount("{badge}")
       :injured(badge) => order = :injured("{badge}")
+      :set_places(station, places) => order = :set_places(station, places)
     }
 
     steady.hear(files(check_ins, flights), now)

@@ -11,6 +11,7 @@ import ./search { Standing, standing }
 type Who = Int where 0 <= it <= 5
 type Stop = Int where 0 <= it <= 2
 type PartyIndex = Int where 0 <= it <= 3
+type Capacity = Int where 0 <= it <= 5
 
 // Time goes in ticks of 5 seconds, so that there are ties.
 const tick = 5
@@ -28,12 +29,12 @@ type Step =
   | injured(Who)
   | search(Who)
   | called_in(PartyIndex)
+  | set_places(Stop, Capacity)
 
 // After a wait, these steps are heard together.
 type Round = (Ticks, List<Step>)
 
 const walk_seconds = [[0, 10, 30], [10, 0, 20], [30, 20, 0]]
-const capacities = [3, 2, 2]
 const homes: List<Stop?> = [0, 0, 1, 2, 1, none]
 
 // There are no duties here, so it's in this order that they're sent. search.tests covers the
@@ -66,6 +67,8 @@ data Story {
   place: Stop? = none,
   // The turn of the scan by which they took up their place.
   taken_in_by: Int? = none,
+  // Each is a station where they had to make way, and the turn.
+  made_way: List<(Stop, Int)> = [],
 }
 
 data Door { is_open: Bool = true, opened_at: Int = 0, opened_in_turn: Int = 0 }
@@ -73,6 +76,7 @@ data Door { is_open: Bool = true, opened_at: Int = 0, opened_in_turn: Int = 0 }
 type Model {
   stories: List<Story>,
   doors: List<Door>,
+  capacities: List<Int> = [3, 2, 2],
   parties: List<Party> = [],
   turn: Int = 0,
   clock: Int = 0,
@@ -113,6 +117,10 @@ fn Model.evidence(self, who: Who) -> Scan? {
   door = @doors[scan.station]
   is_since_opening = scan.turn > door.opened_in_turn and scan.dated >= door.opened_at
   is_since_flying = @stories[who].moves.all(move => scan.heard >= move.0)
+  if @stories[who].made_way.any(((station, turn)) => station == scan.station and turn > scan.turn) {
+    return none
+  }
+
   if door.is_open and is_since_opening and is_since_flying { scan } else { none }
 }
 
@@ -180,7 +188,7 @@ fn Model.has_room(self, who: Who, station: Stop) -> Bool {
     }
   }
 
-  @doors[station].is_open and others < capacities[station]
+  @doors[station].is_open and others < @capacities[station]
 }
 
 fn Model.take_in(edit self, who: Who) {
@@ -208,6 +216,25 @@ fn Model.send_waiting(edit self) {
     from = @stories[who].latest()?.station else home else 0
     for station in [0, 1, 2].sorted_by(to => walk_seconds[from][to]) { @send(who, station) }
   }
+}
+
+// The places are handed out again among those who have them, with the best right first.
+fn Model.set_places(edit self, station: Stop, places: Capacity) {
+  var rights = List<(Int, Bool, Who)>()
+  for who, story in @stories {
+    if story.place != station { continue }
+    is_in = @status(who) is :accounted and story.party() is none
+    distance = if is_in { 0 } else if story.latest()?.station == station { 1 } else { 2 }
+    rights.push((distance, homes[who] != station, who))
+  }
+
+  for rank, (_, _, who) in rights.sorted() {
+    if rank < places { continue }
+    @stories[who].place = none
+    @stories[who].made_way.push((station, @turn))
+  }
+
+  @capacities[station] = places
 }
 
 fn Model.take_step(edit self, step: Step, now: Int) {
@@ -249,6 +276,7 @@ fn Model.take_step(edit self, step: Step, now: Int) {
     }
     :search(who) => @search_for(who, now)
     :called_in(party) => if party < @parties.size { @parties[party].called_at = now }
+    :set_places(station, places) => @set_places(station, places)
   }
 }
 
@@ -279,6 +307,7 @@ fn to_event(step: Step, now: Int) -> Event {
     :injured(who) => :order(:injured(badge_of(who)))
     :search(who) => :order(:search(badge_of(who)))
     :called_in(party) => :order(:called_in(party))
+    :set_places(station, places) => :order(:set_places(station, places))
   }
 }
 
@@ -300,6 +329,7 @@ fn compare(rounds: [Round]) {
     expect board.is_all_clear()
       == (statuses.all(status => status is :accounted | :ashore)
         and standings.all(each => each is :back))
+    expect board.muster.stations.map(station => station.capacity) == model.capacities
     expect board.muster.casualties() == model.stories.count(story => story.is_casualty())
     for who, story in model.stories {
       known = board.muster.people.get(badge_of(who))
@@ -359,6 +389,19 @@ test "the board agrees with the model over a long drill with searches and casual
   for _ in 0..80 {
     var steps = List<Step>()
     for _ in 0..rng.below(3) { steps.push(draw_search_step(edit rng)) }
+    rounds.push((rng.below(9), steps))
+  }
+
+  compare(rounds)
+}
+
+test "the board agrees with the model over a long drill in which places come and go" (seed: Int) {
+  var rng = random.new(seed), rounds = List<Round>()
+  for _ in 0..80 {
+    var steps = List<Step>()
+    for _ in 0..rng.below(3) { steps.push(draw_search_step(edit rng)) }
+    if rng.below(3) == 0 { steps.push(:set_places(rng.below(3), rng.below(6))) }
+    rng.shuffle(edit steps)
     rounds.push((rng.below(9), steps))
   }
 

@@ -72,6 +72,7 @@ test "someone who had no room is told of when their own station reopens" {
 // The sample crew are 1 to 5, and 6 is an unknown badge.
 type Badge = Int where 1 <= it <= 6
 type Stop = Int where 0 <= it <= 2
+type Capacity = Int where 0 <= it <= 4
 
 type Step =
   | scan(Badge, Stop)
@@ -80,6 +81,7 @@ type Step =
   | reopen(Stop)
   | confirm(Badge, Stop)
   | discount(Badge)
+  | set_places(Stop, Capacity)
 
 fn to_event(step: Step, time: Int) -> Event {
   match step {
@@ -90,6 +92,7 @@ fn to_event(step: Step, time: Int) -> Event {
     :reopen(station) => :order(:reopen(station))
     :confirm(badge, station) => :order(:confirm("{badge}", station))
     :discount(badge) => :order(:discount("{badge}"))
+    :set_places(station, places) => :order(:set_places(station, places))
   }
 }
 

@@ -1,18 +1,25 @@
 // The state of the interface. There are no ports here, so the caller says what time it is.
-import ./board { Board, Order }
+import ./board { Board, Order, Places }
 import ./drill { Drill }
 import ./muster { Muster }
 import ./search { standing }
-import ./wording { refusal, station_name }
+import ./wording { load, refusal, station_name }
 
 // A row of a list, on which there can be a ruling.
 pub type Item = person(badge: Text) | problem(Text) | party(Size)
 
 // A ruling holds its own item and choices, so news that comes while it's open can't turn it on
 // someone else, or into another ruling.
-pub type Menu = stations | ruling(Item, List<Choice>)
+pub type Menu = stations | places | ruling(Item, List<Choice>)
 
-pub data Choice { label: Text, order: Order }
+pub type Action = give(Order) | ask_for_places(station: Size)
+
+pub data Choice { label: Text, action: Action }
+
+const most_digits = 4
+
+// A station's new number of places, as far as it has been typed.
+pub data Typing { station: Size, digits: Text = "" }
 
 pub table Page | key: Char | title: Str {
   overview     | '1'       | "Board"
@@ -27,6 +34,7 @@ pub data App {
   menu: Menu? = none,
   // Row 0 cancels, so that Enter pressed twice decides nothing. Row n is choice n - 1.
   menu_row: Size = 0,
+  typing: Typing? = none,
   // The list changes under the cursor, so the cursor follows its item. The row is for when that
   // item has gone.
   selected: Item? = none,
@@ -83,10 +91,33 @@ pub fn App.open_ruling(edit self, item: Item) {
 pub fn App.choose(edit self, row: Size, now: Moment) {
   menu = @menu.take() else return
   if row == 0 { return }
-  order = choices(@drill.board, menu)[row - 1].order
-  @drill.catch_up(now)
-  if order is :search(target) { @refusal = refusal(@drill.board, target) }
-  @drill.decide(order, now)
+  match choices(@drill.board, menu)[row - 1].action {
+    :give(order) => {
+      @drill.catch_up(now)
+      if order is :search(target) { @refusal = refusal(@drill.board, target) }
+      @drill.decide(order, now)
+    }
+    :ask_for_places(station) => @typing = Typing { station }
+  }
+}
+
+pub fn App.type_digit(edit self, digit: Char) {
+  if edit @typing is some(typing) and typing.digits.size < most_digits {
+    typing.digits.push_char(digit)
+  }
+}
+
+pub fn App.erase_digit(edit self) {
+  if edit @typing is some(typing) { _ = typing.digits.pop() }
+}
+
+pub fn App.enter_places(edit self, now: Moment) {
+  Typing { station, digits } = @typing.take() else return
+  if digits.is_empty() { return }
+  places: Places = digits.to_int() else panic("only digits can be typed")
+  if places != @drill.board.muster.stations[station].capacity {
+    @drill.decide(:set_places(station, places), now)
+  }
 }
 
 // A station has the same number in every menu, and the choices don't move while one is open.
@@ -95,34 +126,39 @@ pub fn choices(board: Board, menu: Menu) -> List<Choice> {
   match menu {
     :stations => List.filled_by(muster.stations.size, station => {
       if muster.closed.has(station) {
-        Choice { label: "Reopen {station_name(muster, station)}", order: :reopen(station) }
+        ordering("Reopen {station_name(muster, station)}", :reopen(station))
       } else {
-        load = "{muster.places_given(station)} of {muster.stations[station].capacity} places given"
-        Choice { label: "Close {station_name(muster, station)} ({load})", order: :close(station) }
+        ordering("Close {station_name(muster, station)} ({load(muster, station)})", :close(station))
+      }
+    })
+    :places => List.filled_by(muster.stations.size, station => {
+      places = muster.stations[station].capacity.with_noun("place", "places")
+      Choice {
+        label: "{station_name(muster, station)} ({places})",
+        action: :ask_for_places(station),
       }
     })
     :ruling(_, offered) => offered
   }
 }
 
+fn ordering(label: Str, order: Order) -> Choice { Choice { label, action: :give(order) } }
+
 fn rulings(muster: Muster, item: Item) -> List<Choice> {
   match item {
-    :problem(problem) => [Choice { label: "Dismiss: it's dealt with", order: :dismiss(problem) }]
-    :party(party) => [Choice { label: "Called in", order: :called_in(party) }]
+    :problem(problem) => [ordering("Dismiss: it's dealt with", :dismiss(problem))]
+    :party(party) => [ordering("Called in", :called_in(party))]
     :person(badge) => {
-      var offered = List.filled_by(muster.stations.size, station => Choice {
-        label: "Seen in person at {station_name(muster, station)}",
-        order: :confirm(badge, station),
+      var offered = List.filled_by(muster.stations.size, station => {
+        ordering("Seen in person at {station_name(muster, station)}", :confirm(badge, station))
       })
 
-      offered.push(Choice { label: "Not seen: throw out their check-ins", order: :discount(badge) })
-      if muster.people[badge].is_aboard {
-        offered.push(Choice { label: "Found injured", order: :injured(badge) })
-      }
+      offered.push(ordering("Not seen: throw out their check-ins", :discount(badge)))
+      if muster.people[badge].is_aboard { offered.push(ordering("Found injured", :injured(badge))) }
 
       // This comes and goes, so it's last, where it can't renumber the rest.
       if muster.needs_party(badge) {
-        offered.push(Choice { label: "Send a search party", order: :search(badge) })
+        offered.push(ordering("Send a search party", :search(badge)))
       }
 
       offered

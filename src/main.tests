@@ -272,6 +272,47 @@ test "a planned departure that has been shown doesn't count after a power cut" w
   })
 }
 
+test "the board goes on hearing while a number is typed, and q doesn't quit" with scenarios {
+  with_sample_drill(() => {
+    board = start_board()
+    board.type_text("p21q")
+    scan(["B,3"])
+    write_file("drill/flights.csv", "{time.format(now())},H1,arrived,5\n")
+    expect shows(board, "5 aboard: 1 accounted for") and shows(board, "places: 1_")
+    board.type_text("4\r")
+    expect shows(board, "now has 14 places, was 2")
+    expect read_file("drill/stations.csv") == sample_files().stations
+
+    write_file("drill/stations.csv", sample_files().stations.replace("Galley,2", "Galley,14"))
+    expect shows(board, "stations.csv has changed")
+  })
+}
+
+test "a change of places that has been shown survives a kill or a power cut, with its effects"
+    with scenarios {
+  is_power_cut = each(false, true)
+  with_sample_drill(() => {
+    first = start_board()
+    first.type_text("c1c3")
+    expect shows(first, "NO ROOM")
+    first.type_text("p24\r")
+    while not screen(first).contains("0/4 in") { scenarios.wait(1ms) }
+    if is_power_cut {
+      scenarios.power_loss()
+    } else {
+      first.signal(:kill)
+      expect first.wait_for_exit(10s) == 137
+    }
+
+    board = start_board()
+    scan(["B,1", "B,2", "B,3", "B,4"])
+    expect shows(board, "4/4 in") and shows(board, "ALL CLEAR")
+    expect (read_file("drill/timeline.txt") else "").count("B Galley now has 4 places, was 2") == 1
+    board.type_text("p")
+    expect shows(board, "B Galley (4 places)")
+  })
+}
+
 test "a party survives a power cut, falls overdue while the board is off, and calls in"
     with scenarios {
   with_sample_drill(() => {

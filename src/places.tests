@@ -167,3 +167,60 @@ test "a journal with a number of places that couldn't be typed is refused" {
   damaged = json.encode(desk.app.drill.journal).replace("9999", each("10000", "-1"))
   expect json.decode<Journal>(damaged) fails _
 }
+
+const backspace = "\x7f"
+const escape = "\x1b"
+const down = "\x1b[B"
+
+fn places_at_b(desk: Desk) -> Size { desk.muster().stations[1].capacity }
+
+test "p lists the stations with their places, and a number that's typed replaces one" {
+  var desk = mustered()
+  expect desk.screen().contains("p places")
+  desk.decide(:close(0), "10:00")
+  desk.decide(:set_places(2, 1), "10:00")
+  menu = desk.press("p")
+  for row in ["1 A Fore (2 places)", "2 B Mid (2 places)", "3 C Aft (1 place)"] {
+    expect menu.contains(row)
+  }
+
+  expect desk.press(each("2", "\x1b[B\x1b[B\r")).contains("New number of places: _")
+  expect desk.press("5").contains("New number of places: 5_") and places_at_b(desk) == 2
+  screen = desk.press("\r")
+  expect screen.contains("B Mid 2/4 in 1 free") and not screen.contains("New number")
+  expect desk.press("p").contains("2 B Mid (5 places)")
+}
+
+test "Backspace removes the last digit, and letters and a fifth digit are ignored" {
+  var desk = mustered()
+  _ = desk.press("p212{backspace}qc4\r")
+  expect places_at_b(desk) == 14 and desk.app.page is :overview and desk.app.menu is none
+  _ = desk.press("p212345\r")
+  expect places_at_b(desk) == 1234
+  _ = desk.press("p2{backspace}99999{backspace}0\r")
+  expect places_at_b(desk) == 9990
+  _ = desk.press("p20\r")
+  expect places_at_b(desk) == 0
+}
+
+test "Escape, an empty number and the number that it already has change nothing" {
+  var desk = mustered()
+  before = desk.app.drill.journal
+  for keys in ["p27{escape}", "p2\r", "p22\r", "p2002\r", "p27{backspace}\r", "p\r", "p90"] {
+    _ = desk.press(keys)
+    expect desk.app.typing is none and desk.app.menu is none
+  }
+
+  expect places_at_b(desk) == 2 and desk.app.drill.journal == before
+}
+
+test "no other key does anything while a number is being typed" {
+  var desk = mustered(absent: ["P1", "P2", "P5"])
+  if each(false, true) { _ = desk.press("2") }
+  typing = desk.press(down + "p21")
+  selected = desk.app.selected
+  moves = ["A", "B", "C", "D", "H", "F", "Z", "3~", "5~", "6~"].map(key => "\x1b[{key}")
+  for key in moves + ["q", "c", "p", "-", " ", "\t", "٣", "\x15", "\x1b[200~7\x1b[201~"] {
+    expect desk.press(key) == typing and desk.app.selected == selected
+  }
+}

@@ -2,7 +2,7 @@
 import unicode
 import extra/term_ui as ui
 import extra/tui { Run, Style, display_width }
-import ./app { App, Item, Menu, Page, choices, everyone, outstanding }
+import ./app { App, Item, Menu, Page, Typing, choices, everyone, outstanding }
 import ./board { Board }
 import ./muster { Muster }
 import ./person { Status }
@@ -10,7 +10,7 @@ import ./roster { Roster }
 import ./search { Standing, standing }
 import ./timeline { Entry, Tone }
 import ./wording {
-  counts, drill_time, duty_holder, duty_name, station_name, verdict, whereabouts, who,
+  counts, drill_time, duty_holder, duty_name, load, station_name, verdict, whereabouts, who,
 }
 
 const good = Style { color: :green }
@@ -64,9 +64,11 @@ pub fn show(edit app: App, now: Moment) {
   }
 
   if ui.is_pressed(:char('c'), help: "close/reopen") { app.open_menu(:stations) }
+  if ui.is_pressed(:char('p'), help: "places") { app.open_menu(:places) }
   if ui.is_pressed(:char('q'), help: "quit") { ui.quit() }
   footer(app.page)
   if app.menu is some(menu) { menu_dialog(edit app, menu, now) }
+  if app.typing is some(typing) { places_dialog(edit app, typing, now) }
 }
 
 fn heading(app: App, now: Moment) {
@@ -281,6 +283,7 @@ fn menu_dialog(edit app: App, menu: Menu, now: Moment) {
   muster = app.drill.board.muster
   (title, detail): (Text, Text) = match menu {
     :stations => ("Stations", "Closing a station sends its people to others that have room.")
+    :places => ("Places", "Choose a station, and then type its new number of places.")
     :ruling(:problem(problem), _) => ("Query", problem)
     :ruling(:party(party), _) => ("Search party", party_detail(muster, party))
     :ruling(:person(badge), _) => {
@@ -310,6 +313,25 @@ fn menu_dialog(edit app: App, menu: Menu, now: Moment) {
       if ui.is_pressed(:char(digit)) { app.choose(row, now) }
     }
 
+    ui.key_help()
+  })
+}
+
+// It has no text input, since that would take letters, pastes and the keys that move its cursor.
+fn places_dialog(edit app: App, typing: Typing, now: Moment) {
+  muster = app.drill.board.muster
+  title = station_name(muster, typing.station)
+  detail = "{load(muster, typing.station)}. Anyone who no longer fits is sent elsewhere."
+  ui.dialog("places", title, width: :fixed(64), gap: 1, () => {
+    ui.text(detail)
+    ui.label("New number of places: {typing.digits}_", style: Style { bold: true })
+    for digit in "0123456789".chars {
+      if ui.is_pressed(:char(digit)) { app.type_digit(digit) }
+    }
+
+    if ui.is_pressed(:backspace) { app.erase_digit() }
+    if ui.is_pressed(:enter, help: "change") { app.enter_places(now) }
+    if ui.is_pressed(:escape, help: "cancel") { app.typing = none }
     ui.key_help()
   })
 }

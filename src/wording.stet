@@ -19,6 +19,10 @@ pub fn station_name(muster: Muster, station: Size) -> Text {
   "{muster.stations[station].code} {muster.stations[station].name}"
 }
 
+pub fn load(muster: Muster, station: Size) -> Text {
+  "{muster.places_given(station)} of {muster.stations[station].capacity} places given"
+}
+
 pub fn duty_name(duty: Duty) -> Text { "{duty.team}: {duty.skill}" }
 
 pub fn duty_holder(board: Board, index: Size) -> Text {

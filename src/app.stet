@@ -3,7 +3,7 @@ import ./board { Board, Order, Places }
 import ./drill { Drill }
 import ./muster { Muster }
 import ./search { standing }
-import ./wording { load, refusal, station_name }
+import ./wording { count_of_places, load, refusal, station_name }
 
 // A row of a list, on which there can be a ruling.
 pub type Item = person(badge: Text) | problem(Text) | party(Size)
@@ -14,7 +14,8 @@ pub type Menu = stations | places | ruling(Item, List<Choice>)
 
 pub type Action = give(Order) | ask_for_places(station: Size)
 
-pub data Choice { label: Text, action: Action }
+// A long label is cut short, so that the `figure` beside it is shown whole.
+pub data Choice { label: Text, figure: Text? = none, action: Action }
 
 const most_digits = 4
 
@@ -131,12 +132,10 @@ pub fn choices(board: Board, menu: Menu) -> List<Choice> {
         ordering("Close {station_name(muster, station)} ({load(muster, station)})", :close(station))
       }
     })
-    :places => List.filled_by(muster.stations.size, station => {
-      places = muster.stations[station].capacity.with_noun("place", "places")
-      Choice {
-        label: "{station_name(muster, station)} ({places})",
-        action: :ask_for_places(station),
-      }
+    :places => List.filled_by(muster.stations.size, station => Choice {
+      label: station_name(muster, station),
+      figure: count_of_places(muster.stations[station].capacity),
+      action: :ask_for_places(station),
     })
     :ruling(_, offered) => offered
   }

@@ -309,7 +309,10 @@ test "a change of places that has been shown survives a kill or a power cut, wit
     expect shows(board, "4/4 in") and shows(board, "ALL CLEAR")
     expect (read_file("drill/timeline.txt") else "").count("B Galley now has 4 places, was 2") == 1
     board.type_text("p")
-    expect shows(board, "B Galley (4 places)")
+    expect shows(board, "Choose a station")
+    expect screen(board)
+      .lines()
+      .any(row => row.contains("2  B Galley") and row.contains("4 places"))
   })
 }
 

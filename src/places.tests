@@ -180,7 +180,7 @@ test "p lists the stations with their places, and a number that's typed replaces
   desk.decide(:close(0), "10:00")
   desk.decide(:set_places(2, 1), "10:00")
   menu = desk.press("p")
-  for row in ["1 A Fore (2 places)", "2 B Mid (2 places)", "3 C Aft (1 place)"] {
+  for row in ["1 A Fore 2 places", "2 B Mid 2 places", "3 C Aft 1 place"] {
     expect menu.contains(row)
   }
 
@@ -188,7 +188,7 @@ test "p lists the stations with their places, and a number that's typed replaces
   expect desk.press("5").contains("New number of places: 5_") and places_at_b(desk) == 2
   screen = desk.press("\r")
   expect screen.contains("B Mid 2/4 in 1 free") and not screen.contains("New number")
-  expect desk.press("p").contains("2 B Mid (5 places)")
+  expect desk.press("p").contains("2 B Mid 5 places")
 }
 
 test "Backspace removes the last digit, and letters and a fifth digit are ignored" {
@@ -198,9 +198,21 @@ test "Backspace removes the last digit, and letters and a fifth digit are ignore
   _ = desk.press("p212345\r")
   expect places_at_b(desk) == 1234
   _ = desk.press("p2{backspace}99999{backspace}0\r")
-  expect places_at_b(desk) == 9990
+  expect desk.told_since("10:00").last() == "+10:00 B Mid now has 9990 places, was 1234"
   _ = desk.press("p20\r")
   expect places_at_b(desk) == 0
+}
+
+test "Backspace works on a terminal that sends it as Ctrl-H" {
+  var desk = mustered()
+  expect desk.press("p212\x08").contains("places: 1_")
+}
+
+test "a long name doesn't hide a station's number of places" {
+  var given = two_places_each()
+  given.stations = given.stations.replace("Mid,2", "{"Mid".repeat(30)},1234")
+  var desk = Desk.new(given)
+  expect desk.press("p").contains("… 1234 places")
 }
 
 test "Escape, an empty number and the number that it already has change nothing" {

@@ -4,8 +4,8 @@ import ./board { Board, Event, Order }
 import ./muster { Muster }
 import ./search { standing }
 import ./wording {
-  and_casualties, counts, drill_time, duty_name, party_name, refusal, station_name, whereabouts,
-  who,
+  and_casualties, count_of_places, counts, drill_time, duty_name, party_name, refusal, station_name,
+  whereabouts, who,
 }
 
 pub type Tone = routine | decision | trouble | good_news
@@ -101,7 +101,7 @@ fn tell_order(before: Board, order: Order, muster: Muster) -> Text {
     :called_in(party) => "The {party_name(muster, party)} called in"
     :set_places(station, places) => {
       was = before.muster.stations[station].capacity
-      "{station_name(muster, station)} now has {places.with_noun("place", "places")}, was {was}"
+      "{station_name(muster, station)} now has {count_of_places(places)}, was {was}"
     }
   }
 }

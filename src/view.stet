@@ -294,7 +294,8 @@ fn menu_dialog(edit app: App, menu: Menu, now: Moment) {
     }
   }
 
-  labels = [Text("Cancel")] + choices(app.drill.board, menu).map(choice => choice.label)
+  offered = choices(app.drill.board, menu)
+  labels = [Text("Cancel")] + offered.map(choice => choice.label)
   ui.dialog("menu", title, width: :fixed(64), gap: 1, () => {
     ui.text(detail)
     app.menu_row = ui.list(
@@ -302,9 +303,10 @@ fn menu_dialog(edit app: App, menu: Menu, now: Moment) {
       labels.size,
       app.menu_row,
       height: :fixed(min(labels.size, 10)),
-      row => {
-        ui.label("{if row <= 9 { "{row}" } else { " " }}  {labels[row]}")
-      },
+      row => ui.row(gap: 1, () => {
+        ui.label("{if row <= 9 { "{row}" } else { " " }}  {labels[row]}", width: :fill)
+        if row > 0 and offered[row - 1].figure is some(figure) { ui.label(figure) }
+      }),
     )
 
     if ui.is_pressed(:enter, help: "choose") { app.choose(app.menu_row, now) }
@@ -329,7 +331,8 @@ fn places_dialog(edit app: App, typing: Typing, now: Moment) {
       if ui.is_pressed(:char(digit)) { app.type_digit(digit) }
     }
 
-    if ui.is_pressed(:backspace) { app.erase_digit() }
+    // Some terminals send Backspace as Ctrl-H.
+    if ui.is_pressed(:backspace) or ui.is_pressed(:char('h'), mods: :ctrl) { app.erase_digit() }
     if ui.is_pressed(:enter, help: "change") { app.enter_places(now) }
     if ui.is_pressed(:escape, help: "cancel") { app.typing = none }
     ui.key_help()

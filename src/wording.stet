@@ -19,6 +19,11 @@ pub fn station_name(muster: Muster, station: Size) -> Text {
   "{muster.stations[station].code} {muster.stations[station].name}"
 }
 
+// It's written as it's typed, without the commas that `with_noun` would add.
+pub fn count_of_places(count: Size) -> Text {
+  if count == 1 { "1 place" } else { "{count} places" }
+}
+
 pub fn load(muster: Muster, station: Size) -> Text {
   "{muster.places_given(station)} of {muster.stations[station].capacity} places given"
 }

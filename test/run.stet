@@ -74,6 +74,12 @@ fn main() {
   wait_for(terminal, edit screen, "search party")
   terminal.add("\r6".bytes)
   wait_for(terminal, edit screen, "party RECALL")
+
+  // C and D are full, and one is a casualty, so the other 799 go to B and then lose their places.
+  terminal.add("p29999\r".bytes)
+  wait_for(terminal, edit screen, " 9200 free")
+  terminal.add("p20\r".bytes)
+  wait_for(terminal, edit screen, "0/0 in")
   terminal.add("q".bytes)
 
   // Read to the end, since it can't end while the terminal's buffer is full.
@@ -81,6 +87,14 @@ fn main() {
   if not exec.wait_for_end(child) is :exited(0) { panic("it didn't end cleanly") }
   review = io.read_text("drill/timeline.txt")
   if review.count("is still out") != 2 { panic("the review doesn't have two searchers out") }
-  stranded = review.count("is missing: NO ROOM")
+  (closure, some(changes)) =
+    review.cut_text("now has 9999 places, was 600") else panic("it has no change")
+  stranded = closure.count("is missing: NO ROOM")
   if stranded != 200 { panic("the timeline says that {stranded} had no room") }
+
+  // One of the 799 is out searching, and stays accounted for.
+  turned_out = (changes.count("is missing: NO ROOM"), changes.count("is accounted for: NO ROOM"))
+  if turned_out != (798, 1) {
+    panic("the timeline says that {turned_out} lost their places")
+  }
 }

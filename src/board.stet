@@ -1,6 +1,7 @@
 // The state of a drill, the events that change it, and the rule for the all clear.
 import ./history {
-  History, flights_decide, flights_in, has_reported, last_outages, was_found_injured,
+  History, flights_decide, flights_in, has_reported, last_outages, stations_after,
+  was_found_injured, with_change,
 }
 import ./muster { Muster }
 import ./plan { Plan }
@@ -113,7 +114,15 @@ pub fn Board.is_all_clear(self) -> Bool {
 // before it fills them, and its passengers have theirs before anyone else can walk in and take one.
 pub fn Board.apply(edit self, events: [Event], now: Moment) {
   claim @muster.has_placed_all_it_can() and @muster.is_up_to_date(now)
-  claim @muster.stations == old @muster.stations and @roster.duties == old @roster.duties
+  claim @roster.duties == old @roster.duties
+
+  // The stations change just as they're ordered to.
+  claim @muster.stations == stations_after(events, old @muster.stations)
+
+  // Changing a station's places never accounts for anyone by itself.
+  claim if every event in events { event is :order(:set_places(..)) } {
+    @muster.accounts_for_no_more_than(old @muster)
+  }
 
   // A query stays open until it's dismissed.
   claim every problem: Text {
@@ -137,6 +146,10 @@ pub fn Board.apply(edit self, events: [Event], now: Moment) {
       flights: old @history.flights + flights_in(events[..index]),
     })
 
+    invariant if every each in events { each is :order(:set_places(..)) } {
+      identical(@muster, old @muster)
+    }
+
     if event is :flight(flight) { fly(edit @muster, edit @history, flight) }
   }
 
@@ -153,6 +166,10 @@ pub fn Board.apply(edit self, events: [Event], now: Moment) {
     }
 
     invariant @outages == last_outages(events[..index], old @outages)
+    invariant @muster.stations == stations_after(events[..index], old @muster.stations)
+    invariant if every each in events { each is :order(:set_places(..)) } {
+      @muster.accounts_for_no_more_than(old @muster)
+    }
 
     if event is :order(:search(target)) {
       search_for(edit @muster, edit @roster, edit @history, target, now)
@@ -186,7 +203,7 @@ fn fly(edit muster: Muster, edit history: ProofOnly<History>, flight: Flight) {
 fn send_waiting(edit muster: Muster, history: ProofOnly<History>) {
   proved require history.explains(muster)
   claim history.explains(muster) and muster.has_placed_all_it_can()
-  claim muster.has_same_roles(old muster)
+  claim muster.has_same_roles(old muster) and muster.accounts_for_no_more_than(old muster)
 
   muster.send_waiting()
 }
@@ -194,6 +211,7 @@ fn send_waiting(edit muster: Muster, history: ProofOnly<History>) {
 fn pass_time(edit muster: Muster, history: ProofOnly<History>, now: Moment) {
   proved require history.explains(muster)
   claim history.explains(muster) and muster.is_up_to_date(now)
+  claim muster.accounts_for_no_more_than(old muster)
 
   muster.pass_time(now)
 }
@@ -202,6 +220,8 @@ fn update(edit muster: Muster, edit history: ProofOnly<History>, event: Event, n
   proved require history.explains(muster)
   claim history.explains(muster)
   claim identical(history, (old history).with_event(event, now, []))
+  claim muster.stations == with_change(old muster.stations, event)
+  claim if event is :order(:set_places(..)) { muster.accounts_for_no_more_than(old muster) }
 
   match event {
     :check_in(scan) => muster.check_in(scan.badge, scan.station, scan.at, now)

@@ -1,9 +1,9 @@
 // What it means for the muster to agree with everything that the board has heard. Only proofs use
 // this.
 import ./board { Event, Flight }
-import ./muster { Muster }
+import ./muster { Muster, with_capacity }
 import ./person { Person, Sighting }
-import ./plan { Member }
+import ./plan { Member, Station }
 
 // The board picks the searchers itself, so whom it `sent` is kept beside the order.
 pub spec data Heard { event: Event, at: Moment, sent: List<Text> }
@@ -54,6 +54,17 @@ pub spec fn flights_in(events: [Event]) -> [Flight] {
 pub spec fn last_outages(events: [Event], earlier: [Text]) -> [Text] {
   last = events.last() else return earlier
   if last is :outages(outages) { outages } else { last_outages(events[..events.size - 1], earlier) }
+}
+
+// Each station has the last number of places that it was given.
+pub spec fn stations_after(events: [Event], earlier: [Station]) -> [Station] {
+  last = events.last() else return earlier
+  with_change(stations_after(events[..events.size - 1], earlier), last)
+}
+
+pub spec fn with_change(stations: [Station], event: Event) -> [Station] {
+  :order(:set_places(station, places)) = event else return stations
+  with_capacity(stations, station, places)
 }
 
 // They've arrived and not left since, or else they started aboard and have never flown.

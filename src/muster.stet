@@ -49,9 +49,15 @@ pub type Muster {
       @stations.get(sighting.station)?.position == sighting.position
     }
   }
+  // Nothing about a station changes but its capacity.
+  claim every method {
+    @stations.size == old @stations.size and every index, station in @stations {
+      station == Station { ..(old @stations)[index], capacity: station.capacity }
+    }
+  }
   // Nobody is given a place at a station that's full, whether they're sent there or walk in.
   claim every method {
-    @stations == old @stations and every badge, each in @people {
+    every badge, each in @people {
       if each.place is some(index) and (old @people).get(badge)?.place != index {
         at_or_bound_for(@people, index) <= @stations[index].capacity
       }
@@ -262,7 +268,7 @@ pub fn Muster.call_in(edit self, party: Size, now: Moment) {
 
 pub fn Muster.pass_time(edit self, now: Moment) {
   claim @has_same_news(old self) and identical(@closed, old @closed)
-  claim @is_up_to_date(now)
+  claim @is_up_to_date(now) and @accounts_for_no_more_than(old self)
 
   for _, edit each in @people { each.pass_time(now) }
 }
@@ -309,7 +315,30 @@ pub fn Muster.reopen(edit self, station: Size, now: Moment) {
 
 // If more places have been given than there now are, just enough people are turned out.
 pub fn Muster.set_places(edit self, station: Size, places: Size) {
-  for badge in @first_to_make_way(station) {
+  claim @stations == with_capacity(old @stations, station, places)
+  claim identical(@closed, old @closed) and @has_same_news(old self) and @has_same_roles(old self)
+  claim @accounts_for_no_more_than(old self)
+
+  // No more people lose their places than have to, and nobody else is touched.
+  claim @places_given(station) == min((old self).places_given(station), places)
+  claim every badge: Text {
+    was = (old self).known(badge)
+    identical(@known(badge), was) or (was.place == station and @known(badge).place is none)
+  }
+
+  holders = @first_to_make_way(station)
+  for at, badge in holders {
+    invariant every other, each in @people {
+      if each.place == station { holders[at..].has(other) }
+    }
+
+    invariant @places_given(station) >= min((old self).places_given(station), places)
+    invariant @places_given(station) <= (old self).places_given(station)
+    invariant every other: Text {
+      was = (old self).known(other)
+      identical(@known(other), was) or (was.place == station and @known(other).place is none)
+    }
+
     if @places_given(station) <= places { break }
     @people[badge].turn_out_of(station)
   }
@@ -326,6 +355,8 @@ pub fn Muster.send_waiting(edit self) {
   claim every index, station in @stations {
     at_or_bound_for(@people, index) <= max(at_or_bound_for(old @people, index), station.capacity)
   }
+
+  claim @has_only_sent(old self)
 
   // Nobody is left without a place while an open station has room.
   claim @has_placed_all_it_can()
@@ -354,6 +385,25 @@ pub spec fn Muster.has_same_news(self, was: Muster) -> Bool {
 
 pub spec fn Muster.has_same_roles(self, was: Muster) -> Bool {
   every badge: Text { @known(badge).role == was.known(badge).role }
+}
+
+// Nobody's state has changed, and nobody who had a place has been turned round.
+pub spec fn Muster.has_only_sent(self, was: Muster) -> Bool {
+  every badge: Text {
+    (each, earlier) = (@known(badge), was.known(badge))
+    each.status() == earlier.status() and (earlier.place is none or each.place == earlier.place)
+  }
+}
+
+pub spec fn Muster.accounts_for_no_more_than(self, was: Muster) -> Bool {
+  every badge: Text {
+    if @known(badge).status() is :accounted { was.known(badge).status() is :accounted }
+  }
+}
+
+pub spec fn with_capacity(stations: [Station], index: Size, capacity: Size) -> [Station] {
+  station = stations.get(index) else return stations
+  stations[..index] + [Station { ..station, capacity }] + stations[index + 1..]
 }
 
 // No searcher counts as accounted for once their call is due.
@@ -416,6 +466,8 @@ fn Muster.waiting(self) -> List<Text> {
 // Everyone who has a place there. Those who have yet to arrive come before those who are in, then
 // visitors before its own people, and then the last on the crew list comes first.
 fn Muster.first_to_make_way(self, station: Size) -> List<Text> {
+  claim every badge: Text { result.has(badge) == (@people.get(badge)?.place == station) }
+
   holders = @people.keys().filter(badge => @people[badge].place == station)
   holders.reversed().sorted_by(badge => {
     each = @people[badge]
@@ -434,6 +486,7 @@ fn Muster.nearest_first(self, walker: Person) -> List<Size> {
 
 fn Muster.send_to_nearest(edit self, badge: Str) {
   claim @differs_only_in(old self, badge) and @has_same_news(old self) and @has_same_roles(old self)
+  claim @has_only_sent(old self)
   claim every index, each in @stations {
     at_or_bound_for(@people, index) <= max(at_or_bound_for(old @people, index), each.capacity)
   }
@@ -454,7 +507,7 @@ fn Muster.send_to_nearest(edit self, badge: Str) {
 
 fn Muster.send_if_room(edit self, badge: Str, station: Size) -> Bool {
   claim @stations == old @stations and identical(@closed, old @closed)
-  claim @has_same_news(old self) and @has_same_roles(old self)
+  claim @has_same_news(old self) and @has_same_roles(old self) and @has_only_sent(old self)
   claim every index, each in @stations {
     at_or_bound_for(@people, index) <= max(at_or_bound_for(old @people, index), each.capacity)
   }

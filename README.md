@@ -26,6 +26,7 @@ They go where the board sends them, so try closing a station. Two of the queries
 |-|-|
 | Up, Down, Enter | Pick a row, and settle it: confirm a person at a station, throw out their check-ins, find them injured or send a party for them; take a party's call; or dismiss a query |
 | c | Close or reopen a station |
+| p | Change a station's number of places |
 | 1 to 4 | Show the board, everyone, the duties or the timeline. In a menu, a digit chooses |
 | q | Quit |
 
@@ -67,6 +68,16 @@ dispute.
 The board writes **timeline.txt** for the review, with the roll call, the duties and any searches, at
 every change. It resumes from journal.json. NOTES.md has the finer rules.
 
+## Changing a station's places
+Press `p`, choose a station, type its new number from 0 to 9999, and press Enter. Backspace removes a
+digit, and Escape cancels. The board uses that number from then on, even after a restart, and leaves
+stations.csv as it is. A closed station stays closed.
+
+Added places go at once to those with NO ROOM, who still have to check in. **If the number is below
+the places already given, those who no longer fit are sent elsewhere,** beginning with those who
+haven't arrived. Any who had checked in are missing until they check in again, even if the number is
+put back.
+
 ## Searches and casualties
 **Send a search party**, in the menu for someone who's missing or disputed, picks two people with the
 skill `search` who can be spared from the duties, or says why it can't. They stay accounted for, but
@@ -107,7 +118,12 @@ These hold for any events that reach the board, however late, out of order or bu
   there's no open query or reported trouble with a file. A query stays open until it's dismissed.
 
 **Stations**
-- No station gives out more places than its capacity, and a closed one gives out none.
+- A station's capacity is the last number of places that it was given, or else the plan's. Nothing
+  else about it changes.
+- No station has more places given out than its capacity, and a closed one has none.
+- Changing a station's places never accounts for anyone by itself. It takes places only from that
+  station's people, and from just as many as no longer fit.
+- Finding places for those who have none turns nobody else round.
 - Nobody is given a place at a full station, whether they're sent, walk in or are confirmed there.
   Full counts everyone who has a place there or was last seen there.
 - Nobody but a casualty is left without a place while an open station has room.
@@ -138,6 +154,7 @@ reading the files or drawing the screen, and they don't say that a call ends or 
 - Against a plain model, on stories with late flights, late and early check-ins, and news that's heard
   together:
   - which station a person is sent to, and who goes first when room runs out
+  - who makes way when a station loses places, and that they have to check in again
   - which check-in is a person's latest when a scanner's clock is ahead
   - that a check-in accounts for nobody if it's heard after a reopening but dated before it, or was
     heard before their flight's time
@@ -152,12 +169,13 @@ reading the files or drawing the screen, and they don't say that a call ends or 
 - That each new bad line, early flight, deleted flight or edit of the plan raises a query.
 - Which pair of times is shown for a dispute.
 - That everyone is shown where to go, and that badges and places fit 80 columns.
+- Typing a number of places, and that the same number changes nothing.
 - The screen, the head count, the timeline, and resuming after a kill, a power cut or a full disk.
 
 ## What's checked as it runs
 - Sending a party never leaves a filled duty vacant. That's checked at every sending, and the order
   would panic and be undone if it did.
-- A journal that names a station or a party that doesn't exist, or sends for an unknown badge, is
-  refused.
+- A journal that names a station or a party that doesn't exist, sends for an unknown badge, or gives a
+  station a number of places outside 0 to 9999, is refused.
 - Indexes and lookups that the compiler couldn't prove safe are guarded. So is the roster's search,
   which panics if a chain of stand-ins doesn't end with someone free.

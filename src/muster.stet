@@ -320,7 +320,8 @@ pub fn Muster.set_places(edit self, station: Size, places: Size) {
   claim @accounts_for_no_more_than(old self)
 
   // No more people lose their places than have to, and nobody else is touched.
-  claim @places_given(station) == min((old self).places_given(station), places)
+  claim @people.values().count(each => each.place == station)
+    == min((old @people).values().count(each => each.place == station), places)
   claim every badge: Text {
     was = (old self).known(badge)
     identical(@known(badge), was) or (was.place == station and @known(badge).place is none)

@@ -97,23 +97,30 @@ many there are. If their badge then checks in, they're disputed until they're fo
 other ruling, or a flight, ends their being a casualty.
 
 ## What's proved
-These hold for any events that reach the board, however late, out of order or bunched together.
+These hold for any flights, check-ins and orders that reach the board, however late, out of order or
+bunched together. Reading the files, deciding which lines to skip, drawing the screen and saving are
+only tested. Nor is it proved that the program never hangs or crashes.
+
+A *ruling* is what you decide about a person: confirming them at a station, throwing out their
+check-ins, sending them out to search, or finding them injured. A station is *full* when its capacity
+is used up by those who have a place there and those who were last seen there. So it can be full with
+few of its places given out.
 
 **People**
 - Everyone aboard is accounted for, missing or disputed. Each of those three counts is right, and
   they add up to the number aboard.
 - Someone is aboard if their latest flight is an arrival or ties with one, or if they started aboard
   and haven't flown. Nobody else is, unless they've been confirmed in person, sent out or found injured.
-- A person's check-ins are just those of their own badge. All count but those that were heard before
-  a ruling on them, or are dated before it, the alarm or one of their flights.
+- Only a person's own badge checks them in. A check-in counts unless it's dated before the alarm, one
+  of their flights or a ruling on them, or was heard before that ruling.
 - Someone aboard who isn't a casualty is disputed exactly when two check-ins that count are at
   different stations, and are under 5 seconds apart or too far apart to cover at 3 m/s. That goes by
   their own dates, and again with each taken to be no later than when it was heard. Either is enough.
 - Nobody is accounted for at a station unless they checked in or were confirmed there while it was
-  open, and it hasn't been closed since. That goes by when the board heard of it.
-- Recording a check-in touches only that badge's owner. If it's the latest news of someone who's
-  aboard, undisputed and not a casualty, at an open station, it accounts for them exactly when their
-  place is there or there's room.
+  open, and it hasn't been closed since. That goes by when the board heard the check-in.
+- A check-in accounts for nobody but its badge's owner. Suppose that they're aboard, undisputed and not
+  a casualty, that it's the latest news of them, and that the station has been open since it's dated.
+  Then it accounts for them exactly when they have a place there or there's room for them.
 - The all clear is given exactly when nobody is missing, disputed, unexpected or out searching, and
   there's no open query or reported trouble with a file. A query stays open until it's dismissed.
 
@@ -121,12 +128,13 @@ These hold for any events that reach the board, however late, out of order or bu
 - A station's capacity is the last number of places that it was given, or else the plan's. Nothing
   else about it changes.
 - No station has more places given out than its capacity, and a closed one has none.
-- Changing a station's places never accounts for anyone by itself. It takes places only from that
-  station's people, and from just as many as no longer fit.
-- Finding places for those who have none turns nobody else round.
-- Nobody is given a place at a full station, whether they're sent, walk in or are confirmed there.
-  Full counts everyone who has a place there or was last seen there.
-- Nobody but a casualty is left without a place while an open station has room.
+- Changing a station's places never accounts for anyone by itself. Only those who had a place there
+  can lose one, and just as many do as no longer fit. That they then stay missing until they check in
+  again isn't proved, and a late line can break it (see REVIEWS.md).
+- Finding places for those who have none changes nobody else's place.
+- Nobody is given a place at a station that's full without them, whether they're sent, walk in or are
+  confirmed there.
+- Nobody aboard but a casualty is left without a place, unless every station is closed or full.
 
 **Duties**
 - Nobody has two duties, and whoever has one is accounted for at a station and has its skill. So
@@ -137,18 +145,15 @@ These hold for any events that reach the board, however late, out of order or bu
 **Searches and casualties**
 - A party is sent as two different people, who were accounted for at a station and have the skill
   `search`. So neither was injured or already out. Whoever is out is in one party, which lists them.
-- Whenever the board has been told the time, each searcher whose call is due by then is missing. When
-  a call is due, and telling the board the time, are only tested.
+- Each time the board updates, every searcher whose call is due is missing. It's only tested that a
+  call is due after three minutes, and that the board updates then.
 - Nobody is a casualty unless the last ruling on them found them injured. A casualty has no place, and
   is disputed if they have a check-in that counts, and otherwise accounted for.
 
 **Flights that are dated ahead**
-- A departure that hasn't counted is marked when it's heard over a minute before its time. A marked
-  one is never due, and hearing it or another flight never clears the mark. Any other flight that
-  hasn't counted is due exactly when its time has come.
-
-The proofs start from the parsed plan and events, and stop at the board's state. They don't cover
-reading the files or drawing the screen, and they don't say that a call ends or never panics.
+- A departure that's heard over a minute before its time is set aside, and is still refused when that
+  time comes. Any other new flight is accepted exactly when its time has come. That's proved of the
+  check on each flight. It's only tested that the board gets just the flights that pass it.
 
 ## What's only tested
 - Against a plain model, on stories with late flights, late and early check-ins, and news that's heard
@@ -164,8 +169,10 @@ reading the files or drawing the screen, and they don't say that a call ends or 
 - Which two searchers are picked, and that two are found whenever two can be spared, against trying
   every way to give out the duties.
 - That the roster settles. By examples, which stand-in is chosen, and that a duty is handed back.
-- Reading the files, noticing that one can't be read, and passing on just the flights that are due.
-- That a departure's mark outlasts a restart, a dismissal and edits of the file.
+- Reading the files, and noticing that one can't be read.
+- That a departure stays set aside after a restart, a dismissal and edits of the file.
+- That a check-in dated over a minute ahead never counts, and that a refused walk-in has to check in
+  again. REVIEWS.md has a case in which each fails.
 - That each new bad line, early flight, deleted flight or edit of the plan raises a query.
 - Which pair of times is shown for a dispute.
 - That everyone is shown where to go, and that badges and places fit 80 columns.

@@ -3,10 +3,12 @@ import extra/tui
 import server/scenarios {
   HostProcess, becomes_true, read_file, run_command, start_command, write_file,
 }
-import ./samples { sample_files }
+import ./plan { PlanFiles }
+import ./samples { sample_files, two_places_each }
 
-fn with_sample_drill(scene: fn()) {
-  plan = sample_files()
+fn with_sample_drill(scene: fn()) { with_drill(sample_files(), scene) }
+
+fn with_drill(plan: PlanFiles, scene: fn()) {
   files: List<(Str, [u8])> = [
     ("drill/stations.csv", plan.stations.bytes),
     ("drill/crew.csv", plan.crew.bytes),
@@ -341,5 +343,78 @@ test "a party survives a power cut, falls overdue while the board is off, and ca
     scenarios.wait(3m)
     expect shows(board, "OVERDUE") and shows(board, "0 accounted for")
     expect (read_file("drill/timeline.txt") else "").count("OVERDUE") == 2
+  })
+}
+
+fn rename(from: Path, to: Path) {
+  scenarios.main_host().run_function(() => io.rename(from, to) catch e { panic("{e}") })
+}
+
+fn copy_csv_files(from: Str, to: Str) {
+  for file in ["stations.csv", "crew.csv", "duties.csv", "flights.csv", "checkins.csv"] {
+    write_file("{to}/{file}", (read_file("{from}/{file}") else panic("{file} is there")).bytes)
+  }
+}
+
+// It's +10:00, and the crew of `two_places_each` have been in since +00:10.
+fn all_clear_board() -> HostProcess {
+  board = start_board("run drill --alarm {time.format(now() - 10m)}")
+  scan(["A,P1", "A,P2", "B,P3", "B,P4", "C,P5"], age: 590s)
+  expect shows(board, "ALL CLEAR")
+  board
+}
+
+test "a board that's left running doesn't take over a new drill under its folder's name"
+    with scenarios {
+  with_drill(two_places_each(), () => {
+    first = all_clear_board()
+    rename("drill", "last")
+    copy_csv_files("last", "drill")
+    scenarios.wait(2s)
+    for page in ["2", "3", "4", "1"] {
+      first.type_text(page)
+      scenarios.wait(100ms)
+      expect screen(first).contains("can't save") and screen(first).contains("NOT CLEAR")
+    }
+
+    second = start_board()
+    expect shows(second, "5 missing")
+    second.type_text("\x1b[F\r5c1q")
+    expect second.wait_for_exit(1s) == 0
+    scan(["B,P3"])
+    scenarios.wait(1s)
+    first.type_text("q")
+    expect first.wait_for_exit(1s) == 1
+
+    resumed = start_board()
+    for words in [
+      "2 accounted for, 3 missing",
+      "CLOSED",
+      "missing P1",
+      "missing P2",
+      "missing P4",
+    ] {
+      expect screen(resumed).words().list().join(" ").contains(words)
+    }
+
+    expect scenarios.holds(read_file("drill/timeline.txt"), "Found Ed (P5) injured")
+    expect shows(start_board("run last"), " ALL CLEAR: everyone")
+  })
+}
+
+test "a board carries on when its own folder comes back, and saves what was decided meanwhile"
+    with scenarios {
+  with_drill(two_places_each(), () => {
+    board = all_clear_board()
+    rename("drill", "away")
+    expect shows(board, "Not saved")
+    board.type_text("c1")
+    expect shows(board, "CLOSED")
+    rename("away", "drill")
+    expect becomes_true(2s, () => not screen(board).contains("save"))
+    expect shows(board, "Outstanding: 2")
+    board.signal(:kill)
+    expect board.wait_for_exit(1s) == 137
+    expect shows(start_board(), "CLOSED")
   })
 }

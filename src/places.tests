@@ -2,25 +2,9 @@
 import json
 import ./desk { Desk }
 import ./drill { Journal }
-import ./plan { PlanFiles }
+import ./samples { two_places_each }
 
 const all_clear = "ALL CLEAR: everyone is accounted for by name"
-
-fn two_places_each() -> PlanFiles {
-  PlanFiles {
-    stations: "station,name,capacity,east,north\nA,Fore,2,0,0\nB,Mid,2,30,0\nC,Aft,2,90,0\n",
-    crew: """
-      badge,name,station,aboard,skills
-      P1,Ann,A,yes,
-      P2,Bo,A,yes,
-      P3,Cy,B,yes,
-      P4,Di,B,yes,
-      P5,Ed,C,yes,
-
-      """,
-    duties: "team,skill,badge\n",
-  }
-}
 
 fn mustered(absent: [Str] = []) -> Desk {
   var desk = Desk.new(two_places_each(), absent)

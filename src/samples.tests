@@ -32,6 +32,22 @@ pub fn sample_files() -> PlanFiles {
 
 pub fn sample_plan() -> Plan { plan.parse(sample_files()) }
 
+pub fn two_places_each() -> PlanFiles {
+  PlanFiles {
+    stations: "station,name,capacity,east,north\nA,Fore,2,0,0\nB,Mid,2,30,0\nC,Aft,2,90,0\n",
+    crew: """
+      badge,name,station,aboard,skills
+      P1,Ann,A,yes,
+      P2,Bo,A,yes,
+      P3,Cy,B,yes,
+      P4,Di,B,yes,
+      P5,Ed,C,yes,
+
+      """,
+    duties: "team,skill,badge\n",
+  }
+}
+
 // What the board reads from a folder that holds these.
 pub fn files(check_ins: Str, flights: Str = "", plan: PlanFiles = sample_files()) -> Files {
   Files {

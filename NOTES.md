@@ -23,6 +23,7 @@
 10. Nobody is sent out alone, is in two parties, or holds a duty while searching or injured.
 11. Sending a party never leaves a filled duty vacant.
 12. Changing a station's places never accounts for anyone by itself.
+13. A board never overwrites another drill's record.
 
 ## Other rules
 - A person is their badge, since names can repeat. Case and padding in a badge don't count.
@@ -110,3 +111,6 @@
   nobody goes.
 - Only one board can run in a folder. `invent` and `rehearse` need a new or empty one, and a crew
   of at least 15.
+- A folder is the board's own while it has the very board.lock that the board locked, and no journal
+  but this drill's. So a copy isn't, and nor is one that has lost board.lock, or both journal.json and
+  timeline.txt. None of those three can be a link.

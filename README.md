@@ -43,6 +43,10 @@ A folder holds one drill. The alarm sounds when the board is first run there, or
 `--alarm TIME`, and check-ins from before it don't count. Running it again resumes the drill. For a
 new one, copy the CSV files to another folder.
 
+If a running board's folder is moved, replaced or emptied, the board hears no news, saves nothing and
+gives no all clear, and says so on every page. It still takes your decisions, and saves them if its own
+folder comes back. If you quit before then, it prints the timeline instead.
+
 | File | Columns | |
 |-|-|-|
 | stations.csv | station,name,capacity,east,north | East and north are in meters |
@@ -170,6 +174,9 @@ few of its places given out.
   every way to give out the duties.
 - That the roster settles. By examples, which stand-in is chosen, and that a duty is handed back.
 - Reading the files, and noticing that one can't be read.
+- That a board neither hears nor saves in a folder that isn't its own, even if it's replaced or emptied
+  in the middle of a read. A save that's under way can still land in a folder that has just been
+  emptied, but never on another drill's record.
 - That a departure stays set aside after a restart, a dismissal and edits of the file.
 - That a check-in dated over a minute ahead never counts, and that a refused walk-in has to check in
   again. REVIEWS.md has a case in which each fails.

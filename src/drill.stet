@@ -23,6 +23,13 @@ pub data Journal {
 
 Journal is Json { is_saved = true }
 
+// It's the same drill, and has all that the other has.
+pub fn Journal.continues(self, earlier: Journal) -> Bool {
+  @alarm == earlier.alarm
+    and @plan == earlier.plan
+    and @steps.first_items(earlier.steps.size) == earlier.steps
+}
+
 // What the files hold just now.
 pub data Files {
   stations: Contents,
@@ -82,6 +89,13 @@ pub fn Drill.hear(edit self, files: Files, now: Moment) {
     @journal.planned_departures = @listener.planned_departures
     @take_step(Step { at: now, events })
   }
+}
+
+// There's no all clear until it next hears the files.
+pub fn Drill.lose_folder(edit self, now: Moment) {
+  @catch_up(now)
+  outages: List<Text> = ["The board hears no news, and can't save, until its own folder is back"]
+  if outages != @board.outages { @take_step(Step { at: now, events: [:outages(outages)] }) }
 }
 
 pub fn Drill.decide(edit self, order: Order, now: Moment) {

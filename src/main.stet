@@ -10,7 +10,7 @@ import time
 import extra/term_ui as ui
 import ./app { App }
 import ./drill { Drill }
-import ./folder { Failure }
+import ./folder { Failure, Lost, OwnFolder }
 import ./invent
 import ./rehearsal
 import ./review
@@ -46,7 +46,7 @@ const time_to_stop = 5s
 
 // `saved_steps` is the journal's length at this run's last save. A resumed drill is saved again, in
 // case it was stopped between its journal and its review.
-type State { app: App, saved_steps: Size = 0 }
+type State { app: App, own: OwnFolder, saved_steps: Size = 0 }
 
 // Check-ins are stamped in whole seconds. If the board's times were finer, one that was made just
 // after the alarm or a ruling could seem to come before it.
@@ -59,7 +59,7 @@ fn create(path: Path, options: InventOptions) {
   folder.create(path, invent.platform(seed, options.crew, now()))
 }
 
-fn open(path: Path, alarm: Moment?, is_rehearsal: Bool) -> State {
+fn open(path: Path, take own: OwnFolder, alarm: Moment?, is_rehearsal: Bool) -> State {
   saved = folder.read_journal(path)
   if saved is some(begun) and alarm is not none and alarm != begun.alarm {
     fail Failure { message: "that drill has already begun, with its alarm at {begun.alarm}" }
@@ -67,58 +67,75 @@ fn open(path: Path, alarm: Moment?, is_rehearsal: Bool) -> State {
 
   if alarm is some(given) and given > now() { fail Failure { message: "--alarm is in the future" } }
   journal = saved else folder.new_journal(path, alarm else now(), is_rehearsal)
-  var drill = folder.resume(journal)
-  drill.hear(folder.read_files(path), now())
-  State { app: App { drill } }
+  var state = State { app: App { drill: folder.resume(journal) }, own }
+  hear(edit state)
+  state
 }
 
-fn save_changes(path: Path, edit state: State) {
+fn hear(edit state: State) {
+  files = state.own.read_files(state.app.drill.journal) catch Lost(_) {
+    return state.app.drill.lose_folder(now())
+  }
+
+  state.app.drill.hear(files, now())
+}
+
+fn save_changes(edit state: State) {
   steps = state.app.drill.journal.steps.size
   if steps == state.saved_steps { return }
-  folder.save(path, state.app.drill)
+  state.own.save(state.app.drill) catch e {
+    // A decision mustn't give the all clear before the next poll has noticed.
+    if e is Lost(_) { state.app.drill.lose_folder(now()) }
+    fail Failure {
+      message: match e {
+        Lost(lost) => lost.reason
+        io.Error(error) => error.unquoted()
+      },
+    }
+  }
+
   state.saved_steps = steps
 }
 
-fn play_crew(path: Path, drill: Drill) {
+fn play_crew(edit own: OwnFolder, drill: Drill) {
   // The board never makes up a check-in in a real drill.
-  claim if not drill.journal.is_rehearsal { folder.add_check_ins never called }
+  claim if not drill.journal.is_rehearsal { OwnFolder.add_check_ins never called }
 
   if drill.journal.is_rehearsal {
-    folder.add_check_ins(path, rehearsal.check_ins(drill, now()))
+    // The poll goes on to find that the folder is lost, and says so.
+    own.add_check_ins(drill.journal, rehearsal.check_ins(drill, now())) catch Lost(_) {}
   }
 }
 
 // The drill won't wait for a full disk, so it goes on after a failure, and the next poll tries
 // again.
-fn try_to_save(path: Path, edit state: State) {
-  save_changes(path, edit state) catch e { state.app.save_failure = e.unquoted() }
+fn try_to_save(edit state: State) {
+  save_changes(edit state) catch e { state.app.save_failure = e.message }
 }
 
-fn poll(path: Path, edit state: State) {
+fn poll(edit state: State) {
   state.app.save_failure = none
-  play_crew(path, state.app.drill) catch e { state.app.save_failure = e.unquoted() }
-  state.app.drill.hear(folder.read_files(path), now())
-  try_to_save(path, edit state)
+  play_crew(edit state.own, state.app.drill) catch e { state.app.save_failure = e.unquoted() }
+  hear(edit state)
+  try_to_save(edit state)
 }
 
-fn show_and_save(path: Path, edit state: State) {
-  if ui.every("poll", poll_interval) { poll(path, edit state) }
+fn show_and_save(edit state: State) {
+  if ui.every("poll", poll_interval) { poll(edit state) }
   view.show(edit state.app, now())
 
   // A decision is saved before it's drawn, since unlike a check-in it can't be heard again.
-  if ui.has_changed("steps", "{state.app.drill.journal.steps.size}") {
-    try_to_save(path, edit state)
-  }
+  if ui.has_changed("steps", "{state.app.drill.journal.steps.size}") { try_to_save(edit state) }
 }
 
 fn run_board(path: Path, alarm: Moment?, is_rehearsal: Bool = false) -> u8 {
-  _lock = folder.lock(path)
-  var state = open(path, alarm, is_rehearsal)
+  (_lock, own) = folder.lock(path)
+  var state = open(path, own, alarm, is_rehearsal)
   (ending, received) = terminal.full_screen(time_to_stop, screen => with ScreenIo = screen.io() {
     // The alarm is saved before it's drawn, but not if the terminal can't be used.
-    try_to_save(path, edit state)
+    try_to_save(edit state)
     ui.run(edit state, (edit draft, edit provider) => with ui.View = edit provider {
-      show_and_save(path, edit draft)
+      show_and_save(edit draft)
     })
   }) catch e {
     fail Failure { message: "can't use the terminal: {e}" }
@@ -127,9 +144,11 @@ fn run_board(path: Path, alarm: Moment?, is_rehearsal: Bool = false) -> u8 {
   // If a signal stopped the program, it exits by that signal once main has returned.
   if received is some(signal) { Signals.exit_with_signal(signal) }
 
-  save_changes(path, edit state) catch e {
+  // The folder may have gone since the last poll.
+  state.own.check(state.app.drill.journal) catch _ { state.app.drill.lose_folder(now()) }
+  save_changes(edit state) catch e {
     Console.print(review.text(state.app.drill))
-    fail Failure { message: "can't save the timeline, so it's printed above: {e.unquoted()}" }
+    fail Failure { message: "can't save the timeline, so it's printed above: {e.message}" }
   }
 
   Console.print(wording.verdict(state.app.drill.board))

@@ -512,7 +512,7 @@ test "a board that's quit just as its folder is lost gives no all clear, and pri
   })
 }
 
-const most_file_operations = 120
+const most_file_operations = 70
 
 test "wherever a board is held up in its reading or saving, it leaves the next drill alone"
     with scenarios {
@@ -524,7 +524,7 @@ test "wherever a board is held up in its reading or saving, it leaves the next d
       1m,
       () => {
         board.type_text("c1")
-        scenarios.wait(300ms)
+        scenarios.wait(10s)  // The board is only held up for as long as this lasts.
       },
       _ => {
         lose_folder(loss)
@@ -536,13 +536,39 @@ test "wherever a board is held up in its reading or saving, it leaves the next d
       },
     )
 
-    if operation == most_file_operations { expect held_up is none }
-    theirs = held_up else return
-    scenarios.wait(1s)
+    // These operations include the whole of the closure's save, and a poll after it.
+    if operation >= most_file_operations - 25 {
+      expect scenarios.holds(read_file("away/timeline.txt"), "Closed A")
+    }
+
+    theirs = held_up else panic("it was held up")
     expect shows(board, "can't save") and not screen(board).contains("X9")
 
     // The rival doesn't begin its record while the other board is in the middle of a save there.
     if theirs[0] is not none { expect record() == theirs }
     expect theirs[0] is not none or loss is :emptied
+  })
+}
+
+test "a folder is still the board's own if just its journal is deleted, or put back from a copy"
+    with scenarios {
+  is_deleted = each(false, true)
+  with_drill(two_places_each(), () => {
+    board = all_clear_board()
+    write_file("drill/checkins.csv", "{time.Timestamp.of(now() + 1234us)},A,P1\n")
+    scenarios.wait(1s)
+    copy_files("drill", "backup", ["journal.json"])
+    board.type_text("p17\r")
+    expect shows(board, "5 free")
+    if is_deleted {
+      scenarios.remove_file("drill/journal.json")
+    } else {
+      move("backup", "drill", "journal.json")
+    }
+
+    scenarios.wait(1s)
+    board.type_text("c3q")
+    expect board.wait_for_exit(1s) == 0
+    expect shows(start_board(), "CLOSED")
   })
 }

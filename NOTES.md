@@ -1,10 +1,7 @@
 # Notes
 
 ## Open questions
-- What should happen when a station is given fewer places than it has already given out? The ticket
-  doesn't say. For now the number is taken, and those who no longer fit are sent elsewhere, even if
-  they had checked in, so it can withdraw an all clear. Letting them all stay would break rule 4, and
-  refusing the number would leave the board counting on places that are roped off.
+None.
 
 ## What must always hold
 1. Everyone aboard is in exactly one state: accounted for, missing or disputed.

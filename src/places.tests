@@ -220,3 +220,68 @@ test "no other key does anything while a number is being typed" {
     expect desk.press(key) == typing and desk.app.selected == selected
   }
 }
+
+test "a late line doesn't account for someone who was turned out, even after a restart" {
+  var desk = mustered()
+  desk.decide(:set_places(1, 1), "10:00")
+  desk.decide(:set_places(1, 2), "10:10")
+  for dated in ["00:12", "10:05"] {
+    desk.scan("B,P4", dated, heard: "10:15")
+    expect desk.screen().contains("missing P4 Di sent to C Aft, seen at B +{dated}")
+    expect desk.verdict() == "NOT CLEAR: 1 still to account for, head count 4"
+  }
+
+  desk.restart("10:16")
+  expect desk.screen().contains("missing P4 Di sent to C Aft")
+  desk.scan("B,P4", "10:20")
+  expect desk.verdict() == all_clear
+}
+
+test "a late check-in at another station accounts for someone who was turned out" {
+  var desk = mustered()
+  desk.decide(:set_places(1, 1), "10:00")
+  desk.scan("C,P4", "01:40", heard: "10:05")
+  expect desk.verdict() == all_clear
+}
+
+// P5 was refused at B at +00:20.
+fn with_refusal() -> Desk {
+  var desk = Desk.new(two_places_each(), absent: ["P5"])
+  desk.scan("B,P5", "00:20")
+  desk
+}
+
+test "neither an old flight nor a late line accounts for a walk-in who was refused" {
+  var desk = with_refusal()
+  desk.decide(:set_places(1, 3), "10:00")
+  desk.fly("arrived,P5", "-1440:00", heard: "10:05")
+  expect desk.screen().contains("missing P5 Ed due at C Aft")
+  desk.scan("B,P5", "00:22", heard: "10:10")
+  expect desk.screen().contains("missing P5 Ed due at C Aft") and desk.tally().heads == 5
+  desk.scan("B,P5", "10:20")
+  expect desk.verdict() == all_clear
+}
+
+test "a line that's too old to account for someone can still raise a dispute" {
+  var desk = with_refusal()
+  desk.decide(:set_places(1, 3), "10:00")
+  desk.scan("A,P5", "00:40", heard: "10:05")
+  desk.scan("B,P5", "00:42", heard: "10:10")
+  expect desk.person("P5").status() is :disputed
+}
+
+test "if room came free some other way, a late check-in counts, but a flight doesn't" {
+  var desk = with_refusal()
+  desk.fly("departed,P4", "10:00")
+  desk.fly("arrived,P5", "-1440:00", heard: "10:05")
+  expect desk.screen().contains("missing P5 Ed due at C Aft")
+  desk.scan("B,P5", "00:22", heard: "10:10")
+  expect desk.verdict() == all_clear
+}
+
+test "a line from before a change of places counts for someone who wasn't turned away" {
+  var desk = mustered(absent: ["P4"])
+  desk.decide(:set_places(1, 3), "10:00")
+  desk.scan("B,P4", "00:12", heard: "10:05")
+  expect desk.verdict() == all_clear
+}

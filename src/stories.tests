@@ -69,6 +69,10 @@ data Story {
   taken_in_by: Int? = none,
   // Each is a station where they had to make way, and the turn.
   made_way: List<(Stop, Int)> = [],
+  // Each is a station that turned them out or refused them, and the turn.
+  rebuffs: List<(Stop, Int)> = [],
+  // The last turn in which they were taken in at a station, or found injured.
+  found_in_turn: Int = 0,
 }
 
 data Door { is_open: Bool = true, opened_at: Int = 0, opened_in_turn: Int = 0 }
@@ -77,6 +81,8 @@ type Model {
   stories: List<Story>,
   doors: List<Door>,
   capacities: List<Int> = [3, 2, 2],
+  // Each is a station whose number of places changed, and the second.
+  changes: List<(Stop, Int)> = [],
   parties: List<Party> = [],
   turn: Int = 0,
   clock: Int = 0,
@@ -191,13 +197,23 @@ fn Model.has_room(self, who: Who, station: Stop) -> Bool {
   @doors[station].is_open and others < @capacities[station]
 }
 
-fn Model.take_in(edit self, who: Who) {
-  scan = @evidence(who) else return
+fn Model.take_in(edit self, who: Who, by: Step) {
+  scan = @stories[who].latest() else return
   if @stories[who].is_casualty() { return }
   if not @stories[who].is_aboard() or @stories[who].is_impossible() { return }
-  if @stories[who].place == scan.station or @has_room(who, scan.station) {
-    (@stories[who].place, @stories[who].taken_in_by) = (scan.station, scan.turn)
+  if @stories[who].place != scan.station and not @has_room(who, scan.station) {
+    return @stories[who].rebuffs.push((scan.station, @turn))
   }
+
+  is_rebuffed = @stories[who].rebuffs.any(((station, turn)) => {
+    station == scan.station and turn > @stories[who].found_in_turn
+  })
+
+  change = @changes.last_where(((station, _)) => station == scan.station)
+  is_before_change = change is some((_, changed_at)) and scan.dated < changed_at
+  if @evidence(who) is none or (is_rebuffed and (by is :fly(..) or is_before_change)) { return }
+  edit story = @stories[who]
+  (story.place, story.taken_in_by, story.found_in_turn) = (scan.station, scan.turn, @turn)
 }
 
 fn Model.send(edit self, who: Who, station: Stop) {
@@ -219,7 +235,7 @@ fn Model.send_waiting(edit self) {
 }
 
 // The places are handed out again among those who have them, with the best right first.
-fn Model.set_places(edit self, station: Stop, places: Capacity) {
+fn Model.set_places(edit self, station: Stop, places: Capacity, now: Int) {
   var rights = List<(Int, Bool, Who)>()
   for who, story in @stories {
     if story.place != station { continue }
@@ -232,8 +248,10 @@ fn Model.set_places(edit self, station: Stop, places: Capacity) {
     if rank < places { continue }
     @stories[who].place = none
     @stories[who].made_way.push((station, @turn))
+    @stories[who].rebuffs.push((station, @turn))
   }
 
+  if places != @capacities[station] { @changes.push((station, now)) }
   @capacities[station] = places
 }
 
@@ -242,7 +260,7 @@ fn Model.take_step(edit self, step: Step, now: Int) {
   match step {
     :scan(who, station, skew) => {
       @stories[who].scans.push(Scan { station, dated: now + skew * tick, heard: now, turn: @turn })
-      if @stories[who].latest()?.turn == @turn { @take_in(who) }
+      if @stories[who].latest()?.turn == @turn { @take_in(who, step) }
     }
     :fly(who, is_arrival, delay) => {
       move = (now - delay * tick, is_arrival)
@@ -251,12 +269,14 @@ fn Model.take_step(edit self, step: Step, now: Int) {
       if is_latest { @stories[who].flown_in_turn = @turn }
       if not @stories[who].is_aboard() { @stories[who].place = none }
       if not is_arrival and is_latest { @stories[who].taken_in_by = none }
-      if is_latest { @take_in(who) }
+      if is_latest { @take_in(who, step) }
     }
     :close(station) => {
       @doors[station].is_open = false
       for edit story in @stories {
-        if story.place == station { story.place = none }
+        if story.place != station { continue }
+        story.place = none
+        story.rebuffs.push((station, @turn))
       }
     }
     :reopen(station) => if not @doors[station].is_open {
@@ -267,16 +287,16 @@ fn Model.take_step(edit self, step: Step, now: Int) {
       edit story = @stories[who]
       if not story.is_aboard() { story.moves.push((now, true)) }
       story.scans.push(Scan { station, dated: now, heard: now, turn: @turn })
-      @take_in(who)
+      @take_in(who, step)
     }
     :discount(who) => @rule(who, :ordinary, now)
     :injured(who) => {
       @rule(who, :injured, now)
-      @stories[who].place = none
+      (@stories[who].place, @stories[who].found_in_turn) = (none, @turn)
     }
     :search(who) => @search_for(who, now)
     :called_in(party) => if party < @parties.size { @parties[party].called_at = now }
-    :set_places(station, places) => @set_places(station, places)
+    :set_places(station, places) => @set_places(station, places, now)
   }
 }
 
@@ -403,6 +423,30 @@ test "the board agrees with the model over a long drill in which places come and
     if rng.below(3) == 0 { steps.push(:set_places(rng.below(3), rng.below(6))) }
     rng.shuffle(edit steps)
     rounds.push((rng.below(9), steps))
+  }
+
+  compare(rounds)
+}
+
+// B and C keep filling up and getting room again, and most news of them is late.
+fn draw_crowded_step(edit rng: random.Rng) -> Step {
+  (who, station) = (rng.below(6), 1 + rng.below(2))
+  match rng.below(12) {
+    0..=4 => :scan(who, station, 0 - rng.below(9))
+    5..=6 => :fly(who, rng.below(4) > 0, 8)
+    7..=9 => :set_places(station, rng.below(5))
+    else => draw_search_step(edit rng)
+  }
+}
+
+test "the board agrees with the model when late lines follow people who were turned away" (
+  seed: Int,
+) {
+  var rng = random.new(seed), rounds = List<Round>()
+  for _ in 0..80 {
+    var steps = List<Step>()
+    for _ in 0..=rng.below(2) { steps.push(draw_crowded_step(edit rng)) }
+    rounds.push((rng.below(5), steps))
   }
 
   compare(rounds)

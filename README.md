@@ -82,6 +82,12 @@ the places already given, those who no longer fit are sent elsewhere,** beginnin
 haven't arrived. Any who had checked in are missing until they check in again, even if the number is
 put back.
 
+Someone who was turned out of a station, or refused there, may have left it. So until they're next
+accounted for, a flight can't account for them there, and nor can a check-in that's dated before that
+station's number of places last changed. Such a check-in still says where they were seen, and can still
+raise a dispute. **Any other late check-in counts, even if room has come free some other way since its
+date,** as when someone else has moved on or flown out. So it can account for a person who has left.
+
 ## Searches and casualties
 **Send a search party**, in the menu for someone who's missing or disputed, picks two people with the
 skill `search` who can be spared from the duties, or says why it can't. They stay accounted for, but

@@ -231,7 +231,7 @@ fn update(edit muster: Muster, edit history: ProofOnly<History>, event: Event, n
     :order(:discount(badge)) => muster.discount(badge, now)
     :order(:injured(badge)) => muster.find_injured(badge, now)
     :order(:called_in(party)) => muster.call_in(party, now)
-    :order(:set_places(station, places)) => muster.set_places(station, places)
+    :order(:set_places(station, places)) => muster.set_places(station, places, now)
     :flight(_) | :order(:dismiss(_) | :search(_)) | :problem(_) | :outages(_) => {}
   }
 

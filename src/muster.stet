@@ -13,6 +13,8 @@ pub type Muster {
   pub readonly closed: Set<Size> = Set(),
   // When each station that has been closed was last reopened.
   pub readonly reopened_at: Map<Size, Moment> = Map(),
+  // When each station's number of places last changed.
+  pub readonly places_changed_at: Map<Size, Moment> = Map(),
   // When the latest check-in was heard. It doesn't go back, even if the board's clock does.
   heard_until: Moment,
   // By badge.
@@ -181,8 +183,11 @@ pub fn Muster.check_in(edit self, badge: Str, station: Size, at: Moment, now: Mo
   }
 
   @enroll(badge)
-  is_fresh = @has_been_open_since(station, at)
-  if @people[badge].see(sighting, is_fresh) { @admit_if_room(badge) }
+  is_too_old = @people[badge].turned_away_from.has(station) and @has_changed_since(station, at)
+
+  // One that's too old says where they were, but doesn't add them to the head count.
+  is_fresh = @has_been_open_since(station, at) and (@people[badge].is_fresh or not is_too_old)
+  if @people[badge].see(sighting, is_fresh) and not is_too_old { @admit_if_room(badge) }
 }
 
 pub fn Muster.fly(edit self, badge: Str, is_arrival: Bool, at: Moment) {
@@ -195,7 +200,9 @@ pub fn Muster.fly(edit self, badge: Str, is_arrival: Bool, at: Moment) {
   @enroll(badge)
 
   // The flight may be reported after they've checked in.
-  if @people[badge].fly(is_arrival, at) { @admit_if_room(badge) }
+  if @people[badge].fly(is_arrival, at) and not @people[badge].was_last_seen_where_turned_away() {
+    @admit_if_room(badge)
+  }
 }
 
 pub fn Muster.confirm(edit self, badge: Str, station: Size, now: Moment) {
@@ -314,7 +321,7 @@ pub fn Muster.reopen(edit self, station: Size, now: Moment) {
 }
 
 // If more places have been given than there now are, just enough people are turned out.
-pub fn Muster.set_places(edit self, station: Size, places: Size) {
+pub fn Muster.set_places(edit self, station: Size, places: Size, now: Moment) {
   claim @stations == with_capacity(old @stations, station, places)
   claim identical(@closed, old @closed) and @has_same_news(old self) and @has_same_roles(old self)
   claim @accounts_for_no_more_than(old self)
@@ -344,6 +351,7 @@ pub fn Muster.set_places(edit self, station: Size, places: Size) {
     @people[badge].turn_out_of(station)
   }
 
+  if places != @stations[station].capacity { @places_changed_at[station] = now }
   @stations[station].capacity = places
 }
 
@@ -458,6 +466,10 @@ fn Muster.has_been_open_since(self, station: Size, at: Moment) -> Bool {
   not @closed.has(station) and not (@reopened_at.get(station) is some(reopened) and at < reopened)
 }
 
+fn Muster.has_changed_since(self, station: Size, at: Moment) -> Bool {
+  @places_changed_at.get(station) is some(changed) and at < changed
+}
+
 fn Muster.waiting(self) -> List<Text> {
   claim every badge, each in @people { result.has(badge) == each.needs_place() }
 
@@ -519,17 +531,19 @@ fn Muster.send_if_room(edit self, badge: Str, station: Size) -> Bool {
 }
 
 // Accounts for someone where they were last seen, if that's their place or it has one to spare.
+// Otherwise they're refused.
 fn Muster.admit_if_room(edit self, badge: Str) {
   claim @differs_only_in(old self, badge) and @known(badge).has_same_news((old self).known(badge))
   claim @known(badge).role == (old self).known(badge).role
 
   each = @people[badge]
   station = each.last_seen?.station else return
-  if not each.is_aboard or each.role is not :mustering or not each.is_fresh or each.has_clash {
-    return
+  if not each.is_aboard or each.role is not :mustering or each.has_clash { return }
+  if each.place != station and not @has_room_for(each, station) {
+    @people[badge].turn_away(station)
+  } else if each.is_fresh {
+    @people[badge].admit()
   }
-
-  if each.place == station or @has_room_for(each, station) { @people[badge].admit() }
 }
 
 // Someone who's already standing there is in the crowd, and needs no more room.

@@ -62,13 +62,17 @@ pub type Person {
   pub readonly counts_from: Moment,
   pub readonly sightings: List<Sighting> = [],
   pub readonly last_seen: Sighting? = none,
-  // Whether `last_seen` can account for them. If not, it's only a hint of where to look.
+  // Whether `last_seen` puts them in the head count. If not, it can't account for them, and is only
+  // a hint of where to look.
   pub readonly is_fresh: Bool = false,
   pub readonly has_clash: Bool = false,
   // The station that's keeping a place for them.
   pub readonly place: Size? = none,
   // This is stored, since a sighting from before they were given the place doesn't count.
   pub readonly is_at_place: Bool = false,
+  // The stations that have turned them out or refused them, since they were last taken in at one or
+  // found injured. They may have left, so old news can't account for them there.
+  pub readonly turned_away_from: List<Size> = [],
 }
   claim (@last_seen is none) == @sightings.is_empty()
   claim if @last_seen is some(last) {
@@ -82,6 +86,7 @@ pub type Person {
   claim if @is_at_place {
     @is_fresh and @last_seen is some(last) and @place == last.station
   }
+  claim if @is_at_place { @turned_away_from.is_empty() }
   claim if @place is not none { @is_aboard }
   claim if @moved_at is some(moved) { moved <= @counts_from }
   claim if @role is not :mustering { @is_aboard and not @is_at_place }
@@ -311,7 +316,7 @@ pub fn Person.find_injured(edit self, now: Moment) {
 
   @rule_aboard(now)
   @lose_place()
-  @role = :casualty(now)
+  (@role, @turned_away_from) = (:casualty(now), [])
 }
 
 pub fn Person.send_out(edit self, party: Size, now: Moment) {
@@ -365,7 +370,19 @@ pub fn Person.send_to(edit self, station: Size) {
 pub fn Person.admit(edit self) {
   proved require @is_aboard and @is_fresh and @role is :mustering
 
-  if @last_seen is some(last) { (@place, @is_at_place) = (last.station, true) }
+  if @last_seen is some(last) {
+    (@place, @is_at_place, @turned_away_from) = (last.station, true, [])
+  }
+}
+
+pub fn Person.turn_away(edit self, station: Size) {
+  proved require not @is_at_place
+
+  _ = @turned_away_from.push_unique(station)
+}
+
+pub fn Person.was_last_seen_where_turned_away(self) -> Bool {
+  @last_seen is some(last) and @turned_away_from.has(last.station)
 }
 
 fn Person.lose_place(edit self) { (@place, @is_at_place) = (none, false) }
@@ -373,7 +390,11 @@ fn Person.lose_place(edit self) { (@place, @is_at_place) = (none, false) }
 pub fn Person.turn_out_of(edit self, station: Size) {
   claim @has_same_news(old self)
 
-  if @place == station { @lose_place() }
+  if @place == station {
+    @lose_place()
+    @turn_away(station)
+  }
+
   if @last_seen?.station == station { @lapse() }
 }
 

@@ -157,6 +157,29 @@ test "a misdated arrival counts as soon as it's corrected, with no second query"
   expect first.size == 1 and desk.queries() == first
 }
 
+test "a check-in that was dated in the future doesn't count once it's respelled" {
+  var desk = Desk.new()
+  others = copy desk.check_ins
+  desk.add_check_ins(line(64, "A,P1"), now: 0)
+  spellings = [
+    "\"2027-01-09T10:11:04Z\",\"A\",\"P1\"\n",
+    "2027-01-09T10:11:04Z,A,p1\n",
+    "2027-01-09T11:11:04+01:00,A,P1\n",
+  ]
+
+  for index, spelling in spellings {
+    desk.dismiss_all(now: 10 + index)
+    if index > 0 { desk.restart(now: 10 + index) }
+    desk.check_ins = others + spelling
+    desk.hear(10 + index)
+    expect desk.status_of("P1") is :missing
+  }
+
+  desk.dismiss_all(now: 20)
+  desk.add_check_ins(line(70, "A,P1"), now: 70)
+  expect desk.is_all_clear()
+}
+
 test "a scanner whose clock is ahead doesn't hide a double appearance" {
   var desk = Desk.new()
   (honest, fast) = (line(0, "A,P1"), line(40, "B,P1"))

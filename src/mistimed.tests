@@ -313,3 +313,49 @@ test "a flight counts and is queried by when it was first heard, whatever happen
       == Int(is_queried)
   }
 }
+
+// A scan is its date, and whether it's P1's or P4's. `forget` empties the file.
+type Edit = scan(Lead, Bool) | scan_again(u8) | respell(Spelling) | forget | wait(Ticks) | restart
+type Spelling = plain | quoted | lower_case | padded | offset
+
+fn spelled(dated: Int, badge: Str, spelling: Spelling) -> Text {
+  stamp = time.format(at(dated))
+  match spelling {
+    :plain => "{stamp},A,{badge}\n"
+    :quoted => "\"{stamp}\",\"A\",\"{badge}\"\r\n"
+    :lower_case => "{stamp},a,{badge.lower_ascii()}\n"
+    :padded => "\u{feff}{stamp} , A , {badge}\n"
+    :offset => "{time.format(at(dated) + 1h).replace("Z", "+01:00")},A,{badge}\n"
+  }
+}
+
+test "a check-in counts just when it was first heard in time, however it's written afterward" (
+  edits: List<Edit>,
+) {
+  var desk = Desk.new(), now = 0, spelling = Spelling.plain
+  var lines = List<(Int, Text)>(), first_heard = Map<(Int, Text), Int>()
+  for change in edits.first_items(30) {
+    match change {
+      :scan(lead, is_p1) => lines.push((now + lead * tick, if is_p1 { "P1" } else { "P4" }))
+      :scan_again(pick) => if not first_heard.is_empty() {
+        lines.push(first_heard.keys()[pick % first_heard.size])
+      }
+      :respell(another) => spelling = another
+      :forget => lines.clear()
+      :wait(ticks) => now += ticks * tick
+      :restart => desk.restart(now)
+    }
+
+    for scan in lines { _ = first_heard.get_or_insert(scan, now) }
+    desk.check_ins = lines.map(((dated, badge)) => spelled(dated, badge, spelling)).join("")
+    desk.hear(now)
+    desk.dismiss_all(now)
+    for badge in ["P1", "P4"] {
+      in_time = first_heard.filter_map((scan, heard) => {
+        if scan.1 == badge and scan.0 - heard <= 60 { at(scan.0) } else { none }
+      })
+
+      expect desk.drill.board.muster.people[badge].sightings.map(seen => seen.at) == in_time
+    }
+  }
+}

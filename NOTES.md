@@ -25,6 +25,7 @@
 13. A board never overwrites another drill's record.
 14. Until they're next accounted for, someone who was turned out of a station or refused there isn't
     accounted for there by a flight, or by a check-in that's dated before its places last changed.
+15. A check-in that was heard over a minute before its time never accounts for anyone.
 
 ## Other rules
 - A person is their badge, since names can repeat. Case and padding in a badge don't count.
@@ -84,6 +85,8 @@
   and in timeline.txt. A casualty has no place, so theirs begin with "casualty".
 - A line that can't be used becomes a query, which holds back the all clear until it's dismissed. So
   does a check-in that's dated over a minute ahead, and it never counts.
+- A check-in is known by its time, station and badge. So one that was heard too early doesn't count if
+  its line is written another way, though it's queried again. One with another time counts as usual.
 - Dismissing a query deals only with what has happened so far. It's raised again by another line that
   reads the same, by another edit, or by a fault that's mended and then comes back. A line that's
   removed and put back while the board isn't looking is taken to be the same one.

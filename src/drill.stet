@@ -61,7 +61,7 @@ pub fn Drill.resume(journal: Journal) -> Drill {
   for step in journal.steps {
     for event in step.events {
       if unknown_in(event, drill.board.muster) is some(unknown) { fail DamagedJournal { unknown } }
-      _ = drill.listener.remember(event)
+      drill.listener.recall(event, drill.board.muster.stations)
     }
 
     drill.take_step(step)

@@ -11,6 +11,9 @@ import ./plan { Station, find_station, to_code }
 // How far ahead of the board's clock a line may be dated.
 const clock_tolerance = 60s
 
+// Saved drills have this in their queries, which is how `recall` knows those. So don't reword it.
+const misdated = "it's dated in the future"
+
 pub table Feed | file: Str      | header: Str {
   flights      | "flights.csv"  | "time,flight,movement,badge"
   check_ins    | "checkins.csv" | "time,station,badge"
@@ -27,6 +30,8 @@ pub type Listener {
   pub readonly flaws: Flaws,
   // The departures that were heard too early to be a record of what had happened.
   pub readonly planned_departures: Set<Flight>,
+  // The same for check-ins.
+  pub readonly early_check_ins: Set<CheckIn> = Set(),
   // The whole lines of check-ins that were read last time, which needn't be parsed again, and the
   // flaws in them.
   digested: Text = "",
@@ -44,7 +49,16 @@ pub fn Listener.new(
 }
 
 // Returns whether this is the first time.
-pub fn Listener.remember(edit self, event: Event) -> Bool { @heard.add(event) }
+fn Listener.remember(edit self, event: Event) -> Bool { @heard.add(event) }
+
+// Takes an event from the journal. A check-in that was heard too early is there as its query.
+pub fn Listener.recall(edit self, event: Event, stations: [Station]) {
+  _ = @remember(event)
+  :problem(problem) = event else return
+  line = problem.strip_prefix(bad_line(:check_ins, "", misdated)) else return
+  scan = parse_check_in(line, stations) catch _ { return }
+  @early_check_ins.add(scan)
+}
 
 // Takes all of a file's flaws, and returns those that it has more of than last time.
 pub fn Listener.notice(edit self, file: Str, flaws: [Text]) -> List<Text> {
@@ -134,23 +148,31 @@ fn Listener.read_check_ins(edit self, text: Str, stations: [Station], now: Momen
       continue
     }
 
-    // A scan with a wrong date mustn't turn into a fresh sighting when that date comes.
-    misdated = bad_line(:check_ins, line, "it's dated in the future")
-    if scan.at > now + clock_tolerance or @heard.has(:problem(misdated)) {
-      @digested_flaws.push(misdated)
-    } else if @remember(:check_in(scan)) {
-      events.push(:check_in(scan))
-    }
+    if @hear_check_in(scan, now) { events.push(:check_in(scan)) }
+    if @early_check_ins.has(scan) { @digested_flaws.push(bad_line(:check_ins, line, misdated)) }
   }
 
   @digested = text
   events + @raise(:check_ins, @digested_flaws)
 }
 
+// Returns whether the check-in takes effect now. One with a wrong date mustn't turn into a fresh
+// sighting when that date comes.
+fn Listener.hear_check_in(edit self, scan: CheckIn, now: Moment) -> Bool {
+  // It's marked for good when it's heard over a minute early, and nothing else is.
+  claim every other: CheckIn {
+    @early_check_ins.has(other)
+      == ((old @early_check_ins).has(other) or (other == scan and scan.at - now > 60s))
+  }
+
+  claim result == (not (old @heard).has(:check_in(scan)) and not @early_check_ins.has(scan))
+
+  if scan.at > now + clock_tolerance { @early_check_ins.add(scan) }
+  not @early_check_ins.has(scan) and @remember(:check_in(scan))
+}
+
 fn Listener.raise(edit self, feed: Feed, flaws: [Text]) -> List<Event> {
-  problems = @notice(feed.file, flaws).map(flaw => Event.problem(flaw))
-  @heard.extend(problems)
-  problems
+  @notice(feed.file, flaws).map(flaw => Event.problem(flaw))
 }
 
 // The rest may still be being written, and badge 12 is the start of badge 123.

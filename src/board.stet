@@ -112,7 +112,10 @@ pub fn Board.is_all_clear(self) -> Bool {
 
 // Applies events that were heard together. Flights go first, so that a helicopter frees its places
 // before it fills them, and its passengers have theirs before anyone else can walk in and take one.
-pub fn Board.apply(edit self, events: [Event], now: Moment) {
+//
+// With `is_lenient`, old news can account for someone who was turned away. That's only for
+// replaying what an earlier release did.
+pub fn Board.apply(edit self, events: [Event], now: Moment, is_lenient: Bool = false) {
   claim @muster.has_placed_all_it_can() and @muster.is_up_to_date(now)
   claim @roster.duties == old @roster.duties
 
@@ -150,7 +153,7 @@ pub fn Board.apply(edit self, events: [Event], now: Moment) {
       identical(@muster, old @muster)
     }
 
-    if event is :flight(flight) { fly(edit @muster, edit @history, flight) }
+    if event is :flight(flight) { fly(edit @muster, edit @history, flight, is_lenient) }
   }
 
   send_waiting(edit @muster, @history)
@@ -174,7 +177,7 @@ pub fn Board.apply(edit self, events: [Event], now: Moment) {
     if event is :order(:search(target)) {
       search_for(edit @muster, edit @roster, edit @history, target, now)
     } else {
-      update(edit @muster, edit @history, event, now)
+      update(edit @muster, edit @history, event, now, is_lenient)
     }
 
     match event {
@@ -191,12 +194,12 @@ pub fn Board.apply(edit self, events: [Event], now: Moment) {
 }
 
 // These are apart from `apply` so that each has a small proof.
-fn fly(edit muster: Muster, edit history: ProofOnly<History>, flight: Flight) {
+fn fly(edit muster: Muster, edit history: ProofOnly<History>, flight: Flight, is_lenient: Bool) {
   proved require history.explains(muster)
   claim history.explains(muster)
   claim identical(history, (old history).with_flight(flight))
 
-  muster.fly(flight.badge, flight.is_arrival, flight.at)
+  muster.fly(flight.badge, flight.is_arrival, flight.at, is_lenient)
   history = proof_only(history.with_flight(flight))
 }
 
@@ -216,7 +219,13 @@ fn pass_time(edit muster: Muster, history: ProofOnly<History>, now: Moment) {
   muster.pass_time(now)
 }
 
-fn update(edit muster: Muster, edit history: ProofOnly<History>, event: Event, now: Moment) {
+fn update(
+  edit muster: Muster,
+  edit history: ProofOnly<History>,
+  event: Event,
+  now: Moment,
+  is_lenient: Bool = false,
+) {
   proved require history.explains(muster)
   claim history.explains(muster)
   claim identical(history, (old history).with_event(event, now, []))
@@ -224,7 +233,7 @@ fn update(edit muster: Muster, edit history: ProofOnly<History>, event: Event, n
   claim if event is :order(:set_places(..)) { muster.accounts_for_no_more_than(old muster) }
 
   match event {
-    :check_in(scan) => muster.check_in(scan.badge, scan.station, scan.at, now)
+    :check_in(scan) => muster.check_in(scan.badge, scan.station, scan.at, now, is_lenient)
     :order(:close(station)) => muster.close(station)
     :order(:reopen(station)) => muster.reopen(station, now)
     :order(:confirm(badge, station)) => muster.confirm(badge, station, now)

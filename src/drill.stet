@@ -19,6 +19,9 @@ pub data Journal {
   flaws: Flaws = Map(),
   // These never count, even after their time has passed.
   planned_departures: Set<Flight> = Set(),
+  // How many steps at the start are replayed as an earlier release took them, when a late or
+  // respelled line could account for anyone. It's none until this release has opened the drill.
+  lenient_steps: Size? = none,
 }
 
 Journal is Json { is_saved = true }
@@ -51,20 +54,32 @@ pub type Drill {
 
 // To start a new drill, pass a journal with no steps.
 pub fn Drill.resume(journal: Journal) -> Drill {
+  if journal.lenient_steps is some(count) { return replay(journal, count) }
+
+  // Today's rules could change who was fit to go, but a party that went mustn't be forgotten.
+  last_sending = journal.steps.find_last_where(
+    step => step.events.any(event => event is :order(:search(_)))
+  ) else return replay(journal, 0)
+  as_sent = replay(journal, last_sending + 1)
+  strict = replay(journal, 0) catch DamagedJournal(_) { return as_sent }
+  if strict.board.muster.parties == as_sent.board.muster.parties { strict } else { as_sent }
+}
+
+fn replay(journal: Journal, lenient_steps: Size) -> Drill {
   var drill = Drill {
-    journal: Journal { ..journal, steps: [] },
+    journal: Journal { ..journal, steps: [], lenient_steps },
     board: Board.new(plan.parse(journal.plan), journal.alarm),
     timeline: [Entry { at: journal.alarm, tone: :decision, text: "The alarm sounded" }],
     listener: Listener.new(journal.flaws, journal.planned_departures),
   }
 
-  for step in journal.steps {
+  for index, step in journal.steps {
     for event in step.events {
       if unknown_in(event, drill.board.muster) is some(unknown) { fail DamagedJournal { unknown } }
       drill.listener.recall(event, drill.board.muster.stations)
     }
 
-    drill.take_step(step)
+    drill.take_step(step, is_lenient: index < lenient_steps)
   }
 
   drill
@@ -123,10 +138,15 @@ fn Drill.notice_edit(edit self, file: Str, contents: Contents, at_alarm: Str) ->
   [:problem("{file} has changed, but the board still uses the one from the alarm")]
 }
 
-fn Drill.take_step(edit self, step: Step) {
+fn Drill.take_step(edit self, step: Step, is_lenient: Bool = false) {
+  // An earlier release may have saved a check-in that it had already heard too early.
+  events = step.events.filter(event => {
+    is_lenient or not (event is :check_in(scan) and @listener.early_check_ins.has(scan))
+  })
+
   before = @board
-  @board.apply(step.events, step.at)
-  @timeline += timeline.narrate(before, step.events, @board, step.at, @journal.steps.is_empty())
+  @board.apply(events, step.at, is_lenient)
+  @timeline += timeline.narrate(before, events, @board, step.at, @journal.steps.is_empty())
   @journal.steps.push(step)
 }
 

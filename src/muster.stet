@@ -150,7 +150,14 @@ pub fn Muster.crowd(self, station: Size) -> Int {
   @people.count((_, each) => each.takes_room_at(station))
 }
 
-pub fn Muster.check_in(edit self, badge: Str, station: Size, at: Moment, now: Moment) {
+pub fn Muster.check_in(
+  edit self,
+  badge: Str,
+  station: Size,
+  at: Moment,
+  now: Moment,
+  is_lenient: Bool = false,
+) {
   // A check-in never accounts for anyone but the owner of that badge.
   claim every other: Text {
     other == badge or @people.get(other) == (old @people).get(other)
@@ -183,14 +190,16 @@ pub fn Muster.check_in(edit self, badge: Str, station: Size, at: Moment, now: Mo
   }
 
   @enroll(badge)
-  is_too_old = @people[badge].turned_away_from.has(station) and @has_changed_since(station, at)
+  is_too_old = not is_lenient
+    and @people[badge].turned_away_from.has(station)
+    and @has_changed_since(station, at)
 
   // One that's too old says where they were, but doesn't add them to the head count.
   is_fresh = @has_been_open_since(station, at) and (@people[badge].is_fresh or not is_too_old)
   if @people[badge].see(sighting, is_fresh) and not is_too_old { @admit_if_room(badge) }
 }
 
-pub fn Muster.fly(edit self, badge: Str, is_arrival: Bool, at: Moment) {
+pub fn Muster.fly(edit self, badge: Str, is_arrival: Bool, at: Moment, is_lenient: Bool = false) {
   claim @differs_only_in(old self, badge)
   claim @known(badge).has_moved((old self).known(badge), is_arrival, at)
   claim @known(badge).keeps_sightings_since((old self).known(badge), at)
@@ -200,9 +209,8 @@ pub fn Muster.fly(edit self, badge: Str, is_arrival: Bool, at: Moment) {
   @enroll(badge)
 
   // The flight may be reported after they've checked in.
-  if @people[badge].fly(is_arrival, at) and not @people[badge].was_last_seen_where_turned_away() {
-    @admit_if_room(badge)
-  }
+  if not @people[badge].fly(is_arrival, at) { return }
+  if is_lenient or not @people[badge].was_last_seen_where_turned_away() { @admit_if_room(badge) }
 }
 
 pub fn Muster.confirm(edit self, badge: Str, station: Size, now: Moment) {

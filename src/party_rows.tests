@@ -122,3 +122,34 @@ test "long badges and names hide neither word, nor a searcher's place, and Enter
     expect menu.contains(words)
   }
 }
+
+const end = "\x1b[F"
+
+// H0 to H31. The first `searchers` of them have the skill, and have checked in.
+fn long_list(searchers: Int) -> Desk {
+  var given = PlanFiles {
+    stations: platform().stations.replace(",4,", ",20,"),
+    crew: "badge,name,station,aboard,skills\n",
+    duties: "team,skill,badge\n",
+  }
+
+  for hand in 0..32 {
+    skill = if hand < searchers { "search" } else { "" }
+    given.crew += "H{hand},Hand,{["A", "B", "C"][hand % 3]},yes,{skill}\n"
+  }
+
+  absent = List.filled_by(32 - searchers, index => "H{searchers + index}")
+  Desk.new(given, absent.map(badge => badge[..]))
+}
+
+test "every page says that a party is overdue, though its row is out of view, until it calls in" {
+  var desk = long_list(searchers: 2)
+  desk.poll("10:00")
+  _ = desk.press(end + "\r6")
+  for line in ["C,H2", "A,H3", "B,H4"] { desk.scan(line, "13:00") }
+  for page in ["", "2", "3", "4", "1"] {
+    expect desk.press(page).lines()[2] == "1 search party is OVERDUE"
+  }
+
+  expect not desk.press(home + "\r1").lines()[2].contains("OVERDUE")
+}

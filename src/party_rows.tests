@@ -153,3 +153,45 @@ test "every page says that a party is overdue, though its row is out of view, un
 
   expect not desk.press(home + "\r1").lines()[2].contains("OVERDUE")
 }
+
+type Hand = Int where 0 <= it <= 7
+type Minutes = Int where 1 <= it <= 3
+type Happening = send(Hand) | call(u8) | come_back(Hand) | wait(Minutes) | turn_page(u8) | scroll
+
+test "whatever page is shown and however it's scrolled, it counts the overdue parties" (
+  happenings: List<Happening>,
+) {
+  var desk = long_list(searchers: 8), minute = 10, last_calls = List<Int>()
+  for happening in [:send(0), :send(1)] + happenings.first_items(20) {
+    clock = "{minute}:00"
+    match happening {
+      :send(hand) => {
+        desk.decide(:search("H{31 - hand}"), clock)
+        last_calls.grow_to(desk.muster().parties.size, minute)
+      }
+      :call(pick) => {
+        desk.decide(:called_in(pick % last_calls.size), clock)
+        last_calls[pick % last_calls.size] = minute
+      }
+      :come_back(hand) => desk.scan("A,H{hand}", clock)
+      :wait(minutes) => {
+        minute += minutes
+        desk.wait_until("{minute}:00")
+      }
+      :turn_page(page) => _ = desk.press("{1 + page % 4}")
+      :scroll => _ = desk.press(end)
+    }
+
+    var overdue = 0
+    for party, called in last_calls {
+      if minute - called >= 3 and not desk.muster().still_out(party).is_empty() { overdue += 1 }
+    }
+
+    under_banner = copy desk.screen().lines()[2]
+    match overdue {
+      0 => expect under_banner.starts_with("╭")
+      1 => expect under_banner == "1 search party is OVERDUE"
+      else => expect under_banner == "{overdue} search parties are OVERDUE"
+    }
+  }
+}

@@ -100,7 +100,8 @@ or another ruling on them.
 
 A party has to call every three minutes, even while the board is stopped. Press Enter on its row and
 choose **Called in**. Once a call is due, the party is OVERDUE and its searchers are missing.
-Otherwise it says RECALL while the person it's for is accounted for or no longer aboard.
+Otherwise it says RECALL while the person it's for is accounted for or no longer aboard. On every page,
+a red line under the banner counts the parties that are OVERDUE.
 
 **Found injured** accounts for someone as a casualty, without a station, and the all clear says how
 many there are. If their badge then checks in, they're disputed until they're found injured again. Any

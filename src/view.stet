@@ -84,6 +84,11 @@ fn heading(app: App, now: Moment) {
     style: banner,
     () => ui.label(" {verdict(board)}", style: Style { ..banner, bold: true }, width: :fill),
   )
+  overdue = board.muster.parties_out().count(party => standing(board.muster, party) is :overdue)
+  if overdue > 0 {
+    ui.label("{overdue.with_noun("search party is", "search parties are")} OVERDUE", style: bad)
+  }
+
   for outage in board.outages { ui.label(outage, style: bad) }
   if app.save_failure is some(failure) { ui.label("Not saved: {failure}", style: bad) }
   if app.refusal is some(refusal) { ui.text(refusal, style: bad) }

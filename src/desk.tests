@@ -90,6 +90,8 @@ pub fn Desk.restart(edit self, clock: Str) {
   @poll(clock)
 }
 
+pub fn Desk.resize(edit self, columns: Size, rows: Size) { @session.resize((columns, rows)) }
+
 // Types the keys, and returns the screen with each run of spaces as one.
 pub fn Desk.press(edit self, keys: Str) -> Text {
   _ = @screen()

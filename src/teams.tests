@@ -43,3 +43,95 @@ test "the board says how many of 20 teams it doesn't show, and the Duties page s
     expect pages.contains("Emergency Response Team {team}: medic")
   }
 }
+
+type Words = Int where 1 <= it <= 9
+type Letters = Int where 1 <= it <= 14
+type SkillCount = Int where 1 <= it <= 3
+type Columns = Int where 80 <= it <= 130
+type Rows = Int where 12 <= it <= 60
+
+// Its name, each of its skills and each holder's name have the same shape. It's ready if it's
+// staffed, and otherwise lacks every skill.
+data Sample { words: Words, letters: Letters, is_wide: Bool, skills: SkillCount, is_staffed: Bool }
+
+fn Sample.phrase(self, id: Str) -> Text {
+  word = (if @is_wide { "港" } else { "w" }).repeat(@letters)
+  "<{"{word} ".repeat(@words)}{id}>"
+}
+
+fn Sample.skill_names(self, team: Int) -> List<Text> {
+  List.filled_by(@skills, skill => @phrase("{team}.{skill}"))
+}
+
+fn badge_of(team: Int, skill: Int) -> Text { "{team}X{skill}".pad_start(20, 'B') }
+
+fn with_teams(samples: [Sample]) -> Desk {
+  var given = two_places_each()
+  given.stations = given.stations.replace(",2,", ",99,")
+  for team, sample in samples {
+    for index, skill in sample.skill_names(team) {
+      given.duties += "{sample.phrase("{team}")},{skill},\n"
+      if sample.is_staffed {
+        given.crew += "{badge_of(team, index)},{sample.phrase("hand")},A,yes,{skill}\n"
+      }
+    }
+  }
+
+  Desk.new(given, absent: [])
+}
+
+// A line may be broken anywhere.
+fn squeezed(text: Str) -> Text { without_border(text.replace("\n", " ")).replace(" ", "") }
+
+test "the board shows each team that lacks something whole, or counts it, in half of the page" (
+  drawn: List<Sample>,
+  columns: Columns,
+  rows: Rows,
+) {
+  samples = drawn.first_items(12)
+  var desk = with_teams(samples), hidden = 0
+  desk.resize(columns, rows)
+  lines = desk.team_lines()
+  panel = squeezed(lines.join(" "))
+  for team, sample in samples {
+    name = sample.phrase("{team}")
+    lacks = "{name} 0/{sample.skills} lacks {sample.skill_names(team).join(", ")}"
+    if not sample.is_staffed and not panel.contains(squeezed(lacks)) { hidden += 1 }
+  }
+
+  expect lines.filter(line => line.contains("not shown"))
+    == if hidden == 0 { [] } else { ["{hidden} more with vacancies not shown"] }
+  expect panel.count("<") == panel.count(">")
+
+  // The heading, the footer and the panel's border have two rows each.
+  expect lines.size + 2 <= (rows - 4) / 2
+}
+
+test "with room enough, both pages show every team and duty whole, however long the names are" (
+  drawn: List<Sample>,
+  columns: Columns,
+) {
+  samples = drawn.first_items(4)
+  var desk = with_teams(samples)
+  desk.resize(columns, 400)
+  (panel, duties) = (squeezed(desk.team_lines().join(" ")), squeezed(desk.press("3")))
+  for team, sample in samples {
+    (name, skills) = (sample.phrase("{team}"), sample.skill_names(team))
+    state = if sample.is_staffed {
+      "{skills.size}/{skills.size} ready"
+    } else {
+      "0/{skills.size} lacks {skills.join(", ")}"
+    }
+
+    expect panel.contains(squeezed("{name} {state}"))
+    for index, skill in skills {
+      holder: Text = if sample.is_staffed {
+        "{sample.phrase("hand")} ({badge_of(team, index)})"
+      } else {
+        "VACANT"
+      }
+
+      expect duties.contains(squeezed("{name}: {skill} {holder}"))
+    }
+  }
+}

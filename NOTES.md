@@ -81,6 +81,9 @@
 - Case doesn't count in a skill, but it does in a team's name.
 - In both lists of people, at 80 columns or more, a badge of up to 20 characters is shown whole.
   Names give way, so that NO ROOM or a station code of up to 4 characters is visible too.
+- At 80 columns or more, the Duties page shows each team, skill and holder whole. The board shows a team
+  whole or not at all, in half of the page at most. Those that lack something come first, and it counts
+  any of them that it leaves out. If it only leaves out ready ones, there's just an ellipsis.
 - A disputed person's or a searcher's whereabouts begin with their place, or NO ROOM, on the screen
   and in timeline.txt. A casualty has no place, so theirs begin with "casualty".
 - A line that can't be used becomes a query, which holds back the all clear until it's dismissed. So

@@ -135,3 +135,19 @@ test "with room enough, both pages show every team and duty whole, however long 
     }
   }
 }
+
+test "a tab, a line break or a control code in a name can't push a team off the board unseen" {
+  odd = each("\t", "\n", "\r", "\x01", "\x1b", "\u{85}", "\u{202e}", "\u{2028}").repeat(each(1, 9))
+  var desk = with_duties(List.filled_by(8, team => "\"Response{odd}Team {team}\",medic,"))
+  lines = desk.team_lines()
+  shown = squeezed(lines.join(" ")).count("lacksmedic")
+  expect shown == 8 or lines.has("{8 - shown} more with vacancies not shown")
+}
+
+test "a team that just fits isn't cut short for the sake of one that's ready" {
+  short = Sample { words: 1, letters: 1, is_wide: false, skills: 1, is_staffed: false }
+  tall = Sample { words: 3, letters: 4, is_wide: true, skills: 3, is_staffed: false }
+  var desk = with_teams([Sample { ..short, is_staffed: true }, short, short, tall])
+  desk.resize(80, 22)
+  expect desk.team_lines().last() == "3.2>" and desk.screen().contains("…─╯")
+}

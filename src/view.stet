@@ -6,7 +6,7 @@ import ./app { App, Item, Menu, Page, Typing, choices, everyone, outstanding }
 import ./board { Board }
 import ./muster { Muster }
 import ./person { Status }
-import ./roster { Roster }
+import ./roster { Roster, Team }
 import ./search { Standing, standing }
 import ./timeline { Entry, Tone }
 import ./wording {
@@ -24,6 +24,11 @@ const rows_for_latest_entries = 18
 // A badge with up to this many characters is shown whole.
 const badge_characters = 20
 const name_columns = 22
+const duty_percent = 35
+
+// What a panel's border and padding take up.
+const frame_columns = 4
+const frame_rows = 2
 
 table status_style(status: Status) -> Style {
   :accounted          => good
@@ -113,10 +118,10 @@ fn footer(current: Page) {
 
 // On a short screen, the rest makes way for the list of who is missing.
 fn overview_page(edit app: App) {
-  ui.with_size((_, rows) => {
+  ui.with_size((columns, rows) => {
     ui.row(height: :at_most(rows / 2), () => {
       station_panel(app.drill.board.muster)
-      team_panel(app.drill.board.roster)
+      team_panel(app.drill.board.roster, columns / 2, rows / 2)
     })
 
     outstanding_panel(edit app)
@@ -133,14 +138,26 @@ fn latest_lines(app: App) {
 }
 
 fn duties_page(board: Board) {
-  ui.panel("Duties", padding: (1, 0), () => {
-    ui.scroll_list("duties", board.roster.duties.size, index => ui.row(gap: 1, () => {
-      ui.label(duty_name(board.roster.duties[index]), width: :percent(35))
-      style = if board.roster.holders[index] is none { bad } else { Style {} }
-      ui.label(duty_holder(board, index), style: style, width: :fill)
-    }))
+  ui.panel("Duties", padding: (1, 0), () => ui.with_size((columns, _) => {
+    ui.scroll_list("duties", board.roster.duties.size, index => {
+      duty_rows(board, index, columns * duty_percent / 100)
+    })
+  }))
+}
+
+// A duty that's too long for its column goes above its holder.
+fn duty_rows(board: Board, index: Size, duty_columns: Size) {
+  duty = duty_name(board.roster.duties[index])
+  is_beside = height([Run { text: duty }], duty_columns) == 1
+  if not is_beside { ui.text(duty) }
+  ui.row(gap: 1, () => {
+    ui.text(if is_beside { duty } else { "" }, width: :fixed(duty_columns))
+    style = if board.roster.holders[index] is none { bad } else { Style {} }
+    ui.text(duty_holder(board, index), style: style, width: :fill)
   })
 }
+
+fn height(runs: [Run], columns: Int) -> Size { tui.wrap(runs, max(columns, 1)).size }
 
 fn timeline_page(app: App) {
   ui.panel("Timeline", padding: (1, 0), () => {
@@ -179,20 +196,51 @@ fn station_row(muster: Muster, index: Size) {
   })
 }
 
-// The teams that lack something come first, in case there isn't room for them all.
-fn team_panel(roster: Roster) {
+// A team is shown whole or not at all. Those that lack something come first, in case there isn't
+// room for them all.
+fn team_panel(roster: Roster, panel_columns: Size, most_rows: Size) {
+  (columns, rows) = (panel_columns - frame_columns, most_rows - frame_rows)
+  teams = roster.teams()
+  short = teams.filter(team => not team.lacks.is_empty()).map(team => team_text(team, columns))
+  ready = teams.filter(team => team.lacks.is_empty()).map(team => team_text(team, columns))
   ui.panel("Emergency teams", width: :fill, padding: (1, 0), () => {
-    for team in roster.teams().sorted_by(team => team.lacks.is_empty()) {
-      filled = Run { text: "{team.name} {team.duty_count - team.lacks.size}/{team.duty_count} " }
-      state = if team.lacks.is_empty() {
-        Run { text: "ready", style: good }
-      } else {
-        Run { text: "lacks {Set.of(team.lacks).keys().join(", ")}", style: bad }
-      }
-
-      ui.styled_text([filled, state], wraps: false)
+    if short.sum(text => height(text, columns)) > rows {
+      left_out = show_those_that_fit(short, columns, rows - 1)
+      ui.label("{left_out} more with vacancies not shown", style: bad)
+    } else if show_those_that_fit(short + ready, columns, rows) > 0 {
+      ui.label("…")  // If there's no row for this, the panel's border has it.
     }
   })
+}
+
+// Returns how many are left out.
+fn show_those_that_fit(texts: [List<Run>], columns: Int, rows: Int) -> Int {
+  var room = rows, left_out = 0
+  for text in texts {
+    needed = height(text, columns)
+    if needed <= room {
+      // Without a fixed height, it would be cut short to make room for what follows.
+      ui.column(height: :fixed(needed), () => ui.styled_text(text))
+      room -= needed
+    } else {
+      left_out += 1
+    }
+  }
+
+  left_out
+}
+
+// Its state begins a line, if that takes no more of them.
+fn team_text(team: Team, columns: Int) -> List<Run> {
+  filled = Run { text: "{team.name} {team.duty_count - team.lacks.size}/{team.duty_count}" }
+  state = if team.lacks.is_empty() {
+    Run { text: "ready", style: good }
+  } else {
+    Run { text: "lacks {Set.of(team.lacks).keys().join(", ")}", style: bad }
+  }
+
+  (run_on, broken) = ([filled, Run { text: " " }, state], [filled, Run { text: "\n" }, state])
+  if height(broken, columns) <= height(run_on, columns) { broken } else { run_on }
 }
 
 fn outstanding_panel(edit app: App) {

@@ -57,6 +57,14 @@ pub type Muster {
       station == Station { ..(old @stations)[index], capacity: station.capacity }
     }
   }
+  // It's remembered when each capacity last changed.
+  claim every method {
+    every index, station in @stations {
+      if station.capacity == (old @stations)[index].capacity {
+        @places_changed_at.get(index) == (old @places_changed_at).get(index)
+      }
+    }
+  }
   // Nobody is given a place at a station that's full, whether they're sent there or walk in.
   claim every method {
     every badge, each in @people {
@@ -168,9 +176,17 @@ pub fn Muster.check_in(
   claim if was.is_aboard
       and not was.is_casualty()
       and not @known(badge).has_clash
-      and (old self).is_news(was, station, at, now) {
+      and (old self).is_news(was, station, at, now)
+      and not (old self).is_from_before_change(was, station, at) {
     (@known(badge).status() is :accounted)
-      == (was.place == station or at_or_bound_for(@people, station) <= @stations[station].capacity)
+        == (was.place == station
+          or at_or_bound_for(@people, station) <= @stations[station].capacity)
+      and (@known(badge).is_at_station() or @known(badge).turned_away_from.has(station))
+  }
+
+  // Someone who was turned away may have left before the station's places changed.
+  claim if not is_lenient and (old self).is_from_before_change(was, station, at) {
+    not @known(badge).is_at_station()
   }
 
   claim @differs_only_in(old self, badge)
@@ -200,6 +216,12 @@ pub fn Muster.check_in(
 }
 
 pub fn Muster.fly(edit self, badge: Str, is_arrival: Bool, at: Moment, is_lenient: Bool = false) {
+  // A flight never accounts for anyone at a station that turned them away.
+  claim if not is_lenient and @known(badge).is_at_station() {
+    @known(badge).place is some(station)
+      and not (old self).known(badge).turned_away_from.has(station)
+  }
+
   claim @differs_only_in(old self, badge)
   claim @known(badge).has_moved((old self).known(badge), is_arrival, at)
   claim @known(badge).keeps_sightings_since((old self).known(badge), at)
@@ -223,6 +245,9 @@ pub fn Muster.confirm(edit self, badge: Str, station: Size, now: Moment) {
     and only.heard_at == now
   claim @known(badge).moved_at
     == if was.is_aboard { was.moved_at } else { max(was.moved_at else now, now) }
+  claim @known(badge).place == station
+    or @known(badge).turned_away_from.has(station)
+    or (@reopened_at.get(station) else now) > now
 
   sighting = Sighting {
     station,
@@ -294,15 +319,15 @@ pub fn Muster.close(edit self, station: Size) {
     @closed.has(index) == (index == station or (old @closed).has(index))
   }
 
-  claim @has_same_news(old self)
+  claim @has_same_news(old self) and @remembers_who_lost(old self, station)
 
   for _, edit each in @people { each.turn_out_of(station) }
 
-  // Those people have lost their places, and nothing else has changed.
+  // Those people have lost their places and their check-ins there, and nothing else has changed.
   prove every badge, each in @people {
     (old @people).get(badge) is some(was)
       and each.has_same_news(was)
-      and each.place == if was.place == station { none } else { was.place }
+      and each.is_turned_out(was, station)
   }
 
   // Nobody has been added or dropped.
@@ -332,7 +357,8 @@ pub fn Muster.reopen(edit self, station: Size, now: Moment) {
 pub fn Muster.set_places(edit self, station: Size, places: Size, now: Moment) {
   claim @stations == with_capacity(old @stations, station, places)
   claim identical(@closed, old @closed) and @has_same_news(old self) and @has_same_roles(old self)
-  claim @accounts_for_no_more_than(old self)
+  claim @accounts_for_no_more_than(old self) and @remembers_who_lost(old self, station)
+  claim if places != (old @stations)[station].capacity { @places_changed_at.get(station) == now }
 
   // No more people lose their places than have to, and nobody else is touched.
   claim @people.values().count(each => each.place == station)
@@ -348,6 +374,7 @@ pub fn Muster.set_places(edit self, station: Size, places: Size, now: Moment) {
       if each.place == station { holders[at..].has(other) }
     }
 
+    invariant @remembers_who_lost(old self, station)
     invariant @places_given(station) >= min((old self).places_given(station), places)
     invariant @places_given(station) <= (old self).places_given(station)
     invariant every other: Text {
@@ -418,6 +445,15 @@ pub spec fn Muster.accounts_for_no_more_than(self, was: Muster) -> Bool {
   }
 }
 
+// Whoever has lost a place at the station is marked as turned away from it.
+pub spec fn Muster.remembers_who_lost(self, was: Muster, station: Size) -> Bool {
+  every badge: Text {
+    if was.known(badge).place == station and @known(badge).place != station {
+      @known(badge).turned_away_from.has(station)
+    }
+  }
+}
+
 pub spec fn with_capacity(stations: [Station], index: Size, capacity: Size) -> [Station] {
   station = stations.get(index) else return stations
   stations[..index] + [Station { ..station, capacity }] + stations[index + 1..]
@@ -444,6 +480,11 @@ pub spec fn Muster.is_news(self, each: Person, station: Size, at: Moment, now: M
     and (@reopened_at.get(station) else at) <= at
     and each.counts_from <= at
     and every seen in each.sightings { seen.made_by() < min(at, now) }
+}
+
+// The station has turned them away, and the check-in is dated before its places last changed.
+pub spec fn Muster.is_from_before_change(self, each: Person, station: Size, at: Moment) -> Bool {
+  each.turned_away_from.has(station) and at < (@places_changed_at.get(station) else at)
 }
 
 // There's no room at any open station for someone who isn't already standing there.
@@ -543,6 +584,9 @@ fn Muster.send_if_room(edit self, badge: Str, station: Size) -> Bool {
 fn Muster.admit_if_room(edit self, badge: Str) {
   claim @differs_only_in(old self, badge) and @known(badge).has_same_news((old self).known(badge))
   claim @known(badge).role == (old self).known(badge).role
+  claim every other: Text {
+    other == badge or identical(@people.get(other), (old @people).get(other))
+  }
 
   each = @people[badge]
   station = each.last_seen?.station else return

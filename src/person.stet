@@ -92,6 +92,12 @@ pub type Person {
   claim if @role is not :mustering { @is_aboard and not @is_at_place }
   claim if @role is :casualty(_) { @place is none }
   claim if @role is :searching(_) { @last_seen is none }
+  // It's only forgotten that they were turned away once they're accounted for.
+  claim every method {
+    every station in old @turned_away_from {
+      @turned_away_from.has(station) or (@status() is :accounted and @role is not :searching(_))
+    }
+  }
 
 // Walkways run along and across the platform, so there are no diagonals.
 pub fn walk_meters(from: Position, to: Position) -> Int {
@@ -368,7 +374,7 @@ pub fn Person.send_to(edit self, station: Size) {
 
 // Gives them a place at the station where they were last seen.
 pub fn Person.admit(edit self) {
-  proved require @is_aboard and @is_fresh and @role is :mustering
+  proved require @is_aboard and @is_fresh and @role is :mustering and not @has_clash
 
   if @last_seen is some(last) {
     (@place, @is_at_place, @turned_away_from) = (last.station, true, [])
@@ -388,7 +394,7 @@ pub fn Person.was_last_seen_where_turned_away(self) -> Bool {
 fn Person.lose_place(edit self) { (@place, @is_at_place) = (none, false) }
 
 pub fn Person.turn_out_of(edit self, station: Size) {
-  claim @has_same_news(old self)
+  claim @has_same_news(old self) and @is_turned_out(old self, station)
 
   if @place == station {
     @lose_place()
@@ -418,6 +424,16 @@ pub spec fn Person.is_ruled_aboard(self, was: Person, now: Moment) -> Bool {
     and @moved_at == max(was.moved_at else now, now)
     and @counts_from == max(was.counts_from, now)
     and @sightings.is_empty()
+}
+
+// They have no place or fresh check-in at the station, and if they lost a place it's remembered.
+pub spec fn Person.is_turned_out(self, was: Person, station: Size) -> Bool {
+  (@last_seen?.station != station or not @is_fresh)
+    and if was.place == station {
+      @place is none and @turned_away_from.has(station)
+    } else {
+      @place == was.place
+    }
 }
 
 pub spec fn Person.last_move(self) -> (Moment?, Bool) { (@moved_at, @is_aboard) }

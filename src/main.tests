@@ -572,3 +572,13 @@ test "a folder is still the board's own if just its journal is deleted, or put b
     expect shows(start_board(), "CLOSED")
   })
 }
+
+test "a rehearsal makes up no check-ins in the drill that takes its folder's name" with scenarios {
+  with_sample_drill(() => {
+    board = start_board("rehearse new --crew 15")
+    rename("new", "last")
+    rename("drill", "new")
+    scenarios.wait(30s)
+    expect shows(board, "can't save") and read_file("new/checkins.csv") == ""
+  })
+}

@@ -33,7 +33,9 @@ fn write_drill() {
     crew += "{badge},Hand,{station(badge)},yes,skill {badge % 25};search\n"
   }
 
-  for badge in 0..100 { duties += "Team {badge % 5},skill {badge % 25},{badge}\n" }
+  for badge in 0..100 {
+    duties += "Emergency Response Team {badge % 50},skill {badge % 25},{badge}\n"
+  }
 
   io.make_folders("drill")
   io.save("drill/stations.csv", stations)
@@ -64,8 +66,19 @@ fn main() {
   terminal = Exec.stream(child, :input) else panic("it has no terminal")
   var screen = tui.Pane.new(80, 24, 0)
   wait_for(terminal, edit screen, "2000 missing")
+  wait_for(terminal, edit screen, "47 more with vacancies not shown")
   io.append_lines("drill/checkins.csv", everyone_checking_in())
   wait_for(terminal, edit screen, "ALL CLEAR")
+
+  // The check-in that's added under the old name isn't heard, or there would be no all clear again.
+  io.rename("drill", "away")
+  write_drill()
+  io.append_lines("drill/checkins.csv", "{Clock.now()},A,stranger\n")
+  wait_for(terminal, edit screen, "Not saved: its folder has been moved")
+  if io.exists("drill/journal.json") { panic("it saved in another drill's folder") }
+  io.rename("drill", "newer")
+  io.rename("away", "drill")
+  wait_for(terminal, edit screen, " ALL CLEAR: everyone")
   terminal.add("c1".bytes)
   wait_for(terminal, edit screen, " 500 missing")
 

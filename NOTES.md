@@ -125,6 +125,4 @@
 - A folder is the board's own while it has the very board.lock that the board locked, and no journal
   but this drill's. So a copy isn't, and nor is one that has lost board.lock, or both journal.json and
   timeline.txt. None of those three can be a link.
-- A drill that an earlier release saved is replayed by rules 14 and 15, so it can lose its all clear.
-  But if that would change a party that was sent, rules 6 and 9 come first: the drill stands as it was
-  up to its last order for a party, and those two rules apply from there.
+- Where rule 14 or 15 would change a party that an earlier release sent, rules 6 and 9 come first.

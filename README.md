@@ -30,6 +30,9 @@ They go where the board sends them, so try closing a station. Two of the queries
 | 1 to 4 | Show the board, everyone, the duties or the timeline. In a menu, a digit chooses |
 | q | Quit |
 
+If the teams that lack something don't all fit on the board, it says how many it leaves out. The Duties
+page has them all.
+
 To feed the board yourself, make a folder and run it:
 
     tmp/main invent tmp/drill
@@ -61,6 +64,9 @@ which holds back the all clear until it's dismissed:
 - A departure never counts. Add a new line once they've really left.
 - An arrival still counts when its time comes. If that time is wrong, correct the line.
 
+A check-in that's heard over a minute before its time is a query too. It never counts, however its line
+is written afterward.
+
 The board can only go by when it hears a line. A planned flight that's first heard a minute or less
 before its time, or afterward, as when the board wasn't running, can't be told from a real one.
 
@@ -87,6 +93,10 @@ accounted for, a flight can't account for them there, and nor can a check-in tha
 station's number of places last changed. Such a check-in still says where they were seen, and can still
 raise a dispute. **Any other late check-in counts, even if room has come free some other way since its
 date,** as when someone else has moved on or flown out. So it can account for a person who has left.
+
+A drill that an earlier release saved is reopened by this rule, and the one for early check-ins, so it
+can lose its all clear. But if that would change a search party that was sent, the drill stands as it
+was up to its last order for a party.
 
 ## Searches and casualties
 **Send a search party**, in the menu for someone who's missing or disputed, picks two people with the
@@ -131,7 +141,13 @@ few of its places given out.
   open, and it hasn't been closed since. That goes by when the board heard the check-in.
 - A check-in accounts for nobody but its badge's owner. Suppose that they're aboard, undisputed and not
   a casualty, that it's the latest news of them, and that the station has been open since it's dated.
-  Then it accounts for them exactly when they have a place there or there's room for them.
+  Then it accounts for them exactly when they have a place there or there's room for them, unless the
+  next rule forbids it.
+- Once someone has been turned away from a station, no flight accounts for them there, and nor does a
+  check-in that's dated before its places last changed. That lasts until they're accounted for at a
+  station or found injured. They're turned away if they lose their place to a closure or a smaller
+  number, or if a check-in like that above is refused. It's only tested that they are in other cases,
+  as at a closed station, and that the rule is waived just for an earlier release's drill (see above).
 - The all clear is given exactly when nobody is missing, disputed, unexpected or out searching, and
   there's no open query or reported trouble with a file. A query stays open until it's dismissed.
 
@@ -140,8 +156,7 @@ few of its places given out.
   else about it changes.
 - No station has more places given out than its capacity, and a closed one has none.
 - Changing a station's places never accounts for anyone by itself. Only those who had a place there
-  can lose one, and just as many do as no longer fit. That they then stay missing until they check in
-  again isn't proved, and a late line can break it (see REVIEWS.md).
+  can lose one, and just as many do as no longer fit.
 - Finding places for those who have none changes nobody else's place.
 - Nobody is given a place at a station that's full without them, whether they're sent, walk in or are
   confirmed there.
@@ -161,16 +176,19 @@ few of its places given out.
 - Nobody is a casualty unless the last ruling on them found them injured. A casualty has no place, and
   is disputed if they have a check-in that counts, and otherwise accounted for.
 
-**Flights that are dated ahead**
+**Lines that are dated ahead**
 - A departure that's heard over a minute before its time is set aside, and is still refused when that
   time comes. Any other new flight is accepted exactly when its time has come. That's proved of the
   check on each flight. It's only tested that the board gets just the flights that pass it.
+- A check-in that's heard over a minute before its time is set aside, and is still refused when that
+  time comes. Any other new one is accepted. That too is proved only of the check on each.
 
 ## What's only tested
 - Against a plain model, on stories with late flights, late and early check-ins, and news that's heard
   together:
   - which station a person is sent to, and who goes first when room runs out
   - who makes way when a station loses places, and that they have to check in again
+  - who is refused, and that a late line counts again once they've been accounted for
   - which check-in is a person's latest when a scanner's clock is ahead
   - that a check-in accounts for nobody if it's heard after a reopening but dated before it, or was
     heard before their flight's time
@@ -185,11 +203,12 @@ few of its places given out.
   in the middle of a read. A save that's under way can still land in a folder that has just been
   emptied, but never on another drill's record.
 - That a departure stays set aside after a restart, a dismissal and edits of the file.
-- That a check-in dated over a minute ahead never counts, and that a refused walk-in has to check in
-  again. REVIEWS.md has a case in which each fails.
+- That a check-in stays set aside after a restart, and however its line is respelled.
+- That an earlier release's drill opens, and keeps its parties.
 - That each new bad line, early flight, deleted flight or edit of the plan raises a query.
 - Which pair of times is shown for a dispute.
 - That everyone is shown where to go, and that badges and places fit 80 columns.
+- That teams and duties are shown whole or counted, and that every page counts the overdue parties.
 - Typing a number of places, and that the same number changes nothing.
 - The screen, the head count, the timeline, and resuming after a kill, a power cut or a full disk.
 

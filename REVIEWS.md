@@ -1,5 +1,8 @@
 # Reviews
 
+Bugs 1 to 5 have since been mended, and so has the OVERDUE party that could be nowhere on the screen.
+The other findings stand.
+
 ## 2027-01-09, at 4c0831e
 
 I read the code, and drove the built program in a terminal of 80 by 24. There are four bugs. Three of

@@ -144,7 +144,7 @@ few of its places given out.
   Then it accounts for them exactly when they have a place there or there's room for them, unless the
   next rule forbids it.
 - Once someone has been turned away from a station, no flight accounts for them there, and nor does a
-  check-in that's dated before its places last changed. That lasts until they're accounted for at a
+  check-in there that's dated before its places last changed. That lasts until they're accounted for at a
   station or found injured. They're turned away if they lose their place to a closure or a smaller
   number, or if a check-in like that above is refused. It's only tested that they are in other cases,
   as at a closed station, and that the rule is waived just for an earlier release's drill (see above).

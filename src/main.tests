@@ -516,6 +516,7 @@ const most_file_operations = 70
 
 test "wherever a board is held up in its reading or saving, it leaves the next drill alone"
     with scenarios {
+  run_as_written()  // The shorter tests above try the same code on damaged files.
   (loss, operation) = (each(Loss.renamed, Loss.emptied), each(1..=most_file_operations))
   with_drill(two_places_each(), () => {
     board = all_clear_board()

@@ -588,6 +588,14 @@ fn Muster.admit_if_room(edit self, badge: Str) {
     other == badge or identical(@people.get(other), (old @people).get(other))
   }
 
+  // After a fresh check-in, or one at a closed station, they're either taken in or refused.
+  spec was = (old self).known(badge)
+  claim if was.is_aboard and was.role is :mustering and not was.has_clash {
+    if was.last_seen is some(last) and (was.is_fresh or @closed.has(last.station)) {
+      @known(badge).place == last.station or @known(badge).turned_away_from.has(last.station)
+    }
+  }
+
   each = @people[badge]
   station = each.last_seen?.station else return
   if not each.is_aboard or each.role is not :mustering or each.has_clash { return }

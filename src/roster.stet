@@ -124,8 +124,14 @@ pub fn Roster.refill(edit self, people: Map<Text, Person>) {
     if @holders[index] is some(badge) and not can_do(people, badge, duty) { @holders[index] = none }
   }
 
-  while @hand_one_back(people) {}
-  while @fill_one(people) {}
+  // Without these, the proof takes a far longer search.
+  while @hand_one_back(people) {
+    invariant @is_sound(people)
+  }
+
+  while @fill_one(people) {
+    invariant @is_sound(people)
+  }
 }
 
 // Those at a station who are free, or whose duty could be covered by moving stand-ins round.

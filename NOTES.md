@@ -1,10 +1,5 @@
 # Notes
 
-## Open questions
-- Does rule 14 cover closures? The ticket's cases are all about full stations. For now it does, which is
-  the safer reading: someone whose station closes is turned out, and one who checks in at a closed
-  station is refused. At worst they have to check in once more.
-
 ## What must always hold
 1. Everyone aboard is in exactly one state: accounted for, missing or disputed.
 2. A matching head count never substitutes for matching names. There's no all clear until each
@@ -67,10 +62,11 @@
   last. Among equals, visitors go before its own people, and then the last on the crew list goes first.
   They're sent on as after a closure. One who had checked in there is missing, and out of the head count,
   until they check in again, even if the number is put back. They take up room there until then.
-- Whoever loses their place to a smaller number is turned out, even if they hadn't arrived. Only someone
-  who's aboard and undisputed is refused. Every such station is remembered until they're accounted for
-  at any station, or found injured. Being accounted for as a searcher doesn't end that. A check-in
-  that's too old to account for them doesn't put them back in the head count.
+- Whoever loses their place to a closure or a smaller number is turned out, even if they hadn't arrived.
+  A check-in at a closed or full station is a refusal, but only for someone who's aboard and undisputed.
+  Every such station is remembered until they're accounted for at any station, or found injured. Being
+  accounted for as a searcher doesn't end that. A check-in that's too old to account for them doesn't
+  put them back in the head count.
 - While a number is being typed, a leading zero counts as one of its four digits. Ctrl-C and Ctrl-Z
   still work, as they do in a menu.
 - Nobody has to approve a stand-in. The board fills a duty as soon as someone qualified is present,

@@ -1,13 +1,5 @@
 import ./person { Status }
-import ./samples { sample_plan, second }
-
-fn scan(badge: Str, station: Size, time: Int) -> Event {
-  :check_in(CheckIn { at: second(time), station, badge })
-}
-
-fn flight(badge: Str, is_arrival: Bool, time: Int) -> Event {
-  :flight(Flight { at: second(time), name: "H1", is_arrival, badge })
-}
+import ./samples { Badge, Stop, flight, sample_plan, scan, second }
 
 fn after(events: [Event]) -> Board {
   var board = Board.new(sample_plan(), second(0))
@@ -124,9 +116,6 @@ test "a helicopter frees its places before it fills them" {
   expect board.muster.people["5"].place == 1
 }
 
-// The sample crew are 1 to 5, and 6 is an unknown badge.
-type Badge = Int where 1 <= it <= 6
-type Stop = Int where 0 <= it <= 2
 type Seconds = Int where 0 <= it <= 40
 
 // A scan is reported this many seconds late.

@@ -1,7 +1,5 @@
 // People who are found injured, from the files to the verdict.
-import ./desk { Desk, at }
-
-const all_clear = "ALL CLEAR: everyone is accounted for by name"
+import ./desk { Desk, all_clear, at, down }
 
 // P1 is found injured at +10:40.
 fn with_casualty() -> Desk {
@@ -108,7 +106,7 @@ test "the menu for anyone aboard offers Found injured, after the older choices" 
   expect menu.contains("4 Not seen: throw out") and menu.contains("5 Found injured")
   expect desk.press("5").contains("{all_clear}, 1 casualty")
   expect desk.press("2").contains("accounted for P1 Ann casualty, found injured +00:10")
-  expect desk.press("\x1b[B\r5").contains("{all_clear}, 2 casualties")
+  expect desk.press(down + "\r5").contains("{all_clear}, 2 casualties")
 
   desk.fly("departed,P2", "01:00")
   menu_ashore = desk.press("\r")
@@ -117,7 +115,7 @@ test "the menu for anyone aboard offers Found injured, after the older choices" 
 
 test "Found injured stays under the cursor if a departure is heard while the menu is open" {
   var desk = Desk.new()
-  _ = desk.press("\r" + "\x1b[B".repeat(5))
+  _ = desk.press("\r" + down.repeat(5))
   desk.fly("departed,P1", "01:00")
   expect desk.press("\r").contains("{all_clear}, 1 casualty")
 }

@@ -1,18 +1,25 @@
-// A drill that the tests of searches and casualties share. Its times are like "10:40", in minutes
-// and seconds from the alarm.
-import json
+// A drill on a screen with no terminal, for tests that go from the files or the keys to the
+// verdict. Its times are like "10:40", in minutes and seconds from the alarm.
 import time
 import extra/term_ui as ui
 import ./app { App }
 import ./board { Order }
-import ./drill { Drill, Journal }
 import ./muster { Muster, Tally }
 import ./person { Person }
 import ./plan { PlanFiles }
 import ./review
-import ./samples { files, second }
+import ./samples { files, new_drill, restarted, second }
 import ./view
 import ./wording
+
+pub const all_clear = "ALL CLEAR: everyone is accounted for by name"
+
+pub const down = "\x1b[B"
+pub const page_down = "\x1b[6~"
+pub const home = "\x1b[H"
+pub const end = "\x1b[F"
+pub const escape = "\x1b"
+pub const backspace = "\x7f"
 
 pub fn at(clock: Str) -> Moment {
   [some(minutes), some(seconds)] =
@@ -48,11 +55,11 @@ pub type Desk {
 // Everyone who isn't absent has checked in at their own station at +00:10.
 pub fn Desk.new(take given: PlanFiles = platform(), absent: [Str] = ["P1"]) -> Desk {
   read = plan.parse(given)
-  drill = Drill.resume(Journal { alarm: second(0), plan: given })
+  drill = new_drill(given)
   var desk = Desk { app: App { drill }, session: ui.Session.new((80, 24)), now: second(0) }
   for badge, member in read.crew {
-    if not absent.has(badge) and member.home is some(home) {
-      desk.check_ins += "{time.format(at("00:10"))},{read.stations[home].code},{badge}\n"
+    if not absent.has(badge) and member.home is some(own) {
+      desk.check_ins += "{time.format(at("00:10"))},{read.stations[own].code},{badge}\n"
     }
   }
 
@@ -86,7 +93,7 @@ pub fn Desk.decide(edit self, order: Order, clock: Str) {
 }
 
 pub fn Desk.restart(edit self, clock: Str) {
-  @app = App { drill: Drill.resume(json.decode<Journal>(json.encode(@app.drill.journal))) }
+  @app = App { drill: restarted(@app.drill) }
   @poll(clock)
 }
 

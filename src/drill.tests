@@ -1,16 +1,8 @@
 import time
-import ./samples { files, sample_files, second }
-
-fn started() -> Drill {
-  Drill.resume(Journal { alarm: second(0), plan: sample_files() })
-}
-
-fn restarted(drill: Drill) -> Drill {
-  Drill.resume(json.decode<Journal>(json.encode(drill.journal)))
-}
+import ./samples { Badge, Capacity, Stop, files, new_drill, restarted, sample_files, second }
 
 test "only news adds to the journal" {
-  var drill = started()
+  var drill = new_drill()
   for time in 0..5 {
     drill.hear(files("2027-01-09T10:00:00Z,C,4\n"), second(time))
   }
@@ -24,7 +16,7 @@ test "case doesn't count in a badge or a station's code, in any alphabet" {
   var plan = sample_files()
   plan.stations += "Å,Åpent dekk,2,0,9\n"
   plan.crew += "Ø7,Øystein,Å,no,\n"
-  var drill = Drill.resume(Journal { alarm: second(0), plan })
+  var drill = new_drill(plan)
 
   // The second of these is an a and a combining ring.
   scan = "2027-01-09T10:00:01Z,{each("å", "a\u{30a}")},ø7\n"
@@ -33,7 +25,7 @@ test "case doesn't count in a badge or a station's code, in any alphabet" {
 }
 
 test "a dismissed problem doesn't come back after a restart" {
-  var drill = started()
+  var drill = new_drill()
   drill.hear(files("smudge\n"), second(1))
   drill.decide(:dismiss(drill.board.problems[0]), second(2))
   drill = restarted(drill)
@@ -44,14 +36,14 @@ test "a dismissed problem doesn't come back after a restart" {
 test "a second scanner's export can be added to the file, with its byte-order mark and header" {
   first = "\u{feff}time,station,badge\n2027-01-09T10:00:01Z,A,1\n"
   both = first + "\u{feff}time,station,badge\n2027-01-09T10:00:01Z,B,3\n"
-  var drill = started()
+  var drill = new_drill()
   expect not drill.is_queried(files(first)) and not drill.is_queried(files(both))
   drill = restarted(drill)
   expect not drill.is_queried(files(both))
 }
 
 test "an outage lasts as long as its cause" {
-  var drill = started()
+  var drill = new_drill()
   drill.hear(Files { ..files(""), flights: :unreadable("flights.csv") }, second(1))
   expect drill.board.outages == ["Can't read flights.csv"]
   drill.hear(files(""), second(2))
@@ -59,7 +51,7 @@ test "an outage lasts as long as its cause" {
 }
 
 test "editing the plan during a drill raises a problem" {
-  var drill = started(), edited = sample_files()
+  var drill = new_drill(), edited = sample_files()
   edited.crew += "6,Flo,A,yes,\n"
   drill.hear(files("", plan: edited), second(1))
   expect drill.board.problems.size == 1 and not drill.board.muster.people.has("6")
@@ -74,7 +66,7 @@ fn Drill.is_queried(edit self, read: Files) -> Bool {
 }
 
 test "dismissing one edit of the crew list doesn't hide the next" {
-  var drill = started(), edited = sample_files()
+  var drill = new_drill(), edited = sample_files()
   edited.crew = edited.crew.replace("Ann", "Anne")
   expect drill.is_queried(files("", plan: edited))
   edited.crew += "6,Flo,A,yes,\n"
@@ -82,14 +74,14 @@ test "dismissing one edit of the crew list doesn't hide the next" {
 }
 
 test "a plan's file that has gone doesn't hide an edit of another" {
-  var drill = started(), read = Files { ..files(""), duties: :unreadable("duties.csv") }
+  var drill = new_drill(), read = Files { ..files(""), duties: :unreadable("duties.csv") }
   expect drill.is_queried(read) and not drill.is_queried(read)
   read.crew = :text(sample_files().crew + "6,Flo,A,yes,\n")
   expect drill.is_queried(read)
 }
 
 test "dismissing one failed scan doesn't hide the next" {
-  var drill = started()
+  var drill = new_drill()
   expect drill.is_queried(files("NO READ\n"))
   expect drill.is_queried(files("NO READ\nNO READ\n"))
 }
@@ -98,7 +90,7 @@ const ed_lands = "2027-01-09T07:00:00Z,H1,arrived,5\n"
 const ed_leaves = "2027-01-09T09:00:00Z,H1,departed,5\n"
 
 test "dismissing one deleted flight doesn't hide the next" {
-  var drill = started()
+  var drill = new_drill()
   expect not drill.is_queried(files("", ed_lands + ed_leaves))
   expect drill.is_queried(files("", ed_leaves))
   expect drill.is_queried(files("", ed_lands))
@@ -115,7 +107,8 @@ type Mishap =
   | unplug_for_a_moment
   | restart
 
-type Desk {
+// All that the mishaps have done to the files.
+type Damage {
   bad_check_ins: Text = "",
   bad_flights: Text = "",
   eds_flights: Set<Text> = Set(),
@@ -123,7 +116,7 @@ type Desk {
 }
 
 // Returns whether the person at the board has to be asked about it.
-fn Desk.suffer(edit self, mishap: Mishap) -> Bool {
+fn Damage.suffer(edit self, mishap: Mishap) -> Bool {
   match mishap {
     :garble(is_flight, version) => {
       edit file = if is_flight { @bad_flights } else { @bad_check_ins }
@@ -145,7 +138,7 @@ fn Desk.suffer(edit self, mishap: Mishap) -> Bool {
   }
 }
 
-fn Desk.files(self) -> Files {
+fn Damage.files(self) -> Files {
   var plan = sample_files()
   plan.stations += ["", "D,Deck,1,0,0\n", "D,Deck,2,0,0\n"][@versions[0]]
   plan.crew += ["", "6,Flo,A,yes,\n", "7,Gus,A,yes,\n"][@versions[1]]
@@ -156,20 +149,20 @@ fn Desk.files(self) -> Files {
 test "there's a query just when something goes wrong in a file, whatever was dismissed before" (
   mishaps: List<Mishap>,
 ) {
-  var drill = started(), desk = Desk {}
+  var drill = new_drill(), damage = Damage {}
   for mishap in mishaps.first_items(30) {
     if mishap is :restart { drill = restarted(drill) }
     if mishap is :unplug_for_a_moment {
       unplugged = Contents.unreadable("it")
       expect not drill.is_queried(Files {
-        ..desk.files(),
+        ..damage.files(),
         flights: unplugged,
         check_ins: unplugged,
       })
     }
 
-    is_trouble = desk.suffer(mishap)
-    expect drill.is_queried(desk.files()) == is_trouble
+    is_trouble = damage.suffer(mishap)
+    expect drill.is_queried(damage.files()) == is_trouble
   }
 }
 
@@ -193,9 +186,6 @@ test "a journal that sends for an unknown badge, or hears from an unknown party,
   }) fails DamagedJournal(damage) and damage.unknown == unknown
 }
 
-type Badge = Int where 1 <= it <= 6
-type Stop = Int where 0 <= it <= 2
-type Capacity = Int where 0 <= it <= 4
 type Offset = Int where -80 <= it <= 80
 
 type Action =
@@ -212,7 +202,7 @@ type Action =
 test "a board that's restarted after every step ends up like one that isn't" (
   actions: List<Action>,
 ) {
-  var steady = started(), shaky = started(), check_ins = "", flights = ""
+  var steady = new_drill(), shaky = new_drill(), check_ins = "", flights = ""
   for index, action in actions.first_items(30) {
     now = second(index * 7)
     var order: Order? = none

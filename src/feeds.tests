@@ -1,4 +1,4 @@
-import ./samples { sample_plan, second }
+import ./samples { sample_plan, scan, second }
 
 fn Listener.check_ins(edit self, text: Str, now: Int = 100) -> List<Event> {
   @news(:text(""), :text(text), sample_plan().stations, second(now))
@@ -6,10 +6,6 @@ fn Listener.check_ins(edit self, text: Str, now: Int = 100) -> List<Event> {
 
 fn Listener.flights(edit self, text: Str, now: Int = 100) -> List<Event> {
   @news(:text(text), :text(""), sample_plan().stations, second(now))
-}
-
-fn scan(badge: Str, station: Size, at: Int) -> Event {
-  :check_in(CheckIn { at: second(at), station, badge })
 }
 
 fn is_problem(events: [Event], words: Str) -> Bool {

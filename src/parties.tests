@@ -1,12 +1,10 @@
 // Search parties, from the files to the verdict.
 import random
 import ./board { Order }
-import ./desk { Desk, at, platform }
+import ./desk { Desk, all_clear, at, platform }
 import ./muster { Tally }
 import ./plan { PlanFiles }
 import ./search { Standing, standing }
-
-const all_clear = "ALL CLEAR: everyone is accounted for by name"
 
 // P5 and P3 are sent for P1 at +10:00.
 fn with_party() -> Desk {

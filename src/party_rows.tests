@@ -1,9 +1,6 @@
 // Search parties on the screen, which is 80 columns wide.
-import ./desk { Desk, platform }
+import ./desk { Desk, all_clear, down, end, home, platform }
 import ./plan { PlanFiles }
-
-const home = "\x1b[H"
-const down = "\x1b[B"
 
 // The rows of Outstanding, without the panel's border.
 fn Desk.rows(edit self) -> List<Text> {
@@ -56,7 +53,7 @@ test "nobody goes, and nobody is found injured, if the person checks in while th
   _ = desk.press("\r" + down.repeat(6))
   desk.scan("A,P1", "10:00")
   expect desk.press("\r").contains("Nobody was sent for Ann (P1): they aren't missing or disputed")
-  expect desk.verdict() == "ALL CLEAR: everyone is accounted for by name"
+  expect desk.verdict() == all_clear
 }
 
 test "a party is OVERDUE as soon as the screen's clock says so, and Enter takes its call" {
@@ -122,8 +119,6 @@ test "long badges and names hide neither word, nor a searcher's place, and Enter
     expect menu.contains(words)
   }
 }
-
-const end = "\x1b[F"
 
 // H0 to H31. The first `searchers` of them have the skill, and have checked in.
 fn long_list(searchers: Int) -> Desk {

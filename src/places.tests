@@ -1,10 +1,8 @@
 // Changing a station's number of places, from the order to the screen.
 import json
-import ./desk { Desk }
+import ./desk { Desk, all_clear, backspace, down, escape }
 import ./drill { Journal }
 import ./samples { two_places_each }
-
-const all_clear = "ALL CLEAR: everyone is accounted for by name"
 
 fn mustered(absent: [Str] = []) -> Desk {
   var desk = Desk.new(two_places_each(), absent)
@@ -152,10 +150,6 @@ test "a journal with a number of places that couldn't be typed is refused" {
   expect json.decode<Journal>(damaged) fails _
 }
 
-const backspace = "\x7f"
-const escape = "\x1b"
-const down = "\x1b[B"
-
 fn places_at_b(desk: Desk) -> Size { desk.muster().stations[1].capacity }
 
 test "p lists the stations with their places, and a number that's typed replaces one" {
@@ -168,7 +162,7 @@ test "p lists the stations with their places, and a number that's typed replaces
     expect menu.contains(row)
   }
 
-  expect desk.press(each("2", "\x1b[B\x1b[B\r")).contains("New number of places: _")
+  expect desk.press(each("2", "{down}{down}\r")).contains("New number of places: _")
   expect desk.press("5").contains("New number of places: 5_") and places_at_b(desk) == 2
   screen = desk.press("\r")
   expect screen.contains("B Mid 2/4 in 1 free") and not screen.contains("New number")

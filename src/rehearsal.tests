@@ -1,15 +1,11 @@
-import ./drill { Journal }
 import ./muster { Tally }
-import ./samples { files, second }
+import ./samples { files, new_drill, second }
 
 type Stage { drill: Drill, flights: Text, scanned: Text = "", clock: Int = 0 }
 
 fn Stage.new() -> Stage {
   invented = invent.platform(7, 40, second(0))
-  Stage {
-    drill: Drill.resume(Journal { alarm: second(0), plan: invented.plan }),
-    flights: invented.flights,
-  }
+  Stage { drill: new_drill(invented.plan), flights: invented.flights }
 }
 
 fn Stage.play_until(edit self, end: Int) {

@@ -1,8 +1,7 @@
-import ./drill { Journal }
-import ./samples { files, sample_files, second }
+import ./samples { files, new_drill, second }
 
 fn after_hearing(check_ins: Str) -> Drill {
-  var drill = Drill.resume(Journal { alarm: second(0), plan: sample_files() })
+  var drill = new_drill()
   drill.hear(files(check_ins), second(9))
   drill
 }

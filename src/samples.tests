@@ -1,7 +1,10 @@
-// A small platform that the tests share. From A it takes 10 s to reach B, and 30 s to reach C.
-import ./drill { Files }
+// The plans, times, events and drills that the tests share. desk.tests puts a drill on a screen.
+import json
+import ./board { CheckIn, Event, Flight }
+import ./drill { Drill, Files, Journal }
 import ./plan { Plan, PlanFiles }
 
+// From A it takes 10 s to reach B, and 30 s to reach C.
 pub fn sample_files() -> PlanFiles {
   PlanFiles {
     stations: """
@@ -32,6 +35,11 @@ pub fn sample_files() -> PlanFiles {
 
 pub fn sample_plan() -> Plan { plan.parse(sample_files()) }
 
+// These are for drawing steps on that plan. Its crew are 1 to 5, and 6 is an unknown badge.
+pub type Badge = Int where 1 <= it <= 6
+pub type Stop = Int where 0 <= it <= 2
+pub type Capacity = Int where 0 <= it <= 4
+
 pub fn two_places_each() -> PlanFiles {
   PlanFiles {
     stations: "station,name,capacity,east,north\nA,Fore,2,0,0\nB,Mid,2,30,0\nC,Aft,2,90,0\n",
@@ -61,3 +69,19 @@ pub fn files(check_ins: Str, flights: Str = "", plan: PlanFiles = sample_files()
 
 // The alarm sounds at `second(0)`, which is 2027-01-09T10:00:00Z.
 pub fn second(count: Int) -> Moment { Moment.from_seconds(1_799_488_800 + count) }
+
+pub fn scan(badge: Str, station: Size, time: Int) -> Event {
+  :check_in(CheckIn { at: second(time), station, badge })
+}
+
+pub fn flight(badge: Str, is_arrival: Bool, time: Int) -> Event {
+  :flight(Flight { at: second(time), name: "H1", is_arrival, badge })
+}
+
+pub fn new_drill(plan: PlanFiles = sample_files()) -> Drill {
+  Drill.resume(Journal { alarm: second(0), plan })
+}
+
+pub fn restarted(drill: Drill) -> Drill {
+  Drill.resume(json.decode<Journal>(json.encode(drill.journal)))
+}

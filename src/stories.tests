@@ -1,15 +1,14 @@
 // Runs drawn stories through the board and through a plain model of NOTES.md, and compares them.
 // The model forgets nothing, and works each answer out from all that it has heard.
 import random
-import ./board { Board, CheckIn, Event, Flight }
+import ./board { Board, Event }
 import ./person { Status }
 import ./plan { Plan }
-import ./samples { sample_plan, second }
+import ./samples { Stop, sample_plan, second }
 import ./search { Standing, standing }
 
 // The sample crew are 0 to 4 here, and 5 is an unknown badge.
 type Who = Int where 0 <= it <= 5
-type Stop = Int where 0 <= it <= 2
 type PartyIndex = Int where 0 <= it <= 3
 type Capacity = Int where 0 <= it <= 5
 
@@ -312,14 +311,8 @@ fn badge_of(who: Who) -> Text { "{who + 1}" }
 
 fn to_event(step: Step, now: Int) -> Event {
   match step {
-    :scan(who, station, skew) =>
-      :check_in(CheckIn { at: second(now + skew * tick), station, badge: badge_of(who) })
-    :fly(who, is_arrival, delay) => :flight(Flight {
-      at: second(now - delay * tick),
-      name: "H1",
-      is_arrival,
-      badge: badge_of(who),
-    })
+    :scan(who, station, skew) => samples.scan(badge_of(who), station, now + skew * tick)
+    :fly(who, is_arrival, delay) => samples.flight(badge_of(who), is_arrival, now - delay * tick)
     :close(station) => :order(:close(station))
     :reopen(station) => :order(:reopen(station))
     :confirm(who, station) => :order(:confirm(badge_of(who), station))

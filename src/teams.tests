@@ -1,5 +1,5 @@
 // What the board and the Duties page say of teams whose names are long.
-import ./desk { Desk }
+import ./desk { Desk, page_down }
 import ./plan { PlanFiles }
 import ./samples { two_places_each }
 
@@ -38,7 +38,7 @@ test "the board says how many of 20 teams it doesn't show, and the Duties page s
   expect shown == 3 and lines.last() == "17 more with vacancies not shown"
 
   var pages = desk.press("3")
-  for _ in 0..3 { pages += desk.press("\x1b[6~") }
+  for _ in 0..3 { pages += desk.press(page_down) }
   for team in 0..20 {
     expect pages.contains("Emergency Response Team {team}: medic")
   }

@@ -1,9 +1,4 @@
-import ./board { CheckIn, Flight }
-import ./samples { sample_plan, second }
-
-fn scan(badge: Str, station: Size, time: Int) -> Event {
-  :check_in(CheckIn { at: second(time), station, badge })
-}
+import ./samples { Badge, Capacity, Stop, flight, sample_plan, scan, second }
 
 // Returns what's said of the last event, which is heard a minute after the alarm.
 fn story(earlier: [Event], last: Event) -> List<Text> {
@@ -44,8 +39,7 @@ test "the all clear is told, and so is its withdrawal" {
   three = [scan("1", 0, 5), scan("2", 0, 5), scan("3", 1, 5)]
   expect story(three, scan("4", 2, 60)).last()
     == "ALL CLEAR. 4 aboard: 4 accounted for, 0 missing, 0 disputed"
-  arrival = Flight { at: second(60), name: "H1", is_arrival: true, badge: "5" }
-  expect story(three + [scan("4", 2, 5)], :flight(arrival))
+  expect story(three + [scan("4", 2, 5)], flight("5", true, 60))
     == ["Ed (5) arrived on H1", "Ed (5) is missing: due at B Galley", "The all clear is withdrawn"]
 }
 
@@ -69,11 +63,6 @@ test "someone who had no room is told of when their own station reopens" {
     == ["Reopened C Aft", "Di (4) is missing: due at C Aft"]
 }
 
-// The sample crew are 1 to 5, and 6 is an unknown badge.
-type Badge = Int where 1 <= it <= 6
-type Stop = Int where 0 <= it <= 2
-type Capacity = Int where 0 <= it <= 4
-
 type Step =
   | scan(Badge, Stop)
   | fly(Badge, Bool)
@@ -86,8 +75,7 @@ type Step =
 fn to_event(step: Step, time: Int) -> Event {
   match step {
     :scan(badge, station) => scan("{badge}", station, time)
-    :fly(badge, is_arrival) =>
-      :flight(Flight { at: second(time), name: "H1", is_arrival, badge: "{badge}" })
+    :fly(badge, is_arrival) => flight("{badge}", is_arrival, time)
     :close(station) => :order(:close(station))
     :reopen(station) => :order(:reopen(station))
     :confirm(badge, station) => :order(:confirm("{badge}", station))

@@ -67,7 +67,7 @@ test "any other ruling, or a flight, ends their being a casualty" {
     else => desk.fly("departed,P1", "11:00")
   }
 
-  expect desk.person("P1").status().name == ["accounted", "missing", "missing", "ashore"][ending]
+  expect desk.status_of("P1").name == ["accounted", "missing", "missing", "ashore"][ending]
   expect desk.person("P1").place == if ending < 3 { some(0) } else { none }
   expect desk.told_since("11:00").has("+11:00 Ann (P1) is no longer a casualty")
   expect not desk.verdict().contains("casualty")

@@ -5,7 +5,7 @@ import extra/term_ui as ui
 import ./app { App }
 import ./board { Order }
 import ./muster { Muster, Tally }
-import ./person { Person }
+import ./person { Person, Status }
 import ./plan { PlanFiles }
 import ./review
 import ./samples { files, new_drill, restarted, second }
@@ -21,11 +21,16 @@ pub const end = "\x1b[F"
 pub const escape = "\x1b"
 pub const backspace = "\x7f"
 
-pub fn at(clock: Str) -> Moment {
+pub fn at(when: Str) -> Moment {
   [some(minutes), some(seconds)] =
-    clock.split(':').map(part => part.to_int()) else panic("a time is like 10:40")
+    when.split(':').map(part => part.to_int()) else panic("a time is like 10:40")
   second(minutes * 60 + seconds)
 }
+
+pub fn clock(seconds: Int) -> Text { "{seconds / 60}:{seconds % 60}" }
+
+// A line of flights.csv or checkins.csv.
+pub fn line(dated: Str, rest: Str) -> Text { "{time.format(at(dated))},{rest}\n" }
 
 pub fn platform() -> PlanFiles {
   PlanFiles {
@@ -48,8 +53,9 @@ pub type Desk {
   pub app: App,
   session: ui.Session,
   now: Moment,
-  check_ins: Text = "",
-  flights: Text = "",
+  // What the two files hold. The board hears a change at the next poll.
+  pub check_ins: Text = "",
+  pub flights: Text = "",
 }
 
 // Everyone who isn't absent has checked in at their own station at +00:10.
@@ -59,7 +65,7 @@ pub fn Desk.new(take given: PlanFiles = platform(), absent: [Str] = ["P1"]) -> D
   var desk = Desk { app: App { drill }, session: ui.Session.new((80, 24)), now: second(0) }
   for badge, member in read.crew {
     if not absent.has(badge) and member.home is some(own) {
-      desk.check_ins += "{time.format(at("00:10"))},{read.stations[own].code},{badge}\n"
+      desk.check_ins += line("00:10", "{read.stations[own].code},{badge}")
     }
   }
 
@@ -67,34 +73,38 @@ pub fn Desk.new(take given: PlanFiles = platform(), absent: [Str] = ["P1"]) -> D
   desk
 }
 
-pub fn Desk.poll(edit self, clock: Str) {
-  @now = at(clock)
+pub fn Desk.poll(edit self, when: Str) {
+  @now = at(when)
   @app.drill.hear(files(@check_ins, @flights, @app.drill.journal.plan), @now)
 }
 
 // The clock moves, but the files aren't read.
-pub fn Desk.wait_until(edit self, clock: Str) { @now = at(clock) }
+pub fn Desk.wait_until(edit self, when: Str) { @now = at(when) }
 
-// The line is like "A,P1".
-pub fn Desk.scan(edit self, line: Str, dated: Str, heard: Str? = none) {
-  @check_ins += "{time.format(at(dated))},{line}\n"
+// The scan is like "A,P1".
+pub fn Desk.scan(edit self, scan: Str, dated: Str, heard: Str? = none) {
+  @check_ins += line(dated, scan)
   @poll(heard else dated)
 }
 
-// The line is like "departed,P1".
-pub fn Desk.fly(edit self, line: Str, dated: Str, heard: Str? = none) {
-  @flights += "{time.format(at(dated))},H1,{line}\n"
+// The movement is like "departed,P1".
+pub fn Desk.fly(edit self, movement: Str, dated: Str, heard: Str? = none) {
+  @flights += line(dated, "H1,{movement}")
   @poll(heard else dated)
 }
 
-pub fn Desk.decide(edit self, order: Order, clock: Str) {
-  @now = at(clock)
+pub fn Desk.decide(edit self, order: Order, when: Str) {
+  @now = at(when)
   @app.drill.decide(order, @now)
 }
 
-pub fn Desk.restart(edit self, clock: Str) {
+pub fn Desk.dismiss_all(edit self, when: Str) {
+  for query in copy @queries() { @decide(:dismiss(query), when) }
+}
+
+pub fn Desk.restart(edit self, when: Str) {
   @app = App { drill: restarted(@app.drill) }
-  @poll(clock)
+  @poll(when)
 }
 
 pub fn Desk.resize(edit self, columns: Size, rows: Size) { @session.resize((columns, rows)) }
@@ -110,12 +120,12 @@ pub fn Desk.screen(edit self) -> Text {
   frame =
     @session.render((edit provider) => with ui.View = edit provider { view.show(edit @app, @now) })
 
-  frame.text().lines().map(line => line.words().list().join(" ")).join("\n")
+  frame.text().lines().map(row => row.words().list().join(" ")).join("\n")
 }
 
-pub fn Desk.told_since(self, clock: Str) -> List<Text> {
+pub fn Desk.told_since(self, when: Str) -> List<Text> {
   @app.drill.timeline
-    .filter(entry => entry.at >= at(clock))
+    .filter(entry => entry.at >= at(when))
     .map(entry => "{wording.drill_time(@app.drill.board.muster, entry.at)} {entry.text}")
 }
 
@@ -125,6 +135,9 @@ pub fn Desk.holders(self) -> Text {
 }
 
 pub fn Desk.person(self, badge: Str) -> Person { @app.drill.board.muster.people[badge] }
+pub fn Desk.status_of(self, badge: Str) -> Status { @person(badge).status() }
+pub fn Desk.queries(self) -> [Text] { @app.drill.board.problems }
+pub fn Desk.is_all_clear(self) -> Bool { @app.drill.board.is_all_clear() }
 pub fn Desk.muster(self) -> read Muster { @app.drill.board.muster }
 pub fn Desk.tally(self) -> Tally { @app.drill.board.muster.tally() }
 pub fn Desk.verdict(self) -> Text { wording.verdict(@app.drill.board) }

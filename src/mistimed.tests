@@ -1,21 +1,11 @@
 // Flights and check-ins whose times are wrong, from the files to the verdict.
-import json
 import time
-import extra/term_ui as ui
-import ./app { App }
-import ./drill { Drill, Journal }
-import ./person { Status }
+import ./desk { Desk, clock, line }
 import ./plan { PlanFiles }
-import ./review
-import ./samples { files, second }
-import ./view
-import ./wording { whereabouts }
-
-// The times here are seconds from ten minutes after the alarm.
-fn at(offset: Int) -> Moment { second(600 + offset) }
+import ./samples { second }
 
 // From A it takes 10 s to reach B.
-fn platform() -> PlanFiles {
+fn four_names() -> PlanFiles {
   PlanFiles {
     stations: "station,name,capacity,east,north\nA,Fore,4,0,0\nB,Mid,4,30,0\nC,Aft,4,90,0\n",
     crew: """
@@ -30,137 +20,87 @@ fn platform() -> PlanFiles {
   }
 }
 
-// A line of either file.
-fn line(dated: Int, rest: Str) -> Text { "{time.format(at(dated))},{rest}\n" }
-
-type Desk { drill: Drill, check_ins: Text, flights: Text = "" }
-
 // P1 is missing, and P4 is ashore.
-fn Desk.new() -> Desk {
-  var desk = Desk {
-    drill: Drill.resume(Journal { alarm: second(0), plan: platform() }),
-    check_ins: line(-590, "B,P2") + line(-590, "C,P3"),
-  }
-
-  desk.hear(-590)
-  desk
-}
-
-fn Desk.hear(edit self, now: Int) {
-  @drill.hear(files(@check_ins, @flights, platform()), at(now))
-}
-
-fn Desk.add_flights(edit self, lines: Str, now: Int) {
-  @flights += lines
-  @hear(now)
-}
-
-fn Desk.add_check_ins(edit self, lines: Str, now: Int) {
-  @check_ins += lines
-  @hear(now)
-}
-
-fn Desk.restart(edit self, now: Int) {
-  @drill = Drill.resume(json.decode<Journal>(json.encode(@drill.journal)))
-  @hear(now)
-}
-
-fn Desk.dismiss_all(edit self, now: Int) {
-  for query in copy @queries() { @drill.decide(:dismiss(query), at(now)) }
-}
-
-fn Desk.screen(self, now: Int) -> Text {
-  var app = App { drill: @drill }, session = ui.Session.new((80, 24))
-  session
-    .render((edit provider) => with ui.View = edit provider { view.show(edit app, at(now)) })
-    .text()
-}
-
-fn Desk.whereabouts(self, badge: Str) -> Text { whereabouts(@drill.board.muster, badge) }
-fn Desk.queries(self) -> [Text] { @drill.board.problems }
-fn Desk.aboard(self) -> Int { @drill.board.muster.tally().aboard }
-fn Desk.is_all_clear(self) -> Bool { @drill.board.is_all_clear() }
-fn Desk.status_of(self, badge: Str) -> Status { @drill.board.muster.people[badge].status() }
+fn one_missing() -> Desk { Desk.new(four_names(), absent: ["P1", "P4"]) }
 
 test "a planned departure is queried and never counts, but a later line does" {
-  var desk = Desk.new()
-  desk.add_flights(line(70, "H7,departed,P1"), now: 0)
+  var desk = one_missing()
+  desk.fly("departed,P1", "11:10", heard: "10:00")
   expect desk.queries().size == 1 and desk.status_of("P1") is :missing
-  for words in ["P1", "H7", "2027-01-09T10:11:10Z", "new line", "once they've really left"] {
+  for words in ["P1", "H1", "2027-01-09T10:11:10Z", "new line", "once they've really left"] {
     expect desk.queries()[0].contains(words)
   }
 
-  expect desk.drill.timeline.last()?.text == desk.queries()[0]
-  expect desk.drill.flights_not_due() == 0
+  expect desk.app.drill.timeline.last()?.text == desk.queries()[0]
+  expect desk.app.drill.flights_not_due() == 0
 
-  desk.dismiss_all(now: 5)
-  desk.restart(now: 80)
-  expect desk.aboard() == 3 and desk.status_of("P1") is :missing
+  desk.dismiss_all("10:05")
+  desk.restart("11:20")
+  expect desk.tally().aboard == 3 and desk.status_of("P1") is :missing
   expect desk.queries().is_empty() and not desk.is_all_clear()
 
-  desk.add_flights(line(95, "H7,departed,P1"), now: 100)
-  expect desk.aboard() == 2 and desk.is_all_clear()
+  desk.fly("departed,P1", "11:35", heard: "11:40")
+  expect desk.tally().aboard == 2 and desk.is_all_clear()
 }
 
 test "a departure that's a minute ahead waits for its time, with no query" {
-  var desk = Desk.new()
-  desk.add_flights(line(60, "H7,departed,P1"), now: 0)
-  desk.hear(59)
+  var desk = one_missing()
+  desk.fly("departed,P1", "11:00", heard: "10:00")
+  desk.poll("10:59")
   expect desk.queries().is_empty() and desk.status_of("P1") is :missing
-  desk.hear(60)
-  expect desk.aboard() == 2 and desk.is_all_clear()
+  desk.poll("11:00")
+  expect desk.tally().aboard == 2 and desk.is_all_clear()
 }
 
 test "a departure that's a second further ahead is a query, and never counts" {
-  var desk = Desk.new()
-  desk.add_flights(line(61, "H7,departed,P1"), now: 0)
-  for now in [0, 1, 61, 3600] {
-    desk.hear(now)
+  var desk = one_missing()
+  desk.fly("departed,P1", "11:01", heard: "10:00")
+  for now in ["10:00", "10:01", "11:01", "70:00"] {
+    desk.poll(now)
     expect desk.queries().size == 1 and desk.status_of("P1") is :missing
   }
 }
 
 // It was all clear until P4's arrival was heard, dated an hour ahead.
 fn after_misdated_arrival() -> Desk {
-  var desk = Desk.new()
-  desk.add_check_ins(line(-10, "A,P1"), now: -10)
+  var desk = one_missing()
+  desk.scan("A,P1", "09:50")
   expect desk.is_all_clear()
-  desk.add_flights(line(3600, "H8,arrived,P4"), now: 0)
+  desk.fly("arrived,P4", "70:00", heard: "10:00")
   desk
 }
 
 test "a misdated arrival is queried once, and still counts when its time comes" {
   var desk = after_misdated_arrival()
   expect not desk.is_all_clear() and desk.queries().size == 1
-  expect desk.screen(0).lines().any(row => {
-    row.contains("query") and row.contains("P4 on H8 at 2027-01-09T11:10:00Z")
+  expect desk.screen().lines().any(row => {
+    row.contains("query") and row.contains("P4 on H1 at 2027-01-09T11:10:00Z")
   })
 
-  expect review.text(desk.drill)
-    .contains("+10:00  {desk.queries()[0]}\n+10:00  The all clear is withdrawn\n")
+  expect desk.review().contains("+10:00  {desk.queries()[0]}\n+10:00  The all clear is withdrawn\n")
 
-  desk.dismiss_all(now: 5)
-  if each(false, true) { desk.restart(now: each(10, 3599)) }
-  expect desk.is_all_clear() and desk.aboard() == 3
+  desk.dismiss_all("10:05")
+  if each(false, true) { desk.restart(each("10:10", "69:59")) }
+  expect desk.is_all_clear() and desk.tally().aboard == 3
 
-  desk.hear(3600)
-  expect desk.aboard() == 4 and desk.status_of("P4") is :missing
+  desk.poll("70:00")
+  expect desk.tally().aboard == 4 and desk.status_of("P4") is :missing
   expect desk.whereabouts("P4") == "due at C Aft" and desk.queries().is_empty()
 }
 
 test "a misdated arrival counts as soon as it's corrected, with no second query" {
   var desk = after_misdated_arrival()
   first = copy desk.queries()
-  desk.flights = line(-1800, "H8,arrived,P4")
-  desk.hear(5)
-  expect desk.aboard() == 4 and desk.status_of("P4") is :missing
+  desk.flights = line("-20:00", "H1,arrived,P4")
+  desk.poll("10:05")
+  expect desk.tally().aboard == 4 and desk.status_of("P4") is :missing
   expect first.size == 1 and desk.queries() == first
 }
 
 test "a check-in that was dated in the future doesn't count once it's respelled" {
-  var desk = Desk.new()
+  var desk = one_missing()
   others = copy desk.check_ins
-  desk.add_check_ins(line(64, "A,P1"), now: 0)
+  desk.scan("A,P1", "11:04", heard: "10:00")
   spellings = [
     "\"2027-01-09T10:11:04Z\",\"A\",\"P1\"\n",
     "2027-01-09T10:11:04Z,A,p1\n",
@@ -168,62 +108,68 @@ test "a check-in that was dated in the future doesn't count once it's respelled"
   ]
 
   for index, spelling in spellings {
-    desk.dismiss_all(now: 10 + index)
-    if index > 0 { desk.restart(now: 10 + index) }
+    now = "10:{10 + index}"
+    desk.dismiss_all(now)
+    if index > 0 { desk.restart(now) }
     desk.check_ins = others + spelling
-    desk.hear(10 + index)
+    desk.poll(now)
     expect desk.status_of("P1") is :missing
   }
 
-  desk.dismiss_all(now: 20)
-  desk.add_check_ins(line(70, "A,P1"), now: 70)
+  desk.dismiss_all("10:20")
+  desk.scan("A,P1", "11:10")
   expect desk.is_all_clear()
 }
 
 test "a scanner whose clock is ahead doesn't hide a double appearance" {
-  var desk = Desk.new()
-  (honest, fast) = (line(0, "A,P1"), line(40, "B,P1"))
-  desk.add_check_ins(each(honest + fast, fast + honest), now: 0)
-  if each(false, true) { desk.restart(now: 10) }
+  var desk = one_missing()
+  (honest, fast) = (line("10:00", "A,P1"), line("10:40", "B,P1"))
+  desk.check_ins += each(honest + fast, fast + honest)
+  desk.poll("10:00")
+  if each(false, true) { desk.restart("10:10") }
   expect desk.status_of("P1") is :disputed and not desk.is_all_clear()
   expect desk.whereabouts("P1").contains("seen at A +10:00 and B +10:00")
 
-  desk.drill.decide(:confirm("P1", 1), at(20))
+  desk.decide(:confirm("P1", 1), "10:20")
   expect desk.is_all_clear()
-  desk.restart(now: 50)
+  desk.restart("10:50")
   expect desk.is_all_clear()
 }
 
 test "a scanner whose clock is ahead raises no dispute if there was time to walk either way" {
-  var desk = Desk.new()
-  desk.add_check_ins(line(40, "A,P1"), now: 0)
-  desk.add_check_ins(line(15, "B,P1"), now: 15)
+  var desk = one_missing()
+  desk.scan("A,P1", "10:40", heard: "10:00")
+  desk.scan("B,P1", "10:15")
   expect desk.status_of("P1") is :accounted and desk.whereabouts("P1") == "at B Mid +10:15"
 }
 
 test "late check-ins aren't a double appearance just because they're heard together" {
-  var desk = Desk.new()
-  desk.add_check_ins(line(-300, "A,P1") + line(-240, "B,P1"), now: 0)
+  var desk = one_missing()
+  desk.check_ins += line("05:00", "A,P1") + line("06:00", "B,P1")
+  desk.poll("10:00")
   expect desk.status_of("P1") is :accounted and desk.whereabouts("P1") == "at B Mid +06:00"
 }
 
 test "a dispute is told by the check-ins' own dates, if any of those clash" {
-  var desk = Desk.new()
-  desk.add_check_ins(line(0, "A,P1") + line(40, "B,P1"), now: 0)
-  desk.add_check_ins(line(35, "A,P1"), now: 1)
+  var desk = one_missing()
+  desk.check_ins += line("10:00", "A,P1") + line("10:40", "B,P1")
+  desk.poll("10:00")
+  desk.scan("A,P1", "10:35", heard: "10:01")
   expect desk.whereabouts("P1").contains("seen at A +10:35 and B +10:40")
 }
 
 test "a double appearance isn't hidden after the board's clock has been set back" {
-  var desk = Desk.new()
-  desk.add_check_ins(line(50, "B,P2"), now: 50)
-  desk.add_check_ins(line(0, "A,P1") + line(40, "B,P1"), now: 0)
+  var desk = one_missing()
+  desk.scan("B,P2", "10:50")
+  desk.check_ins += line("10:00", "A,P1") + line("10:40", "B,P1")
+  desk.poll("10:00")
   expect desk.status_of("P1") is :disputed
 }
 
-// Time goes in ticks of 20 seconds, so that flights often have the same date, or are just a minute
-// ahead.
+// The models count seconds from the alarm, and begin at +10:00. Time goes in ticks of 20 seconds,
+// so that flights often have the same date, or are just a minute ahead.
 const tick = 20
+const ten_minutes = 600
 type Ticks = Int where 0 <= it <= 5
 type Lead = Int where -2 <= it <= 6
 
@@ -241,7 +187,7 @@ type Change =
 // P4's arrivals or all P1's departures, so a flight is known by its date.
 type Logbook {
   has_arrivals: Bool,
-  now: Int = 0,
+  now: Int = ten_minutes,
   lines: List<Int> = [],
   is_exported: Bool = false,
   first_heard: Map<Int, Int> = Map(),
@@ -285,23 +231,24 @@ fn Logbook.change(edit self, change: Change) -> Bool {
 fn Logbook.text(self) -> Text {
   rest = if @has_arrivals { "arrived,P4" } else { "departed,P1" }
   if not @is_exported {
-    return @lines.map(dated => line(dated, "H7,{rest}")).join("")
+    return @lines.map(dated => line(clock(dated), "H1,{rest}")).join("")
   }
 
-  @lines.reversed().map(dated => line(dated, "\"H7\", {rest.lower_ascii()}\r")).join("")
+  @lines.reversed().map(dated => line(clock(dated), "\"H1\", {rest.lower_ascii()}\r")).join("")
 }
 
 test "a flight counts and is queried by when it was first heard, whatever happens afterward" (
   has_arrivals: Bool,
   changes: List<Change>,
 ) {
-  var desk = Desk.new(), book = Logbook { has_arrivals }, is_query_open = false
-  if has_arrivals { desk.check_ins += line(-10, "A,P1") }
+  var desk = one_missing(), book = Logbook { has_arrivals }, is_query_open = false
+  if has_arrivals { desk.check_ins += line("09:50", "A,P1") }
   for change in changes.first_items(30) {
-    (is_queried, told) = (book.change(change), desk.drill.timeline.size)
+    (is_queried, told) = (book.change(change), desk.app.drill.timeline.size)
     desk.flights = book.text()
-    if change is :restart(_) { desk.restart(book.now) } else { desk.hear(book.now) }
-    if change is :dismiss { desk.dismiss_all(book.now) }
+    now = clock(book.now)
+    if change is :restart(_) { desk.restart(now) } else { desk.poll(now) }
+    if change is :dismiss { desk.dismiss_all(now) }
     is_query_open = (is_query_open or is_queried) and change is not :dismiss
 
     is_aboard = book.counted.is_empty() != has_arrivals
@@ -309,7 +256,7 @@ test "a flight counts and is queried by when it was first heard, whatever happen
     expect status == if is_aboard { :missing } else { :ashore }
     expect desk.is_all_clear() == (not is_aboard and not is_query_open)
     expect desk.queries().is_empty() != is_query_open
-    expect desk.drill.timeline[told..].count(entry => desk.queries().has(entry.text))
+    expect desk.app.drill.timeline[told..].count(entry => desk.queries().has(entry.text))
       == Int(is_queried)
   }
 }
@@ -319,20 +266,20 @@ type Edit = scan(Lead, Bool) | scan_again(u8) | respell(Spelling) | forget | wai
 type Spelling = plain | quoted | lower_case | padded | offset
 
 fn spelled(dated: Int, badge: Str, spelling: Spelling) -> Text {
-  stamp = time.format(at(dated))
+  stamp = time.format(second(dated))
   match spelling {
     :plain => "{stamp},A,{badge}\n"
     :quoted => "\"{stamp}\",\"A\",\"{badge}\"\r\n"
     :lower_case => "{stamp},a,{badge.lower_ascii()}\n"
     :padded => "\u{feff}{stamp} , A , {badge}\n"
-    :offset => "{time.format(at(dated) + 1h).replace("Z", "+01:00")},A,{badge}\n"
+    :offset => "{time.format(second(dated) + 1h).replace("Z", "+01:00")},A,{badge}\n"
   }
 }
 
 test "a check-in counts just when it was first heard in time, however it's written afterward" (
   edits: List<Edit>,
 ) {
-  var desk = Desk.new(), now = 0, spelling = Spelling.plain
+  var desk = one_missing(), now = ten_minutes, spelling = Spelling.plain
   var lines = List<(Int, Text)>(), first_heard = Map<(Int, Text), Int>()
   for change in edits.first_items(30) {
     match change {
@@ -343,19 +290,19 @@ test "a check-in counts just when it was first heard in time, however it's writt
       :respell(another) => spelling = another
       :forget => lines.clear()
       :wait(ticks) => now += ticks * tick
-      :restart => desk.restart(now)
+      :restart => desk.restart(clock(now))
     }
 
     for scan in lines { _ = first_heard.get_or_insert(scan, now) }
     desk.check_ins = lines.map(((dated, badge)) => spelled(dated, badge, spelling)).join("")
-    desk.hear(now)
-    desk.dismiss_all(now)
+    desk.poll(clock(now))
+    desk.dismiss_all(clock(now))
     for badge in ["P1", "P4"] {
       in_time = first_heard.filter_map((scan, heard) => {
-        if scan.1 == badge and scan.0 - heard <= 60 { at(scan.0) } else { none }
+        if scan.1 == badge and scan.0 - heard <= 60 { second(scan.0) } else { none }
       })
 
-      expect desk.drill.board.muster.people[badge].sightings.map(seen => seen.at) == in_time
+      expect desk.person(badge).sightings.map(seen => seen.at) == in_time
     }
   }
 }

@@ -1,7 +1,7 @@
 // Search parties, from the files to the verdict.
 import random
 import ./board { Order }
-import ./desk { Desk, all_clear, at, platform }
+import ./desk { Desk, all_clear, at, clock, platform }
 import ./muster { Tally }
 import ./plan { PlanFiles }
 import ./search { Standing, standing }
@@ -61,7 +61,7 @@ test "there's only one party out for a person at a time, and another can follow 
     crew: platform().crew + "P7,Gus,A,yes,search\nP8,Hal,C,yes,search\n",
   })
 
-  for clock in ["10:00", "10:10"] { desk.decide(:search("P1"), clock) }
+  for when in ["10:00", "10:10"] { desk.decide(:search("P1"), when) }
   expect desk.out() == ["P5", "P7"]
   expect desk.told_since("10:10")
     == ["+10:10 Nobody was sent for Ann (P1): a party is already out for them"]
@@ -97,7 +97,7 @@ test "a check-in, a flight or a ruling ends a search, and the usual rules then a
   }
 
   expect desk.out() == ["P3"]
-  expect desk.person("P5").status().name
+  expect desk.status_of("P5").name
     == ["accounted", "missing", "missing", "ashore", "accounted", "missing", "accounted"][ending]
   expect desk.told_since("11:00").has("+11:00 Ed (P5) left the party for Ann (P1)")
 }
@@ -139,7 +139,7 @@ test "a party falls overdue while the board is stopped, once, until it calls in"
   desk.poll("14:59")
   expect desk.tally().accounted == 5
 
-  for clock in ["16:00", "16:05"] { desk.restart(clock) }
+  for when in ["16:00", "16:05"] { desk.restart(when) }
   expect desk.standing() is :overdue and desk.tally().accounted == 3 and desk.tally().missing == 3
   desk.decide(:called_in(0), "16:10")
   expect desk.tally().accounted == 5 and desk.call_due() == at("19:10")
@@ -172,7 +172,7 @@ test "one searcher's return isn't a call for their partner" {
   var desk = with_party()
   desk.scan("B,P3", "12:50")
   desk.poll("13:00")
-  expect desk.person("P3").is_at_station() and desk.person("P5").status() is :missing
+  expect desk.person("P3").is_at_station() and desk.status_of("P5") is :missing
   desk.decide(:called_in(0), "13:10")
   expect desk.person("P3").is_at_station() and desk.out() == ["P5"]
 
@@ -204,13 +204,13 @@ test "a party is recalled while the person it's for is accounted for or has left
 test "a party finds a casualty, whose badge is later scanned, and who's then flown off" {
   var desk = with_party()
   desk.decide(:injured("P1"), "10:40")
-  expect desk.person("P1").status() is :accounted and desk.standing() is :recall
+  expect desk.status_of("P1") is :accounted and desk.standing() is :recall
   expect desk.screen().contains("A Fore 1/1 in 3 free")
   for line in ["B,P3", "C,P5"] { desk.scan(line, "11:00") }
   expect desk.screen().contains("{all_clear}, 1 casualty")
 
   desk.scan("A,P1", "12:00")
-  expect desk.person("P1").status() is :disputed and desk.verdict().starts_with("NOT CLEAR")
+  expect desk.status_of("P1") is :disputed and desk.verdict().starts_with("NOT CLEAR")
   desk.fly("departed,P1", "12:50", heard: "13:00")
   expect desk.tally().aboard == 5 and desk.verdict() == all_clear
 }
@@ -221,7 +221,7 @@ test "an injured searcher stays accounted for when their partner falls overdue" 
   expect desk.out() == ["P5"] and desk.holders() == "P2 P4"
   desk.poll("13:00")
   expect desk.standing() is :overdue and desk.tally().missing == 2
-  expect desk.person("P5").status() is :missing and desk.person("P3").status() is :accounted
+  expect desk.status_of("P5") is :missing and desk.status_of("P3") is :accounted
 
   desk.decide(:search("P5"), "13:10")
   expect desk.out() == ["P5"] and desk.told_since("13:10")[0].contains("Nobody was sent for Ed")
@@ -262,8 +262,6 @@ test "the review has no SEARCHES if nobody went" {
 }
 
 const codes: List<Text> = ["A", "B", "C"]
-
-fn clock(seconds: Int) -> Text { "{seconds / 60}:{seconds % 60}" }
 
 // It goes by the record of who went and who has left, as the review does.
 fn Desk.expect_no_harm(self, called_at: [Int], now: Int) {

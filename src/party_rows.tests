@@ -36,8 +36,7 @@ test "a party is offered for someone who's disputed, but not for anyone who's fo
     }
   }
 
-  expect desk.press("2\r").contains("Send a search party")
-    == (desk.person("P1").status() is :disputed)
+  expect desk.press("2\r").contains("Send a search party") == (desk.status_of("P1") is :disputed)
 }
 
 test "the screen says why nobody went, on either list, until something else is opened" {

@@ -261,7 +261,7 @@ test "a line that's too old to account for someone can still raise a dispute" {
   desk.decide(:set_places(1, 3), "10:00")
   desk.scan("A,P5", "00:40", heard: "10:05")
   desk.scan("B,P5", "00:42", heard: "10:10")
-  expect desk.person("P5").status() is :disputed
+  expect desk.status_of("P5") is :disputed
 }
 
 test "if room came free some other way, a late check-in counts, but a flight doesn't" {

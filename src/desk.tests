@@ -2,6 +2,7 @@
 // verdict. Its times are like "10:40", in minutes and seconds from the alarm.
 import time
 import extra/term_ui as ui
+import extra/tui
 import ./app { App }
 import ./board { Order }
 import ./muster { Muster, Tally }
@@ -51,18 +52,22 @@ pub fn platform() -> PlanFiles {
 
 pub type Desk {
   pub app: App,
-  session: ui.Session,
+  pub session: ui.Session,
   now: Moment,
   // What the two files hold. The board hears a change at the next poll.
   pub check_ins: Text = "",
   pub flights: Text = "",
 }
 
+// The alarm has sounded, but the files haven't been read yet.
+pub fn Desk.at_alarm(given: PlanFiles) -> Desk {
+  Desk { app: App { drill: new_drill(given) }, session: ui.Session.new((80, 24)), now: second(0) }
+}
+
 // Everyone who isn't absent has checked in at their own station at +00:10.
-pub fn Desk.new(take given: PlanFiles = platform(), absent: [Str] = ["P1"]) -> Desk {
+pub fn Desk.new(given: PlanFiles = platform(), absent: [Str] = ["P1"]) -> Desk {
   read = plan.parse(given)
-  drill = new_drill(given)
-  var desk = Desk { app: App { drill }, session: ui.Session.new((80, 24)), now: second(0) }
+  var desk = Desk.at_alarm(given)
   for badge, member in read.crew {
     if not absent.has(badge) and member.home is some(own) {
       desk.check_ins += line("00:10", "{read.stations[own].code},{badge}")
@@ -81,9 +86,9 @@ pub fn Desk.poll(edit self, when: Str) {
 // The clock moves, but the files aren't read.
 pub fn Desk.wait_until(edit self, when: Str) { @now = at(when) }
 
-// The scan is like "A,P1".
-pub fn Desk.scan(edit self, scan: Str, dated: Str, heard: Str? = none) {
-  @check_ins += line(dated, scan)
+// The scans are like "A,P1", or "A,P1 B,P3" for two that are heard together.
+pub fn Desk.scan(edit self, scans: Str, dated: Str, heard: Str? = none) {
+  for scan in scans.words() { @check_ins += line(dated, scan) }
   @poll(heard else dated)
 }
 
@@ -109,18 +114,20 @@ pub fn Desk.restart(edit self, when: Str) {
 
 pub fn Desk.resize(edit self, columns: Size, rows: Size) { @session.resize((columns, rows)) }
 
-// Types the keys, and returns the screen with each run of spaces as one.
-pub fn Desk.press(edit self, keys: Str) -> Text {
-  _ = @screen()
-  @session.send_keys(keys)
-  @screen()
+pub fn Desk.frame(edit self) -> tui.Frame {
+  @session.render((edit provider) => with ui.View = edit provider { view.show(edit @app, @now) })
 }
 
+// The screen's text, with each run of spaces as one.
 pub fn Desk.screen(edit self) -> Text {
-  frame =
-    @session.render((edit provider) => with ui.View = edit provider { view.show(edit @app, @now) })
+  @frame().text().lines().map(row => row.words().list().join(" ")).join("\n")
+}
 
-  frame.text().lines().map(row => row.words().list().join(" ")).join("\n")
+// Types the keys, and returns the screen.
+pub fn Desk.press(edit self, keys: Str) -> Text {
+  _ = @frame()
+  @session.send_keys(keys)
+  @screen()
 }
 
 pub fn Desk.told_since(self, when: Str) -> List<Text> {

@@ -1,81 +1,64 @@
-// A Session runs the view with no terminal.
-import time
-import ./drill { Drill, Journal }
+import ./desk { Desk, down, escape, home, line }
 import ./plan { PlanFiles }
-import ./review
-import ./samples { sample_files, second }
+import ./samples { sample_files }
 
-type Desk { app: App, session: ui.Session }
-
-fn Desk.new() -> Desk {
-  drill = Drill.resume(Journal { alarm: second(0), plan: sample_files() })
-  var desk = Desk { app: App { drill }, session: ui.Session.new((80, 24)) }
-  _ = desk.scan([])
+// It's +01:00, and nobody has checked in.
+fn nobody_in(given: PlanFiles = sample_files()) -> Desk {
+  var desk = Desk.at_alarm(given)
+  desk.poll("01:00")
   desk
 }
 
-fn Desk.frame(edit self) -> tui.Frame {
-  @session.render((edit provider) => with ui.View = edit provider { show(edit @app, second(65)) })
-}
-
-// Types the keys, and returns the screen with each run of spaces as one.
-fn Desk.press(edit self, keys: Str) -> Text {
-  @session.send_keys(keys)
-  @frame().text().lines().map(line => line.words().list().join(" ")).join("\n")
-}
-
-// Hears check-ins such as "A,1", all made a minute after the alarm.
-fn Desk.scan(edit self, scans: [Str]) -> Text {
-  lines = scans.map(scan => "{time.format(second(60))},{scan}\n").join("")
-  @app.drill.hear(samples.files(lines), second(60))
-  @press("")
-}
-
-const down = "\x1b[B"
-
 test "the missing list shrinks as people check in" {
-  var desk = Desk.new()
-  expect desk.press("").contains("+01:05 4 aboard: 0 accounted for, 4 missing, 0 disputed")
-  expect desk.press("").contains("missing 1 Ann due at A Forward")
+  var desk = nobody_in()
+  desk.wait_until("01:05")
+  expect desk.screen().contains("+01:05 4 aboard: 0 accounted for, 4 missing, 0 disputed")
+  expect desk.screen().contains("missing 1 Ann due at A Forward")
 
-  screen = desk.scan(["A,1", "B,3"])
+  desk.scan("A,1 B,3", "01:00")
+  screen = desk.screen()
   expect screen.contains("Outstanding: 2") and not screen.contains("missing 1 Ann")
   expect screen.contains("A Forward 1/2 in 1 free") and screen.contains("NOT CLEAR: 2 still")
-  expect desk.scan(["A,2", "C,4"]).contains("ALL CLEAR")
+  desk.scan("A,2 C,4", "01:00")
+  expect desk.screen().contains("ALL CLEAR")
 }
 
 test "teams show the skills that they lack" {
-  var desk = Desk.new()
-  screen = desk.scan(["A,2"])
+  var desk = nobody_in()
+  desk.scan("A,2", "01:00")
+  screen = desk.screen()
   expect screen.contains("Fire 1/1 ready") and screen.contains("Medical 0/1 lacks medic")
 }
 
 test "a team is ready only when all its duties are filled, and names each skill that it lacks" {
-  var files = sample_files(), desk = Desk.new()
+  var files = sample_files()
   files.duties = "team,skill,badge\nFire,fire,\nFire,medic,\nFire,fire,\nAid,medic,\n"
-  desk.app.drill = Drill.resume(Journal { alarm: second(0), plan: files })
-  expect desk.scan([]).contains("Fire 0/3 lacks fire, medic")
-  expect desk.scan(["A,2", "B,3"]).contains("Fire 2/3 lacks fire ")
-  screen = desk.scan(["A,1"])
+  var desk = nobody_in(files)
+  expect desk.screen().contains("Fire 0/3 lacks fire, medic")
+  desk.scan("A,2 B,3", "01:00")
+  expect desk.screen().contains("Fire 2/3 lacks fire ")
+  desk.scan("A,1", "01:00")
+  screen = desk.screen()
   expect screen.contains("Fire 3/3 ready") and screen.contains("Aid 0/1 lacks medic")
 }
 
 test "a matching head count is called out, and isn't an all clear" {
-  var desk = Desk.new()
-  screen = desk.scan(["A,1", "A,2", "B,3", "B,5"])
+  var desk = nobody_in()
+  desk.scan("A,1 A,2 B,3 B,5", "01:00")
+  screen = desk.screen()
   expect screen.contains("NOT CLEAR: the head count of 4 matches")
   expect screen.contains("unexpected 5 Ed not listed aboard, seen at B +01:00")
 }
 
 test "the cursor stays on its person as the list shrinks" {
-  var desk = Desk.new()
+  var desk = nobody_in()
   _ = desk.press(down + down)
-  _ = desk.scan(["A,1"])
+  desk.scan("A,1", "01:00")
   expect ui.highlighted_text(desk.frame()).contains("Cy")
 }
 
 test "c closes a station and redirects its people, and reopens it" {
-  var desk = Desk.new()
+  var desk = nobody_in()
   expect desk.press("c").contains("1 Close A Forward (2 of 3 places given)")
   screen = desk.press("1")
   expect screen.contains("A Forward CLOSED") and screen.contains("B Galley 0/2 in FULL")
@@ -85,51 +68,55 @@ test "c closes a station and redirects its people, and reopens it" {
 }
 
 test "someone who's disputed is redirected too" {
-  var desk = Desk.new()
-  _ = desk.scan(["C,4", "A,4"])
+  var desk = nobody_in()
+  desk.scan("C,4 A,4", "01:00")
   expect desk.press("c3").contains("disputed 4 Di sent to A Forward, seen at C +01:00 and A +01:00")
   expect desk.app.drill.timeline.any(entry => entry.text.contains("sent to A Forward"))
 }
 
 test "a station that shows FULL takes nobody else in" {
-  var desk = Desk.new()
-  expect desk.scan(["B,3", "B,X"]).contains("B Galley 1/1 in FULL")
-  expect desk.scan(["B,1"]).contains("missing 1 Ann due at A Forward, seen at B +01:00")
+  var desk = nobody_in()
+  desk.scan("B,3 B,X", "01:00")
+  expect desk.screen().contains("B Galley 1/1 in FULL")
+  desk.scan("B,1", "01:00")
+  expect desk.screen().contains("missing 1 Ann due at A Forward, seen at B +01:00")
 }
 
 test "a double appearance comes first, and Enter settles it" {
-  var desk = Desk.new()
-  expect desk.scan(["A,4", "C,4"])
-    .contains("disputed 4 Di sent to A Forward, seen at A +01:00 and C +01:00")
-  expect desk.press("\x1b[H\r").contains("Di (4)")
+  var desk = nobody_in()
+  desk.scan("A,4 C,4", "01:00")
+  expect desk.screen().contains("disputed 4 Di sent to A Forward, seen at A +01:00 and C +01:00")
+  expect desk.press(home + "\r").contains("Di (4)")
   expect desk.press("3").contains("1 accounted for, 3 missing, 0 disputed")
 }
 
 test "a stray's check-in can be thrown out, and a query dismissed" {
-  var desk = Desk.new()
-  expect desk.scan(["A,1", "A,2", "B,3", "C,4", "B,5", "Z,1"]).contains("questions are still open")
-  expect desk.press("\x1b[H\r").contains("no such station")
+  var desk = nobody_in()
+  desk.scan("A,1 A,2 B,3 C,4 B,5 Z,1", "01:00")
+  expect desk.screen().contains("questions are still open")
+  expect desk.press(home + "\r").contains("no such station")
   expect desk.press("1\r4").contains("ALL CLEAR")
 }
 
 test "Enter twice, Escape and a key that isn't on the menu decide nothing" {
-  var desk = Desk.new()
-  _ = desk.press(each("\r\r", "c\r", "\r\x1b", "c90"))
+  var desk = nobody_in()
+  _ = desk.press(each("\r\r", "c\r", "\r{escape}", "c90"))
   expect desk.app.menu is none and desk.app.drill.journal.steps.size == 1
 }
 
 test "a ruling is about the person that it was opened for, whatever is heard meanwhile" {
-  var desk = Desk.new()
+  var desk = nobody_in()
   _ = desk.press("\r")
-  _ = desk.scan(["A,1", "A,4", "C,4"])
+  desk.scan("A,1 A,4 C,4", "01:00")
   _ = desk.press("1")
   expect desk.app.drill.journal.steps.last()?.events == [:order(:confirm("1", 0))]
 }
 
 test "any keys can be pressed, on a screen of any size" (presses: List<u8>, size: (u8, u8)) {
-  var desk = Desk.new()
-  desk.session.resize((size.0 % 100, size.1 % 40))
-  _ = desk.scan(["A,1", "A,4", "C,4", "B,X", "Z,1"])
+  var desk = nobody_in()
+  desk.resize(size.0 % 100, size.1 % 40)
+  desk.scan("A,1 A,4 C,4 B,X Z,1", "01:00")
+  _ = desk.frame()
   for press in presses.first_items(30) {
     events = desk.session.active_events()
     desk.session.send_event(events[press % events.size])
@@ -138,8 +125,9 @@ test "any keys can be pressed, on a screen of any size" (presses: List<u8>, size
 }
 
 test "the other pages list everyone, the duties and the timeline" {
-  var desk = Desk.new()
-  expect desk.scan(["A,2"]).contains("+01:00 Bo (2) checked in at A Forward")
+  var desk = nobody_in()
+  desk.scan("A,2", "01:00")
+  expect desk.screen().contains("+01:00 Bo (2) checked in at A Forward")
 
   people = desk.press("2")
   expect people.contains("accounted for 2 Bo at A Forward") and people.contains("ashore 5 Ed")
@@ -149,15 +137,15 @@ test "the other pages list everyone, the duties and the timeline" {
 }
 
 test "a mistaken confirmation can be taken back from the list of everyone" {
-  var desk = Desk.new()
+  var desk = nobody_in()
   expect desk.press("\r1").contains("1 accounted for")
   expect desk.press("2\r4").contains("0 accounted for")
 }
 
 test "a short screen still shows who is missing" {
-  var desk = Desk.new()
-  desk.session.resize((60, 14))
-  expect desk.press("").contains("missing 2 Bo")
+  var desk = nobody_in()
+  desk.resize(60, 14)
+  expect desk.screen().contains("missing 2 Bo")
 }
 
 fn namesakes_and_a_dispute() -> Desk {
@@ -179,11 +167,10 @@ fn namesakes_and_a_dispute() -> Desk {
     duties: "team,skill,badge\n",
   }
 
-  var desk = Desk.new()
-  desk.app.drill = Drill.resume(Journal { alarm: second(0), plan })
-  scans = "{time.format(second(5))},A,P3\n{time.format(second(6))},B,P3\n"
-  desk.app.drill.hear(samples.files(scans, plan: plan), second(6))
-  desk.app.drill.decide(:close(1), second(7))
+  var desk = Desk.at_alarm(plan)
+  desk.check_ins = line("00:05", "A,P3") + line("00:06", "B,P3")
+  desk.poll("00:06")
+  desk.decide(:close(1), "00:07")
   desk
 }
 
@@ -197,7 +184,7 @@ test "namesakes can be told apart by their long badges" {
 test "a disputed person's whereabouts begin with where they're to go" {
   var desk = namesakes_and_a_dispute()
   expect desk.press(each("1", "2")).contains("disputed P3 Alexandra Featherstone sent to A ")
-  expect review.text(desk.app.drill)
+  expect desk.review()
     .contains("disputed  sent to A Forward lifeboat, seen at A +00:05 and B +00:06\n")
 }
 
@@ -231,15 +218,12 @@ fn expect_whole_rows(
   for badge in badges { plan.crew += "{badge},A{name},{codes[0]},yes,\n" }
   for badge in 0..30 { plan.crew += "{badge},Zed,{codes[0]},yes,\n" }
   scans = [(0, badges[0]), (0, badges[1]), (1, badges[1]), (1, "0"), (1, "9".repeat(70))]
-  lines = scans.map(((station, badge)) => "{time.format(second(5))},{codes[station]},{badge}\n")
 
-  var desk = Desk.new()
-  desk.session.resize((columns, 24))
-  desk.app.drill = Drill.resume(Journal { alarm: second(0), plan })
-  desk.app.drill.hear(samples.files(lines.join(""), plan: plan), second(5))
-  for station in 0..closures { desk.app.drill.decide(:close(station), second(6)) }
+  var desk = Desk.at_alarm(plan)
+  desk.resize(columns, 24)
+  desk.scan(scans.map(((station, badge)) => "{codes[station]},{badge}").join(" "), "00:05")
+  for station in 0..closures { desk.decide(:close(station), "00:06") }
 
-  // TMP
   place: Text = if closures == 2 { "NO ROOM" } else { codes[closures] }
   for key in ["1", "2"] {
     rows = copy desk.press(key).lines().map(row => copy row)

@@ -1,60 +1,15 @@
-// These tests run the real main on a simulated machine.
-import sim
-import extra/tui
-import server/scenarios {
-  HostProcess, becomes_true, read_file, run_command, start_command, write_file,
-}
-import ./plan { PlanFiles }
-import ./samples { sample_files, two_places_each }
-
-fn with_sample_drill(scene: fn()) { with_drill(sample_files(), scene) }
-
-fn with_drill(plan: PlanFiles, scene: fn()) {
-  files: List<(Str, [u8])> = [
-    ("drill/stations.csv", plan.stations.bytes),
-    ("drill/crew.csv", plan.crew.bytes),
-    ("drill/duties.csv", plan.duties.bytes),
-    ("drill/flights.csv", "".bytes),
-    ("drill/checkins.csv", "".bytes),
-  ]
-
-  scenarios.run(main, autostart: false, files: files, scene)
-}
-
-fn screen(board: HostProcess) -> Text {
-  var pane = tui.Pane.new(80, 24, 0)
-  _ = pane.push(board.terminal_output().bytes)
-  pane.frame(0).text()
-}
-
-fn shows(board: HostProcess, text: Str) -> Bool {
-  becomes_true(2s, () => screen(board).contains(text))
-}
-
-fn start_board(arguments: Str = "run drill") -> HostProcess {
-  board = start_command(arguments, has_terminal: true)
-  expect shows(board, "aboard")
-  board
-}
-
-// Adds check-ins such as "A,1" to the file.
-fn scan(scans: [Str], age: Duration = 0s) {
-  lines = scans.map(each => "{time.format(now() - age)},{each}\n").join("")
-  write_file("drill/checkins.csv", ((read_file("drill/checkins.csv") else "").bytes) + lines)
-}
-
-fn refusal(arguments: Str = "run drill") -> Text {
-  result = run_command(arguments)
-  expect result.exit_code == 1
-  result.stderr
-}
+// These tests run the real main on a simulated machine. Those of a lost folder are in
+// own_folder.tests.
+import server/scenarios { becomes_true, read_file, run_command, start_command, write_file }
+import ./machine { add_scans, refusal, screen, shows, start_board, with_sample_drill }
+import ./samples { sample_files }
 
 test "the board follows the file of check-ins to the all clear" with scenarios {
   with_sample_drill(() => {
     board = start_board()
-    scan(["A,1", "A,2", "B,3"])
+    add_scans("A,1 A,2 B,3")
     expect shows(board, "3 accounted for, 1 missing")
-    scan(["C,4"])
+    add_scans("C,4")
     expect shows(board, "ALL CLEAR")
     board.type_text("q")
     expect board.wait_for_exit(1s) == 0
@@ -64,7 +19,7 @@ test "the board follows the file of check-ins to the all clear" with scenarios {
 test "earlier check-ins count only if the alarm was earlier still" with scenarios {
   is_late = each(false, true)
   with_sample_drill(() => {
-    scan(["A,1"], age: 1m)
+    add_scans("A,1", age: 1m)
     board =
       start_board("run drill" + if is_late { " --alarm {time.format(now() - 2m)}" } else { "" })
     expect shows(board, if is_late { "1 accounted for" } else { "0 accounted for" })
@@ -94,7 +49,7 @@ test "it says why it can't start, and leaves a damaged journal alone" with scena
 test "a full disk is reported, and the save is tried again" with scenarios {
   with_sample_drill(() => {
     board = start_board()
-    scan(["A,1"])
+    add_scans("A,1")
     scenarios.set_disk_fault(:full)
     expect shows(board, "Not saved") and shows(board, "1 accounted for")
     scenarios.set_disk_fault(:ok)
@@ -107,7 +62,7 @@ test "after a kill, a signal or Ctrl-C, the drill carries on where it was" with 
   stop = each(0..3)
   with_sample_drill(() => {
     first = start_board()
-    scan(["B,3"])
+    add_scans("B,3")
     first.type_text("c1")
     expect shows(first, "CLOSED") and shows(first, "1 accounted for")
     if stop == 2 {
@@ -119,7 +74,7 @@ test "after a kill, a signal or Ctrl-C, the drill carries on where it was" with 
     expect first.wait_for_exit(10s) == [137, 143, 130][stop]
 
     scenarios.wait(10m)
-    scan(["C,4"], age: 5m)
+    add_scans("C,4", age: 5m)
     second = start_board()
     expect shows(second, "+10:0") and shows(second, "CLOSED") and shows(second, "2 accounted for")
   })
@@ -151,10 +106,10 @@ test "a power cut at any moment keeps what was saved, and the rest is heard agai
     with scenarios {
   with_sample_drill(() => {
     board = start_board()
-    scan(["B,3"])
+    add_scans("B,3")
     board.type_text("c1")
     expect becomes_true(2s, () => scenarios.holds(read_file("drill/timeline.txt"), "Closed"))
-    scan(["C,4"])
+    add_scans("C,4")
     scenarios.wait(2ms * delay)
     scenarios.power_loss()
 
@@ -245,7 +200,7 @@ test "a late arrival doesn't revive a check-in after a reopening, even across a 
     with scenarios {
   with_sample_drill(() => {
     first = start_board()
-    scan(["B,5"])
+    add_scans("B,5")
     expect shows(first, "unexpected")
     first.type_text("c2c2q")
     expect first.wait_for_exit(1s) == 0
@@ -253,7 +208,7 @@ test "a late arrival doesn't revive a check-in after a reopening, even across a 
     board = start_board()
     write_file("drill/flights.csv", "{time.format(now() - 1h)},H1,arrived,5\n")
     expect shows(board, "5 aboard: 0 accounted for")
-    scan(["B,5"])
+    add_scans("B,5")
     expect shows(board, "5 aboard: 1 accounted for")
   })
 }
@@ -261,7 +216,7 @@ test "a late arrival doesn't revive a check-in after a reopening, even across a 
 test "a planned departure that has been shown doesn't count after a power cut" with scenarios {
   with_sample_drill(() => {
     first = start_board()
-    scan(["A,1", "A,2", "B,3"])
+    add_scans("A,1 A,2 B,3")
     planned = "{time.format(now() + 70s)},H7,departed,4\n"
     write_file("drill/flights.csv", planned)
     expect shows(first, "4 on H7")
@@ -279,7 +234,7 @@ test "the board goes on hearing while a number is typed, and q doesn't quit" wit
   with_sample_drill(() => {
     board = start_board()
     board.type_text("p21q")
-    scan(["B,3"])
+    add_scans("B,3")
     write_file("drill/flights.csv", "{time.format(now())},H1,arrived,5\n")
     expect shows(board, "5 aboard: 1 accounted for") and shows(board, "places: 1_")
     board.type_text("4\r")
@@ -308,7 +263,7 @@ test "a change of places that has been shown survives a kill or a power cut, wit
     }
 
     board = start_board()
-    scan(["B,1", "B,2", "B,3", "B,4"])
+    add_scans("B,1 B,2 B,3 B,4")
     expect shows(board, "4/4 in") and shows(board, "ALL CLEAR")
     expect (read_file("drill/timeline.txt") else "").count("B Galley now has 4 places, was 2") == 1
     board.type_text("p")
@@ -324,7 +279,7 @@ test "a party survives a power cut, falls overdue while the board is off, and ca
   with_sample_drill(() => {
     write_file("drill/crew.csv", sample_files().crew + "6,Flo,B,yes,search\n7,Gus,C,yes,search\n")
     first = start_board()
-    scan(["B,6", "C,7"])
+    add_scans("B,6 C,7")
     expect shows(first, "2 accounted for")
     first.type_text("\r6")
     while not screen(first).contains("search party 1") { scenarios.wait(1ms) }
@@ -344,242 +299,5 @@ test "a party survives a power cut, falls overdue while the board is off, and ca
     scenarios.wait(3m)
     expect shows(board, "OVERDUE") and shows(board, "0 accounted for")
     expect (read_file("drill/timeline.txt") else "").count("OVERDUE") == 2
-  })
-}
-
-fn rename(from: Path, to: Path) {
-  scenarios.main_host().run_function(() => io.rename(from, to) catch e { panic("{e}") })
-}
-
-const csv_files: List<Text> = [
-  "stations.csv", "crew.csv", "duties.csv", "flights.csv", "checkins.csv",
-]
-
-fn copy_files(from: Str, to: Str, files: [Text]) {
-  for file in files {
-    write_file("{to}/{file}", (read_file("{from}/{file}") else panic("{file} is there")).bytes)
-  }
-}
-
-// It's +10:00, and the crew of `two_places_each` have been in since +00:10.
-fn all_clear_board() -> HostProcess {
-  board = start_board("run drill --alarm {time.format(now() - 10m)}")
-  scan(["A,P1", "A,P2", "B,P3", "B,P4", "C,P5"], age: 590s)
-  expect shows(board, "ALL CLEAR")
-  board
-}
-
-test "a board that's left running doesn't take over a new drill under its folder's name"
-    with scenarios {
-  with_drill(two_places_each(), () => {
-    first = all_clear_board()
-    rename("drill", "last")
-    copy_files("last", "drill", csv_files)
-    scenarios.wait(2s)
-    for page in ["2", "3", "4", "1"] {
-      first.type_text(page)
-      scenarios.wait(100ms)
-      expect screen(first).contains("can't save") and screen(first).contains("NOT CLEAR")
-    }
-
-    second = start_board()
-    expect shows(second, "5 missing")
-    second.type_text("\x1b[F\r5c1q")
-    expect second.wait_for_exit(1s) == 0
-    scan(["B,P3"])
-    scenarios.wait(1s)
-    first.type_text("q")
-    expect first.wait_for_exit(1s) == 1
-
-    resumed = start_board()
-    for words in [
-      "2 accounted for, 3 missing",
-      "CLOSED",
-      "missing P1",
-      "missing P2",
-      "missing P4",
-    ] {
-      expect screen(resumed).words().list().join(" ").contains(words)
-    }
-
-    expect scenarios.holds(read_file("drill/timeline.txt"), "Found Ed (P5) injured")
-    expect shows(start_board("run last"), " ALL CLEAR: everyone")
-  })
-}
-
-test "a board carries on when its own folder comes back, and saves what was decided meanwhile"
-    with scenarios {
-  with_drill(two_places_each(), () => {
-    board = all_clear_board()
-    rename("drill", "away")
-    expect shows(board, "Not saved")
-    board.type_text("c1")
-    expect shows(board, "CLOSED")
-    rename("away", "drill")
-    expect becomes_true(2s, () => not screen(board).contains("save"))
-    expect shows(board, "Outstanding: 2")
-    board.signal(:kill)
-    expect board.wait_for_exit(1s) == 137
-    expect shows(start_board(), "CLOSED")
-  })
-}
-
-type Loss = renamed | emptied | emptied_but_for_the_lock | swapped_for_a_copy | copied_over
-
-const drill_files: List<Text> = ["journal.json", "timeline.txt", "checkins.csv"]
-
-// What's left at "drill" has the CSV files, and isn't the running board's own folder.
-fn lose_folder(loss: Loss) {
-  match loss {
-    :renamed | :swapped_for_a_copy => rename("drill", "away")
-    :emptied | :emptied_but_for_the_lock => {
-      write_file("away/other", "")
-      for file in csv_files + ["journal.json", "timeline.txt"] { move("drill", "away", file) }
-      if loss is :emptied { move("drill", "away", "board.lock") }
-    }
-    :copied_over => {
-      copy_files("drill", "away", csv_files + drill_files)
-      copy_files("other", "drill", drill_files)
-    }
-  }
-
-  if loss is not :copied_over { copy_files("away", "drill", csv_files) }
-  if loss is :swapped_for_a_copy { copy_files("away", "drill", drill_files) }
-}
-
-fn bring_folder_back(loss: Loss) {
-  if loss is :renamed | :swapped_for_a_copy {
-    rename("drill", "newer")
-    return rename("away", "drill")
-  }
-
-  for file in csv_files + ["journal.json", "timeline.txt"] { move("away", "drill", file) }
-  if loss is :emptied { move("away", "drill", "board.lock") }
-}
-
-fn move(from: Str, to: Str, file: Str) { rename("./{from}/{file}", "./{to}/{file}") }
-
-fn record() -> List<Text?> { drill_files.map(file => read_file("drill/{file}")) }
-
-// It has the same plan and the same alarm as the one that's begun next, so those can't tell them
-// apart.
-fn save_another_drill() {
-  copy_files("drill", "other", csv_files)
-  other = start_board("run other --alarm {time.format(now() - 10m)}")
-  other.type_text("c3q")
-  expect other.wait_for_exit(1s) == 0
-}
-
-test "however its folder is lost, a board neither hears nor saves there until that's back"
-    with scenarios {
-  loss = each(Loss.all)
-  has_rival = loss is :renamed | :emptied | :swapped_for_a_copy and each(false, true)
-  with_drill(two_places_each(), () => {
-    save_another_drill()
-    board = all_clear_board()
-    lose_folder(loss)
-    scan(["C,X9"])
-    if has_rival {
-      rival = start_board()
-      rival.type_text("c2q")
-      expect rival.wait_for_exit(1s) == 0
-    }
-
-    theirs = record()
-    expect shows(board, "can't save") and shows(board, "NOT CLEAR")
-    board.type_text("p17\r")
-    scenarios.wait(1s)
-    expect record() == theirs and not screen(board).contains("X9")
-
-    bring_folder_back(loss)
-    expect shows(board, " ALL CLEAR: everyone") and not screen(board).contains("save")
-    expect scenarios.holds(read_file("drill/timeline.txt"), "A Fore now has 7 places")
-  })
-}
-
-test "a board that's quit just as its folder is lost gives no all clear, and prints its timeline"
-    with scenarios {
-  loss = each(Loss.all)
-  with_drill(two_places_each(), () => {
-    save_another_drill()
-    board = all_clear_board()
-    lose_folder(loss)
-    theirs = record()
-    board.type_text("q")
-    expect board.wait_for_exit(1s) == 1 and record() == theirs
-    (_, some(printed)) = board.terminal_output().cut_text("Alarm at") else panic("it printed none")
-    expect printed.contains("NOT CLEAR")
-  })
-}
-
-const most_file_operations = 70
-
-test "wherever a board is held up in its reading or saving, it leaves the next drill alone"
-    with scenarios {
-  run_as_written()  // The shorter tests above try the same code on damaged files.
-  (loss, operation) = (each(Loss.renamed, Loss.emptied), each(1..=most_file_operations))
-  with_drill(two_places_each(), () => {
-    board = all_clear_board()
-    (_, held_up) = sim.pause_at_file_operation(
-      operation,
-      1m,
-      () => {
-        board.type_text("c1")
-        scenarios.wait(10s)  // The board is only held up for as long as this lasts.
-      },
-      _ => {
-        lose_folder(loss)
-        scan(["C,X9"])
-        rival = start_board()
-        rival.type_text("c2")
-        expect shows(rival, "CLOSED")
-        record()
-      },
-    )
-
-    // These operations include the whole of the closure's save, and a poll after it.
-    if operation >= most_file_operations - 25 {
-      expect scenarios.holds(read_file("away/timeline.txt"), "Closed A")
-    }
-
-    theirs = held_up else panic("it was held up")
-    expect shows(board, "can't save") and not screen(board).contains("X9")
-
-    // The rival doesn't begin its record while the other board is in the middle of a save there.
-    if theirs[0] is not none { expect record() == theirs }
-    expect theirs[0] is not none or loss is :emptied
-  })
-}
-
-test "a folder is still the board's own if just its journal is deleted, or put back from a copy"
-    with scenarios {
-  is_deleted = each(false, true)
-  with_drill(two_places_each(), () => {
-    board = all_clear_board()
-    write_file("drill/checkins.csv", "{time.Timestamp.of(now() + 1234us)},A,P1\n")
-    scenarios.wait(1s)
-    copy_files("drill", "backup", ["journal.json"])
-    board.type_text("p17\r")
-    expect shows(board, "5 free")
-    if is_deleted {
-      scenarios.remove_file("drill/journal.json")
-    } else {
-      move("backup", "drill", "journal.json")
-    }
-
-    scenarios.wait(1s)
-    board.type_text("c3q")
-    expect board.wait_for_exit(1s) == 0
-    expect shows(start_board(), "CLOSED")
-  })
-}
-
-test "a rehearsal makes up no check-ins in the drill that takes its folder's name" with scenarios {
-  with_sample_drill(() => {
-    board = start_board("rehearse new --crew 15")
-    rename("new", "last")
-    rename("drill", "new")
-    scenarios.wait(30s)
-    expect shows(board, "can't save") and read_file("new/checkins.csv") == ""
   })
 }

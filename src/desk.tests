@@ -9,7 +9,7 @@ import ./muster { Muster, Tally }
 import ./person { Person, Status }
 import ./plan { PlanFiles }
 import ./review
-import ./samples { files, new_drill, restarted, second }
+import ./samples { files, new_drill, restarted, second, two_places_each }
 import ./view
 import ./wording
 
@@ -75,6 +75,13 @@ pub fn Desk.new(given: PlanFiles = platform(), absent: [Str] = ["P1"]) -> Desk {
   }
 
   desk.poll("00:10")
+  desk
+}
+
+// The same for the crew of `two_places_each`, at +10:00.
+pub fn mustered(absent: [Str] = []) -> Desk {
+  var desk = Desk.new(two_places_each(), absent)
+  desk.poll("10:00")
   desk
 }
 

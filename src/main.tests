@@ -1,8 +1,8 @@
 // These tests run the real main on a simulated machine. Those of a lost folder are in
 // own_folder.tests.
 import server/scenarios { becomes_true, read_file, run_command, start_command, write_file }
-import ./machine { add_scans, refusal, screen, shows, start_board, with_sample_drill }
-import ./samples { sample_files }
+import ./machine { add_scans, refusal, screen, shows, start_board, with_drill, with_sample_drill }
+import ./samples { sample_files, two_places_each }
 
 test "the board follows the file of check-ins to the all clear" with scenarios {
   with_sample_drill(() => {
@@ -23,6 +23,30 @@ test "earlier check-ins count only if the alarm was earlier still" with scenario
     board =
       start_board("run drill" + if is_late { " --alarm {time.format(now() - 2m)}" } else { "" })
     expect shows(board, if is_late { "1 accounted for" } else { "0 accounted for" })
+  })
+}
+
+test "quitting prints the verdict, and the drill resumes with its own alarm but no other"
+    with scenarios {
+  with_drill(two_places_each(), () => {
+    alarm = now() - 10m
+    board = start_board("run drill --alarm {time.format(alarm)}")
+    add_scans("A,P1 A,P2 B,P3 B,P4", age: 590s)
+    expect shows(board, "4 accounted for")
+    board.type_text("q")
+    expect board.wait_for_exit(1s) == 0
+    expect board.terminal_output().replace("\r", "").ends_with("""
+      NOT CLEAR: 1 still to account for, head count 4
+      The timeline is in timeline.txt, in the drill's folder.
+
+      """)
+
+    journal = read_file("drill/journal.json")
+    expect refusal("run drill --alarm {time.format(alarm + 1m)}")
+      .contains("that drill has already begun")
+    expect journal is not none and read_file("drill/journal.json") == journal
+    write_file("drill/checkins.csv", "")
+    expect shows(start_board("run drill --alarm {time.format(alarm)}"), "4 accounted for")
   })
 }
 

@@ -1,6 +1,6 @@
 // Flights and check-ins whose times are wrong, from the files to the verdict.
 import time
-import ./desk { Desk, clock, line }
+import ./desk { Desk, all_clear, clock, line, mustered }
 import ./plan { PlanFiles }
 import ./samples { second }
 
@@ -50,6 +50,15 @@ test "a departure that's a minute ahead waits for its time, with no query" {
   expect desk.queries().is_empty() and desk.status_of("P1") is :missing
   desk.poll("11:00")
   expect desk.tally().aboard == 2 and desk.is_all_clear()
+}
+
+test "an unknown badge's arrival is shown as not due yet, and then they have to be found" {
+  var desk = mustered()
+  desk.fly("arrived,X1", "10:20", heard: "10:00")
+  expect desk.verdict() == all_clear and desk.screen().contains("Not due yet: 1 line of flights")
+  desk.poll("10:20")
+  expect desk.tally().aboard == 6 and not desk.screen().contains("Not due yet")
+  expect desk.screen().contains("missing X1 Unknown badge sent to C Aft")
 }
 
 test "a departure that's a second further ahead is a query, and never counts" {

@@ -167,6 +167,21 @@ test "a board that's quit just as its folder is lost gives no all clear, and pri
   })
 }
 
+test "a board whose lock is deleted saves nothing more, and prints its timeline" with scenarios {
+  with_drill(two_places_each(), () => {
+    board = all_clear_board()
+    scenarios.remove_file("drill/board.lock")
+    expect shows(board, "can't save") and shows(board, "NOT CLEAR")
+    board.type_text("c1q")
+    expect board.wait_for_exit(1s) == 1
+    (_, some(printed)) = board.terminal_output().cut_text("Alarm at") else panic("it printed none")
+    expect printed.contains("Closed A Fore")
+
+    again = start_board()
+    expect shows(again, " ALL CLEAR: everyone") and not screen(again).contains("CLOSED")
+  })
+}
+
 const most_file_operations = 70
 
 test "wherever a board is held up in its reading or saving, it leaves the next drill alone"

@@ -1,6 +1,7 @@
 // Search parties on the screen, which is 80 columns wide.
 import ./desk { Desk, all_clear, down, end, home, platform }
 import ./plan { PlanFiles }
+import ./samples { two_places_each }
 
 // The rows of Outstanding, without the panel's border.
 fn Desk.rows(edit self) -> List<Text> {
@@ -88,6 +89,24 @@ test "overdue parties come first, and a call is for its own party alone" {
   expect desk.rows()[..2] == [
     "party OVERDUE P6 Flo call due +13:10, out: P8, P3",
     "search party P1 Ann call due +15:00, out: P5, P7",
+  ]
+}
+
+test "two parties hold back the all clear after both people have been found" {
+  var given = two_places_each()
+  for own in ["A", "B"] {
+    given.crew = given.crew.replace("{own},yes,", "{own},yes,search")
+  }
+
+  given.crew += "P6,Flo,C,yes,\n"
+  var desk = Desk.new(given, absent: ["P5", "P6"])
+  for badge in ["P5", "P6"] { desk.decide(:search(badge), "10:00") }
+  desk.scan("C,P5 C,P6", "10:10")
+  expect desk.screen().contains("6 aboard: 6 accounted for")
+  expect desk.screen().lines()[1] == "NOT CLEAR: 2 search parties are still out"
+  expect desk.rows() == [
+    "party RECALL P5 Ed call due +13:00, out: P1, P2",
+    "party RECALL P6 Flo call due +13:00, out: P3, P4",
   ]
 }
 

@@ -1,14 +1,8 @@
 // Changing a station's number of places, from the order to the screen.
 import json
-import ./desk { Desk, all_clear, backspace, down, escape }
+import ./desk { Desk, all_clear, backspace, down, escape, mustered }
 import ./drill { Journal }
 import ./samples { two_places_each }
-
-fn mustered(absent: [Str] = []) -> Desk {
-  var desk = Desk.new(two_places_each(), absent)
-  desk.poll("10:00")
-  desk
-}
 
 // Each person's station, or a dash, in the order of the crew list.
 fn places_of(desk: Desk) -> Text {
@@ -277,5 +271,16 @@ test "a line from before a change of places counts for someone who wasn't turned
   var desk = mustered(absent: ["P4"])
   desk.decide(:set_places(1, 3), "10:00")
   desk.scan("B,P4", "00:12", heard: "10:05")
+  expect desk.verdict() == all_clear
+}
+
+test "a closure turns people out, so a line from before the places changed doesn't bring them in" {
+  var desk = mustered()
+  desk.decide(:close(2), "10:00")
+  desk.decide(:reopen(2), "10:01")
+  desk.decide(:set_places(2, 3), "10:20")
+  desk.scan("C,P5", "10:10", heard: "10:21")
+  expect desk.screen().contains("missing P5 Ed due at C Aft")
+  desk.scan("C,P5", "10:30")
   expect desk.verdict() == all_clear
 }

@@ -1,4 +1,4 @@
-// What the board and the Duties page say of teams whose names are long.
+// What the board and the Duties page say of the teams, even if their names are long.
 import ./desk { Desk, page_down }
 import ./plan { PlanFiles }
 import ./samples { two_places_each }
@@ -15,6 +15,21 @@ fn Desk.team_lines(edit self) -> List<Text> {
 }
 
 fn without_border(line: Str) -> Text { line.replace("│", "").words().list().join(" ") }
+
+test "a stand-in hands a duty back when its usual holder checks in" {
+  var given = two_places_each()
+  for medic in ["Ann,A,yes,", "Ed,C,yes,"] {
+    given.crew = given.crew.replace(medic, "{medic}medic")
+  }
+
+  given.duties += "Medical,medic,P5\n"
+  var desk = Desk.new(given, absent: ["P5"])
+  expect desk.told_since("00:10").has("+00:10 Ann (P1) stands in for Medical: medic")
+  desk.scan("C,P5", "10:00")
+  expect desk.told_since("10:00").has("+10:00 Ed (P5) takes up Medical: medic")
+  duties = desk.press("3")
+  expect duties.contains("Medical: medic Ed (P5)") and not duties.contains("standing in")
+}
 
 test "the board and the Duties page show long names whole, each with its skill" {
   teams = [

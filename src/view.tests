@@ -1,4 +1,4 @@
-import ./desk { Desk, down, escape, home, line }
+import ./desk { Desk, all_clear, down, escape, home, line, mustered }
 import ./plan { PlanFiles }
 import ./samples { sample_files }
 
@@ -96,6 +96,21 @@ test "a stray's check-in can be thrown out, and a query dismissed" {
   expect desk.screen().contains("questions are still open")
   expect desk.press(home + "\r").contains("no such station")
   expect desk.press("1\r4").contains("ALL CLEAR")
+}
+
+test "there's no all clear while a line is waiting for its line break" {
+  var desk = mustered()
+  desk.check_ins += line("10:00", "A,P1").trim()
+  desk.poll("10:00")
+  expect desk.screen().lines()[1..3] == [
+    "NOT CLEAR: questions are still open",
+    "The last line of checkins.csv is waiting for its line break",
+  ]
+
+  desk.check_ins += "\n"
+  desk.poll("10:01")
+  expect desk.told_since("10:01").has("+10:01 Both files can be heard again")
+  expect desk.screen().contains(all_clear) and desk.screen().contains("Nobody is missing.")
 }
 
 test "Enter twice, Escape and a key that isn't on the menu decide nothing" {

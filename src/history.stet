@@ -224,7 +224,7 @@ spec fn History.explains_stations(self, muster: Muster) -> Bool {
   (every station: Size { muster.closed.has(station) == is_closed(@log, station) })
     and every badge: Text {
       each = muster.known(badge)
-      if each.is_fresh {
+      if each.seems_present {
         each.last_seen is some(last) and has_reported(@log, badge, last.station)
       }
     }

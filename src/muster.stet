@@ -1,5 +1,5 @@
 // Everyone that the board knows of, and the places that the stations keep for them.
-part muster/places, proofs/muster
+part muster/admission, muster/places, proofs/muster
 
 import ./person { Person, Search, Sighting, Status, walk_meters }
 import ./plan { Member, Plan, Station }
@@ -39,9 +39,9 @@ pub type Muster {
   claim every _, each in @people {
     if each.place is some(index) { index < @stations.size and not @closed.has(index) }
   }
-  // A check-in can only account for someone if its station has been open since it's dated.
+  // Someone only seems to be at a station if it has been open since their check-in is dated.
   claim every _, each in @people {
-    if each.is_fresh {
+    if each.seems_present {
       each.last_seen is some(last)
         and not @closed.has(last.station)
         and (@reopened_at.get(last.station) else last.at) <= last.at
@@ -108,7 +108,7 @@ pub fn Muster.tally(self) -> Tally {
     missing: @people.count((_, each) => each.status() is :missing),
     disputed: @people.count((_, each) => each.status() is :disputed),
     strays: @people.count((_, each) => each.status() is :stray),
-    heads: @people.count((_, each) => each.is_fresh and not each.is_casualty()),
+    heads: @people.count((_, each) => each.seems_present and not each.is_casualty()),
   }
 }
 
@@ -196,25 +196,13 @@ pub fn Muster.check_in(
     and @known(badge).counts_from == was.counts_from
   claim @known(badge).has_added(was, station, at, now)
   claim @known(badge).is_casualty() == was.is_casualty()
-  claim @known(badge).is_no_fresher_than(was) or @known(badge).last_seen?.station == station
+  claim @known(badge).is_no_more_present_than(was) or @known(badge).last_seen?.station == station
 
   @heard_until = max(@heard_until, now)
-  sighting = Sighting {
-    station,
-    position: @stations[station].position,
-    at,
-    heard_at: now,
-    heard_until: @heard_until,
-  }
-
   @enroll(badge)
-  is_too_old = not is_lenient
-    and @people[badge].turned_away_from.has(station)
-    and @has_changed_since(station, at)
-
-  // One that's too old says where they were, but doesn't add them to the head count.
-  is_fresh = @has_been_open_since(station, at) and (@people[badge].is_fresh or not is_too_old)
-  if @people[badge].see(sighting, is_fresh) and not is_too_old { @admit_if_room(badge) }
+  sighting = @sighting(station, at, now, @heard_until)
+  seems_present = @seems_present_after(@people[badge], station, at, is_lenient)
+  if @people[badge].see(sighting, seems_present) { @admit_or_refuse(badge, :check_in, is_lenient) }
 }
 
 pub fn Muster.fly(edit self, badge: Str, is_arrival: Bool, at: Moment, is_lenient: Bool = false) {
@@ -227,14 +215,13 @@ pub fn Muster.fly(edit self, badge: Str, is_arrival: Bool, at: Moment, is_lenien
   claim @differs_only_in(old self, badge)
   claim @known(badge).has_moved((old self).known(badge), is_arrival, at)
   claim @known(badge).keeps_sightings_since((old self).known(badge), at)
-  claim @known(badge).is_no_fresher_than((old self).known(badge))
+  claim @known(badge).is_no_more_present_than((old self).known(badge))
   claim (old self).known(badge).is_casualty() or not @known(badge).is_casualty()
 
   @enroll(badge)
 
   // The flight may be reported after they've checked in.
-  if not @people[badge].fly(is_arrival, at) { return }
-  if is_lenient or not @people[badge].was_last_seen_where_turned_away() { @admit_if_room(badge) }
+  if @people[badge].fly(is_arrival, at) { @admit_or_refuse(badge, :flight, is_lenient) }
 }
 
 pub fn Muster.confirm(edit self, badge: Str, station: Size, now: Moment) {
@@ -251,18 +238,11 @@ pub fn Muster.confirm(edit self, badge: Str, station: Size, now: Moment) {
     or @known(badge).turned_away_from.has(station)
     or (@reopened_at.get(station) else now) > now
 
-  sighting = Sighting {
-    station,
-    position: @stations[station].position,
-    at: now,
-    heard_at: now,
-    heard_until: now,
-  }
-
   @enroll(badge)
-  is_fresh = @has_been_open_since(station, now)
-  @people[badge].confirm(sighting, is_fresh)
-  @admit_if_room(badge)
+  sighting = @sighting(station, now, now, now)
+  seems_present = @has_been_open_since(station, now)
+  @people[badge].confirm(sighting, seems_present)
+  @admit_or_refuse(badge, :confirmation, false)
 }
 
 pub fn Muster.discount(edit self, badge: Str, now: Moment) {
@@ -315,39 +295,14 @@ pub fn Muster.pass_time(edit self, now: Moment) {
   for _, edit each in @people { each.pass_time(now) }
 }
 
-fn Muster.has_been_open_since(self, station: Size, at: Moment) -> Bool {
-  not @closed.has(station) and not (@reopened_at.get(station) is some(reopened) and at < reopened)
-}
-
-fn Muster.has_changed_since(self, station: Size, at: Moment) -> Bool {
-  @places_changed_at.get(station) is some(changed) and at < changed
-}
-
-// Accounts for someone where they were last seen, if that's their place or it has one to spare.
-// Otherwise they're refused.
-fn Muster.admit_if_room(edit self, badge: Str) {
-  claim @differs_only_in(old self, badge) and @known(badge).has_same_news((old self).known(badge))
-  claim @known(badge).role == (old self).known(badge).role
-  claim every other: Text {
-    other == badge or identical(@people.get(other), (old @people).get(other))
-  }
-
-  // After a fresh check-in, or one at a closed station, they're either taken in or refused.
-  spec was = (old self).known(badge)
-  claim if was.is_aboard and was.role is :mustering and not was.has_clash {
-    if was.last_seen is some(last) and (was.is_fresh or @closed.has(last.station)) {
-      @known(badge).place == last.station or @known(badge).turned_away_from.has(last.station)
-    }
-  }
-
-  each = @people[badge]
-  station = each.last_seen?.station else return
-  if not each.is_aboard or each.role is not :mustering or each.has_clash { return }
-  if each.place != station and not @has_room_for(each, station) {
-    @people[badge].turn_away(station)
-  } else if each.is_fresh {
-    @people[badge].admit()
-  }
+fn Muster.sighting(
+  self,
+  station: Size,
+  at: Moment,
+  heard_at: Moment,
+  heard_until: Moment,
+) -> Sighting {
+  Sighting { station, position: @stations[station].position, at, heard_at, heard_until }
 }
 
 // A badge that isn't on the crew list may still be on somebody, so it's followed like any other.

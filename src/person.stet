@@ -62,9 +62,9 @@ pub type Person {
   pub readonly counts_from: Moment,
   pub readonly sightings: List<Sighting> = [],
   pub readonly last_seen: Sighting? = none,
-  // Whether `last_seen` puts them in the head count. If not, it can't account for them, and is only
-  // a hint of where to look.
-  pub readonly is_fresh: Bool = false,
+  // Whether their badge seems to be still where it was last seen, which is what the head count goes
+  // by. If not, `last_seen` is only a hint of where to look.
+  pub readonly seems_present: Bool = false,
   pub readonly has_clash: Bool = false,
   // The station that's keeping a place for them.
   pub readonly place: Size? = none,
@@ -82,9 +82,9 @@ pub type Person {
   claim @has_clash == any a in @sightings {
     any b in @sightings { is_impossible(a, b) }
   }
-  claim if @is_fresh { @last_seen is not none }
+  claim if @seems_present { @last_seen is not none }
   claim if @is_at_place {
-    @is_fresh and @last_seen is some(last) and @place == last.station
+    @seems_present and @last_seen is some(last) and @place == last.station
   }
   claim if @is_at_place { @turned_away_from.is_empty() }
   claim if @place is not none { @is_aboard }
@@ -241,7 +241,7 @@ pub fn Person.takes_room_at(self, station: Size) -> Bool {
 }
 
 // Records a check-in, and returns whether it's the latest news of them.
-pub fn Person.see(edit self, sighting: Sighting, is_fresh: Bool) -> Bool {
+pub fn Person.see(edit self, sighting: Sighting, seems_present: Bool) -> Bool {
   claim if sighting.at < old @counts_from {
     self == old self
   } else {
@@ -263,8 +263,8 @@ pub fn Person.see(edit self, sighting: Sighting, is_fresh: Bool) -> Bool {
   if @sightings.any(earlier => clashes(earlier, sighting)) { @has_clash = true }
   @sightings.push(sighting)
   if @last_seen is some(last) and sighting.order_key() < last.order_key() { return false }
-  (@last_seen, @is_fresh) = (sighting, is_fresh)
-  if not is_fresh or @place != sighting.station { @is_at_place = false }
+  (@last_seen, @seems_present) = (sighting, seems_present)
+  if not seems_present or @place != sighting.station { @is_at_place = false }
   true
 }
 
@@ -285,7 +285,7 @@ pub fn Person.fly(edit self, is_arrival: Bool, at: Moment) -> Bool {
   @sightings.retain(sighting => sighting.at >= at)
   @has_clash = @sightings.any(a => @sightings.any(b => clashes(a, b)))
   if @last_seen is some(last) and last.made_by() < at {
-    (@is_fresh, @is_at_place) = (false, false)
+    @lapse()
     if last.at < at {
       // In a tie, the one that was heard later wins, as it does in `see`.
       @last_seen = @sightings.reversed().max_by(sighting => sighting.order_key())
@@ -306,7 +306,7 @@ pub fn Person.discount(edit self, now: Moment) {
 }
 
 // Someone has seen them face to face, which overrules the check-ins and the flights so far.
-pub fn Person.confirm(edit self, sighting: Sighting, is_fresh: Bool) {
+pub fn Person.confirm(edit self, sighting: Sighting, seems_present: Bool) {
   claim @is_aboard and not @has_clash and @last_seen == sighting
 
   @discount(sighting.at)
@@ -314,7 +314,7 @@ pub fn Person.confirm(edit self, sighting: Sighting, is_fresh: Bool) {
     (@is_aboard, @moved_at) = (true, max(@moved_at else sighting.at, sighting.at))
   }
 
-  (@sightings, @last_seen, @is_fresh) = ([sighting], sighting, is_fresh)
+  (@sightings, @last_seen, @seems_present) = ([sighting], sighting, seems_present)
 }
 
 pub fn Person.find_injured(edit self, now: Moment) {
@@ -374,7 +374,7 @@ pub fn Person.send_to(edit self, station: Size) {
 
 // Gives them a place at the station where they were last seen.
 pub fn Person.admit(edit self) {
-  proved require @is_aboard and @is_fresh and @role is :mustering and not @has_clash
+  proved require @is_aboard and @seems_present and @role is :mustering and not @has_clash
 
   if @last_seen is some(last) {
     (@place, @is_at_place, @turned_away_from) = (last.station, true, [])
@@ -385,10 +385,6 @@ pub fn Person.turn_away(edit self, station: Size) {
   proved require not @is_at_place
 
   _ = @turned_away_from.push_unique(station)
-}
-
-pub fn Person.was_last_seen_where_turned_away(self) -> Bool {
-  @last_seen is some(last) and @turned_away_from.has(last.station)
 }
 
 fn Person.lose_place(edit self) { (@place, @is_at_place) = (none, false) }
@@ -405,7 +401,7 @@ pub fn Person.turn_out_of(edit self, station: Size) {
 }
 
 // Only a new check-in can account for them after this.
-fn Person.lapse(edit self) { (@is_fresh, @is_at_place) = (false, false) }
+fn Person.lapse(edit self) { (@seems_present, @is_at_place) = (false, false) }
 
 // The rest compare a person with what they were, for the claims that history.stet builds on.
 
@@ -414,7 +410,7 @@ pub spec fn Person.has_same_news(self, was: Person) -> Bool {
       == (was.member, was.is_aboard, was.moved_at, was.counts_from)
     and (@sightings, @last_seen, @is_casualty())
       == (was.sightings, was.last_seen, was.is_casualty())
-    and (was.is_fresh or not @is_fresh)
+    and (was.seems_present or not @seems_present)
 }
 
 // Their check-ins so far are thrown out, and no earlier check-in or flight can count.
@@ -426,9 +422,10 @@ pub spec fn Person.is_ruled_aboard(self, was: Person, now: Moment) -> Bool {
     and @sightings.is_empty()
 }
 
-// They have no place or fresh check-in at the station, and if they lost a place it's remembered.
+// They have no place at the station and don't seem to be there. If they lost a place, it's
+// remembered.
 pub spec fn Person.is_turned_out(self, was: Person, station: Size) -> Bool {
-  (@last_seen?.station != station or not @is_fresh)
+  (@last_seen?.station != station or not @seems_present)
     and if was.place == station {
       @place is none and @turned_away_from.has(station)
     } else {
@@ -464,6 +461,6 @@ pub spec fn Person.keeps_sightings_since(self, was: Person, at: Moment) -> Bool 
     }
 }
 
-pub spec fn Person.is_no_fresher_than(self, was: Person) -> Bool {
-  not @is_fresh or (was.is_fresh and @last_seen == was.last_seen)
+pub spec fn Person.is_no_more_present_than(self, was: Person) -> Bool {
+  not @seems_present or (was.seems_present and @last_seen == was.last_seen)
 }

@@ -14,7 +14,7 @@ fn seen(station: Size, time: Int) -> Sighting {
 }
 
 fn Person.scan(edit self, station: Size, time: Int) -> Bool {
-  @see(seen(station, time), is_fresh: true)
+  @see(seen(station, time), seems_present: true)
 }
 
 test "a person is missing until they're seen at their place" {
@@ -54,7 +54,7 @@ test "a clash is found when check-ins come out of order, and another scan doesn'
 test "a ruling settles a dispute, and check-ins from before it don't reopen it" {
   var person = ann()
   expect person.scan(0, 20) and person.scan(1, 20)
-  person.confirm(seen(1, 30), is_fresh: true)
+  person.confirm(seen(1, 30), seems_present: true)
   person.admit()
   expect not person.scan(0, 29) and person.status() is :accounted
   person.discount(second(40))
@@ -86,6 +86,6 @@ test "a check-in after a departure that's reported late makes a stray" {
 test "a confirmation outranks the flights so far, even if the board's clock has gone back" {
   var person = ann()
   expect person.fly(false, second(30))
-  person.confirm(seen(0, 20), is_fresh: true)
+  person.confirm(seen(0, 20), seems_present: true)
   expect not person.fly(false, second(25)) and person.is_aboard
 }

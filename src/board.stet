@@ -47,6 +47,7 @@ pub type Board {
 
 pub fn Board.new(plan: Plan, alarm: Moment) -> Board {
   claim result.muster.stations == plan.stations and result.roster.duties == plan.duties
+  claim not result.muster.ignores_turning_away
   claim identical(result.history, History { alarm, crew: plan.crew, flights: [], log: [] })
 
   Board {
@@ -112,12 +113,10 @@ pub fn Board.is_all_clear(self) -> Bool {
 
 // Applies events that were heard together. Flights go first, so that a helicopter frees its places
 // before it fills them, and its passengers have theirs before anyone else can walk in and take one.
-//
-// With `is_lenient`, old news can account for someone who was turned away. That's only for
-// replaying what an earlier release did.
-pub fn Board.apply(edit self, events: [Event], now: Moment, is_lenient: Bool = false) {
+pub fn Board.apply(edit self, events: [Event], now: Moment) {
   claim @muster.has_placed_all_it_can() and @muster.is_up_to_date(now)
   claim @roster.duties == old @roster.duties
+  claim @muster.ignores_turning_away == old @muster.ignores_turning_away
 
   // The stations change just as they're ordered to.
   claim @muster.stations == stations_after(events, old @muster.stations)
@@ -153,7 +152,7 @@ pub fn Board.apply(edit self, events: [Event], now: Moment, is_lenient: Bool = f
       identical(@muster, old @muster)
     }
 
-    if event is :flight(flight) { fly(edit @muster, edit @history, flight, is_lenient) }
+    if event is :flight(flight) { fly(edit @muster, edit @history, flight) }
   }
 
   send_waiting(edit @muster, @history)
@@ -177,7 +176,7 @@ pub fn Board.apply(edit self, events: [Event], now: Moment, is_lenient: Bool = f
     if event is :order(:search(target)) {
       search_for(edit @muster, edit @roster, edit @history, target, now)
     } else {
-      update(edit @muster, edit @history, event, now, is_lenient)
+      update(edit @muster, edit @history, event, now)
     }
 
     match event {
@@ -193,13 +192,18 @@ pub fn Board.apply(edit self, events: [Event], now: Moment, is_lenient: Bool = f
   @roster.refill(@muster.people)
 }
 
+// Only drill/old_drills.stet uses this.
+pub fn Board.ignore_turning_away(edit self, is_ignored: Bool) {
+  @muster.ignore_turning_away(is_ignored)
+}
+
 // These are apart from `apply` so that each has a small proof.
-fn fly(edit muster: Muster, edit history: ProofOnly<History>, flight: Flight, is_lenient: Bool) {
+fn fly(edit muster: Muster, edit history: ProofOnly<History>, flight: Flight) {
   proved require history.explains(muster)
   claim history.explains(muster)
   claim identical(history, (old history).with_flight(flight))
 
-  muster.fly(flight.badge, flight.is_arrival, flight.at, is_lenient)
+  muster.fly(flight.badge, flight.is_arrival, flight.at)
   history = proof_only(history.with_flight(flight))
 }
 
@@ -219,13 +223,7 @@ fn pass_time(edit muster: Muster, history: ProofOnly<History>, now: Moment) {
   muster.pass_time(now)
 }
 
-fn update(
-  edit muster: Muster,
-  edit history: ProofOnly<History>,
-  event: Event,
-  now: Moment,
-  is_lenient: Bool = false,
-) {
+fn update(edit muster: Muster, edit history: ProofOnly<History>, event: Event, now: Moment) {
   proved require history.explains(muster)
   claim history.explains(muster)
   claim identical(history, (old history).with_event(event, now, []))
@@ -233,7 +231,7 @@ fn update(
   claim if event is :order(:set_places(..)) { muster.accounts_for_no_more_than(old muster) }
 
   match event {
-    :check_in(scan) => muster.check_in(scan.badge, scan.station, scan.at, now, is_lenient)
+    :check_in(scan) => muster.check_in(scan.badge, scan.station, scan.at, now)
     :order(:close(station)) => muster.close(station)
     :order(:reopen(station)) => muster.reopen(station, now)
     :order(:confirm(badge, station)) => muster.confirm(badge, station, now)

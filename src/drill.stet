@@ -1,4 +1,6 @@
 // A drill in progress. All that changes it is kept in a journal, from which it can be resumed.
+part drill/old_drills
+
 import json { Json }
 import ./board { Board, CheckIn, Event, Flight, Order }
 import ./feeds { Contents, Flaws, Listener }
@@ -19,12 +21,14 @@ pub data Journal {
   flaws: Flaws = Map(),
   // These never count, even after their time has passed.
   planned_departures: Set<Flight> = Set(),
-  // How many steps at the start are replayed as an earlier release took them, when a late or
-  // respelled line could account for anyone. It's none until this release has opened the drill.
-  lenient_steps: Size? = none,
+  // It's none until this release has opened the drill. See drill/old_drills.stet.
+  steps_by_old_rules: Size? = none,
 }
 
-Journal is Json { is_saved = true }
+Journal is Json {
+  is_saved = true
+  steps_by_old_rules as "lenient_steps"
+}
 
 // It's the same drill, and has all that the other has.
 pub fn Journal.continues(self, earlier: Journal) -> Bool {
@@ -54,20 +58,12 @@ pub type Drill {
 
 // To start a new drill, pass a journal with no steps.
 pub fn Drill.resume(journal: Journal) -> Drill {
-  if journal.lenient_steps is some(count) { return replay(journal, count) }
-
-  // Today's rules could change who was fit to go, but a party that went mustn't be forgotten.
-  last_sending = journal.steps.find_last_where(
-    step => step.events.any(event => event is :order(:search(_)))
-  ) else return replay(journal, 0)
-  as_sent = replay(journal, last_sending + 1)
-  strict = replay(journal, 0) catch DamagedJournal(_) { return as_sent }
-  if strict.board.muster.parties == as_sent.board.muster.parties { strict } else { as_sent }
+  if journal.steps_by_old_rules is some(count) { replay(journal, count) } else { upgrade(journal) }
 }
 
-fn replay(journal: Journal, lenient_steps: Size) -> Drill {
+fn replay(journal: Journal, steps_by_old_rules: Size) -> Drill {
   var drill = Drill {
-    journal: Journal { ..journal, steps: [], lenient_steps },
+    journal: Journal { ..journal, steps: [], steps_by_old_rules },
     board: Board.new(plan.parse(journal.plan), journal.alarm),
     timeline: [Entry { at: journal.alarm, tone: :decision, text: "The alarm sounded" }],
     listener: Listener.new(journal.flaws, journal.planned_departures),
@@ -79,7 +75,7 @@ fn replay(journal: Journal, lenient_steps: Size) -> Drill {
       drill.listener.recall(event, drill.board.muster.stations)
     }
 
-    drill.take_step(step, is_lenient: index < lenient_steps)
+    drill.retake_step(step, is_by_old_rules: index < steps_by_old_rules)
   }
 
   drill
@@ -138,16 +134,15 @@ fn Drill.notice_edit(edit self, file: Str, contents: Contents, at_alarm: Str) ->
   [:problem("{file} has changed, but the board still uses the one from the alarm")]
 }
 
-fn Drill.take_step(edit self, step: Step, is_lenient: Bool = false) {
-  // An earlier release may have saved a check-in that it had already heard too early.
-  events = step.events.filter(event => {
-    is_lenient or not (event is :check_in(scan) and @listener.early_check_ins.has(scan))
-  })
-
-  before = @board
-  @board.apply(events, step.at, is_lenient)
-  @timeline += timeline.narrate(before, events, @board, step.at, @journal.steps.is_empty())
+fn Drill.take_step(edit self, step: Step) {
+  @apply(step.events, step.at)
   @journal.steps.push(step)
+}
+
+fn Drill.apply(edit self, events: [Event], now: Moment) {
+  before = @board
+  @board.apply(events, now)
+  @timeline += timeline.narrate(before, events, @board, now, @journal.steps.is_empty())
 }
 
 // What the event names that has to exist already, and doesn't.

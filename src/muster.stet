@@ -23,6 +23,8 @@ pub type Muster {
   pub readonly people: Map<Text, Person>,
   // Every party that has been sent, in order.
   pub readonly parties: List<Party> = [],
+  // This is false but for the replay of an old drill, which drill/old_drills.stet explains.
+  pub readonly ignores_turning_away: Bool = false,
 }
   // Nobody is sent out alone.
   claim every party in @parties { party.searchers[0] != party.searchers[1] }
@@ -82,7 +84,7 @@ pub data Tally { aboard: Int, accounted: Int, missing: Int, disputed: Int, stray
 
 // Nobody has a place until `send_waiting`.
 pub fn Muster.new(plan: Plan, alarm: Moment) -> Muster {
-  claim result.alarm == alarm and result.closed.is_empty()
+  claim result.alarm == alarm and result.closed.is_empty() and not result.ignores_turning_away
   claim every _, each in result.people { each.counts_from == alarm and each.sightings.is_empty() }
   claim every badge: Text { result.people.get(badge)?.member == plan.crew.get(badge) }
   claim every _, each in result.people {
@@ -160,14 +162,7 @@ pub fn Muster.crowd(self, station: Size) -> Int {
   @people.count((_, each) => each.takes_room_at(station))
 }
 
-pub fn Muster.check_in(
-  edit self,
-  badge: Str,
-  station: Size,
-  at: Moment,
-  now: Moment,
-  is_lenient: Bool = false,
-) {
+pub fn Muster.check_in(edit self, badge: Str, station: Size, at: Moment, now: Moment) {
   // A check-in never accounts for anyone but the owner of that badge.
   claim every other: Text {
     other == badge or @people.get(other) == (old @people).get(other)
@@ -187,9 +182,7 @@ pub fn Muster.check_in(
   }
 
   // Someone who was turned away may have left before the station's places changed.
-  claim if not is_lenient and (old self).is_from_before_change(was, station, at) {
-    not @known(badge).is_at_station()
-  }
+  claim if (old self).is_from_before_change(was, station, at) { not @known(badge).is_at_station() }
 
   claim @differs_only_in(old self, badge)
   claim @known(badge).last_move() == was.last_move()
@@ -201,15 +194,15 @@ pub fn Muster.check_in(
   @heard_until = max(@heard_until, now)
   @enroll(badge)
   sighting = @sighting(station, at, now, @heard_until)
-  seems_present = @seems_present_after(@people[badge], station, at, is_lenient)
-  if @people[badge].see(sighting, seems_present) { @admit_or_refuse(badge, :check_in, is_lenient) }
+  seems_present = @seems_present_after(@people[badge], station, at)
+  if @people[badge].see(sighting, seems_present) { @admit_or_refuse(badge, :check_in) }
 }
 
-pub fn Muster.fly(edit self, badge: Str, is_arrival: Bool, at: Moment, is_lenient: Bool = false) {
+pub fn Muster.fly(edit self, badge: Str, is_arrival: Bool, at: Moment) {
   // A flight never accounts for anyone at a station that turned them away.
-  claim if not is_lenient and @known(badge).is_at_station() {
+  claim if @known(badge).is_at_station() {
     @known(badge).place is some(station)
-      and not (old self).known(badge).turned_away_from.has(station)
+      and not (old self).has_turned_away((old self).known(badge), station)
   }
 
   claim @differs_only_in(old self, badge)
@@ -221,7 +214,7 @@ pub fn Muster.fly(edit self, badge: Str, is_arrival: Bool, at: Moment, is_lenien
   @enroll(badge)
 
   // The flight may be reported after they've checked in.
-  if @people[badge].fly(is_arrival, at) { @admit_or_refuse(badge, :flight, is_lenient) }
+  if @people[badge].fly(is_arrival, at) { @admit_or_refuse(badge, :flight) }
 }
 
 pub fn Muster.confirm(edit self, badge: Str, station: Size, now: Moment) {
@@ -242,7 +235,7 @@ pub fn Muster.confirm(edit self, badge: Str, station: Size, now: Moment) {
   sighting = @sighting(station, now, now, now)
   seems_present = @has_been_open_since(station, now)
   @people[badge].confirm(sighting, seems_present)
-  @admit_or_refuse(badge, :confirmation, false)
+  @admit_or_refuse(badge, :confirmation)
 }
 
 pub fn Muster.discount(edit self, badge: Str, now: Moment) {
@@ -293,6 +286,12 @@ pub fn Muster.pass_time(edit self, now: Moment) {
   claim @is_up_to_date(now) and @accounts_for_no_more_than(old self)
 
   for _, edit each in @people { each.pass_time(now) }
+}
+
+pub fn Muster.ignore_turning_away(edit self, is_ignored: Bool) {
+  claim identical(self, Muster { ..old self, ignores_turning_away: is_ignored })
+
+  @ignores_turning_away = is_ignored
 }
 
 fn Muster.sighting(

@@ -9,7 +9,7 @@ type News = check_in | flight | confirmation
 
 // Accounts for someone where they were last seen, if that's their place or it has one to spare, and
 // there's reason to think that they're there. If it has no place for them, they're turned away.
-fn Muster.admit_or_refuse(edit self, badge: Str, news: News, is_lenient: Bool) {
+fn Muster.admit_or_refuse(edit self, badge: Str, news: News) {
   claim @differs_only_in(old self, badge) and @known(badge).has_same_news((old self).known(badge))
   claim @known(badge).role == (old self).known(badge).role
   claim every other: Text {
@@ -27,7 +27,7 @@ fn Muster.admit_or_refuse(edit self, badge: Str, news: News, is_lenient: Bool) {
   each = @people[badge]
   seen = each.last_seen else return
   if not each.is_aboard or each.role is not :mustering or each.has_clash { return }
-  if @is_old_news(news, each, seen.station, seen.at, is_lenient) { return }
+  if @is_old_news(news, each, seen.station, seen.at) { return }
   if each.place != seen.station and not @has_room_for(each, seen.station) {
     @people[badge].turn_away(seen.station)
   } else if each.seems_present {
@@ -37,15 +37,8 @@ fn Muster.admit_or_refuse(edit self, badge: Str, news: News, is_lenient: Bool) {
 
 // Whether the news is too old to account for them at the station, where they were seen at that
 // time.
-fn Muster.is_old_news(
-  self,
-  news: News,
-  each: Person,
-  station: Size,
-  at: Moment,
-  is_lenient: Bool,
-) -> Bool {
-  if is_lenient or not each.turned_away_from.has(station) { return false }
+fn Muster.is_old_news(self, news: News, each: Person, station: Size, at: Moment) -> Bool {
+  if @ignores_turning_away or not each.turned_away_from.has(station) { return false }
   match news {
     :check_in => @places_changed_at.get(station) is some(changed) and at < changed
     :flight => true  // It says nothing of where on the platform they are.
@@ -55,15 +48,9 @@ fn Muster.is_old_news(
 
 // Whether a check-in leaves them in the head count. Old news doesn't put them back in it, and nor
 // does it take them out.
-fn Muster.seems_present_after(
-  self,
-  each: Person,
-  station: Size,
-  at: Moment,
-  is_lenient: Bool,
-) -> Bool {
+fn Muster.seems_present_after(self, each: Person, station: Size, at: Moment) -> Bool {
   if not @has_been_open_since(station, at) { return false }
-  if @is_old_news(:check_in, each, station, at, is_lenient) { each.seems_present } else { true }
+  if @is_old_news(:check_in, each, station, at) { each.seems_present } else { true }
 }
 
 fn Muster.has_been_open_since(self, station: Size, at: Moment) -> Bool {

@@ -64,9 +64,13 @@ pub spec fn Muster.is_news(self, each: Person, station: Size, at: Moment, now: M
     and every seen in each.sightings { seen.made_by() < min(at, now) }
 }
 
+pub spec fn Muster.has_turned_away(self, each: Person, station: Size) -> Bool {
+  each.turned_away_from.has(station) and not @ignores_turning_away
+}
+
 // The station has turned them away, and the check-in is dated before its places last changed.
 pub spec fn Muster.is_from_before_change(self, each: Person, station: Size, at: Moment) -> Bool {
-  each.turned_away_from.has(station) and at < (@places_changed_at.get(station) else at)
+  @has_turned_away(each, station) and at < (@places_changed_at.get(station) else at)
 }
 
 // There's no room at any open station for someone who isn't already standing there.

@@ -7,12 +7,10 @@ import time
 import unicode
 import ./board { CheckIn, Event, Flight }
 import ./plan { Station, find_station, to_code }
+import ./queries { BadLine }
 
 // How far ahead of the board's clock a line may be dated.
 const clock_tolerance = 60s
-
-// Saved drills have this in their queries, which is how `recall` knows those. So don't reword it.
-const misdated = "it's dated in the future"
 
 pub table Feed | file: Str      | header: Str {
   flights      | "flights.csv"  | "time,flight,movement,badge"
@@ -39,8 +37,6 @@ pub type Listener {
   pub readonly flights_not_due: Int = 0,
 }
 
-type BadLine { reason: Text }
-
 pub fn Listener.new(
   take flaws: Flaws = Map(),
   take planned_departures: Set<Flight> = Set(),
@@ -55,7 +51,7 @@ fn Listener.remember(edit self, event: Event) -> Bool { @heard.add(event) }
 pub fn Listener.recall(edit self, event: Event, stations: [Station]) {
   _ = @remember(event)
   :problem(problem) = event else return
-  line = problem.strip_prefix(bad_line(:check_ins, "", misdated)) else return
+  line = queries.line_of_early_check_in(problem) else return
   scan = parse_check_in(line, stations) catch _ { return }
   @early_check_ins.add(scan)
 }
@@ -100,7 +96,7 @@ fn Listener.read_flights(edit self, text: Str, now: Moment) -> List<Event> {
   @flights_not_due = 0
   for line in data_lines(:flights, text) {
     flight = parse_flight(line) catch e {
-      flaws.push(bad_line(:flights, line, e.reason))
+      flaws.push(queries.bad_line(:flights, line, e))
       continue
     }
 
@@ -109,7 +105,9 @@ fn Listener.read_flights(edit self, text: Str, now: Moment) -> List<Event> {
   }
 
   for event in @heard {
-    if event is :flight(flight) and not listed.has(flight) { flaws.push(deleted_flight(flight)) }
+    if event is :flight(flight) and not listed.has(flight) {
+      flaws.push(queries.deleted_flight(flight))
+    }
   }
 
   events + @raise(:flights, flaws)
@@ -132,7 +130,7 @@ fn Listener.hear_flight(edit self, flight: Flight, now: Moment, edit flaws: List
   is_early = flight.at > now + clock_tolerance and not @heard.has(:flight(flight))
   if is_early and not flight.is_arrival { @planned_departures.add(flight) }
   is_planned = @planned_departures.has(flight)
-  if is_early or is_planned { flaws.push(early_flight(flight)) }
+  if is_early or is_planned { flaws.push(queries.early_flight(flight)) }
   if is_planned { return false }
 
   if flight.at > now { @flights_not_due += 1 }
@@ -144,12 +142,12 @@ fn Listener.read_check_ins(edit self, text: Str, stations: [Station], now: Momen
   var events = List<Event>()
   for line in data_lines(:check_ins, text[@digested.size..]) {
     scan = parse_check_in(line, stations) catch e {
-      @digested_flaws.push(bad_line(:check_ins, line, e.reason))
+      @digested_flaws.push(queries.bad_line(:check_ins, line, e))
       continue
     }
 
     if @hear_check_in(scan, now) { events.push(:check_in(scan)) }
-    if @early_check_ins.has(scan) { @digested_flaws.push(bad_line(:check_ins, line, misdated)) }
+    if @early_check_ins.has(scan) { @digested_flaws.push(queries.early_check_in(line)) }
   }
 
   @digested = text
@@ -197,57 +195,31 @@ fn without_marks(line: Str) -> Str {
   rest
 }
 
-fn bad_line(feed: Feed, line: Str, reason: Str) -> Text {
-  "{feed.file}: {reason}, so this line was skipped: {line}"
-}
-
-// It starts with who and when, since a row may have no room for the rest.
-fn early_flight(flight: Flight) -> Text {
-  subject = "{flight.badge} on {flight.name} at {time.Timestamp.of(flight.at)}"
-  if flight.is_arrival {
-    "{subject}: this arrival was dated in the future, so it only counts from then. If that's wrong, correct its time in {Feed.flights.file}"
-  } else {
-    "{subject}: this departure was dated in the future, so it will never count. Add a new line to {Feed.flights.file} once they've really left"
-  }
-}
-
-// Whoever removed a line may believe that they've undone it.
-fn deleted_flight(flight: Flight) -> Text {
-  movement =
-    "{if flight.is_arrival { "arrived" } else { "departed" }} {time.Timestamp.of(flight.at)}"
-  "{flight.badge} on {flight.name} has gone from {Feed.flights.file} ({movement}), but still counts. To correct it, add a later line"
-}
-
 fn parse_flight(line: Str) -> Flight {
-  [at, name, movement, badge] = cells(line) else fail wrong_shape(:flights)
+  [at, name, movement, badge] = cells(line) else fail BadLine.wrong_shape
   is_arrival = match movement.lower_ascii() {
     "arrived" => true
     "departed" => false
-    else => fail BadLine { reason: "the movement isn't arrived or departed" }
+    else => fail BadLine.unknown_movement
   }
 
   Flight { at: parse_time(at), name, is_arrival, badge: parse_badge(badge) }
 }
 
 fn parse_check_in(line: Str, stations: [Station]) -> CheckIn {
-  [at, code, badge] = cells(line) else fail wrong_shape(:check_ins)
-  station = find_station(stations, to_code(code))
-    else fail BadLine { reason: "there's no such station" }
+  [at, code, badge] = cells(line) else fail BadLine.wrong_shape
+  station = find_station(stations, to_code(code)) else fail BadLine.unknown_station
   CheckIn { at: parse_time(at), station, badge: parse_badge(badge) }
 }
 
 fn cells(line: Str) -> List<Text> {
-  rows = csv.rows(line, ',') catch e { fail BadLine { reason: "{e.kind.message()}" } }
+  rows = csv.rows(line, ',') catch e { fail BadLine.not_csv("{e.kind.message()}") }
   rows.flat_map(row => row.map(cell => copy unicode.trim(cell)))
 }
 
-fn wrong_shape(feed: Feed) -> BadLine { BadLine { reason: "it isn't {feed.header}" } }
-
-fn parse_time(cell: Str) -> Moment {
-  time.parse(cell) else fail BadLine { reason: "the time isn't like 2027-01-09T10:00:00Z" }
-}
+fn parse_time(cell: Str) -> Moment { time.parse(cell) else fail BadLine.bad_time }
 
 fn parse_badge(cell: Str) -> Text {
-  if cell.is_empty() { fail BadLine { reason: "the badge is blank" } }
+  if cell.is_empty() { fail BadLine.blank_badge }
   to_code(cell)
 }

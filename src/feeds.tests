@@ -114,3 +114,37 @@ test "setting the board's clock back doesn't make a plan of a flight that has co
   expect listener.flights(flight, now: 60) is [:flight(_)]
   expect listener.flights(flight, now: -60).is_empty()
 }
+
+// Saved drills depend on these words, so don't bring this up to date.
+test "each query about a line has the words that earlier releases saved" {
+  var listener = Listener.new()
+  _ = listener.flights(arrival)
+  flights = """
+    x
+    2027-01-09T10:00:05Z,H1,hovered,1
+    2027-01-09T11:00:00Z,H2,arrived,1
+    2027-01-09T11:00:00Z,H2,departed,2
+
+    """
+  check_ins = """
+    10:00,A,1
+    2027-01-09T10:00:05Z,Z,1
+    2027-01-09T10:00:05Z,A,
+    2027-01-09T11:00:00Z,A,1
+
+    """
+  events = listener.news(:text(flights), :text(check_ins), sample_plan().stations, second(100))
+  saved: List<Text> = [
+    "flights.csv: it isn't time,flight,movement,badge, so this line was skipped: x",
+    "flights.csv: the movement isn't arrived or departed, so this line was skipped: 2027-01-09T10:00:05Z,H1,hovered,1",
+    "1 on H2 at 2027-01-09T11:00:00Z: this arrival was dated in the future, so it only counts from then. If that's wrong, correct its time in flights.csv",
+    "2 on H2 at 2027-01-09T11:00:00Z: this departure was dated in the future, so it will never count. Add a new line to flights.csv once they've really left",
+    "5 on H1 has gone from flights.csv (arrived 2027-01-09T10:01:00Z), but still counts. To correct it, add a later line",
+    "checkins.csv: the time isn't like 2027-01-09T10:00:00Z, so this line was skipped: 10:00,A,1",
+    "checkins.csv: there's no such station, so this line was skipped: 2027-01-09T10:00:05Z,Z,1",
+    "checkins.csv: the badge is blank, so this line was skipped: 2027-01-09T10:00:05Z,A,",
+    "checkins.csv: it's dated in the future, so this line was skipped: 2027-01-09T11:00:00Z,A,1",
+  ]
+
+  expect events == saved.map(words => Event.problem(words))
+}

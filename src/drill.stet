@@ -19,7 +19,7 @@ pub data Journal {
   steps: List<Step> = [],
   // As they were at the last step, so that a restart neither repeats a query nor misses one.
   flaws: Flaws = Map(),
-  // These never count, even after their time has passed.
+  // Those that feeds/set_aside.stet has set aside.
   planned_departures: Set<Flight> = Set(),
   // It's none until this release has opened the drill. See drill/old_drills.stet.
   steps_by_old_rules: Size? = none,
@@ -66,7 +66,7 @@ fn replay(journal: Journal, steps_by_old_rules: Size) -> Drill {
     journal: Journal { ..journal, steps: [], steps_by_old_rules },
     board: Board.new(plan.parse(journal.plan), journal.alarm),
     timeline: [Entry { at: journal.alarm, tone: :decision, text: "The alarm sounded" }],
-    listener: Listener.new(journal.flaws, journal.planned_departures),
+    listener: Listener.resume(journal),
   }
 
   for index, step in journal.steps {
@@ -96,8 +96,7 @@ pub fn Drill.hear(edit self, files: Files, now: Moment) {
 
   // The first step gives everyone their place, even if there's no news.
   if not events.is_empty() or @listener.flaws != @journal.flaws or @journal.steps.is_empty() {
-    @journal.flaws = @listener.flaws
-    @journal.planned_departures = @listener.planned_departures
+    @listener.write_to(edit @journal)
     @take_step(Step { at: now, events })
   }
 }

@@ -2,15 +2,15 @@
 //
 // A line is known by what it says and not by where it is, so a file can be sorted, trimmed or
 // replaced without anything being heard twice or missed.
+part feeds/set_aside
+
 import csv
 import time
 import unicode
 import ./board { CheckIn, Event, Flight }
+import ./drill { Journal }
 import ./plan { Station, find_station, to_code }
 import ./queries { BadLine }
-
-// How far ahead of the board's clock a line may be dated.
-const clock_tolerance = 60s
 
 pub table Feed | file: Str      | header: Str {
   flights      | "flights.csv"  | "time,flight,movement,badge"
@@ -25,11 +25,9 @@ pub type Flaws = Map<Text, List<Text>>
 
 pub type Listener {
   heard: Set<Event> = Set(),
-  pub readonly flaws: Flaws,
-  // The departures that were heard too early to be a record of what had happened.
-  pub readonly planned_departures: Set<Flight>,
-  // The same for check-ins.
-  pub readonly early_check_ins: Set<CheckIn> = Set(),
+  // The lines that never count, since they were heard too early.
+  set_aside: Set<Event> = Set(),
+  pub readonly flaws: Flaws = Map(),
   // The whole lines of check-ins that were read last time, which needn't be parsed again, and the
   // flaws in them.
   digested: Text = "",
@@ -37,23 +35,21 @@ pub type Listener {
   pub readonly flights_not_due: Int = 0,
 }
 
-pub fn Listener.new(
-  take flaws: Flaws = Map(),
-  take planned_departures: Set<Flight> = Set(),
-) -> Listener {
-  Listener { flaws, planned_departures }
+// It has heard nothing until it `recall`s the journal's events.
+pub fn Listener.resume(journal: Journal) -> Listener {
+  Listener { flaws: journal.flaws, set_aside: saved_departures(journal) }
 }
 
-// Returns whether this is the first time.
-fn Listener.remember(edit self, event: Event) -> Bool { @heard.add(event) }
-
-// Takes an event from the journal. A check-in that was heard too early is there as its query.
+// Takes an event from the journal.
 pub fn Listener.recall(edit self, event: Event, stations: [Station]) {
-  _ = @remember(event)
-  :problem(problem) = event else return
-  line = queries.line_of_early_check_in(problem) else return
-  scan = parse_check_in(line, stations) catch _ { return }
-  @early_check_ins.add(scan)
+  @heard.add(event)
+  if saved_check_in(event, stations) is some(line) { @set_aside.add(line) }
+}
+
+// Saves what it knows that isn't in the journal's events.
+pub fn Listener.write_to(self, edit journal: Journal) {
+  journal.flaws = @flaws
+  save_departures(@set_aside, edit journal)
 }
 
 // Takes all of a file's flaws, and returns those that it has more of than last time.
@@ -113,30 +109,6 @@ fn Listener.read_flights(edit self, text: Str, now: Moment) -> List<Event> {
   events + @raise(:flights, flaws)
 }
 
-// Returns whether the flight takes effect now, and adds a flaw if it's dated too far ahead.
-fn Listener.hear_flight(edit self, flight: Flight, now: Moment, edit flaws: List<Text>) -> Bool {
-  spec is_new = not (old @heard).has(:flight(flight))
-
-  // A departure is marked for good when it's heard over a minute early, and nothing else is.
-  claim every other: Flight {
-    @planned_departures.has(other)
-      == ((old @planned_departures).has(other)
-        or (other == flight and is_new and not flight.is_arrival and flight.at - now > 60s))
-  }
-
-  claim result == (is_new and flight.at <= now and not @planned_departures.has(flight))
-
-  // A flight that has counted isn't early, even if the board's clock has gone back since.
-  is_early = flight.at > now + clock_tolerance and not @heard.has(:flight(flight))
-  if is_early and not flight.is_arrival { @planned_departures.add(flight) }
-  is_planned = @planned_departures.has(flight)
-  if is_early or is_planned { flaws.push(queries.early_flight(flight)) }
-  if is_planned { return false }
-
-  if flight.at > now { @flights_not_due += 1 }
-  flight.at <= now and @remember(:flight(flight))
-}
-
 fn Listener.read_check_ins(edit self, text: Str, stations: [Station], now: Moment) -> List<Event> {
   if not text.starts_with(@digested) { (@digested, @digested_flaws) = ("", []) }
   var events = List<Event>()
@@ -146,27 +118,15 @@ fn Listener.read_check_ins(edit self, text: Str, stations: [Station], now: Momen
       continue
     }
 
-    if @hear_check_in(scan, now) { events.push(:check_in(scan)) }
-    if @early_check_ins.has(scan) { @digested_flaws.push(queries.early_check_in(line)) }
+    if @hear_check_in(scan, now) {
+      events.push(:check_in(scan))
+    } else if @is_set_aside(:check_in(scan)) {
+      @digested_flaws.push(queries.early_check_in(line))
+    }
   }
 
   @digested = text
   events + @raise(:check_ins, @digested_flaws)
-}
-
-// Returns whether the check-in takes effect now. One with a wrong date mustn't turn into a fresh
-// sighting when that date comes.
-fn Listener.hear_check_in(edit self, scan: CheckIn, now: Moment) -> Bool {
-  // It's marked for good when it's heard over a minute early, and nothing else is.
-  claim every other: CheckIn {
-    @early_check_ins.has(other)
-      == ((old @early_check_ins).has(other) or (other == scan and scan.at - now > 60s))
-  }
-
-  claim result == (not (old @heard).has(:check_in(scan)) and not @early_check_ins.has(scan))
-
-  if scan.at > now + clock_tolerance { @early_check_ins.add(scan) }
-  not @early_check_ins.has(scan) and @remember(:check_in(scan))
 }
 
 fn Listener.raise(edit self, feed: Feed, flaws: [Text]) -> List<Event> {

@@ -17,7 +17,7 @@ const bo = "2027-01-09T11:00:06+01:00, b ,\"2\"\r\n"
 const arrival = "2027-01-09T10:01:00Z,H1,Arrived,5\n"
 
 test "each check-in is heard once, even if the file is rewritten" {
-  var listener = Listener.new()
+  var listener = Listener {}
   expect listener.check_ins("\u{feff}Time, Station, Badge\n\n" + ann) == [scan("1", 0, 5)]
   expect listener.check_ins("").is_empty()
   expect listener.check_ins(bo + ann + bo) == [scan("2", 1, 6)]
@@ -26,14 +26,14 @@ test "each check-in is heard once, even if the file is rewritten" {
 test "a file gives the same check-ins wherever it's cut as it grows" {
   text = "time,station,badge\n" + ann + bo + "2027-01-09T10:00:07Z,C,123\n"
   cut = each(0..text.size)
-  var listener = Listener.new()
+  var listener = Listener {}
   expect listener.check_ins(text[..cut]) + listener.check_ins(text)
     == [scan("1", 0, 5), scan("2", 1, 6), scan("123", 2, 7)]
 }
 
 test "a line with two byte-order marks isn't queried afresh when the whole file is read" {
   text = ann + "\u{feff}\u{feff}oops\n"
-  var listener = Listener.new()
+  var listener = Listener {}
   _ = listener.check_ins(ann) + listener.check_ins(text)
   expect listener.check_ins(bo + text) == [scan("2", 1, 6)]
 }
@@ -51,14 +51,14 @@ table sample_line(kind: LineKind) -> Str {
 test "a line means the same wherever it is in the file, and however much is read at once" (
   lines: List<(Marks, LineKind, Bool)>,
 ) {
-  var text = "", by_lines = Listener.new(), heard = Set<Event>()
+  var text = "", by_lines = Listener {}, heard = Set<Event>()
   for (marks, kind, is_crlf) in lines {
     text += "\u{feff}".repeat(marks) + sample_line(kind)
     text += if is_crlf { "\r\n" } else { "\n" }
     heard.extend(by_lines.check_ins(text))
   }
 
-  var at_once = Listener.new()
+  var at_once = Listener {}
   expect Set.of(at_once.check_ins(text)) == heard
 }
 
@@ -70,7 +70,7 @@ test "an unfinished line or an unreadable file is an outage" {
 }
 
 test "a line that makes no sense is a problem, once" {
-  var listener = Listener.new()
+  var listener = Listener {}
   expect listener.check_ins("oops\n")
     == [:problem("checkins.csv: it isn't time,station,badge, so this line was skipped: oops")]
   expect listener.check_ins(ann + "oops\n") == [scan("1", 0, 5)]
@@ -82,13 +82,13 @@ test "a line that makes no sense is a problem, once" {
 }
 
 test "a check-in from the future never counts" {
-  var listener = Listener.new()
+  var listener = Listener {}
   expect is_problem(listener.check_ins(ann, now: -56), "dated in the future")
   expect listener.check_ins(bo + ann, now: -54) == [scan("2", 1, 6)]
 }
 
 test "a flight waits for its time" {
-  var listener = Listener.new()
+  var listener = Listener {}
   expect listener.flights(arrival, now: 59).is_empty() and listener.flights_not_due == 1
   expect listener.flights(arrival, now: 60)
     == [:flight(Flight { at: second(60), name: "H1", is_arrival: true, badge: "5" })]
@@ -96,7 +96,7 @@ test "a flight waits for its time" {
 }
 
 test "removing a flight that has counted is a problem" {
-  var listener = Listener.new()
+  var listener = Listener {}
   _ = listener.flights(arrival)
   expect is_problem(listener.flights(""), "5 on H1 has gone from flights.csv")
 }
@@ -104,20 +104,20 @@ test "removing a flight that has counted is a problem" {
 test "a damaged line is never passed over in silence" (position: u8, replacement: Char) {
   cut = Int(position) % (ann.size - 1)
   damaged = "{ann[..cut]}{replacement}{ann[cut + 1..]}"
-  var listener = Listener.new()
+  var listener = Listener {}
   expect not listener.check_ins(damaged).is_empty()
 }
 
 test "setting the board's clock back doesn't make a plan of a flight that has counted" {
   flight = arrival.replace("Arrived", each("arrived", "departed"))
-  var listener = Listener.new()
+  var listener = Listener {}
   expect listener.flights(flight, now: 60) is [:flight(_)]
   expect listener.flights(flight, now: -60).is_empty()
 }
 
 // Saved drills depend on these words, so don't bring this up to date.
 test "each query about a line has the words that earlier releases saved" {
-  var listener = Listener.new()
+  var listener = Listener {}
   _ = listener.flights(arrival)
   flights = """
     x

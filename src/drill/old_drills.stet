@@ -33,10 +33,8 @@ fn Drill.retake_step(edit self, step: Step, is_by_old_rules: Bool) {
     @board.ignore_turning_away(false)
   } else {
     // The journal keeps a respelled check-in, but the board doesn't hear it.
-    events = step.events.filter(event => {
-      not (event is :check_in(scan) and @listener.early_check_ins.has(scan))
-    })
-
+    events =
+      step.events.filter(event => event is not :check_in(_) or not @listener.is_set_aside(event))
     @apply(events, step.at)
     @journal.steps.push(step)
   }

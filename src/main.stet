@@ -9,9 +9,11 @@ import terminal
 import time
 import extra/term_ui as ui
 import ./app { App }
-import ./drill { Drill }
-import ./folder { Failure, Lost, OwnFolder }
+import ./drill { DamagedJournal, Drill, Journal }
+import ./folder { Failure }
 import ./invent
+import ./own_folder { Lost, OwnFolder }
+import ./plan { PlanError }
 import ./rehearsal
 import ./review
 import ./view
@@ -59,6 +61,18 @@ fn create(path: Path, options: InventOptions) {
   folder.create(path, invent.platform(seed, options.crew, now()))
 }
 
+fn resume(journal: Journal) -> Drill {
+  Drill.resume(journal) catch e {
+    fail Failure {
+      message: match e {
+        PlanError(mistake) => "{mistake.file}, line {mistake.line}: {mistake.problem}"
+        DamagedJournal(damage) =>
+          "{folder.journal_file} is damaged: it names an unknown {damage.unknown.name}"
+      },
+    }
+  }
+}
+
 fn open(path: Path, take own: OwnFolder, alarm: Moment?, is_rehearsal: Bool) -> State {
   saved = folder.read_journal(path)
   if saved is some(begun) and alarm is not none and alarm != begun.alarm {
@@ -67,7 +81,7 @@ fn open(path: Path, take own: OwnFolder, alarm: Moment?, is_rehearsal: Bool) -> 
 
   if alarm is some(given) and given > now() { fail Failure { message: "--alarm is in the future" } }
   journal = saved else folder.new_journal(path, alarm else now(), is_rehearsal)
-  var state = State { app: App { drill: folder.resume(journal) }, own }
+  var state = State { app: App { drill: resume(journal) }, own }
   hear(edit state)
   state
 }
@@ -129,7 +143,7 @@ fn show_and_save(edit state: State) {
 }
 
 fn run_board(path: Path, alarm: Moment?, is_rehearsal: Bool = false) -> u8 {
-  (_lock, own) = folder.lock(path)
+  (_lock, own) = own_folder.lock(path)
   var state = open(path, own, alarm, is_rehearsal)
   (ending, received) = terminal.full_screen(time_to_stop, screen => with ScreenIo = screen.io() {
     // The alarm is saved before it's drawn, but not if the terminal can't be used.

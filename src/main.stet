@@ -82,32 +82,39 @@ fn open(path: Path, take own: OwnFolder, alarm: Moment?, is_rehearsal: Bool) -> 
   if alarm is some(given) and given > now() { fail Failure { message: "--alarm is in the future" } }
   journal = saved else folder.new_journal(path, alarm else now(), is_rehearsal)
   var state = State { app: App { drill: resume(journal) }, own }
-  hear(edit state)
+  _ = in_own_folder(edit state, hear)
   state
 }
 
-fn hear(edit state: State) {
-  files = state.own.read_files(state.app.drill.journal) catch Lost(_) {
-    return state.app.drill.lose_folder(now())
+// All that a running board does in its folder goes through here. Returns why the work failed, if it
+// did. If the folder is lost the drill is told at once, so that nothing can give the all clear.
+fn in_own_folder(
+  edit state: State,
+  work: fn(edit OwnFolder, edit Drill) fails Lost | io.Error,
+) -> Text? {
+  work(edit state.own, edit state.app.drill) catch e {
+    match e {
+      Lost(lost) => {
+        state.app.drill.lose_folder(now())
+        return lost.reason
+      }
+      io.Error(error) => return error.unquoted()
+    }
   }
 
-  state.app.drill.hear(files, now())
+  none
+}
+
+fn hear(edit own: OwnFolder, edit drill: Drill) {
+  files = own.read_files(drill.journal)
+  drill.hear(files, now())
 }
 
 fn save_changes(edit state: State) {
   steps = state.app.drill.journal.steps.size
   if steps == state.saved_steps { return }
-  state.own.save(state.app.drill) catch e {
-    // A decision mustn't give the all clear before the next poll has noticed.
-    if e is Lost(_) { state.app.drill.lose_folder(now()) }
-    fail Failure {
-      message: match e {
-        Lost(lost) => lost.reason
-        io.Error(error) => error.unquoted()
-      },
-    }
-  }
-
+  failure = in_own_folder(edit state, (edit own, edit drill) => own.save(drill))
+  if failure is some(message) { fail Failure { message } }
   state.saved_steps = steps
 }
 
@@ -116,8 +123,7 @@ fn play_crew(edit own: OwnFolder, drill: Drill) {
   claim if not drill.journal.is_rehearsal { OwnFolder.add_check_ins never called }
 
   if drill.journal.is_rehearsal {
-    // The poll goes on to find that the folder is lost, and says so.
-    own.add_check_ins(drill.journal, rehearsal.check_ins(drill, now())) catch Lost(_) {}
+    own.add_check_ins(drill.journal, rehearsal.check_ins(drill, now()))
   }
 }
 
@@ -128,9 +134,11 @@ fn try_to_save(edit state: State) {
 }
 
 fn poll(edit state: State) {
-  state.app.save_failure = none
-  play_crew(edit state.own, state.app.drill) catch e { state.app.save_failure = e.unquoted() }
-  hear(edit state)
+  state.app.save_failure =
+    in_own_folder(edit state, (edit own, edit drill) => play_crew(edit own, drill))
+
+  // Hearing only fails if the folder is lost, and then the save fails too, and says why.
+  _ = in_own_folder(edit state, hear)
   try_to_save(edit state)
 }
 
@@ -143,8 +151,8 @@ fn show_and_save(edit state: State) {
 }
 
 fn run_board(path: Path, alarm: Moment?, is_rehearsal: Bool = false) -> u8 {
-  (_lock, own) = own_folder.lock(path)
-  var state = open(path, own, alarm, is_rehearsal)
+  (_lock, locked) = own_folder.lock(path)
+  var state = open(path, locked, alarm, is_rehearsal)
   (ending, received) = terminal.full_screen(time_to_stop, screen => with ScreenIo = screen.io() {
     // The alarm is saved before it's drawn, but not if the terminal can't be used.
     try_to_save(edit state)
@@ -159,7 +167,7 @@ fn run_board(path: Path, alarm: Moment?, is_rehearsal: Bool = false) -> u8 {
   if received is some(signal) { Signals.exit_with_signal(signal) }
 
   // The folder may have gone since the last poll.
-  state.own.check(state.app.drill.journal) catch _ { state.app.drill.lose_folder(now()) }
+  _ = in_own_folder(edit state, (edit own, edit drill) => own.check(drill.journal))
   save_changes(edit state) catch e {
     Console.print(review.text(state.app.drill))
     fail Failure { message: "can't save the timeline, so it's printed above: {e.message}" }

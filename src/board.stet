@@ -1,7 +1,7 @@
 // The state of a drill, the events that change it, and the rule for the all clear.
 import ./history {
   History, flights_decide, flights_in, has_reported, last_outages, stations_after,
-  was_found_injured, with_change,
+  was_found_injured, with_places_set,
 }
 import ./muster { Muster }
 import ./plan { Plan }
@@ -227,7 +227,7 @@ fn update(edit muster: Muster, edit history: ProofOnly<History>, event: Event, n
   proved require history.explains(muster)
   claim history.explains(muster)
   claim identical(history, (old history).with_event(event, now, []))
-  claim muster.stations == with_change(old muster.stations, event)
+  claim muster.stations == with_places_set(old muster.stations, event)
   claim if event is :order(:set_places(..)) { muster.accounts_for_no_more_than(old muster) }
 
   match event {

@@ -59,10 +59,11 @@ pub spec fn last_outages(events: [Event], earlier: [Text]) -> [Text] {
 // Each station has the last number of places that it was given.
 pub spec fn stations_after(events: [Event], earlier: [Station]) -> [Station] {
   last = events.last() else return earlier
-  with_change(stations_after(events[..events.size - 1], earlier), last)
+  with_places_set(stations_after(events[..events.size - 1], earlier), last)
 }
 
-pub spec fn with_change(stations: [Station], event: Event) -> [Station] {
+// Only an order to set a station's places changes anything.
+pub spec fn with_places_set(stations: [Station], event: Event) -> [Station] {
   :order(:set_places(station, places)) = event else return stations
   with_capacity(stations, station, places)
 }
@@ -87,7 +88,7 @@ pub spec fn History.starts_aboard(self, badge: Str) -> Bool {
 }
 
 // They've been confirmed at a station, sent out or found injured.
-pub spec fn History.has_confirmed(self, badge: Str) -> Bool {
+pub spec fn History.has_ruled_aboard(self, badge: Str) -> Bool {
   any heard in @log {
     heard.gives_role(badge) or (heard.event is :order(:confirm(named, _)) and named == badge)
   }
@@ -108,7 +109,8 @@ spec fn History.explains_who_is_aboard(self, muster: Muster) -> Bool {
   }
 }
 
-// None of their flights is later than their last move, which is a flight or a confirmation.
+// None of their flights is later than their last move, which is a flight, or a ruling that put
+// them aboard.
 spec fn History.explains_last_move(self, badge: Str, each: Person) -> Bool {
   moved =
     each.moved_at else return not @has_flown(badge) and each.is_aboard == @starts_aboard(badge)
@@ -122,17 +124,17 @@ spec fn History.explains_last_move(self, badge: Str, each: Person) -> Bool {
     flight.badge == badge and flight.at == moved and flight.is_arrival == each.is_aboard
   }
 
-  is_latest and (is_a_flight or (each.is_aboard and @has_confirmed(badge)))
+  is_latest and (is_a_flight or (each.is_aboard and @has_ruled_aboard(badge)))
 }
 
 // Whoever the flights put aboard is looked for, in whatever order they were heard, and nobody else
-// is unless they were confirmed in person.
+// is unless they were confirmed in person, sent out or found injured.
 pub proof fn flights_decide(history: History, muster: Muster, badge: Str) {
   require history.explains(muster)
 
   claim if history.lists_aboard(badge) { muster.known(badge).is_aboard }
   claim if muster.known(badge).is_aboard {
-    history.lists_aboard(badge) or history.has_confirmed(badge)
+    history.lists_aboard(badge) or history.has_ruled_aboard(badge)
   }
 }
 

@@ -10,7 +10,8 @@ import ./roster { Roster, Team }
 import ./search { Standing, standing }
 import ./timeline { Entry, Tone }
 import ./wording {
-  counts, drill_time, duty_holder, duty_name, load, station_name, verdict, whereabouts, who,
+  counts, drill_time, duty_holder, duty_name, load, parties_are, party_report, party_whereabouts,
+  person_report, station_name, verdict, whereabouts, who,
 }
 
 const good = Style { color: :green }
@@ -90,9 +91,7 @@ fn heading(app: App, now: Moment) {
     () => ui.label(" {verdict(board)}", style: Style { ..banner, bold: true }, width: :fill),
   )
   overdue = board.muster.parties_out().count(party => standing(board.muster, party) is :overdue)
-  if overdue > 0 {
-    ui.label("{overdue.with_noun("search party is", "search parties are")} OVERDUE", style: bad)
-  }
+  if overdue > 0 { ui.label("{parties_are(overdue)} OVERDUE", style: bad) }
 
   for outage in board.outages { ui.label(outage, style: bad) }
   if app.save_failure is some(failure) { ui.label("Not saved: {failure}", style: bad) }
@@ -316,20 +315,8 @@ fn party_cell(muster: Muster, party: Size, column: Size) {
     0 => ui.label(standing(muster, party).label, style: standing_style(standing(muster, party)))
     1 => ui.label(target)
     2 => ui.label(muster.people[target].member.name)
-    else => ui.label(call_and_searchers(muster, party, muster.still_out(party)))
+    else => ui.label(party_whereabouts(muster, party))
   }
-}
-
-// A party can come back while its menu is open.
-fn call_and_searchers(muster: Muster, party: Size, searchers: [Text]) -> Text {
-  search = muster.search_of(party) else return "nobody is out"
-  "call due {drill_time(muster, search.call_due)}, out: {searchers.join(", ")}"
-}
-
-fn party_detail(muster: Muster, party: Size) -> Text {
-  searchers = muster.still_out(party).map(badge => who(muster, badge))
-  target = who(muster, muster.parties[party].target)
-  "For {target}\n{standing(muster, party).label}: {call_and_searchers(muster, party, searchers)}"
 }
 
 fn menu_dialog(edit app: App, menu: Menu, now: Moment) {
@@ -338,13 +325,8 @@ fn menu_dialog(edit app: App, menu: Menu, now: Moment) {
     :stations => ("Stations", "Closing a station sends its people to others that have room.")
     :places => ("Places", "Choose a station, and then type its new number of places.")
     :ruling(:problem(problem), _) => ("Query", problem)
-    :ruling(:party(party), _) => ("Search party", party_detail(muster, party))
-    :ruling(:person(badge), _) => {
-      (
-        who(muster, badge),
-        "Now {muster.people[badge].status().label}: {whereabouts(muster, badge)}",
-      )
-    }
+    :ruling(:party(party), _) => ("Search party", party_report(muster, party))
+    :ruling(:person(badge), _) => (who(muster, badge), person_report(muster, badge))
   }
 
   offered = choices(app.drill.board, menu)

@@ -3,7 +3,7 @@ import ./board { Board }
 import ./muster { Muster, Tally }
 import ./person { Clash, Person, Reckoning, Sighting }
 import ./plan { Duty }
-import ./search { can_search }
+import ./search { can_search, standing }
 
 // The time since the alarm, such as +02:14.
 pub fn drill_time(muster: Muster, at: Moment) -> Text {
@@ -79,8 +79,33 @@ fn seen(muster: Muster, sighting: Sighting, reckoning: Reckoning) -> Text {
   "{muster.stations[sighting.station].code} {drill_time(muster, sighting.time(reckoning))}"
 }
 
+// What the menu for a person says of them.
+pub fn person_report(muster: Muster, badge: Str) -> Text {
+  "Now {muster.people[badge].status().label}: {whereabouts(muster, badge)}"
+}
+
+pub fn parties_are(count: Int) -> Text { count.with_noun("search party is", "search parties are") }
+
 pub fn party_name(muster: Muster, party: Size) -> Text {
   "party for {who(muster, muster.parties[party].target)}"
+}
+
+// A party's row only has room for the searchers' badges.
+pub fn party_whereabouts(muster: Muster, party: Size) -> Text {
+  call_and_searchers(muster, party, muster.still_out(party))
+}
+
+// What the menu for a party says of it.
+pub fn party_report(muster: Muster, party: Size) -> Text {
+  searchers = muster.still_out(party).map(badge => who(muster, badge))
+  target = who(muster, muster.parties[party].target)
+  "For {target}\n{standing(muster, party).label}: {call_and_searchers(muster, party, searchers)}"
+}
+
+// A party can come back while its menu is open.
+fn call_and_searchers(muster: Muster, party: Size, searchers: [Text]) -> Text {
+  search = muster.search_of(party) else return "nobody is out"
+  "call due {drill_time(muster, search.call_due)}, out: {searchers.join(", ")}"
 }
 
 // Says why the board sends nobody, if it's asked for a party just now.
@@ -116,7 +141,7 @@ pub fn verdict(board: Board) -> Text {
   if tally.accounted == tally.aboard {
     out = board.muster.parties_out().size
     if out == 0 { return "NOT CLEAR: questions are still open" }
-    return "NOT CLEAR: {out.with_noun("search party is", "search parties are")} still out"
+    return "NOT CLEAR: {parties_are(out)} still out"
   }
 
   if tally.heads == tally.aboard {

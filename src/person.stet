@@ -279,17 +279,15 @@ pub fn Person.fly(edit self, is_arrival: Bool, at: Moment) -> Bool {
   if @moved_at is some(last) and (at < last or (at == last and not is_arrival)) { return false }
   @end_role(at)
   if not is_arrival { @lose_place() }
+  if @last_seen is some(last) and last.made_by() < at { @lapse() }
   (@is_aboard, @moved_at) = (is_arrival, at)
   @counts_from = max(@counts_from, at)
 
   @sightings.retain(sighting => sighting.at >= at)
   @has_clash = @sightings.any(a => @sightings.any(b => clashes(a, b)))
-  if @last_seen is some(last) and last.made_by() < at {
-    @lapse()
-    if last.at < at {
-      // In a tie, the one that was heard later wins, as it does in `see`.
-      @last_seen = @sightings.reversed().max_by(sighting => sighting.order_key())
-    }
+  if @last_seen is some(last) and last.at < at {
+    // In a tie, the one that was heard later wins, as it does in `see`.
+    @last_seen = @sightings.reversed().max_by(sighting => sighting.order_key())
   }
 
   true

@@ -24,6 +24,18 @@ fn Muster.admit_or_refuse(edit self, badge: Str, news: News) {
     }
   }
 
+  // Old news changes nothing. Other news of someone who seems to be there is enough, if there's
+  // room.
+  claim if was.last_seen is some(last) {
+    if (old self).is_old_news(news, was, last.station, last.at) {
+      identical(self, old self)
+    } else if was.is_aboard and was.role is :mustering and not was.has_clash and was.seems_present {
+      @known(badge).is_at_place
+        == (was.place == last.station
+          or at_or_bound_for(@people, last.station) <= @stations[last.station].capacity)
+    }
+  }
+
   each = @people[badge]
   seen = each.last_seen else return
   if not each.is_aboard or each.role is not :mustering or each.has_clash { return }

@@ -195,7 +195,18 @@ pub fn Muster.check_in(edit self, badge: Str, station: Size, at: Moment, now: Mo
   @enroll(badge)
   sighting = @sighting(station, at, now, @heard_until)
   seems_present = @seems_present_after(@people[badge], station, at)
-  if @people[badge].see(sighting, seems_present) { @admit_or_refuse(badge, :check_in) }
+  is_latest = @people[badge].see(sighting, seems_present)
+
+  // Without this step, the proof takes far longer.
+  prove if (old self).is_news(was, station, at, now)
+      and not (old self).is_from_before_change(was, station, at) {
+    is_latest
+      and @known(badge).last_seen == sighting
+      and @known(badge).seems_present
+      and not @is_old_news(:check_in, @known(badge), station, at)
+  }
+
+  if is_latest { @admit_or_refuse(badge, :check_in) }
 }
 
 pub fn Muster.fly(edit self, badge: Str, is_arrival: Bool, at: Moment) {

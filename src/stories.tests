@@ -1,4 +1,4 @@
-// Runs drawn stories through the board and through a plain model of NOTES.md, and compares them.
+// Runs drawn stories through the board and through a plain model of the rules, and compares them.
 // The model forgets nothing, and works each answer out from all that it has heard.
 import random
 import ./board { Board, Event }
